@@ -1,0 +1,58 @@
+// Who is calling, and which tables they may reach. A statement takes each table from one of these
+// functions, and each of those asks for a caller in the right role.
+
+import json { Json }
+import keys
+import sql { Row }
+import server/auth
+import server/http { Staff }
+import server/tables
+import server/verbs
+
+// ## Callers
+
+// In order of rank, since the library knows a role by its number. Each may do what those before it
+// may.
+pub type Role = auditor | liaison | admin
+pub Role is Json
+pub Role is Row
+
+pub type Liaison = Staff<Text>
+
+pub check Admin { pub readonly as_liaison: Liaison }
+
+pub Admin is verbs.Caller<Text> {
+  checks = ["admin"]
+  role = Int(Role.admin)
+
+  fn admit(take by: Liaison, _given: (), edit _tx: verbs.NoDatabase) -> Admin {
+    Admin { as_liaison: by }
+  }
+}
+
+data TokenOwner is Row { id: Int, role: Role }
+
+// The first admin's token is a setting. Every other is stored, as its hash.
+pub fn sign_in(request: http.SignInRequest, admin_token: keys.Key) -> auth.SignIn<Text> {
+  proof = auth.verify_key("ADMIN_TOKEN", request.bearer(), admin_token) catch e {
+    return auth.key_unavailable(e)
+  }
+
+  if proof is not none {
+    return auth.by_proof_lookup(proof, _ => :found("admin", Int(Role.admin)))
+  }
+
+  auth.by_hash(request.bearer(), hash => {
+    owner = Accounts.whole().find_by_token<TokenOwner>("token_hash", hash) else return :unknown
+    :found("{owner.id}", Int(owner.role))
+  })
+}
+
+// ## Tables
+
+// Every row of a table.
+pub type Table<T> = sql.Writable<T, sql.Everyone>
+
+pub type Accounts {}
+Accounts is tables.Shared { name = "account" }
+pub fn accounts(_: Admin) -> Table<Accounts> { Accounts.rows() }
