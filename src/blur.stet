@@ -1,0 +1,82 @@
+// Decides what's kept of an erased resident's complaints. Nothing here reads the database.
+import sql { Row }
+import time { Date }
+import uuid { Uuid }
+import ./causes { Cause }
+import ./census { Census, Place }
+import ./periods { Period }
+
+// The resident's complaints from one place on one day, with a cause for each.
+pub data Heard is Row { place: Place, day: Date, causes: List<Cause> }
+
+// The days on which a household complained from one place.
+pub data Complainant is Row { household_id: Uuid, place: Place, days: List<Date> }
+
+// What the resident can be hidden among. `own` has each household that they've belonged to.
+pub data Crowd { census: Census, complainants: List<Complainant>, own: List<Uuid> }
+
+// All that's left of a complaint. It has no text, and nothing that leads to a person.
+pub data Retained is Row { area_id: Int?, period: Period, cause: Cause }
+
+pub fn retain(heard: Heard, crowd: Crowd) -> List<Retained> {
+  // Each complaint is still counted, under its cause and in its quarter.
+  claim result.map(kept => kept.cause) == heard.causes
+  claim every kept in result { periods.is_same_quarter(kept.period.first_day, heard.day) }
+
+  // What's kept is true, and enough other households share it.
+  claim every kept in result {
+    kept.period.covers(heard.day)
+      and (kept.period.grain == :quarter or crowd.shares(kept.area_id, kept.period))
+  }
+
+  claim every kept in result {
+    match kept.area_id {
+      some(area) => heard.place.has(area) and crowd.is_hidden_in(area, heard.day)
+      none => not heard.place.any(area => crowd.is_hidden_in(area, heard.day))
+    }
+  }
+
+  area_id = crowd.census.area_to_name(heard.place, heard.day, crowd.own)
+  period = crowd.period_to_name(area_id, heard.day)
+  heard.causes.map(cause => Retained { area_id, period, cause })
+}
+
+fn Crowd.period_to_name(self, area_id: Int?, day: Date) -> Period {
+  for grain in [periods.Grain.day, :month] {
+    period = Period.around(day, grain)
+    if @shares(area_id, period) { return period }
+  }
+
+  Period.around(day, :quarter)
+}
+
+// Whether enough other households complained from the area in the period. With no area, they may be
+// anywhere in the district.
+pub fn Crowd.shares(self, area_id: Int?, period: Period) -> Bool {
+  claim result == (@others_who_complained(area_id, period).size >= @census.required)
+
+  // A household that has moved is listed once for each place, so this counts the distinct ones.
+  others = @complainants.filter(complainant => {
+    (area_id is not some(area) or complainant.place.has(area))
+      and complainant.days.any(day => period.covers(day))
+      and not @own.has(complainant.household_id)
+  })
+
+  Set.of(others.map(other => other.household_id)).size >= @census.required
+}
+
+pub spec fn Crowd.is_hidden_in(self, area: Int, day: Date) -> Bool {
+  @census.others_in(area, day, @own) >= @census.required
+}
+
+pub spec fn Crowd.others_who_complained(self, area_id: Int?, period: Period) -> Set<Uuid> {
+  Set.of(
+    @complainants
+      .filter(other => {
+        not @own.has(other.household_id)
+          and (if area_id is some(area) { other.place.has(area) } else { true })
+          and other.days.any(day => period.covers(day))
+      })
+      .map(other => other.household_id)
+  )
+}
