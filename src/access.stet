@@ -56,3 +56,11 @@ pub type Table<T> = sql.Writable<T, sql.Everyone>
 pub type Accounts {}
 Accounts is tables.Shared { name = "account" }
 pub fn accounts(_: Admin) -> Table<Accounts> { Accounts.rows() }
+
+pub type Areas {}
+Areas is tables.Shared { name = "area" }
+pub fn areas(_: Liaison) -> Table<Areas> { Areas.rows() }
+
+pub type Nesting {}
+Nesting is tables.Shared { name = "nesting" }
+pub fn nesting(_: Liaison) -> Table<Nesting> { Nesting.rows() }

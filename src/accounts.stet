@@ -6,12 +6,11 @@ import server/http
 import server/row
 import server/verbs { Verbs }
 import ./access { Admin, Role }
+import ./api { Label }
 
 pub fn add_routes(edit router: http.Router<Text>) { router.change("POST /accounts", add) }
 
-type Name = Text where 1 <= it.char_count() <= 100
-
-data NewAccount is Json { name: Name, role: Role }
+data NewAccount is Json { name: Label, role: Role }
 
 // Only the token's hash is kept, so this reply is the one time that it's shown.
 fn add(admin: Admin, edit tx: Tx, new: NewAccount) -> http.Response {

@@ -20,5 +20,21 @@ pub Migrations is db.Schema {
           token_hash bytea not null unique)
         """,
     ),
+    // `nesting` pairs each area with itself, and with each one around it.
+    db.step(
+      "create_area",
+      """
+        create table area (
+          id bigserial primary key,
+          name text not null,
+          parent_id bigint references area);
+        create table nesting (
+          area_id bigint not null references area,
+          outer_id bigint not null references area,
+          steps bigint not null,
+          primary key (area_id, outer_id));
+        create index nesting_by_outer on nesting (outer_id)
+        """,
+    ),
   ]
 }

@@ -10,10 +10,12 @@ import server/db { Db }
 import server/http
 import ./access { Role }
 import ./accounts
+import ./areas
 import ./database
 
 fn add_routes(edit router: http.Router<Text>) {
   accounts.add_routes(edit router)
+  areas.add_routes(edit router)
   router.health("/healthz", () => true)
 }
 

@@ -38,3 +38,22 @@ test "only an admin gives out accounts" {
     expect add_account("Adi", :admin).post("/accounts", body).status() == 201
   })
 }
+
+// ## Areas
+
+fn add_area(lia: TestClient, name: Str, parent_id: Int? = none) -> Int {
+  lia.post("/areas", json.object().put("name", name).put("parent_id", parent_id).finish())
+    .int_at("id")
+}
+
+test "areas nest, up to a limit" {
+  with_server(() => {
+    lia = add_account("Lia", :liaison)
+    var inner = add_area(lia, "Valley")
+    for depth in 2..=10 { inner = add_area(lia, "Level {depth}", inner) }
+    expect lia.get("/areas").json_at("items.1") == `{"id":2,"name":"Level 2","parent_id":1}`
+    expect lia.post("/areas", `{"name":"Too deep","parent_id":10}`).status() == 400
+    expect lia.post("/areas", `{"name":"Lost","parent_id":99}`).status() == 400
+    expect lia.get("/areas").int_at("items.size") == 10
+  })
+}
