@@ -64,3 +64,7 @@ pub fn areas(_: Liaison) -> Table<Areas> { Areas.rows() }
 pub type Nesting {}
 Nesting is tables.Shared { name = "nesting" }
 pub fn nesting(_: Liaison) -> Table<Nesting> { Nesting.rows() }
+
+pub type Households {}
+Households is tables.Shared { name = "household" }
+pub fn households(_: Liaison) -> Table<Households> { Households.rows() }

@@ -36,5 +36,17 @@ pub Migrations is db.Schema {
         create index nesting_by_outer on nesting (outer_id)
         """,
     ),
+    // Personal records have random ids. A gap in a sequence would say when an erased one was made.
+    db.step(
+      "create_household",
+      """
+        create table household (
+          id uuid primary key default gen_random_uuid(),
+          address text not null,
+          area_id bigint references area,
+          since date not null);
+        create unique index household_by_address on household (area_id, lower(address))
+        """,
+    ),
   ]
 }

@@ -57,3 +57,50 @@ test "areas nest, up to a limit" {
     expect lia.get("/areas").int_at("items.size") == 10
   })
 }
+
+// ## Households
+
+fn household_json(address: Str, area_id: Int?, since: Str = "2020-01-01") -> Text {
+  area = area_id.map(id => "{id}") else "null"
+  "\{\"address\":{json.quote(address)},\"area_id\":{area},\"since\":\"{since}\"}"
+}
+
+fn add_household(lia: TestClient, address: Str, area_id: Int?) -> Text {
+  lia.post("/households", household_json(address, area_id)).text_at("id")
+}
+
+test "a household is added, moved and removed" {
+  with_server(() => {
+    lia = add_account("Lia", :liaison)
+    road = add_area(lia, "Road")
+    path = "/households/{add_household(lia, "1 Pit Road", road)}"
+    expect lia.get("/households?area_id={road}").text_at("items.0.address") == "1 Pit Road"
+
+    expect lia.put(path, household_json("The city", none, since: "2027-03-01")).status() == 204
+    expect lia.get(path).json_at("area_id") == "null"
+    expect lia.get("/households?area_id={road}").int_at("items.size") == 0
+
+    expect lia.delete(path).status() == 204
+    expect lia.get(path).status() == 404
+  })
+}
+
+test "a household that would be counted wrongly is refused" {
+  with_server(() => {
+    lia = add_account("Lia", :liaison)
+    road = add_area(lia, "Road")
+    _ = add_household(lia, "1 Pit Road", road)
+    path = "/households/{add_household(lia, "2 Pit Road", road)}"
+
+    for (body, status) in [
+      (household_json("1 PIT ROAD", road), 409),
+      (household_json("3 Pit Road", 99), 400),
+      (household_json("3 Pit Road", road, since: "2027-03-02"), 400),
+      (household_json("3 Pit Road", road, since: "0000-01-01"), 400),
+      (`{"address":"3 Pit Road","since":"2020-01-01"}`, 400),
+    ] {
+      expect lia.post("/households", body).status() == status
+      expect lia.put(path, body).status() == status
+    }
+  })
+}

@@ -1,0 +1,86 @@
+// The register of households. One needs no named resident, so the liaison can record who lives in
+// the district without taking the names of people who never complained.
+import error
+import json { Json }
+import sql { Row }
+import time { Date }
+import uuid { Uuid }
+import server/db { Page, Tx }
+import server/http { Created }
+import server/verbs { Verbs }
+import ./access { Liaison }
+import ./api { Added, Paging }
+import ./areas
+import ./local_time
+import ./personal { Address }
+
+pub fn add_routes(edit router: http.Router<Text>) {
+  router.change("POST /households", add)
+  router.read("GET /households", list)
+  router.read("GET /households/:id", show)
+  router.change("PUT /households/:id", update)
+  router.change("DELETE /households/:id", remove)
+}
+
+// A null `area_id` says that the household lives outside the district. It has to be sent, so that
+// a slip can't say so.
+data Details is Json { address: Address, area_id: Int??, since: Date }
+
+// Returns the area, once the details are known to be good.
+fn checked_area(liaison: Liaison, edit tx: Tx, details: Details) -> Int? {
+  area_id = error.check_field("area_id", details.area_id, "is needed, and may be null")
+  _ = areas.place_of(liaison, edit tx, area_id)
+  local_time.check_has_begun("since", details.since)
+  area_id
+}
+
+// A household that's entered twice would make its area seem more populous than it is.
+fn address_taken() -> error.Error {
+  error.conflict("A household in that area has that address.", code: "address_taken")
+}
+
+fn add(liaison: Liaison, edit tx: Tx, new: Details) -> Created<Added<Uuid>> {
+  area_id = checked_area(liaison, edit tx, new)
+  id = tx.execute_one<Uuid>("""
+    insert into {access.households(liaison)} (address, area_id, since)
+    values ({new.address}, {area_id}, {new.since}) on conflict do nothing returning id
+    """)
+    else fail address_taken()
+
+  Created(Added { id })
+}
+
+data Household is Row { id: Uuid, address: Address, area_id: Int?, since: Date }
+Household is Json { writes_null = true }
+
+data Filter is http.Query { area_id: Int? }
+
+fn list(liaison: Liaison, filter: Filter, paging: Paging) -> Page<Household> {
+  var rows = access.households(liaison)
+  if filter.area_id is some(area_id) { rows = rows.where("area_id = {area_id}") }
+  db.page<Household>(rows, "id", paging.page())
+}
+
+fn show(liaison: Liaison, id: Uuid) -> Household {
+  error.found(db.find<Household>(access.households(liaison), id))
+}
+
+fn update(liaison: Liaison, edit tx: Tx, id: Uuid, new: Details) {
+  households = access.households(liaison)
+  _ = error.found(tx.find<Household>(households, id))
+  area_id = checked_area(liaison, edit tx, new)
+
+  // The unique index would refuse this too, but Postgres would put the address in its log.
+  same = households.where("area_id = {area_id} and lower(address) = lower({new.address})")
+  if tx.one<Uuid>("select id from {same} where id <> {id}") is not none { fail address_taken() }
+
+  tx.must_change("""
+    update {households} set address = {new.address}, area_id = {area_id}, since = {new.since}
+    where id = {id}
+    """)
+}
+
+// Foreign keys make this a 409 while any record refers to the household.
+fn remove(liaison: Liaison, edit tx: Tx, id: Uuid) {
+  tx.must_change("delete from {access.households(liaison)} where id = {id}")
+}
