@@ -68,3 +68,7 @@ pub fn nesting(_: Liaison) -> Table<Nesting> { Nesting.rows() }
 pub type Households {}
 Households is tables.Shared { name = "household" }
 pub fn households(_: Liaison) -> Table<Households> { Households.rows() }
+
+pub type Residents {}
+Residents is tables.Shared { name = "resident" }
+pub fn residents(_: Liaison) -> Table<Residents> { Residents.rows() }

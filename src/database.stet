@@ -48,5 +48,17 @@ pub Migrations is db.Schema {
         create unique index household_by_address on household (area_id, lower(address))
         """,
     ),
+    db.step(
+      "create_resident",
+      """
+        create table resident (
+          id uuid primary key default gen_random_uuid(),
+          household_id uuid not null references household,
+          name text not null,
+          contact text,
+          notes text);
+        create index resident_by_household on resident (household_id)
+        """,
+    ),
   ]
 }

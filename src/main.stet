@@ -13,6 +13,7 @@ import ./accounts
 import ./areas
 import ./database
 import ./households
+import ./residents
 
 fn add_routes(edit router: http.Router<Text>) {
   accounts.add_routes(edit router)
@@ -20,7 +21,10 @@ fn add_routes(edit router: http.Router<Text>) {
 
   // These requests have people's own words. A repeat under the same idempotency key is refused, so
   // that neither a reply nor a hash of the request has to be stored.
-  router.with(http.Options { sensitive: true }, group => { households.add_routes(edit group) })
+  router.with(http.Options { sensitive: true }, group => {
+    households.add_routes(edit group)
+    residents.add_routes(edit group)
+  })
 
   router.health("/healthz", () => true)
 }

@@ -104,3 +104,38 @@ test "a household that would be counted wrongly is refused" {
     }
   })
 }
+
+// ## Residents
+
+// Each text that the helpers save has the resident's name in it, so that a test can search for it.
+fn resident_json(name: Str, household_id: Str) -> Text {
+  json.object()
+    .put("household_id", household_id)
+    .put("name", name)
+    .put("contact", "{name}@example.com")
+    .put("notes", "{name} works nights")
+    .finish()
+}
+
+fn add_resident(lia: TestClient, name: Str, household_id: Str) -> Text {
+  lia.post("/residents", resident_json(name, household_id)).text_at("id")
+}
+
+const no_such_id: Str = "00000000-0000-4000-8000-000000000000"
+
+test "a resident is found by name or by household, and can move" {
+  with_server(() => {
+    lia = add_account("Lia", :liaison)
+    (first, second) = (add_household(lia, "Farm", none), add_household(lia, "Flat", none))
+    ann = add_resident(lia, "Annabel", first)
+    _ = add_resident(lia, "Boris", first)
+    expect lia.get("/residents?name=NNAB").text_at("items.0.id") == ann
+    expect lia.get("/residents?name=%25").int_at("items.size") == 0
+    expect lia.get("/residents?household_id={first}").int_at("items.size") == 2
+
+    expect lia.put("/residents/{ann}", resident_json("Annabel", no_such_id)).status() == 400
+    expect lia.put("/residents/{ann}", resident_json("Annabel", second)).status() == 204
+    expect lia.get("/residents/{ann}").text_at("household_id") == second
+    expect lia.delete("/households/{second}").status() == 409
+  })
+}

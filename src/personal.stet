@@ -5,3 +5,14 @@ import sql { Row }
 
 pub type Address { text: Text } where 1 <= text.char_count() <= 300
 pub Address is Confidential, Row
+
+pub type Name { text: Text } where 1 <= text.char_count() <= 200
+pub Name is Confidential, Row
+
+// How to reach someone, such as a phone number or an e-mail address.
+pub type Contact { text: Text } where 1 <= text.char_count() <= 300
+pub Contact is Confidential, Row
+
+pub type Notes { text: Text } where text.char_count() <= 10_000
+pub Notes is Confidential
+pub Notes is Row { kept_in = ["resident.notes"] }
