@@ -72,3 +72,11 @@ pub fn households(_: Liaison) -> Table<Households> { Households.rows() }
 pub type Residents {}
 Residents is tables.Shared { name = "resident" }
 pub fn residents(_: Liaison) -> Table<Residents> { Residents.rows() }
+
+pub type Equipment {}
+Equipment is tables.Shared { name = "equipment" }
+pub fn equipment(_: Liaison) -> Table<Equipment> { Equipment.rows() }
+
+pub type Complaints {}
+Complaints is tables.Shared { name = "complaint" }
+pub fn complaints(_: Liaison) -> Table<Complaints> { Complaints.rows() }

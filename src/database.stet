@@ -60,5 +60,24 @@ pub Migrations is db.Schema {
         create index resident_by_household on resident (household_id)
         """,
     ),
+    db.step(
+      "create_complaint",
+      """
+        create table equipment (id bigserial primary key, name text not null unique);
+        create table complaint (
+          id uuid primary key default gen_random_uuid(),
+          resident_id uuid not null references resident,
+          household_id uuid not null references household,
+          area_id bigint references area,
+          day date not null,
+          time time not null,
+          cause text not null,
+          equipment_id bigint references equipment,
+          notes text);
+        create index complaint_by_time on complaint (day, time, id);
+        create index complaint_by_resident on complaint (resident_id, day, time, id);
+        create index complaint_by_household on complaint (household_id, day, time, id)
+        """,
+    ),
   ]
 }

@@ -11,19 +11,23 @@ import server/http
 import ./access { Role }
 import ./accounts
 import ./areas
+import ./complaints
 import ./database
+import ./equipment
 import ./households
 import ./residents
 
 fn add_routes(edit router: http.Router<Text>) {
   accounts.add_routes(edit router)
   areas.add_routes(edit router)
+  equipment.add_routes(edit router)
 
   // These requests have people's own words. A repeat under the same idempotency key is refused, so
   // that neither a reply nor a hash of the request has to be stored.
   router.with(http.Options { sensitive: true }, group => {
     households.add_routes(edit group)
     residents.add_routes(edit group)
+    complaints.add_routes(edit group)
   })
 
   router.health("/healthz", () => true)

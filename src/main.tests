@@ -3,8 +3,9 @@
 import json
 import keys { FakeKeys }
 import server/db { Schema }
-import server/scenarios { Reply, TestClient, anonymous, as_user }
+import server/scenarios { Reply, TestClient, anonymous, as_user, checkpoint }
 import server/test_db
+import ./causes { Cause }
 
 with scenarios
 
@@ -137,5 +138,75 @@ test "a resident is found by name or by household, and can move" {
     expect lia.put("/residents/{ann}", resident_json("Annabel", second)).status() == 204
     expect lia.get("/residents/{ann}").text_at("household_id") == second
     expect lia.delete("/households/{second}").status() == 409
+  })
+}
+
+// ## Complaints
+
+fn complaint_json(
+  resident_id: Str,
+  day: Str,
+  cause: Cause = :blasting,
+  notes: Str = "Loud",
+) -> Text {
+  json.object()
+    .put("resident_id", resident_id)
+    .put("day", day)
+    .put("time", "23:59")
+    .put("cause", cause.name)
+    .put("notes", notes)
+    .finish()
+}
+
+fn complain(lia: TestClient, resident_id: Str, day: Str, cause: Cause = :blasting) -> Text {
+  lia.post("/complaints", complaint_json(resident_id, day, cause)).text_at("id")
+}
+
+test "complaints are listed newest first, and stay where they were made" {
+  with_server(() => {
+    lia = add_account("Lia", :liaison)
+    road = add_area(lia, "Road")
+    farm = add_household(lia, "Farm", road)
+    ann = add_resident(lia, "Annabel", farm)
+    newer = complain(lia, ann, "2027-03-01")
+    older = complain(lia, ann, "2026-03-01")
+    _ = complain(lia, add_resident(lia, "Boris", farm), "2025-03-01")
+
+    page = lia.get("/complaints?resident_id={ann}&limit=1")
+    expect page.text_at("items.0.id") == newer
+    rest = lia.get("/complaints?resident_id={ann}&after={page.text_at("next")}")
+    expect rest.int_at("items.size") == 1 and rest.text_at("items.0.id") == older
+    expect lia.get("/complaints?household_id={farm}").int_at("items.size") == 3
+
+    expect lia.put("/households/{farm}", household_json("The city", none)).status() == 204
+    expect lia.get("/complaints/{older}").int_at("area_id") == road
+  })
+}
+
+test "a complaint needs a real resident, a real machine and a day that has begun" {
+  with_server(() => {
+    lia = add_account("Lia", :liaison)
+    ann = add_resident(lia, "Annabel", add_household(lia, "Farm", none))
+    expect lia.post("/complaints", complaint_json(no_such_id, "2027-02-01")).status() == 400
+    expect lia.post("/complaints", complaint_json(ann, "2027-03-02")).status() == 400
+
+    blames = complaint_json(ann, "2027-02-01").replace(`"notes"`, `"equipment_id":1,"notes"`)
+    expect lia.post("/complaints", blames).status() == 400
+    expect lia.post("/equipment", `{"name":"Dragline 2"}`).int_at("id") == 1
+    expect lia.post("/equipment", `{"name":"Dragline 2"}`).status() == 409
+    id = lia.post("/complaints", blames).text_at("id")
+    expect lia.get("/complaints/{id}").int_at("equipment_id") == 1
+  })
+}
+
+test "a retry doesn't log a complaint twice, even if a reply is lost" {
+  with_server(() => {
+    lia = add_account("Lia", :liaison)
+    ann = add_resident(lia, "Annabel", add_household(lia, "Farm", none))
+    (keyed, body) = (lia.with_header("idempotency-key", "k"), complaint_json(ann, "2027-02-01"))
+    _ = simulate(only: [:lost_reply], () => keyed.post("/complaints", body))
+    _ = keyed.post("/complaints", body)
+    expect keyed.post("/complaints", body).contains("already_done")
+    expect lia.get("/complaints").int_at("items.size") == 1
   })
 }

@@ -1,0 +1,84 @@
+// Complaints that still have their author.
+import error
+import json { Json }
+import sql { Row }
+import time { Date, TimeOfDay }
+import uuid { Uuid }
+import server/db { Page, Tx }
+import server/http { Created }
+import server/row
+import server/verbs { Verbs }
+import ./access { Liaison }
+import ./api { Added, Paging }
+import ./causes { Cause }
+import ./equipment
+import ./local_time
+import ./personal { Notes }
+
+pub fn add_routes(edit router: http.Router<Text>) {
+  router.change("POST /complaints", add)
+  router.read("GET /complaints", list)
+  router.read("GET /complaints/:id", show)
+}
+
+data NewComplaint is Json {
+  resident_id: Uuid,
+  day: Date,
+  time: TimeOfDay,
+  cause: Cause,
+  equipment_id: Int?,
+  notes: Notes?,
+}
+
+data Origin is Row { household_id: Uuid, area_id: Int? }
+
+// A complaint keeps the household and the area that it came from, wherever its author goes later.
+fn add(liaison: Liaison, edit tx: Tx, new: NewComplaint) -> Created<Added<Uuid>> {
+  local_time.check_has_begun("day", new.day)
+  if new.equipment_id is some(id) { equipment.check_exists(liaison, edit tx, id) }
+
+  origin = tx.one<Origin>("""
+    select resident.household_id, household.area_id
+    from {access.residents(liaison)}
+    join {access.households(liaison)} on household.id = resident.household_id
+    where resident.id = {new.resident_id}
+    """)
+    else fail error.bad_request("There's no such resident.", code: "unknown_resident")
+
+  id = row.required(tx.execute_one<Uuid>("""
+    insert into {access.complaints(liaison)}
+      (resident_id, household_id, area_id, day, time, cause, equipment_id, notes)
+    values ({new.resident_id}, {origin.household_id}, {origin.area_id}, {new.day}, {new.time},
+      {new.cause}, {new.equipment_id}, {new.notes})
+    returning id
+    """))
+
+  Created(Added { id })
+}
+
+data Complaint is Row {
+  id: Uuid,
+  resident_id: Uuid,
+  household_id: Uuid,
+  area_id: Int?,
+  day: Date,
+  time: TimeOfDay,
+  cause: Cause,
+  equipment_id: Int?,
+  notes: Notes?,
+}
+
+Complaint is Json { writes_null = true }
+
+data Filter is http.Query { resident_id: Uuid?, household_id: Uuid? }
+
+fn list(liaison: Liaison, filter: Filter, paging: Paging) -> Page<Complaint> {
+  var rows = access.complaints(liaison)
+  if filter.resident_id is some(id) { rows = rows.where("resident_id = {id}") }
+  if filter.household_id is some(id) { rows = rows.where("household_id = {id}") }
+  db.page<Complaint>(rows, "day desc, time desc, id desc", paging.page())
+}
+
+fn show(liaison: Liaison, id: Uuid) -> Complaint {
+  error.found(db.find<Complaint>(access.complaints(liaison), id))
+}
