@@ -80,3 +80,11 @@ pub fn equipment(_: Liaison) -> Table<Equipment> { Equipment.rows() }
 pub type Complaints {}
 Complaints is tables.Shared { name = "complaint" }
 pub fn complaints(_: Liaison) -> Table<Complaints> { Complaints.rows() }
+
+pub type Callbacks {}
+Callbacks is tables.Shared { name = "callback" }
+pub fn callbacks(_: Liaison) -> Table<Callbacks> { Callbacks.rows() }
+
+pub type Readings {}
+Readings is tables.Shared { name = "reading" }
+pub fn readings(_: Liaison) -> Table<Readings> { Readings.rows() }

@@ -79,5 +79,26 @@ pub Migrations is db.Schema {
         create index complaint_by_household on complaint (household_id, day, time, id)
         """,
     ),
+    db.step(
+      "create_follow_ups",
+      """
+        create table callback (
+          id uuid primary key default gen_random_uuid(),
+          complaint_id uuid not null references complaint on delete cascade,
+          day date not null,
+          time time not null,
+          outcome text not null,
+          notes text);
+        create index callback_by_complaint on callback (complaint_id, day, time, id);
+        create table reading (
+          id uuid primary key default gen_random_uuid(),
+          complaint_id uuid not null references complaint on delete cascade,
+          day date not null,
+          time time not null,
+          decibels numeric(4, 1) not null,
+          notes text);
+        create index reading_by_complaint on reading (complaint_id, day, time, id)
+        """,
+    ),
   ]
 }

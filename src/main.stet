@@ -14,6 +14,7 @@ import ./areas
 import ./complaints
 import ./database
 import ./equipment
+import ./follow_ups
 import ./households
 import ./residents
 
@@ -28,6 +29,7 @@ fn add_routes(edit router: http.Router<Text>) {
     households.add_routes(edit group)
     residents.add_routes(edit group)
     complaints.add_routes(edit group)
+    follow_ups.add_routes(edit group)
   })
 
   router.health("/healthz", () => true)

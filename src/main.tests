@@ -210,3 +210,32 @@ test "a retry doesn't log a complaint twice, even if a reply is lost" {
     expect lia.get("/complaints").int_at("items.size") == 1
   })
 }
+
+// ## Callbacks and readings
+
+fn call_back(lia: TestClient, complaint_id: Str, notes: Str) -> Reply {
+  body = json.object().put("day", "2027-02-28").put("time", "10:00").put("outcome", "spoke")
+  lia.post("/complaints/{complaint_id}/callbacks", body.put("notes", notes).finish())
+}
+
+fn measure(lia: TestClient, complaint_id: Str, notes: Str, decibels: F64 = 47.5) -> Reply {
+  body = json.object().put("day", "2027-02-28").put("time", "22:10").put("decibels", decibels)
+  lia.post("/complaints/{complaint_id}/readings", body.put("notes", notes).finish())
+}
+
+test "callbacks and readings belong to one complaint" {
+  with_server(() => {
+    lia = add_account("Lia", :liaison)
+    ann = add_resident(lia, "Annabel", add_household(lia, "Farm", none))
+    (first, second) = (complain(lia, ann, "2027-02-01"), complain(lia, ann, "2027-02-02"))
+    expect call_back(lia, first, "Still loud").status() == 201
+    expect measure(lia, first, "On the porch").status() == 201
+    expect measure(lia, first, "A slip", decibels: 475.0).status() == 400
+    expect call_back(lia, no_such_id, "Who?").status() == 404
+    expect measure(lia, no_such_id, "Where?").status() == 404
+
+    expect lia.get("/complaints/{first}/callbacks").text_at("items.0.notes") == "Still loud"
+    expect lia.get("/complaints/{first}/readings").json_at("items.0.decibels") == "47.5"
+    expect lia.get("/complaints/{second}/{each("callbacks", "readings")}").int_at("items.size") == 0
+  })
+}

@@ -15,4 +15,7 @@ pub Contact is Confidential, Row
 
 pub type Notes { text: Text } where text.char_count() <= 10_000
 pub Notes is Confidential
-pub Notes is Row { kept_in = ["resident.notes", "complaint.notes"] }
+
+pub Notes is Row {
+  kept_in = ["resident.notes", "complaint.notes", "callback.notes", "reading.notes"]
+}
