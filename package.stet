@@ -8,3 +8,7 @@ limits src/main.stet
   // One file says which rows a statement can reach. Plain SQL can reach any (stet doc POSTGRES).
   only src/access may use server/tables
   nobody may use db.unchecked
+
+  // An auditor reaches only the reports, and only logging a complaint changes those.
+  only src/reports may use http.SignedIn.admit, src/access.totals_to_add_to
+  only src/complaints may use src/reports.count_complaint

@@ -5,7 +5,7 @@ import json { Json }
 import keys
 import sql { Row }
 import server/auth
-import server/http { Staff }
+import server/http { SignedIn, Staff }
 import server/tables
 import server/verbs
 
@@ -17,6 +17,7 @@ pub type Role = auditor | liaison | admin
 pub Role is Json
 pub Role is Row
 
+pub type Auditor = SignedIn<Text>
 pub type Liaison = Staff<Text>
 
 pub check Admin { pub readonly as_liaison: Liaison }
@@ -88,3 +89,8 @@ pub fn callbacks(_: Liaison) -> Table<Callbacks> { Callbacks.rows() }
 pub type Readings {}
 Readings is tables.Shared { name = "reading" }
 pub fn readings(_: Liaison) -> Table<Readings> { Readings.rows() }
+
+pub type Totals {}
+Totals is tables.Shared { name = "total" }
+pub fn totals_to_add_to(_: Liaison) -> Table<Totals> { Totals.rows() }
+pub fn totals(_: Auditor) -> sql.Rows<Totals> { Totals.rows().read_only() }

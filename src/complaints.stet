@@ -14,6 +14,7 @@ import ./causes { Cause }
 import ./equipment
 import ./local_time
 import ./personal { Notes }
+import ./reports
 
 pub fn add_routes(edit router: http.Router<Text>) {
   router.change("POST /complaints", add)
@@ -53,6 +54,7 @@ fn add(liaison: Liaison, edit tx: Tx, new: NewComplaint) -> Created<Added<Uuid>>
     returning id
     """))
 
+  reports.count_complaint(liaison, edit tx, new.day, new.cause)
   Created(Added { id })
 }
 

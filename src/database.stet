@@ -1,5 +1,6 @@
 // The tables, and the rules that the database keeps about them.
 import server/db
+import server/db_rules
 import server/idempotency_sql
 
 pub type Migrations {}
@@ -100,5 +101,27 @@ pub Migrations is db.Schema {
         create index reading_by_complaint on reading (complaint_id, day, time, id)
         """,
     ),
+    db.step(
+      "create_total",
+      """
+        create table total (
+          quarter date not null,
+          cause text not null,
+          complaints bigint not null,
+          primary key (quarter, cause));
+        alter table complaint add column quarter date not null
+          generated always as (date_trunc('quarter', day::timestamp)::date) stored;
+        insert into total select quarter, cause, count(*) from complaint group by quarter, cause;
+        alter table complaint add foreign key (quarter, cause) references total
+          deferrable initially deferred;
+        create index complaint_by_quarter on complaint (quarter, cause)
+        """,
+    ),
+    db_rules.on_update(
+      "total_never_falls",
+      "total",
+      "new.complaints >= old.complaints and new.quarter = old.quarter and new.cause = old.cause",
+    ),
+    db_rules.on_delete("total_stays", "total", "false"),
   ]
 }

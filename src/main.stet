@@ -16,12 +16,14 @@ import ./database
 import ./equipment
 import ./follow_ups
 import ./households
+import ./reports
 import ./residents
 
 fn add_routes(edit router: http.Router<Text>) {
   accounts.add_routes(edit router)
   areas.add_routes(edit router)
   equipment.add_routes(edit router)
+  reports.add_routes(edit router)
 
   // These requests have people's own words. A repeat under the same idempotency key is refused, so
   // that neither a reply nor a hash of the request has to be stored.

@@ -239,3 +239,26 @@ test "callbacks and readings belong to one complaint" {
     expect lia.get("/complaints/{second}/{each("callbacks", "readings")}").int_at("items.size") == 0
   })
 }
+
+// ## Reports
+
+fn report(query: Str = "") -> Text { admin().get("/reports/quarterly{query}").json_at("quarters") }
+
+test "an auditor gets each quarter's counts by cause" {
+  with_server(() => {
+    lia = add_account("Lia", :liaison)
+    ann = add_resident(lia, "Annabel", add_household(lia, "Farm", none))
+    expect report() == "[]"
+    _ = complain(lia, ann, "2026-12-31", :rail)
+    _ = complain(lia, ann, "2027-01-01", :rail)
+    _ = complain(lia, ann, "2026-10-01", :rail)
+    _ = complain(lia, ann, "2026-11-15", :blasting)
+
+    last_year = `{"quarter":"2026-Q4","total":3,"by_cause":{"blasting":1,"rail":2}}`
+    this_year = `{"quarter":"2027-Q1","total":1,"by_cause":{"rail":1}}`
+    expect add_account("Aud", :auditor).get("/reports/quarterly").json_at("quarters")
+      == "[{last_year},{this_year}]"
+    expect report("?year=2026") == "[{last_year}]"
+    expect anonymous().get("/reports/quarterly").status() == 401
+  })
+}
