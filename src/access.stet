@@ -94,3 +94,8 @@ pub type Totals {}
 Totals is tables.Shared { name = "total" }
 pub fn totals_to_add_to(_: Liaison) -> Table<Totals> { Totals.rows() }
 pub fn totals(_: Auditor) -> sql.Rows<Totals> { Totals.rows().read_only() }
+
+pub type Policy {}
+Policy is tables.Shared { name = "policy" }
+pub fn policy_to_change(_: Admin) -> Table<Policy> { Policy.rows() }
+pub fn policy(_: Liaison) -> sql.Rows<Policy> { Policy.rows().read_only() }

@@ -123,5 +123,14 @@ pub Migrations is db.Schema {
       "new.complaints >= old.complaints and new.quarter = old.quarter and new.cause = old.cause",
     ),
     db_rules.on_delete("total_stays", "total", "false"),
+    db.step(
+      "create_policy",
+      """
+        create table policy (
+          is_only_row boolean primary key default true check (is_only_row),
+          required_households bigint not null check (required_households >= 2));
+        insert into policy (required_households) values (5)
+        """,
+    ),
   ]
 }

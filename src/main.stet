@@ -16,6 +16,7 @@ import ./database
 import ./equipment
 import ./follow_ups
 import ./households
+import ./policy
 import ./reports
 import ./residents
 
@@ -23,6 +24,7 @@ fn add_routes(edit router: http.Router<Text>) {
   accounts.add_routes(edit router)
   areas.add_routes(edit router)
   equipment.add_routes(edit router)
+  policy.add_routes(edit router)
   reports.add_routes(edit router)
 
   // These requests have people's own words. A repeat under the same idempotency key is refused, so

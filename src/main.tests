@@ -262,3 +262,20 @@ test "an auditor gets each quarter's counts by cause" {
     expect anonymous().get("/reports/quarterly").status() == 401
   })
 }
+
+// ## The required number
+
+fn set_required(households: Int) -> Int {
+  admin().put("/policy", json.object().put("required_households", households).finish()).status()
+}
+
+test "five households are required, until an admin says otherwise" {
+  with_server(() => {
+    lia = add_account("Lia", :liaison)
+    expect lia.put("/policy", `{"required_households":3}`).status() == 403
+    expect set_required(1) == 400
+    expect lia.get("/policy").int_at("required_households") == 5
+    expect set_required(3) == 204
+    expect lia.get("/policy").int_at("required_households") == 3
+  })
+}

@@ -1,0 +1,26 @@
+// The required number of households. It's in the database, so every copy of the server agrees.
+import json { Json }
+import sql { Row }
+import server/db { Tx }
+import server/http
+import server/row
+import server/verbs { Verbs }
+import ./access { Admin, Liaison }
+import ./census { Required }
+
+pub fn add_routes(edit router: http.Router<Text>) {
+  router.read("GET /policy", show)
+  router.change("PUT /policy", update)
+}
+
+data Policy is Json, Row { required_households: Required }
+
+fn show(liaison: Liaison) -> Policy {
+  row.required(db.one<Policy>("select * from {access.policy(liaison)}"))
+}
+
+fn update(admin: Admin, edit tx: Tx, new: Policy) {
+  tx.must_change(
+    "update {access.policy_to_change(admin)} set required_households = {new.required_households}"
+  )
+}
