@@ -99,3 +99,7 @@ pub type Policy {}
 Policy is tables.Shared { name = "policy" }
 pub fn policy_to_change(_: Admin) -> Table<Policy> { Policy.rows() }
 pub fn policy(_: Liaison) -> sql.Rows<Policy> { Policy.rows().read_only() }
+
+pub type RetainedComplaints {}
+RetainedComplaints is tables.Shared { name = "retained" }
+pub fn retained(_: Liaison) -> Table<RetainedComplaints> { RetainedComplaints.rows() }

@@ -12,7 +12,8 @@ pub data Heard is Row { place: Place, day: Date, causes: List<Cause> }
 // The days on which a household complained from one place.
 pub data Complainant is Row { household_id: Uuid, place: Place, days: List<Date> }
 
-// What the resident can be hidden among. `own` has each household that they've belonged to.
+// What the resident can be hidden among. `own` has their household, and any other that they've
+// complained from.
 pub data Crowd { census: Census, complainants: List<Complainant>, own: List<Uuid> }
 
 // All that's left of a complaint. It has no text, and nothing that leads to a person.

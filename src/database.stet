@@ -132,5 +132,33 @@ pub Migrations is db.Schema {
         insert into policy (required_households) values (5)
         """,
     ),
+    db.step(
+      "create_retained",
+      """
+        create table retained (
+          id uuid primary key default gen_random_uuid(),
+          area_id bigint references area,
+          grain text not null check (grain in ('day', 'month', 'quarter')),
+          first_day date not null check (first_day = date_trunc(grain, first_day::timestamp)),
+          cause text not null,
+          quarter date not null
+            generated always as (date_trunc('quarter', first_day::timestamp)::date) stored,
+          foreign key (quarter, cause) references total);
+        create index retained_by_time on retained (first_day, id);
+        create index retained_by_quarter on retained (quarter, cause);
+        create index retained_by_area on retained (area_id, quarter)
+        """,
+    ),
+    db_rules.always(
+      "total_adds_up",
+      "total",
+      """
+        complaints =
+          (select count(*) from complaint
+            where complaint.quarter = total.quarter and complaint.cause = total.cause)
+          + (select count(*) from retained
+            where retained.quarter = total.quarter and retained.cause = total.cause)
+        """,
+    ),
   ]
 }

@@ -14,11 +14,13 @@ import ./areas
 import ./complaints
 import ./database
 import ./equipment
+import ./erasure
 import ./follow_ups
 import ./households
 import ./policy
 import ./reports
 import ./residents
+import ./retained
 
 fn add_routes(edit router: http.Router<Text>) {
   accounts.add_routes(edit router)
@@ -26,6 +28,7 @@ fn add_routes(edit router: http.Router<Text>) {
   equipment.add_routes(edit router)
   policy.add_routes(edit router)
   reports.add_routes(edit router)
+  retained.add_routes(edit router)
 
   // These requests have people's own words. A repeat under the same idempotency key is refused, so
   // that neither a reply nor a hash of the request has to be stored.
@@ -34,6 +37,7 @@ fn add_routes(edit router: http.Router<Text>) {
     residents.add_routes(edit group)
     complaints.add_routes(edit group)
     follow_ups.add_routes(edit group)
+    erasure.add_routes(edit group)
   })
 
   router.health("/healthz", () => true)

@@ -279,3 +279,137 @@ test "five households are required, until an admin says otherwise" {
     expect lia.get("/policy").int_at("required_households") == 3
   })
 }
+
+// ## Erasure
+
+// Two households are required. Annabel and Boris share the only house on a track, which is in a
+// village with two more households.
+data Village {
+  lia: TestClient,
+  track: Int,
+  village: Int,
+  farm: Text,
+  ann: Text,
+  bo: Text,
+  others: List<Text>,
+}
+
+fn set_up_village() -> Village {
+  expect set_required(2) == 204
+  lia = add_account("Lia", :liaison)
+  village = add_area(lia, "Village", add_area(lia, "Valley"))
+  track = add_area(lia, "Track", village)
+  farm = add_household(lia, "Hilltop Farm", track)
+  (ann, bo) = (add_resident(lia, "Annabel", farm), add_resident(lia, "Boris", farm))
+  others = ["Cyrus", "Delia"].map(name => {
+    add_resident(lia, name, add_household(lia, "{name}'s cottage", village))
+  })
+
+  Village { lia, track, village, farm, ann, bo, others }
+}
+
+fn erase(lia: TestClient, resident_id: Str) -> Int {
+  lia.delete("/residents/{resident_id}").status()
+}
+
+// Returns a line such as "2 2027-Q1 rail" for each retained complaint, in sorted order.
+fn retained_lines() -> List<Text> {
+  page = admin().get("/retained-complaints")
+  List
+    .filled_by(page.int_at("items.size"), i => {
+      at = "items.{i}"
+      "{page.json_at("{at}.area_id")} {page.text_at("{at}.period")} {page.text_at("{at}.cause")}"
+    })
+    .sorted()
+}
+
+// Returns every row of every table as text, including the library's, and those that are added
+// later.
+fn whole_database() -> Text {
+  tables = test_db.rows("""
+    select query_to_xml('select * from ' || quote_ident(tablename), false, false, '')::text
+    from pg_tables where schemaname = 'public' order by tablename
+    """)
+
+  tables.map(columns => columns[0] else panic("every table has its XML")).join("\n")
+}
+
+test "erasure widens each complaint, and leaves the totals as they were" {
+  with_server(() => {
+    Village { lia, village, ann, bo, others, .. } = set_up_village()
+    for day in ["2026-12-31", "2027-01-05", "2027-02-03"] { _ = complain(lia, ann, day, :rail) }
+    for other in others {
+      for day in ["2027-01-20", "2027-02-03"] { _ = complain(lia, other, day) }
+    }
+
+    // One neighbor and a housemate aren't two other households.
+    for resident in [bo, others[0]] { _ = complain(lia, resident, "2026-12-31") }
+
+    before = report()
+    expect erase(lia, ann) == 204
+    expect retained_lines()
+      == ["{village} 2026-Q4 rail", "{village} 2027-01 rail", "{village} 2027-02-03 rail"]
+    expect report() == before
+    expect erase(lia, ann) == 404
+  })
+}
+
+test "a complaint keeps no location if no area around it has enough other households" {
+  with_server(() => {
+    Village { lia, ann, .. } = set_up_village()
+    _ = complain(lia, ann, "2027-02-03")
+    expect set_required(3) == 204
+    expect erase(lia, ann) == 204
+    expect retained_lines() == ["null 2027-Q1 blasting"]
+  })
+}
+
+// Logs a complaint with a callback and a reading, and returns the paths that show them.
+fn complain_in_full(lia: TestClient, resident_id: Str, name: Str) -> List<Text> {
+  body = complaint_json(resident_id, "2027-02-03", notes: "{name} couldn't sleep")
+  id = lia.with_header("idempotency-key", "{name.size}").post("/complaints", body).text_at("id")
+  expect call_back(lia, id, "{name} is still upset").status() == 201
+  expect measure(lia, id, "Outside {name}'s bedroom").status() == 201
+  [
+    "/residents/{resident_id}",
+    "/complaints/{id}",
+    "/complaints/{id}/callbacks",
+    "/complaints/{id}/readings",
+  ]
+}
+
+test "nothing of an erased resident remains, and their housemate keeps everything" {
+  with_server(() => {
+    since = checkpoint()
+    Village { lia, farm, ann, bo, .. } = set_up_village()
+    hers = complain_in_full(lia, ann, "Annabel")
+    his = complain_in_full(lia, bo, "Boris") + ["/households/{farm}"]
+    before = his.map(path => lia.get(path).body)
+    traces: List<Text> = ["Annabel", ann, lia.get(hers[1]).text_at("id")]
+    expect traces.all(trace => whole_database().contains(trace))
+
+    expect erase(lia, ann) == 204
+    expect hers.all(path => lia.get(path).status() == 404)
+    expect his.map(path => lia.get(path).body) == before
+    for trace in traces {
+      expect not whole_database().contains(trace)
+      expect since.places_reached(trace) == [:peer("sql")]
+    }
+
+    // The address goes with the last person there.
+    expect erase(lia, bo) == 204
+    expect not whole_database().contains("Boris") and not whole_database().contains("Hilltop")
+  })
+}
+
+test "neither of the households of a resident who moved counts as another" {
+  with_server(() => {
+    Village { lia, ann, others, farm, .. } = set_up_village()
+    _ = complain(lia, ann, "2027-02-03")
+    cottage = lia.get("/residents/{others[0]}").text_at("household_id")
+    expect lia.put("/residents/{ann}", resident_json("Annabel", cottage)).status() == 204
+    expect erase(lia, ann) == 204
+    expect retained_lines() == ["null 2027-Q1 blasting"]
+    expect [farm, cottage].all(id => lia.get("/households/{id}").status() == 200)
+  })
+}

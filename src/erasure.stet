@@ -1,0 +1,69 @@
+// Erases a resident. It's one transaction, so it happens wholly or not at all.
+import error
+import time { Date }
+import uuid { Uuid }
+import server/db { Tx }
+import server/http
+import server/verbs { Verbs }
+import ./access { Liaison }
+import ./blur { Complainant, Crowd, Heard }
+import ./periods { Period }
+import ./retained
+
+pub fn add_routes(edit router: http.Router<Text>) {
+  // It needs no idempotency key, since a repeat finds nobody and gets 404.
+  router.change("DELETE /residents/:id", erase, key: :ignored)
+}
+
+fn erase(liaison: Liaison, edit tx: Tx, id: Uuid) {
+  (residents, complaints) = (access.residents(liaison), access.complaints(liaison))
+  current = error.found(tx.one<Uuid>("select household_id from {residents} where id = {id}"))
+  own = [current] + tx.all<Uuid>("""
+    select distinct household_id from {complaints}
+    where resident_id = {id} and household_id <> {current}
+    """)
+
+  retain_complaints(liaison, edit tx, id, own)
+
+  // A complaint's callbacks and readings go with it, by their foreign keys.
+  tx.execute("delete from {complaints} where resident_id = {id}")
+  tx.must_change("delete from {residents} where id = {id}")
+
+  // An address that's in nobody else's records would point straight at the erased resident.
+  tx.execute("""
+    delete from {access.households(liaison)}
+    where id = any({own})
+      and not exists (select 1 from {residents} where resident.household_id = household.id)
+      and not exists (select 1 from {complaints} where complaint.household_id = household.id)
+    """)
+}
+
+// Saves the blurred complaints as new rows, so no id that was ever given out leads to one.
+fn retain_complaints(liaison: Liaison, edit tx: Tx, resident_id: Uuid, own: [Uuid]) {
+  days = tx.all<Heard>("""
+    select day, array_agg(cause) as causes,
+      array(select outer_id from {access.nesting(liaison)}
+        where nesting.area_id = complaint.area_id order by steps) as place
+    from {access.complaints(liaison)} where resident_id = {resident_id}
+    group by day, area_id order by day
+    """)
+
+  var crowd = Crowd { census: retained.take_census(liaison, edit tx), complainants: [], own }
+  for quarter in days.chunks_by(heard => periods.quarter_number(heard.day)) {
+    crowd.complainants = complainants_in_quarter(liaison, edit tx, quarter[0].day)
+    _ = tx.insert_all(
+      access.retained(liaison),
+      quarter.flat_map(heard => blur.retain(heard, crowd)),
+    )
+  }
+}
+
+fn complainants_in_quarter(liaison: Liaison, edit tx: Tx, day: Date) -> List<Complainant> {
+  tx.all<Complainant>("""
+    select household_id, array_agg(distinct day) as days,
+      array(select outer_id from {access.nesting(liaison)}
+        where nesting.area_id = complaint.area_id order by steps) as place
+    from {access.complaints(liaison)} where quarter = {Period.around(day, :quarter).first_day}
+    group by household_id, area_id
+    """)
+}

@@ -1,0 +1,46 @@
+// The complaints that erased residents have left behind.
+import json { Json }
+import sql { Row }
+import uuid { Uuid }
+import server/db { Page, Tx }
+import server/http
+import server/row
+import server/verbs { Verbs }
+import ./access { Liaison }
+import ./api { Paging }
+import ./blur { Retained }
+import ./causes { Cause }
+import ./census { Census, Home, Required }
+
+pub fn add_routes(edit router: http.Router<Text>) { router.read("GET /retained-complaints", list) }
+
+data Stored is Row { id: Uuid, complaint: Retained }
+
+data Listed { area_id: Int?, period: Text, cause: Cause }
+Listed is Json { writes_null = true }
+
+// The ids are random, so the order doesn't show which complaints had the same author.
+fn list(liaison: Liaison, paging: Paging) -> Page<Listed> {
+  page = db.page<Stored>(access.retained(liaison), "first_day desc, id desc", paging.page())
+  items = page.items.map(stored => {
+    Retained { area_id, period, cause } = stored.complaint
+    Listed { area_id, period: period.label(), cause }
+  })
+
+  Page { items, next: page.next }
+}
+
+pub fn take_census(liaison: Liaison, edit tx: Tx) -> Census {
+  required =
+    row.required(tx.one<Required>("select required_households from {access.policy(liaison)}"))
+
+  homes = tx.all<Home>("""
+    select household.id as household_id, household.since,
+      array_agg(nesting.outer_id order by nesting.steps) as place
+    from {access.households(liaison)}
+    join {access.nesting(liaison)} on nesting.area_id = household.area_id
+    group by household.id, household.since
+    """)
+
+  Census { required, homes }
+}
