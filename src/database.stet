@@ -160,5 +160,17 @@ pub Migrations is db.Schema {
             where retained.quarter = total.quarter and retained.cause = total.cause)
         """,
     ),
+    // An area's oldest retained complaint has the fewest households to hide among.
+    db_rules.always(
+      "named_area_is_populous",
+      "area",
+      """
+        not exists (select 1 from retained where retained.area_id = area.id)
+        or (select required_households from policy) <= (
+          select count(*) from nesting join household on household.area_id = nesting.area_id
+          where nesting.outer_id = area.id and household.since < interval '3 months'
+            + (select min(quarter) from retained where retained.area_id = area.id))
+        """,
+    ),
   ]
 }

@@ -6,6 +6,7 @@ import server/db { Tx }
 import server/http
 import server/verbs { Verbs }
 import ./access { Liaison }
+import ./areas
 import ./blur { Complainant, Crowd, Heard }
 import ./periods { Period }
 import ./retained
@@ -30,12 +31,17 @@ fn erase(liaison: Liaison, edit tx: Tx, id: Uuid) {
   tx.must_change("delete from {residents} where id = {id}")
 
   // An address that's in nobody else's records would point straight at the erased resident.
-  tx.execute("""
+  emptied = tx.execute_all<Int?>("""
     delete from {access.households(liaison)}
     where id = any({own})
       and not exists (select 1 from {residents} where resident.household_id = household.id)
       and not exists (select 1 from {complaints} where complaint.household_id = household.id)
+    returning area_id
     """)
+
+  for area_id in emptied {
+    retained.widen_thin_areas(liaison, edit tx, areas.place_of(liaison, edit tx, area_id))
+  }
 }
 
 // Saves the blurred complaints as new rows, so no id that was ever given out leads to one.

@@ -13,6 +13,7 @@ import ./api { Added, Paging }
 import ./areas
 import ./local_time
 import ./personal { Address }
+import ./retained
 
 pub fn add_routes(edit router: http.Router<Text>) {
   router.change("POST /households", add)
@@ -67,7 +68,7 @@ fn show(liaison: Liaison, id: Uuid) -> Household {
 
 fn update(liaison: Liaison, edit tx: Tx, id: Uuid, new: Details) {
   households = access.households(liaison)
-  _ = error.found(tx.find<Household>(households, id))
+  former = error.found(tx.find<Household>(households, id))
   area_id = checked_area(liaison, edit tx, new)
 
   // The unique index would refuse this too, but Postgres would put the address in its log.
@@ -78,9 +79,14 @@ fn update(liaison: Liaison, edit tx: Tx, id: Uuid, new: Details) {
     update {households} set address = {new.address}, area_id = {area_id}, since = {new.since}
     where id = {id}
     """)
+
+  retained.widen_thin_areas(liaison, edit tx, areas.place_of(liaison, edit tx, former.area_id))
 }
 
 // Foreign keys make this a 409 while any record refers to the household.
 fn remove(liaison: Liaison, edit tx: Tx, id: Uuid) {
-  tx.must_change("delete from {access.households(liaison)} where id = {id}")
+  households = access.households(liaison)
+  former = error.found(tx.find<Household>(households, id))
+  tx.must_change("delete from {households} where id = {id}")
+  retained.widen_thin_areas(liaison, edit tx, areas.place_of(liaison, edit tx, former.area_id))
 }

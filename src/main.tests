@@ -1,7 +1,9 @@
 // These tests run the real server beside an empty database, on a simulated network and clock. The
 // clock starts on 2027-03-01.
+import error
 import json
 import keys { FakeKeys }
+import sql
 import server/db { Schema }
 import server/scenarios { Reply, TestClient, anonymous, as_user, checkpoint }
 import server/test_db
@@ -411,5 +413,79 @@ test "neither of the households of a resident who moved counts as another" {
     expect erase(lia, ann) == 204
     expect retained_lines() == ["null 2027-Q1 blasting"]
     expect [farm, cottage].all(id => lia.get("/households/{id}").status() == 200)
+  })
+}
+
+// ## After an erasure
+
+type Loss = moves_away | arrived_later | is_removed | is_erased | more_required
+
+test "a retained complaint widens again when its area no longer has enough households" {
+  with_server(() => {
+    expect set_required(2) == 204
+    lia = add_account("Lia", :liaison)
+    valley = add_area(lia, "Valley")
+    village = add_area(lia, "Village", valley)
+    lane = add_area(lia, "Lane", village)
+    _ = add_household(lia, "Mill", valley)
+    _ = add_household(lia, "Inn", village)
+    cottage = add_household(lia, "Cottage", lane)
+    ann = add_resident(lia, "Annabel", add_household(lia, "Farm", village))
+    _ = complain(lia, ann, "2026-11-03")
+    expect erase(lia, ann) == 204
+    expect retained_lines() == ["{village} 2026-Q4 blasting"]
+
+    (before, path) = (report(), "/households/{cottage}")
+    status = match each(Loss.all) {
+      :moves_away => lia.put(path, household_json("Cottage", none)).status()
+      :arrived_later => lia.put(path, household_json("Cottage", lane, "2027-01-01")).status()
+      :is_removed => lia.delete(path).status()
+      :is_erased => erase(lia, add_resident(lia, "Cyrus", cottage))
+      :more_required => set_required(3)
+    }
+
+    expect status == 204
+    expect retained_lines() == ["{valley} 2026-Q4 blasting"]
+
+    // A location that's been dropped doesn't come back.
+    for required in [4, 2] {
+      expect set_required(required) == 204
+      expect retained_lines() == ["null 2026-Q4 blasting"]
+    }
+
+    expect report() == before
+  })
+}
+
+// No route sends these. They stand for a slip in a later one.
+test "the database refuses to lose a count or to name a thin area" {
+  with_server(() => {
+    Village { lia, ann, bo, track, village, .. } = set_up_village()
+    for resident in [ann, bo] { _ = complain(lia, resident, "2027-02-03") }
+    expect erase(lia, ann) == 204
+    before = whole_database()
+
+    with db.Pool = db.new_pool(), Db = test_db.of_scene() {
+      slips: List<Sql> = [
+        "delete from complaint",
+        "delete from retained",
+        "update retained set cause = 'rail'",
+        "update retained set first_day = '2026-10-01'",
+        "update total set complaints = 3",
+        "update retained set area_id = {track}",
+        "update household set area_id = null where area_id = {village}",
+        "update household set since = '2027-04-01'",
+        "update policy set required_households = 4",
+      ]
+
+      for slip in slips {
+        expect db.execute(db.unchecked(slip)) fails error.Error { .. }
+      }
+
+      expect whole_database() == before
+
+      // Exactly enough is allowed.
+      expect db.execute(db.unchecked("update policy set required_households = 3")) == 1
+    }
   })
 }

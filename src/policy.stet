@@ -7,6 +7,7 @@ import server/row
 import server/verbs { Verbs }
 import ./access { Admin, Liaison }
 import ./census { Required }
+import ./retained
 
 pub fn add_routes(edit router: http.Router<Text>) {
   router.read("GET /policy", show)
@@ -23,4 +24,7 @@ fn update(admin: Admin, edit tx: Tx, new: Policy) {
   tx.must_change(
     "update {access.policy_to_change(admin)} set required_households = {new.required_households}"
   )
+
+  every_area = tx.all<Int>("select id from {access.areas(admin.as_liaison)}")
+  retained.widen_thin_areas(admin.as_liaison, edit tx, every_area)
 }

@@ -1,6 +1,7 @@
 // The complaints that erased residents have left behind.
 import json { Json }
 import sql { Row }
+import time { Date }
 import uuid { Uuid }
 import server/db { Page, Tx }
 import server/http
@@ -8,6 +9,7 @@ import server/row
 import server/verbs { Verbs }
 import ./access { Liaison }
 import ./api { Paging }
+import ./areas
 import ./blur { Retained }
 import ./causes { Cause }
 import ./census { Census, Home, Required }
@@ -43,4 +45,26 @@ pub fn take_census(liaison: Liaison, edit tx: Tx) -> Census {
     """)
 
   Census { required, homes }
+}
+
+// Call this after a change that may have left these areas with too few households. It widens the
+// complaints that name them. Whose those were is no longer known, so every household counts.
+pub fn widen_thin_areas(liaison: Liaison, edit tx: Tx, area_ids: [Int]) {
+  retained = access.retained(liaison)
+  named = tx.all<Int>("select distinct area_id from {retained} where area_id = any({area_ids})")
+  if named.is_empty() { return }
+
+  census = take_census(liaison, edit tx)
+  for area_id in named {
+    place = areas.place_of(liaison, edit tx, area_id)
+    for quarter in tx.all<Date>(
+      "select distinct quarter from {retained} where area_id = {area_id}"
+    ) {
+      wider = census.area_to_name(place, quarter, own: [])
+      if wider == area_id { continue }
+      tx.execute("""
+        update {retained} set area_id = {wider} where area_id = {area_id} and quarter = {quarter}
+        """)
+    }
+  }
 }
