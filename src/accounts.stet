@@ -1,14 +1,19 @@
 // An admin gives out the accounts of liaisons and auditors. Residents have none.
 import json { Json }
+import sql { Row }
 import server/auth
-import server/db { Tx }
+import server/db { Page, Tx }
 import server/http
 import server/row
 import server/verbs { Verbs }
 import ./access { Admin, Role }
-import ./api { Label }
+import ./api { Label, Paging }
 
-pub fn add_routes(edit router: http.Router<Text>) { router.change("POST /accounts", add) }
+pub fn add_routes(edit router: http.Router<Text>) {
+  router.change("POST /accounts", add)
+  router.read("GET /accounts", list)
+  router.change("DELETE /accounts/:id", remove)
+}
 
 data NewAccount is Json { name: Label, role: Role }
 
@@ -21,4 +26,14 @@ fn add(admin: Admin, edit tx: Tx, new: NewAccount) -> http.Response {
     """))
 
   http.json(201, json.object().put("id", id).finish()).with_token("token", token)
+}
+
+data Account is Json, Row { id: Int, name: Text, role: Role }
+
+fn list(admin: Admin, paging: Paging) -> Page<Account> {
+  db.page<Account>(access.accounts(admin), "id", paging.page())
+}
+
+fn remove(admin: Admin, edit tx: Tx, id: Int) {
+  tx.must_change("delete from {access.accounts(admin)} where id = {id}")
 }

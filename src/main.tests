@@ -42,6 +42,15 @@ test "only an admin gives out accounts" {
   })
 }
 
+test "a removed account's token stops working" {
+  with_server(() => {
+    lia = add_account("Lia", :liaison)
+    expect admin().get("/accounts").json_at("items") == `[{"id":1,"name":"Lia","role":"liaison"}]`
+    expect admin().delete("/accounts/1").status() == 204
+    expect lia.get("/reports/quarterly").status() == 401
+  })
+}
+
 // ## Areas
 
 fn add_area(lia: TestClient, name: Str, parent_id: Int? = none) -> Int {
