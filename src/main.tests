@@ -4,6 +4,7 @@ import error
 import json
 import keys { FakeKeys }
 import sql
+import server/access_test { Customer }
 import server/db { Schema }
 import server/scenarios { Reply, TestClient, anonymous, as_user, checkpoint }
 import server/test_db
@@ -497,4 +498,34 @@ test "the database refuses to lose a count or to name a thin area" {
       expect db.execute(db.unchecked("update policy set required_households = 3")) == 1
     }
   })
+}
+
+// ## Roles
+
+fn set_up_staff(name: Str) -> Customer {
+  expect set_required(2) == 204
+  (lia, aud) = (add_account("{name} liaison", :liaison), add_account("{name} auditor", :auditor))
+  area = add_area(lia, "{name} road")
+  _ = lia.post("/equipment", json.object().put("name", "{name} crusher").finish())
+  farm = add_household(lia, "{name} farm", area)
+  _ = add_household(lia, "{name} cottage", area)
+  _ = complain_in_full(lia, add_resident(lia, "{name} senior", farm), name)
+  leaver = add_resident(lia, "{name} junior", farm)
+  _ = complain(lia, leaver, "2027-02-03")
+  expect erase(lia, leaver) == 204
+
+  Customer {
+    people: [add_account("{name} admin", :admin), lia, aud],
+    refused: [
+      (aud, "/* except /reports/quarterly /healthz"),
+      (lia, "/accounts/*"),
+      (lia, "PUT /policy"),
+    ],
+  }
+}
+
+// This finds each route by itself, including those that are added later.
+test "an auditor may use only the reports, and a liaison can't do an admin's work" {
+  set_time_limit(5m)
+  access_test.run(with_server, set_up_staff, [:shared("/*")])
 }
