@@ -4,6 +4,7 @@ import error
 import json
 import keys { FakeKeys }
 import sql
+import tasks
 import server/access_test { Customer }
 import server/db { Schema }
 import server/scenarios { Reply, TestClient, anonymous, as_user, checkpoint }
@@ -497,6 +498,59 @@ test "the database refuses to lose a count or to name a thin area" {
       // Exactly enough is allowed.
       expect db.execute(db.unchecked("update policy set required_households = 3")) == 1
     }
+  })
+}
+
+// ## Races and failures
+
+test "a complaint that races its author's erasure is either refused or retained" {
+  with_server(() => {
+    Village { lia, ann, .. } = set_up_village()
+    statuses = simulate(only: [], () => tasks.map_index(3, i => {
+      if i > 0 { return erase(lia, ann) }
+      lia.post("/complaints", complaint_json(ann, "2027-02-03", notes: "Annabel again")).status()
+    }))
+
+    expect statuses[1..].sorted() == [204, 404]
+    expect (statuses[0], retained_lines().size) is (201, 1) | (400, 0)
+    expect (report() == "[]") == (statuses[0] == 400)
+    expect not whole_database().contains("Annabel")
+  })
+}
+
+test "neighbors who are erased at once don't hide behind each other" {
+  with_server(() => {
+    Village { lia, ann, bo, others, .. } = set_up_village()
+    leavers = [ann, bo, others[0]]
+    for resident in leavers { _ = complain(lia, resident, "2027-02-03") }
+    before = report()
+
+    statuses = simulate(only: [], () => tasks.map_index(3, i => erase(lia, leavers[i])))
+    expect statuses == [204, 204, 204]
+    expect retained_lines() == List.filled(3, "null 2027-Q1 blasting")
+    expect report() == before
+    expect lia.get("/households").int_at("items.size") == 1
+  })
+}
+
+test "whatever fails, an erasure is whole or hasn't begun, and it's safe to repeat" {
+  set_time_limit(5m)
+  with_server(() => {
+    Village { lia, ann, village, .. } = set_up_village()
+    paths = complain_in_full(lia, ann, "Annabel")
+    before = (report(), paths.map(path => lia.get(path).body))
+
+    reply = simulate(() => lia.delete("/residents/{ann}"))
+    is_erased = lia.get(paths[0]).status() == 404
+    if reply.end is :status(204) { expect is_erased }
+    if not is_erased {
+      expect paths.map(path => lia.get(path).body) == before.1 and retained_lines().is_empty()
+    }
+
+    expect erase(lia, ann) == if is_erased { 404 } else { 204 }
+    expect retained_lines() == ["{village} 2027-Q1 blasting"]
+    expect report() == before.0
+    expect not whole_database().contains("Annabel")
   })
 }
 
