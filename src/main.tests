@@ -3,6 +3,7 @@
 import error
 import json
 import keys { FakeKeys }
+import random
 import sql
 import tasks
 import server/access_test { Customer }
@@ -10,6 +11,7 @@ import server/db { Schema }
 import server/scenarios { Reply, TestClient, anonymous, as_user, checkpoint }
 import server/test_db
 import ./causes { Cause }
+import ./model { House, Model, Named }
 
 with scenarios
 
@@ -551,6 +553,96 @@ test "whatever fails, an erasure is whole or hasn't begun, and it's safe to repe
     expect retained_lines() == ["{village} 2027-Q1 blasting"]
     expect report() == before.0
     expect not whole_database().contains("Annabel")
+  })
+}
+
+// ## Against a plain model
+
+// The server's ids for the model's houses and people, which it knows by position.
+data Twins {
+  lia: TestClient,
+  model: Model = Model {},
+  houses: List<Text> = [],
+  people: List<Text> = [],
+}
+
+const some_days: [Str; 5] = ["2026-12-31", "2027-01-01", "2027-01-01", "2027-01-02", "2027-02-28"]
+
+fn any_house(edit rng: random.Rng) -> House {
+  area = rng.below(6)
+  House {
+    area: if area == 0 { none } else { area },
+    since: ["2020-01-01", "2026-12-31", "2027-01-01"][rng.below(3)],
+  }
+}
+
+fn Twins.add_house(edit self, edit rng: random.Rng) {
+  house = any_house(edit rng)
+  body = household_json("House {@houses.size}", house.area, house.since)
+  @houses.push(@lia.post("/households", body).text_at("id"))
+  @model.houses.push(house)
+}
+
+fn Twins.take_step(edit self, edit rng: random.Rng) {
+  (person, house) = (rng.below(@people.size), rng.below(@houses.size))
+  home = @model.house_of[person] else return
+  is_gone = @model.houses[house].is_gone
+  match rng.below(20) {
+    0..=2 => {
+      before = report()
+      expect erase(@lia, @people[person]) == 204
+      expect report() == before
+      @model.erase(person)
+    }
+    3 | 4 => {
+      moved = any_house(edit rng)
+      body = household_json("House {house}", moved.area, moved.since)
+      expect @lia.put("/households/{@houses[house]}", body).status()
+        == if is_gone { 404 } else { 204 }
+      if not is_gone { @model.houses[house] = moved }
+    }
+    5 => {
+      body = resident_json("Someone", @houses[house])
+      expect @lia.put("/residents/{@people[person]}", body).status()
+        == if is_gone { 400 } else { 204 }
+      if not is_gone { @model.house_of[person] = house }
+    }
+    6 => {
+      @model.required = 2 + rng.below(2)
+      expect set_required(@model.required) == 204
+    }
+    else => {
+      (day, cause) = (some_days[rng.below(5)], Cause.all[rng.below(2)])
+      _ = complain(@lia, @people[person], day, cause)
+      area = @model.houses[home].area
+      @model.named.push(Named { person, house: home, area, day, cause: cause.name })
+      return
+    }
+  }
+
+  @model.settle()
+  expect retained_lines() == @model.retained_lines()
+  expect @lia.get("/households").int_at("items.size")
+    == @model.houses.count(each => not each.is_gone)
+  expect @lia.get("/complaints").int_at("items.size") == @model.named.size
+}
+
+test "the server agrees with a plain model of the district" {
+  set_time_limit(5m)
+  var rng = random.new(each(0..12))
+  with_server(() => {
+    expect set_required(2) == 204
+    var twins = Twins { lia: add_account("Lia", :liaison) }
+    for parent in model.parents { _ = add_area(twins.lia, "Area", parent) }
+    for _ in 0..9 { twins.add_house(edit rng) }
+    for _ in 0..12 {
+      house = rng.below(9)
+      twins.people.push(add_resident(twins.lia, "Someone", twins.houses[house]))
+      twins.model.house_of.push(house)
+    }
+
+    for _ in 0..100 { twins.take_step(edit rng) }
+    expect not twins.model.kept.is_empty()
   })
 }
 

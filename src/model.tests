@@ -1,0 +1,86 @@
+// A slow, plain district, written from the rules in README.md. It shares no code with the server,
+// and its dates are just text.
+
+// Area 1 is a valley, with a village (2) and a track (4). The village has a lane (3). Area 5 is
+// on its own.
+pub const parents: List<Int?> = [none, 1, 2, 1, none]
+
+pub data House { area: Int?, since: Text, is_gone: Bool = false }
+pub data Named { person: Int, house: Int, area: Int?, day: Text, cause: Text }
+pub data Kept { area: Int?, period: Text, quarter: Text, cause: Text }
+
+pub data Model {
+  required: Int = 2,
+  houses: List<House> = [],
+  house_of: List<Int?> = [],  // It's none for a person who's been erased.
+  named: List<Named> = [],
+  kept: List<Kept> = [],
+}
+
+fn quarter_of(day: Str) -> Text {
+  number = match day[5..7] {
+    "01" | "02" | "03" => 1
+    "04" | "05" | "06" => 2
+    "07" | "08" | "09" => 3
+    else => 4
+  }
+
+  "{day[..4]}-Q{number}"
+}
+
+fn is_within(inner: Int?, outer: Int) -> Bool {
+  area = inner else return false
+  area == outer or is_within(parents[area - 1], outer)
+}
+
+fn Model.widened(self, start: Int?, quarter: Str, own: [Int]) -> Int? {
+  area = try start
+  var living = 0
+  for number, house in @houses {
+    if house.is_gone or own.has(number) or quarter_of(house.since) > quarter { continue }
+    if is_within(house.area, area) { living += 1 }
+  }
+
+  if living >= @required { area } else { @widened(parents[area - 1], quarter, own) }
+}
+
+fn Model.is_shared(self, area: Int?, period: Str, own: [Int]) -> Bool {
+  var houses = List<Int>()
+  for other in @named {
+    if own.has(other.house) or not other.day.starts_with(period) { continue }
+    if area is some(outer) and not is_within(other.area, outer) { continue }
+    houses.push_unique(other.house)
+  }
+
+  houses.size >= @required
+}
+
+pub fn Model.erase(edit self, person: Int) {
+  theirs = @named.filter(complaint => complaint.person == person)
+  own = theirs.map(complaint => complaint.house) + [@house_of[person] else panic("they're here")]
+  for complaint in theirs {
+    quarter = quarter_of(complaint.day)
+    area = @widened(complaint.area, quarter, own)
+    var period = copy quarter
+    if @is_shared(area, complaint.day[..7], own) { period = complaint.day[..7] }
+    if @is_shared(area, complaint.day, own) { period = complaint.day }
+    @kept.push(Kept { area, period, quarter, cause: complaint.cause })
+  }
+
+  @named.retain(complaint => complaint.person != person)
+  @house_of[person] = none
+  for house in own {
+    if not @house_of.has(house) and not @named.any(complaint => complaint.house == house) {
+      @houses[house].is_gone = true
+    }
+  }
+}
+
+// Call this after every change.
+pub fn Model.settle(edit self) {
+  @kept = @kept.map(kept => Kept { ..kept, area: @widened(kept.area, kept.quarter, []) })
+}
+
+pub fn Model.retained_lines(self) -> List<Text> {
+  @kept.map(kept => "{kept.area.map(id => "{id}") else "null"} {kept.period} {kept.cause}").sorted()
+}
