@@ -6,6 +6,7 @@ import server/db { Tx }
 import server/http
 import server/verbs { Verbs }
 import ./access { Liaison }
+import ./api
 import ./areas
 import ./blur { Complainant, Crowd, Heard }
 import ./periods { Period }
@@ -13,7 +14,7 @@ import ./retained
 
 pub fn add_routes(edit router: http.Router<Text>) {
   // It needs no idempotency key, since a repeat finds nobody and gets 404.
-  router.change("DELETE /residents/:id", erase, key: :ignored)
+  router.with(api.may_widen, group => group.change("DELETE /residents/:id", erase, key: :ignored))
 }
 
 fn erase(liaison: Liaison, edit tx: Tx, id: Uuid) {

@@ -19,8 +19,10 @@ pub fn add_routes(edit router: http.Router<Text>) {
   router.change("POST /households", add)
   router.read("GET /households", list)
   router.read("GET /households/:id", show)
-  router.change("PUT /households/:id", update)
-  router.change("DELETE /households/:id", remove)
+  router.with(api.may_widen, group => {
+    group.change("PUT /households/:id", update)
+    group.change("DELETE /households/:id", remove)
+  })
 }
 
 // A null `area_id` says that the household lives outside the district. It has to be sent, so that

@@ -53,7 +53,8 @@ fn main() {
     fail config.invalid("ADMIN_TOKEN", "it's under 16 bytes, so it could be guessed")
   }
 
-  http_config = http.Config { max_body: 65_536, staff_role: Int(Role.liaison) }
+  // A body has room for the longest notes, even if JSON escapes every character.
+  http_config = http.Config { max_body: 131_072, staff_role: Int(Role.liaison) }
 
   // Check the settings first, since a migration can't be undone.
   http_config.validate(host)

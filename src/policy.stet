@@ -6,12 +6,13 @@ import server/http
 import server/row
 import server/verbs { Verbs }
 import ./access { Admin, Liaison }
+import ./api
 import ./census { Required }
 import ./retained
 
 pub fn add_routes(edit router: http.Router<Text>) {
   router.read("GET /policy", show)
-  router.change("PUT /policy", update)
+  router.with(api.may_widen, group => group.change("PUT /policy", update))
 }
 
 data Policy is Json, Row { required_households: Required }

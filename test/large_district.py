@@ -1,0 +1,97 @@
+#!/usr/bin/env python3
+"""Runs the built server on a district that's far larger than a real one, and times each route.
+
+It has 521 areas, 10,000 households and 100,000 complaints over ten years. One resident made
+20,000 of those, and 10,000 more are already retained.
+"""
+import json
+import os
+import subprocess
+import time
+import urllib.request
+
+TOKEN = "a-token-only-for-this-script"
+
+# 20 villages in a valley, with 25 roads each and 20 households on each road.
+SEED = """
+insert into area (id, name, parent_id) values (1, 'Valley', null);
+insert into area select n, 'Village', 1 from generate_series(2, 21) n;
+insert into area select n, 'Road', 2 + n % 20 from generate_series(22, 521) n;
+insert into nesting select id, id, 0 from area;
+insert into nesting select id, parent_id, 1 from area where id > 1;
+insert into nesting select id, 1, 2 from area where id > 21;
+insert into household
+  select md5('h' || n)::uuid, 'House ' || n, 22 + n % 500, '2000-01-01' from generate_series(0, 9999) n;
+insert into resident (id, household_id, name)
+  select md5('r' || n)::uuid, md5('h' || n)::uuid, 'Resident ' || n from generate_series(0, 9999) n;
+insert into complaint (resident_id, household_id, area_id, day, time, cause, notes)
+  select md5('r' || who)::uuid, md5('h' || who)::uuid, 22 + who % 500, date '2015-01-01' + n % 3653,
+    '23:00', (array['blasting', 'haulage', 'rail'])[1 + n % 3], 'Loud'
+  from generate_series(1, 100000) n,
+    lateral (select case when n <= 20000 then 0 else 1 + n % 9999 end as who) author;
+insert into callback (complaint_id, day, time, outcome) select id, day, time, 'spoke' from complaint;
+insert into total select quarter, cause, count(*) from complaint group by quarter, cause;
+insert into retained (area_id, grain, first_day, cause)
+  select 22 + n % 500, 'quarter', date '2015-01-01' + n / 500 * interval '3 months', 'rail'
+  from generate_series(0, 9999) n;
+update total set complaints = complaints + 500 where cause = 'rail' and quarter < '2020-01-01';
+analyze;
+"""
+
+
+def sql(text):
+    command = ["psql", os.environ["DATABASE_URL"], "-XqAt1", "-v", "ON_ERROR_STOP=1", "-f", "-"]
+    return subprocess.run(command, input=text, text=True, stdout=subprocess.PIPE, check=True).stdout.strip()
+
+
+def call(method, path, body=None):
+    request = urllib.request.Request(
+        os.environ["URL"] + path,
+        method=method,
+        data=None if body is None else json.dumps(body).encode(),
+        headers={"Authorization": f"Bearer {TOKEN}", "Content-Type": "application/json"},
+    )
+    began = time.monotonic()
+    with urllib.request.urlopen(request, timeout=120) as reply:
+        text = reply.read()
+    print(f"{time.monotonic() - began:6.2f} s  {method} {path}", flush=True)
+    return json.loads(text) if text else None
+
+
+def check():
+    sql(SEED)
+    busiest, ordinary = (call("GET", f"/residents/{sql(f'select md5({name!r})::uuid')}") for name in ["r0", "r1"])
+
+    # The longest notes, in characters that JSON makes as long as it can.
+    notes = "\U0001F4A5" * 10_000
+    complaint = {"resident_id": busiest["id"], "day": "2024-12-31", "time": "23:59", "cause": "rail"}
+    added = call("POST", "/complaints", {**complaint, "notes": notes})
+    assert call("GET", f"/complaints/{added['id']}")["notes"] == notes
+    for path in ["/areas", "/households", "/residents?name=dent", "/complaints", "/retained-complaints"]:
+        assert len(call("GET", path)["items"]) == 100
+
+    report = call("GET", "/reports/quarterly")
+    assert sum(quarter["total"] for quarter in report["quarters"]) == 110_001
+
+    call("DELETE", f"/residents/{ordinary['id']}")
+    call("DELETE", f"/residents/{busiest['id']}")
+    assert sql("select count(*) from retained where area_id > 21") == "30009"
+    assert sql("select count(*) from callback") == "79992"
+
+    # Every retained complaint widens from its road to its village, and then loses its location.
+    call("PUT", "/policy", {"required_households": 21})
+    assert sql("select count(*) from retained where area_id between 2 and 21") == "30009"
+    call("PUT", "/policy", {"required_households": 10_000})
+    assert sql("select count(*) from retained where area_id is null") == "30009"
+    assert call("GET", "/reports/quarterly") == report
+
+
+server = subprocess.Popen(
+    [os.environ["PROGRAM"]], env={**os.environ, "ADMIN_TOKEN": TOKEN}, stdout=subprocess.PIPE, text=True
+)
+try:
+    assert server.stdout.readline().startswith("ready")
+    check()
+finally:
+    server.terminate()
+    server.wait()
