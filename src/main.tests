@@ -470,6 +470,18 @@ test "a retained complaint widens again when its area no longer has enough house
   })
 }
 
+test "a retained day widens to its quarter when more households are required" {
+  with_server(() => {
+    Village { lia, ann, others, village, .. } = set_up_village()
+    for resident in [ann] + others { _ = complain(lia, resident, "2027-02-03") }
+    expect erase(lia, ann) == 204
+    expect set_required(2) == 204
+    expect retained_lines() == ["{village} 2027-02-03 blasting"]
+    expect set_required(3) == 204
+    expect retained_lines() == ["{village} 2027-Q1 blasting"]
+  })
+}
+
 // No route sends these. They stand for a slip in a later one.
 test "the database refuses to lose a count or to name a thin area" {
   with_server(() => {
@@ -608,7 +620,7 @@ fn Twins.take_step(edit self, edit rng: random.Rng) {
       if not is_gone { @model.house_of[person] = house }
     }
     6 => {
-      @model.required = 2 + rng.below(2)
+      @model.set_required(2 + rng.below(2))
       expect set_required(@model.required) == 204
     }
     else => {

@@ -76,6 +76,14 @@ pub fn Model.erase(edit self, person: Int) {
   }
 }
 
+pub fn Model.set_required(edit self, required: Int) {
+  if required > @required {
+    @kept = @kept.map(kept => Kept { ..kept, period: kept.quarter })
+  }
+
+  @required = required
+}
+
 // Call this after every change.
 pub fn Model.settle(edit self) {
   @kept = @kept.map(kept => Kept { ..kept, area: @widened(kept.area, kept.quarter, []) })

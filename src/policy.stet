@@ -21,11 +21,15 @@ fn show(liaison: Liaison) -> Policy {
   row.required(db.one<Policy>("select * from {access.policy(liaison)}"))
 }
 
+// A higher number applies to the complaints that are already retained. A lower one restores
+// nothing.
 fn update(admin: Admin, edit tx: Tx, new: Policy) {
-  tx.must_change(
-    "update {access.policy_to_change(admin)} set required_households = {new.required_households}"
-  )
+  policy = access.policy_to_change(admin)
+  former = row.required(tx.one<Policy>("select * from {policy}"))
+  tx.must_change("update {policy} set required_households = {new.required_households}")
+  if new.required_households <= former.required_households { return }
 
   every_area = tx.all<Int>("select id from {access.areas(admin.as_liaison)}")
   retained.widen_thin_areas(admin.as_liaison, edit tx, every_area)
+  retained.widen_to_quarters(admin.as_liaison, edit tx)
 }

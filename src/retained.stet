@@ -68,3 +68,12 @@ pub fn widen_thin_areas(liaison: Liaison, edit tx: Tx, area_ids: [Int]) {
     }
   }
 }
+
+// Call this when more households are required. Those that shared a day or a month can't be counted
+// again, since the author's own is no longer known, so no such period is kept.
+pub fn widen_to_quarters(liaison: Liaison, edit tx: Tx) {
+  tx.execute("""
+    update {access.retained(liaison)} set grain = 'quarter', first_day = quarter
+    where grain <> 'quarter'
+    """)
+}
