@@ -8,7 +8,7 @@ import sql
 import tasks
 import server/access_test { Customer }
 import server/db { Schema }
-import server/scenarios { Reply, TestClient, anonymous, as_user, checkpoint }
+import server/scenarios { Reply, TestClient, anonymous, as_user, checkpoint, wait }
 import server/test_db
 import ./causes { Cause }
 import ./model { House, Model, Named }
@@ -555,6 +555,9 @@ test "whatever fails, an erasure is whole or hasn't begun, and it's safe to repe
     before = (report(), paths.map(path => lia.get(path).body))
 
     reply = simulate(() => lia.delete("/residents/{ann}"))
+
+    // A write runs on after its client is cut off, so let it end before reading several paths.
+    wait(2m)
     is_erased = lia.get(paths[0]).status() == 404
     if reply.end is :status(204) { expect is_erased }
     if not is_erased {
