@@ -14,6 +14,10 @@ pub fn Period.around(day: Date, grain: Grain) -> Period {
   claim result.grain == grain and result.covers(day)
   claim is_same_quarter(result.first_day, day)
 
+  // What's stored of a month or a quarter says nothing more about the day.
+  claim if grain != :day { result.first_day.day == 1 }
+  claim if grain == :quarter { result.first_day.month is 1 | 4 | 7 | 10 }
+
   first_day = match grain {
     :day => day
     :month => Date { year: day.year, month: day.month, day: 1 }
@@ -25,6 +29,8 @@ pub fn Period.around(day: Date, grain: Grain) -> Period {
 
 pub fn Period.covers(self, day: Date) -> Bool {
   claim if result { is_same_quarter(@first_day, day) }
+  claim if @grain == :day { result == (day == @first_day) }
+  claim if @grain == :month { result == (day.year_month() == @first_day.year_month()) }
 
   match @grain {
     :day => day == @first_day
