@@ -37,6 +37,30 @@ pub fn retain(heard: Heard, crowd: Crowd) -> List<Retained> {
     }
   }
 
+  // It's widened no further than that: no smaller area would do, and no shorter period.
+  claim every kept in result {
+    every i in 0..heard.place.size {
+      if crowd.is_hidden_in(heard.place[i], heard.day) {
+        kept.area_id is some(area) and heard.place[..i + 1].has(area)
+      }
+    }
+  }
+
+  claim every kept in result {
+    if crowd.shares(kept.area_id, Period.around(heard.day, :day)) {
+      kept.period.grain == :day
+    } else if crowd.shares(kept.area_id, Period.around(heard.day, :month)) {
+      kept.period.grain == :month
+    }
+  }
+
+  // The harm: a month or a quarter that still tells which of its days the complaint was on.
+  claim every kept in result {
+    every day: Date {
+      if kept.period.covers(day) { kept.period == Period.around(day, kept.period.grain) }
+    }
+  }
+
   area_id = crowd.census.area_to_name(heard.place, heard.day, crowd.own)
   period = crowd.period_to_name(area_id, heard.day)
   heard.causes.map(cause => Retained { area_id, period, cause })

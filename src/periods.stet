@@ -31,6 +31,7 @@ pub fn Period.covers(self, day: Date) -> Bool {
   claim if result { is_same_quarter(@first_day, day) }
   claim if @grain == :day { result == (day == @first_day) }
   claim if @grain == :month { result == (day.year_month() == @first_day.year_month()) }
+  claim if @grain == :quarter { result == is_same_quarter(@first_day, day) }
 
   match @grain {
     :day => day == @first_day
