@@ -598,11 +598,16 @@ fn Twins.add_house(edit self, edit rng: random.Rng) {
   @model.houses.push(house)
 }
 
+fn Twins.remove_house(edit self, house: Int) {
+  status = @model.remove_house(house)
+  expect @lia.delete("/households/{@houses[house]}").status() == status
+}
+
 fn Twins.take_step(edit self, edit rng: random.Rng) {
   (person, house) = (rng.below(@people.size), rng.below(@houses.size))
   home = @model.house_of[person] else return
   is_gone = @model.houses[house].is_gone
-  match rng.below(20) {
+  match rng.below(24) {
     0..=2 => {
       before = report()
       expect erase(@lia, @people[person]) == 204
@@ -626,6 +631,8 @@ fn Twins.take_step(edit self, edit rng: random.Rng) {
       @model.set_required(2 + rng.below(2))
       expect set_required(@model.required) == 204
     }
+    7..=9 => @remove_house(house)
+    10 => @add_house(edit rng)
     else => {
       (day, cause) = (some_days[rng.below(5)], Cause.all[rng.below(2)])
       _ = complain(@lia, @people[person], day, cause)
@@ -635,6 +642,10 @@ fn Twins.take_step(edit self, edit rng: random.Rng) {
     }
   }
 
+  @compare()
+}
+
+fn Twins.compare(edit self) {
   @model.settle()
   expect retained_lines() == @model.retained_lines()
   expect @lia.get("/households").int_at("items.size")
@@ -656,8 +667,14 @@ test "the server agrees with a plain model of the district" {
       twins.model.house_of.push(house)
     }
 
-    for _ in 0..100 { twins.take_step(edit rng) }
+    for _ in 0..120 { twins.take_step(edit rng) }
     expect not twins.model.kept.is_empty()
+
+    // Last, every household that can go does, so that areas thin out one home at a time.
+    for house in 0..twins.houses.size {
+      twins.remove_house(house)
+      twins.compare()
+    }
   })
 }
 

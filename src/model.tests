@@ -69,11 +69,15 @@ pub fn Model.erase(edit self, person: Int) {
 
   @named.retain(complaint => complaint.person != person)
   @house_of[person] = none
-  for house in own {
-    if not @house_of.has(house) and not @named.any(complaint => complaint.house == house) {
-      @houses[house].is_gone = true
-    }
-  }
+  for house in own { _ = @remove_house(house) }
+}
+
+// Returns the status that the server should give.
+pub fn Model.remove_house(edit self, house: Int) -> Int {
+  if @houses[house].is_gone { return 404 }
+  if @house_of.has(house) or @named.any(complaint => complaint.house == house) { return 409 }
+  @houses[house].is_gone = true
+  204
 }
 
 pub fn Model.set_required(edit self, required: Int) {
