@@ -172,5 +172,63 @@ pub Migrations is db.Schema {
             + (select min(quarter) from retained where retained.area_id = area.id))
         """,
     ),
+    // Two addresses with the same key are one home. It drops the characters that can't be seen,
+    // evens out capitals and Unicode's forms, and puts one space between words.
+    db.step(
+      "create_address_key",
+      """
+        create function address_key(address text) returns text immutable strict
+        return btrim(regexp_replace(
+          lower(upper(normalize(regexp_replace(address,
+            '[\\u0001-\\u0008\\u000e-\\u001f\\u007f-\\u0084\\u0086-\\u009f\\u00ad\\u034f\\u061c'
+              || '\\u115f\\u1160\\u17b4\\u17b5\\u180b-\\u180f\\u200b-\\u200f\\u202a-\\u202e'
+              || '\\u2060-\\u206f\\u3164\\ufe00-\\ufe0f\\ufeff\\uffa0\\ufff0-\\ufff8'
+              || '\\U0001bca0-\\U0001bca3\\U0001d173-\\U0001d17a\\U000e0000-\\U000e0fff]',
+            '', 'g'), nfkc))),
+          '[ .,\\u0009-\\u000d\\u0085\\u1680\\u2028\\u2029]+', ' ', 'g'))
+        """,
+    ).ignorable(),
+    // The repair and the constraints are one step, so that an older build can't add a household
+    // between them. Of a home's entries, the one that arrived last stays, since it hides the least.
+    db.step(
+      "count_each_home_once",
+      """
+        lock table household in access exclusive mode;
+        create table miscounted as
+          select id, kept_id, is_blank from (
+            select id, address_key(address) = '' as is_blank, first_value(id) over (
+              partition by area_id, address_key(address) order by since desc, id) as kept_id
+            from household where area_id is not null) entry
+          where is_blank or id <> kept_id;
+
+        update household set area_id = null where id in (select id from miscounted where is_blank);
+        update resident set household_id = kept_id from miscounted
+          where miscounted.id = household_id and not is_blank;
+        update complaint set household_id = kept_id from miscounted
+          where miscounted.id = household_id and not is_blank;
+        delete from household where id in (select id from miscounted where not is_blank);
+
+        with arrival as (
+          select outer_id, date_trunc('quarter', since::timestamp) as quarter,
+            row_number() over (partition by outer_id order by since) as nth
+          from nesting join household using (area_id)),
+        populous as (select * from arrival where nth = (select required_households from policy))
+        update retained set area_id = (
+          select outer_id from nesting join populous using (outer_id)
+          where nesting.area_id = retained.area_id and populous.quarter <= retained.quarter
+          order by steps limit 1)
+        where area_id is not null and not exists (
+          select 1 from populous
+          where outer_id = retained.area_id and populous.quarter <= retained.quarter);
+        update retained set grain = 'quarter', first_day = quarter
+          where grain <> 'quarter' and exists (select 1 from miscounted);
+        drop table miscounted;
+
+        set constraints all immediate;
+        create unique index household_by_key on household (area_id, md5(address_key(address)));
+        alter table household add constraint counted_home_has_address
+          check (area_id is null or address_key(address) <> '')
+        """,
+    ).ignorable(),
   ]
 }

@@ -34,6 +34,10 @@ fn checked_area(liaison: Liaison, edit tx: Tx, details: Details) -> Int? {
   area_id = error.check_field("area_id", details.area_id, "is needed, and may be null")
   _ = areas.place_of(liaison, edit tx, area_id)
   local_time.check_has_begun("since", details.since)
+  if details.address.is_blank() {
+    fail error.bad_request("An address needs a letter or a digit.", code: "blank_address")
+  }
+
   area_id
 }
 
@@ -74,7 +78,9 @@ fn update(liaison: Liaison, edit tx: Tx, id: Uuid, new: Details) {
   area_id = checked_area(liaison, edit tx, new)
 
   // The unique index would refuse this too, but Postgres would put the address in its log.
-  same = households.where("area_id = {area_id} and lower(address) = lower({new.address})")
+  same = households.where(
+    "area_id = {area_id} and md5(address_key(address)) = md5(address_key({new.address}))"
+  )
   if tx.one<Uuid>("select id from {same} where id <> {id}") is not none { fail address_taken() }
 
   tx.must_change("""

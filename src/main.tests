@@ -6,6 +6,7 @@ import keys { FakeKeys }
 import random
 import sql
 import tasks
+import unicode
 import server/access_test { Customer }
 import server/db { Schema }
 import server/scenarios { Reply, TestClient, anonymous, as_user, checkpoint, wait }
@@ -105,11 +106,21 @@ test "a household that would be counted wrongly is refused" {
   with_server(() => {
     lia = add_account("Lia", :liaison)
     road = add_area(lia, "Road")
-    _ = add_household(lia, "1 Pit Road", road)
+    for address in ["1 Pit Road", "\u{e9}cole"] { _ = add_household(lia, address, road) }
     path = "/households/{add_household(lia, "2 Pit Road", road)}"
 
     for (body, status) in [
       (household_json("1 PIT ROAD", road), 409),
+      (household_json("1 Pit Road ", road), 409),
+      (household_json("1  Pit Road", road), 409),
+      (household_json("\t1\u{a0}Pit\nRoad", road), 409),
+      (household_json("1, Pit Road.", road), 409),
+      (household_json("\u{ff11} Pit Ro\u{200b}ad", road), 409),
+      (household_json("E\u{301}COLE", road), 409),
+      (household_json("", road), 400),
+      (household_json(" ", road), 400),
+      (household_json(" ", none), 400),
+      (household_json("\u{3000}.\u{feff}\u{3164}", road), 400),
       (household_json("3 Pit Road", 99), 400),
       (household_json("3 Pit Road", road, since: "2027-03-02"), 400),
       (household_json("3 Pit Road", road, since: "0000-01-01"), 400),
@@ -118,6 +129,102 @@ test "a household that would be counted wrongly is refused" {
       expect lia.post("/households", body).status() == status
       expect lia.put(path, body).status() == status
     }
+  })
+}
+
+test "different homes are accepted, and each address is kept as it was typed" {
+  with_server(() => {
+    lia = add_account("Lia", :liaison)
+    addresses: List<Text> = [
+      " 12  Pit Road",
+      "1/2 Pit Road",
+      "1-2 Pit Road",
+      "1, 2 Pit Road",
+      "12a Pit Road",
+      "矿山路",
+      "\u{fdfa}".repeat(300),  // No character has a longer key.
+    ]
+
+    for area in [add_area(lia, "East"), add_area(lia, "West")] {
+      for address in addresses {
+        path = "/households/{add_household(lia, address, area)}"
+        expect lia.get(path).text_at("address") == address
+        expect lia.put(path, household_json(address.trim(), area)).status() == 204
+      }
+    }
+  })
+}
+
+// This takes them from Stet's Unicode tables, which the database's list shares nothing with.
+test "no kind of space or invisible character makes a new address" {
+  var spellings = List<Text>()
+  for code in 0..=0x10_ffff {
+    c = Char.of(u32(code)) else continue
+    if c.is_space() { spellings.push("{c}1{c}{c}Pit{c}Road{c}") }
+    if unicode.is_default_ignorable(c) { spellings.push("{c}1 {c} P{c}it Road") }
+  }
+
+  with_server(() => {
+    with db.Pool = db.new_pool(), Db = test_db.of_scene() {
+      expect db.all<Text>("select distinct address_key(unnest({spellings}::text[]))")
+        == ["1 pit road"]
+    }
+  })
+}
+
+// Starts the server on rows that the first release saved, which had 14 migrations.
+fn with_older_rows(inserts: [Sql], scene: fn()) {
+  test_db.run(main, database.Migrations.steps[..14], inserts: inserts, scene)
+}
+
+// Two households are required. Since 2026-Q4 the village (1) has had them, with one in its lane
+// (2).
+// A `do` block is one transaction, which lets the totals add up.
+const older_district: Sql = """
+  do $$ begin
+  update policy set required_households = 2;
+  insert into area (name, parent_id) values ('Village', null), ('Lane', 1);
+  insert into nesting values (1, 1, 0), (2, 2, 0), (2, 1, 1);
+  insert into household (address, area_id, since)
+    values ('Inn', 1, '2020-01-01'), ('1 Main St', 2, '2026-12-31');
+  insert into total values ('2026-10-01', 'rail', 1);
+  insert into retained (area_id, grain, first_day, cause) values (1, 'day', '2026-11-03', 'rail');
+  end $$
+  """
+
+test "an upgrade merges a home's entries, and widens the complaints that hid among them" {
+  miscounted: Sql = """
+    do $$ begin
+    insert into household (address, area_id, since)
+      select unnest(array['1 Main St ', '1  Main St', ' ', '  ']), 2, '2020-01-01';
+    insert into resident (household_id, name) select id, 'Someone' from household where area_id = 2;
+    insert into complaint (resident_id, household_id, area_id, day, time, cause)
+      select id, household_id, 2, '2026-01-01', '23:00', 'other' from resident;
+    insert into total
+      values ('2026-01-01', 'other', 5), ('2026-07-01', 'alarms', 1), ('2026-10-01', 'alarms', 1);
+    insert into retained (area_id, grain, first_day, cause)
+      values (2, 'quarter', '2026-07-01', 'alarms'), (2, 'month', '2026-12-01', 'alarms');
+    end $$
+    """
+
+  with_older_rows([older_district, miscounted], () => {
+    lane = admin().get("/households?area_id=2")
+    expect lane.int_at("items.size") == 1 and lane.text_at("items.0.since") == "2026-12-31"
+    expect admin().get("/households").int_at("items.size") == 4
+    for list in ["/residents", "/complaints"] {
+      expect admin().get(list).int_at("items.size") == 5
+      expect admin().get("{list}?household_id={lane.text_at("items.0.id")}").int_at("items.size")
+        == 3
+    }
+
+    expect retained_lines() == ["1 2026-Q4 alarms", "1 2026-Q4 rail", "null 2026-Q3 alarms"]
+  })
+}
+
+test "an upgrade widens nothing if each home was entered once" {
+  with_older_rows([older_district], () => {
+    expect admin().get("/households").int_at("items.size") == 2
+    expect retained_lines() == ["1 2026-11-03 rail"]
   })
 }
 
@@ -501,6 +608,8 @@ test "the database refuses to lose a count or to name a thin area" {
         "update household set area_id = null where area_id = {village}",
         "update household set since = '2027-04-01'",
         "update policy set required_households = 4",
+        "insert into household values (default, 'Hilltop  Farm', {track}, '2020-01-01')",
+        "update household set address = ' ' where area_id = {track}",
       ]
 
       for slip in slips {

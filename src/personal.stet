@@ -2,9 +2,17 @@
 // log, error or other table can keep a copy that erasure would miss.
 import format { Confidential }
 import sql { Row }
+import unicode
 
 pub type Address { text: Text } where 1 <= text.char_count() <= 300
 pub Address is Confidential, Row
+
+// This isn't part of the type, since the blank addresses that were once accepted are still read.
+pub fn Address.is_blank(self) -> Bool {
+  not @text.chars.any(c => {
+    (unicode.is_letter(c) or unicode.is_digit(c)) and not unicode.is_default_ignorable(c)
+  })
+}
 
 pub type Name { text: Text } where 1 <= text.char_count() <= 200
 pub Name is Confidential, Row
