@@ -230,5 +230,72 @@ pub Migrations is db.Schema {
           check (area_id is null or address_key(address) <> '')
         """,
     ).ignorable(),
+    // The database notes for itself whose households an erasure touches. The note is a setting that
+    // ends with the transaction, so it's never stored.
+    db.step(
+      "note_own_households",
+      """
+        create function note_own_household() returns trigger language plpgsql as $$
+        declare own text := coalesce(current_setting('erasure.own_households', true), '');
+        begin
+          if strpos(own, old.household_id::text) = 0 then
+            perform set_config('erasure.own_households', own || ' ' || old.household_id, true);
+          end if;
+          return null;
+        end $$;
+        create trigger note_own_household after delete on resident
+          for each row execute function note_own_household();
+        create trigger note_own_household after delete on complaint
+          for each row execute function note_own_household()
+        """,
+    ).ignorable(),
+    // This is a plain trigger, since db_rules can't read a setting. It fails with their code, so a
+    // slip is a 500 and not a 400. Rows in a run with the same description are counted only once.
+    db.step(
+      "kept_time_is_shared",
+      """
+        create function kept_time_is_shared() returns trigger language plpgsql as $$
+        declare
+          own text := coalesce(current_setting('erasure.own_households', true), '');
+          description text := row(new.area_id, new.grain, new.first_day)::text;
+          day_after date := new.first_day + ('1 ' || new.grain)::interval;
+        begin
+          if description = current_setting('erasure.last_shared', true) then return null; end if;
+          if (select required_households from policy) <= (
+            select count(distinct household_id) from complaint
+            where day >= new.first_day and day < day_after and strpos(own, household_id::text) = 0
+              and (new.area_id is null
+                or area_id in (select area_id from nesting where outer_id = new.area_id)))
+          then
+            perform set_config('erasure.last_shared', description, true);
+            return null;
+          end if;
+          raise 'kept_time_is_shared' using errcode = '23R01', constraint = 'kept_time_is_shared';
+        end $$;
+        create constraint trigger kept_time_is_shared after insert on retained
+          deferrable initially deferred for each row when (new.grain <> 'quarter')
+          execute function kept_time_is_shared()
+        """,
+    ).ignorable(),
+    // That can't be counted again later, so these two keep what was counted from going stale.
+    db_rules.on_update(
+      "retained_only_widens",
+      "retained",
+      """
+        new.id = old.id and new.cause = old.cause
+        and (new.grain in (old.grain, 'quarter') or old.grain = 'day')
+        and new.first_day = date_trunc(new.grain, old.first_day::timestamp)
+        and (new.area_id is null
+          or exists (select 1 from nesting where area_id = old.area_id and outer_id = new.area_id))
+        """,
+    ).ignorable(),
+    db_rules.on_update(
+      "higher_number_widens_times",
+      "policy",
+      """
+        new.required_households <= old.required_households
+        or not exists (select 1 from retained where grain <> 'quarter')
+        """,
+    ).ignorable(),
   ]
 }

@@ -624,6 +624,97 @@ test "the database refuses to lose a count or to name a thin area" {
   })
 }
 
+// ## Slips that the database refuses
+
+// Sends the statements as one transaction, as a later route with a slip in it might.
+fn commit(statements: [Sql]) {
+  with db.Pool = db.new_pool(), Db = test_db.of_scene() {
+    db.transaction(tx => {
+      for statement in statements { tx.execute(db.unchecked(statement)) }
+    })
+  }
+}
+
+// It names the rule, so that a typing mistake or another rule can't pass for it.
+fn expect_refused_by(rule: Str, statements: [Sql]) {
+  commit(statements) catch error.Error(refusal) {
+    expect "{refusal.detail()}".contains(rule)
+    return
+  }
+
+  panic("it was committed")
+}
+
+// Erases someone who has one complaint, and keeps whatever it's told to of that.
+fn erasure_keeping(resident_id: Str, area_id: Int?, grain: Str) -> List<Sql> {
+  [
+    """
+      insert into retained (area_id, grain, first_day, cause)
+      select {area_id}, {grain}, date_trunc({grain}, day::timestamp), cause
+      from complaint where resident_id::text = {resident_id}
+      """,
+    "delete from complaint where resident_id::text = {resident_id}",
+    "delete from resident where id::text = {resident_id}",
+  ]
+}
+
+type NoCover = same_neighbor | housemate | old_housemate | new_housemate | outsider | other_months
+
+test "the database refuses a day or a month that too few other households share" {
+  with_server(() => {
+    Village { lia, ann, bo, others, village, .. } = set_up_village()
+    for resident in [ann, others[0]] { _ = complain(lia, resident, "2027-02-01") }
+
+    // One more household is needed, and none of these will do.
+    second = each(NoCover.all)
+    _ = match second {
+      :same_neighbor => complain(lia, others[0], "2027-02-01")
+      :housemate | :old_housemate => complain(lia, bo, "2027-02-01")
+      :new_housemate => complain(lia, others[1], "2027-02-01")
+      :outsider => {
+        complain(lia, add_resident(lia, "Eve", add_household(lia, "Mill", 1)), "2027-02-01")
+      }
+      :other_months => {
+        _ = complain(lia, others[1], "2027-01-31")
+        complain(lia, others[1], "2027-03-01")
+      }
+    }
+
+    if second is :old_housemate | :new_housemate {
+      cottage = lia.get("/residents/{others[1]}").text_at("household_id")
+      expect lia.put("/residents/{ann}", resident_json("Annabel", cottage)).status() == 204
+    }
+
+    for grain in ["day", "month"] {
+      expect_refused_by("kept_time_is_shared", erasure_keeping(ann, village, grain))
+    }
+
+    _ = complain(lia, add_resident(lia, "Fay", add_household(lia, "Inn", village)), "2027-02-02")
+    expect_refused_by("kept_time_is_shared", erasure_keeping(ann, village, "day"))
+    commit(erasure_keeping(ann, village, "month"))
+    expect retained_lines() == ["{village} 2027-02 blasting"]
+  })
+}
+
+test "the database lets a retained complaint widen, and never narrow or shift" {
+  with_server(() => {
+    Village { lia, ann, others, village, .. } = set_up_village()
+    for resident in [ann] + others { _ = complain(lia, resident, "2027-01-01") }
+    expect erase(lia, ann) == 204
+    expect_refused_by("retained_only_widens", ["update retained set first_day = '2027-01-02'"])
+
+    commit(["update retained set grain = 'month', area_id = 1"])
+    expect_refused_by("retained_only_widens", ["update retained set grain = 'day'"])
+    expect_refused_by("retained_only_widens", ["update retained set area_id = {village}"])
+    expect_refused_by("higher_number_widens_times", ["update policy set required_households = 3"])
+
+    commit(["update retained set grain = 'quarter', area_id = null"])
+    expect_refused_by("retained_only_widens", ["update retained set grain = 'month'"])
+    expect_refused_by("retained_only_widens", ["update retained set area_id = 1"])
+    commit(["update policy set required_households = 3"])
+  })
+}
+
 // ## Races and failures
 
 test "a complaint that races its author's erasure is either refused or retained" {

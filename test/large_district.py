@@ -9,6 +9,7 @@ import os
 import subprocess
 import time
 import urllib.request
+from collections import Counter
 
 TOKEN = "a-token-only-for-this-script"
 
@@ -36,6 +37,15 @@ insert into retained (area_id, grain, first_day, cause)
   from generate_series(0, 9999) n;
 update total set complaints = complaints + 500 where cause = 'rail' and quarter < '2020-01-01';
 analyze;
+"""
+
+DAILY_COMPLAINANT = """
+insert into household values (md5('daily')::uuid, 'Far away', null, '2000-01-01');
+insert into resident (id, household_id, name) values (md5('daily')::uuid, md5('daily')::uuid, 'Daily');
+insert into complaint (resident_id, household_id, day, time, cause)
+  select md5('daily')::uuid, md5('daily')::uuid, date '2015-01-01' + n, '23:00', 'alarms'
+  from generate_series(0, 3652) n;
+insert into total select quarter, cause, count(*) from complaint where cause = 'alarms' group by 1, 2;
 """
 
 
@@ -84,6 +94,16 @@ def check():
     call("PUT", "/policy", {"required_households": 10_000})
     assert sql("select count(*) from retained where area_id is null") == "30009"
     assert call("GET", "/reports/quarterly") == report
+
+    # The database counts who shares each day and month that's kept. From outside every area, a
+    # daily complainant shares them with the whole district, which is the most there is to count.
+    sql(DAILY_COMPLAINANT)
+    call("PUT", "/policy", {"required_households": 22})
+    call("DELETE", f"/residents/{call('GET', '/residents?name=Daily')['items'][0]['id']}")
+    kept = sql("select grain, count(*) from retained where cause = 'alarms' group by 1 order by 1")
+    others_by_day = Counter(n % 3653 for n in range(20_001, 100_001) if n % 9999 != 0)
+    shared = sum(others >= 22 for others in others_by_day.values())
+    assert kept.split() == [f"day|{shared}", f"month|{3653 - shared}"], kept
 
 
 server = subprocess.Popen(
