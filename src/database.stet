@@ -297,5 +297,64 @@ pub Migrations is db.Schema {
         or not exists (select 1 from retained where grain <> 'quarter')
         """,
     ).ignorable(),
+    // A retained complaint has nowhere to keep more, even in a column that's added later. Its cause
+    // has to be a total's, so that can't carry words either.
+    db.step(
+      "retained_has_nothing_more",
+      """
+        alter table retained add constraint retained_has_nothing_more check (
+          jsonb_strip_nulls(to_jsonb(retained))
+            - array['id', 'area_id', 'grain', 'first_day', 'quarter', 'cause'] = '\{}')
+        """,
+    ).ignorable(),
+    db.step(
+      "cause_is_listed",
+      """
+        alter table total add constraint cause_is_listed check (cause in ('alarms', 'blasting',
+          'conveyors', 'crushing', 'digging', 'drilling', 'haulage', 'other', 'rail', 'unknown'))
+        """,
+    ).ignorable(),
+    // Foreign keys take a resident's records with them, as long as none is handed to someone else.
+    db_rules.on_update("complaint_is_final", "complaint", "false").ignorable(),
+    db_rules.on_update("callback_is_final", "callback", "false").ignorable(),
+    db_rules.on_update("reading_is_final", "reading", "false").ignorable(),
+    // The rules on deleting personal records are plain triggers. For a rule that looks up a row by
+    // its id, db_rules keeps a counter in st_rule_turns, which would outlast the erasure.
+    db.step(
+      "address_goes_with_last_resident",
+      """
+        create function refuse_lone_address() returns trigger language plpgsql as $$
+        begin
+          if exists (select 1 from household where id = old.household_id)
+            and not exists (select 1 from resident where household_id = old.household_id)
+            and not exists (select 1 from complaint where household_id = old.household_id)
+          then raise using message = tg_name, errcode = '23R01', constraint = tg_name;
+          end if;
+          return null;
+        end $$;
+        create constraint trigger address_goes_with_last_resident after delete on resident
+          deferrable initially deferred for each row execute function refuse_lone_address()
+        """,
+    ).ignorable(),
+    db.step(
+      "records_go_only_by_erasure",
+      """
+        create function refuse_if_parent_stays() returns trigger language plpgsql as $$
+        begin
+          if tg_table_name = 'complaint' then perform from resident where id = old.resident_id;
+          else perform from complaint where id = old.complaint_id;
+          end if;
+          if found then raise using message = tg_name, errcode = '23R01', constraint = tg_name;
+          end if;
+          return null;
+        end $$;
+        create constraint trigger complaint_stays_with_author after delete on complaint
+          deferrable initially deferred for each row execute function refuse_if_parent_stays();
+        create constraint trigger callback_stays_with_complaint after delete on callback
+          deferrable initially deferred for each row execute function refuse_if_parent_stays();
+        create constraint trigger reading_stays_with_complaint after delete on reading
+          deferrable initially deferred for each row execute function refuse_if_parent_stays()
+        """,
+    ).ignorable(),
   ]
 }

@@ -715,6 +715,51 @@ test "the database lets a retained complaint widen, and never narrow or shift" {
   })
 }
 
+test "the database refuses an erasure that keeps too much, or takes a housemate's records" {
+  with_server(() => {
+    Village { lia, ann, bo, others, track, village, .. } = set_up_village()
+    _ = complain_in_full(lia, ann, "Annabel")
+    his = lia.get(complain_in_full(lia, bo, "Boris")[1]).text_at("id")
+    erasure = erasure_keeping(ann, village, "quarter")
+
+    slips: List<(Text, Sql)> = [
+      ("complaint_is_final", "update complaint set resident_id = {bo}::text::uuid"),
+      ("callback_is_final", "update callback set complaint_id = {his}::text::uuid"),
+      ("reading_is_final", "update reading set complaint_id = {his}::text::uuid"),
+      ("callback_stays_with_complaint", "delete from callback"),
+      ("reading_stays_with_complaint", "delete from reading"),
+      ("cause_is_listed", "insert into total values ('2027-01-01', 'Annabel', 1)"),
+      ("retained_has_nothing_more", "alter table retained add column time time default '23:59'"),
+    ]
+
+    for (rule, slip) in slips { expect_refused_by(rule, [copy slip] + erasure) }
+    expect_refused_by("complaint_stays_with_author", erasure_keeping(bo, none, "quarter")[..2])
+    expect_refused_by("complaint_resident_id_fkey", erasure[2..])
+    expect_refused_by("total_adds_up", erasure[1..])
+    expect_refused_by("named_area_is_populous", erasure_keeping(ann, track, "quarter"))
+    expect_refused_by(
+      "address_goes_with_last_resident",
+      erasure_keeping(others[0], none, "quarter"),
+    )
+
+    lowered: List<Sql> = ["update total set complaints = 1"]
+    expect_refused_by("total_never_falls", lowered + erasure[1..])
+
+    commit(erasure)
+    expect retained_lines() == ["{village} 2027-Q1 blasting"]
+  })
+}
+
+test "the database's list has every cause" {
+  with_server(() => {
+    lia = add_account("Lia", :liaison)
+    ann = add_resident(lia, "Annabel", add_household(lia, "Farm", none))
+    for cause in Cause.all { _ = complain(lia, ann, "2027-02-03", cause) }
+    expect erase(lia, ann) == 204
+    expect retained_lines() == Cause.all.map(cause => "null 2027-Q1 {cause.name}").sorted()
+  })
+}
+
 // ## Races and failures
 
 test "a complaint that races its author's erasure is either refused or retained" {
