@@ -12,3 +12,7 @@ limits src/main.stet
   // An auditor reaches only the reports, and only logging a complaint changes those.
   only src/reports may use http.SignedIn.admit, src/access.totals_to_add_to
   only src/complaints may use src/reports.count_complaint
+
+  // Erasure can't read a callback or a reading, so it can't keep anything of one.
+  only src/follow_ups may use src/access.callbacks, src/access.readings
+  only src/erasure, src/retained may use src/access.retained

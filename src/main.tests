@@ -524,6 +524,66 @@ test "nothing of an erased resident remains, and their housemate keeps everythin
   })
 }
 
+// Returns a line for each row of each table. It leaves out a retained complaint's random id, and
+// how often db_rules has checked an area or a total.
+fn every_row() -> List<Text> {
+  rows = test_db.rows("""
+    select tablename || ' ' || unnest(xpath('//line/text()', query_to_xml(
+      format('select to_jsonb(t) - %L as line from %I t',
+        case tablename when 'retained' then 'id' when 'st_rule_turns' then 'turns' else '' end,
+        tablename),
+      false, false, '')))::text
+    from pg_tables where schemaname = 'public'
+    """)
+
+  rows.map(columns => columns[0] else panic("every row has a line")).sorted()
+}
+
+// This doesn't search for traces, so it finds one in any form, and in any table or column.
+test "once a resident is erased, all that they've added to the database is a blurred complaint" {
+  with_server(() => {
+    Village { lia, farm, bo, others, track, village, .. } = set_up_village()
+    _ = lia.post("/equipment", `{"name":"Dragline 2"}`)
+    his = complain(lia, bo, "2027-02-03")
+    _ = (call_back(lia, his, "Still loud"), measure(lia, his, "On the porch"))
+    for other in others { _ = complain(lia, other, "2027-02-03") }
+    (before, since) = (every_row(), checkpoint())
+
+    // Evelyn complains from a house of her own, and then moves in with Boris.
+    keyed = ["a", "b", "c", "d", "e", "f"].map(key => lia.with_header("idempotency-key", key))
+    house = add_household(keyed[0], "Quarry Lodge", track)
+    eve = add_resident(keyed[1], "Evelyn", house)
+    body = complaint_json(eve, "2027-02-17", notes: "Evelyn couldn't sleep")
+    hers = keyed[2].post("/complaints", body.replace(`"notes"`, `"equipment_id":1,"notes"`))
+      .text_at("id")
+    expect call_back(keyed[3], hers, "Evelyn is still upset").status() == 201
+    expect measure(keyed[4], hers, "At Evelyn's gate", decibels: 163.7).status() == 201
+    expect keyed[5].put("/residents/{eve}", resident_json("Evelyn", farm)).status() == 204
+    expect lia.get("/residents?name=Evelyn").int_at("items.size") == 1
+    expect erase(lia, eve) == 204
+
+    traces: List<Text> = ["Evelyn", "Quarry Lodge", "2027-02-17", house, eve, hers]
+    for trace in traces {
+      expect not whole_database().contains(trace)
+      expect since.places_reached(trace) == [:peer("sql")]
+    }
+
+    for trace in ["23:59", "163.7"] { expect since.places_reached(trace) == [:peer("sql")] }
+
+    // The idempotency keys last a day, with nothing of their requests or replies.
+    expect test_db.rows(
+      "select 1 from acted_once where sum = '' and num_nonnulls(body, response) = 0"
+    ).size == 6
+    wait(26h)
+
+    blurred = `retained {"cause": "blasting", "grain": "month", "area_id": `
+      + "{village}"
+      + `, "quarter": "2027-01-01", "first_day": "2027-02-01"}`
+    counted = before.map(row => row.replace(`"complaints": 3`, `"complaints": 4`))
+    expect every_row() == (counted + [blurred]).sorted()
+  })
+}
+
 test "neither of the households of a resident who moved counts as another" {
   with_server(() => {
     Village { lia, ann, others, farm, .. } = set_up_village()
