@@ -356,5 +356,11 @@ pub Migrations is db.Schema {
           deferrable initially deferred for each row execute function refuse_if_parent_stays()
         """,
     ).ignorable(),
+    // With total_adds_up, this leaves one set of totals for any complaints' quarters and causes.
+    // Otherwise a row that counts nothing could carry a day to an auditor.
+    db.step(
+      "total_counts_something",
+      "alter table total add constraint total_counts_something check (complaints > 0)",
+    ).ignorable(),
   ]
 }

@@ -11,6 +11,7 @@ import server/access_test { Customer }
 import server/db { Schema }
 import server/scenarios { Reply, TestClient, anonymous, as_user, checkpoint, wait }
 import server/test_db
+import server/two_worlds
 import ./causes { Cause }
 import ./model { House, Model, Named }
 
@@ -789,6 +790,7 @@ test "the database refuses an erasure that keeps too much, or takes a housemate'
       ("callback_stays_with_complaint", "delete from callback"),
       ("reading_stays_with_complaint", "delete from reading"),
       ("cause_is_listed", "insert into total values ('2027-01-01', 'Annabel', 1)"),
+      ("total_counts_something", "insert into total values ('2027-02-03', 'rail', 0)"),
       ("retained_has_nothing_more", "alter table retained add column time time default '23:59'"),
     ]
 
@@ -953,6 +955,7 @@ fn Twins.take_step(edit self, edit rng: random.Rng) {
 fn Twins.compare(edit self) {
   @model.settle()
   expect retained_lines() == @model.retained_lines()
+  expect report() == @model.report()
   expect @lia.get("/households").int_at("items.size")
     == @model.houses.count(each => not each.is_gone)
   expect @lia.get("/complaints").int_at("items.size") == @model.named.size
@@ -1011,4 +1014,35 @@ fn set_up_staff(name: Str) -> Customer {
 test "an auditor may use only the reports, and a liaison can't do an admin's work" {
   set_time_limit(5m)
   access_test.run(with_server, set_up_staff, [:shared("/*")])
+}
+
+// ## What an auditor can tell
+
+// An auditor calls every route in two districts, and has to be sent the same bytes in both. One
+// complaint differs between them in all but its quarter and its cause.
+test "an auditor can't tell who complained, from where, on which day, or who was erased" {
+  set_time_limit(5m)
+  erases = each(false, true)
+  two_worlds.run(with_server, worlds => {
+    Village { lia, farm, ann, others, .. } = set_up_village()
+    aud = add_account("Aud", :auditor)
+    _ = lia.post("/equipment", `{"name":"Dragline 2"}`)
+    _ = add_household(lia, "Inn", none)  // so that there's one that can be deleted
+    for cause in [Cause.blasting, :rail] { _ = complain(lia, ann, "2026-11-15", cause) }
+
+    _ = worlds.secretly_either(
+      owner: lia,
+      outsiders: [aud],
+      () => lia.post("/complaints", complaint_json(ann, "2026-10-01")),
+      () => {
+        if erases { expect erase(lia, ann) == 204 }
+        body = complaint_json(others[0], "2026-12-31", notes: "Dreadful")
+        lia.post("/complaints", body.replace(`"23:59"`, `"06:00","equipment_id":1`))
+      },
+    )
+
+    expect aud.get("/reports/quarterly").int_at("quarters.0.total") == 3
+    expect aud.delete("/households/{farm}").status() == 403
+    worlds.also_get(["/reports/quarterly?year=2026", "/reports/quarterly?year=2027"])
+  })
 }

@@ -1,5 +1,6 @@
 // A slow, plain district, written from the rules in README.md. It shares no code with the server,
 // and its dates are just text.
+import json
 
 // Area 1 is a valley, with a village (2) and a track (4). The village has a lane (3). Area 5 is
 // on its own.
@@ -95,4 +96,25 @@ pub fn Model.settle(edit self) {
 
 pub fn Model.retained_lines(self) -> List<Text> {
   @kept.map(kept => "{kept.area.map(id => "{id}") else "null"} {kept.period} {kept.cause}").sorted()
+}
+
+// It's made from each complaint's quarter and cause alone.
+pub fn Model.report(self) -> Text {
+  counted = @named.map(named => (quarter_of(named.day), copy named.cause))
+    + @kept.map(kept => (copy kept.quarter, copy kept.cause))
+
+  var quarters = Map<Text, Map<Text, Int>>()
+  for (quarter, cause) in counted.sorted() {
+    quarters.get_or_insert(quarter, Map()).increment(cause)
+  }
+
+  lines = quarters.map((quarter, causes) => {
+    json.object()
+      .put("quarter", quarter)
+      .put("total", causes.values().sum())
+      .put("by_cause", causes)
+      .finish()
+  })
+
+  "[{lines.join(",")}]"
 }

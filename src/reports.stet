@@ -4,6 +4,7 @@ import sql { Row }
 import time { Date, Year }
 import server/db { Tx }
 import server/http
+import server/tables
 import server/verbs { Verbs }
 import ./access { Auditor, Liaison }
 import ./causes { Cause }
@@ -31,6 +32,10 @@ data QuarterReport is Json { quarter: Text, total: Int, by_cause: Map<Text, Int>
 data Report is Json { quarters: List<QuarterReport> }
 
 fn quarterly(auditor: Auditor, filter: Filter) -> Report {
+  // The totals are the only table that it can reach.
+  claim never uses tables.Shared.rows except [access.totals]
+  claim never uses tables.Shared.whole except [access.totals]
+
   var rows = access.totals(auditor)
   if filter.year is some(year) { rows = rows.where("extract(year from quarter) = {year}") }
   totals = db.all<Total>("select * from {rows} order by quarter, cause")
