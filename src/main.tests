@@ -133,6 +133,19 @@ test "a household that would be counted wrongly is refused" {
   })
 }
 
+test "a home that three people enter at once is added once" {
+  with_server(() => {
+    road = add_area(admin(), "Road")
+    bodies = ["1 Main St", "1 Main St ", "1  Main St"].map(address => household_json(address, road))
+    statuses = simulate(only: [], () => tasks.map_index(3, i => {
+      admin().post("/households", bodies[i]).status()
+    }))
+
+    expect statuses.sorted() == [201, 409, 409]
+    expect admin().get("/households").int_at("items.size") == 1
+  })
+}
+
 test "different homes are accepted, and each address is kept as it was typed" {
   with_server(() => {
     lia = add_account("Lia", :liaison)
