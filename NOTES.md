@@ -4,14 +4,16 @@
 - **Who "shares a description"?** The spec says that of both place and time, but ties an area only to who lives there. So the area widens until enough other households *live* in it, and the time widens until enough other households *complained* from that area during it. The time stops at the quarter, whoever complained, since the totals need that.
 - **What is the required number?** The spec gives none. It starts at 5, and an admin can change it.
 - **Should widening also withstand elimination?** The spec stops at the first area that's populous enough. But if a village has one busy road and one lone farm, someone who knows the rule can tell that a complaint naming the whole village came from the farm. Preventing that would cost the busy road its name too, so it isn't done. Only liaisons and admins see retained complaints, and areas are best drawn so that no lone home is left over.
+- **Should an auditor see a quarter before it ends?** They do, so one who asks every day learns when each complaint was logged, which is often the day that it was about. The spec doesn't say to hold counts back.
+- **When are two addresses one home?** Only differences in typing are caught (below). "1 Main St" and "1 Main Street" still count as two, and so does one address that's entered under two areas, since two villages may each have a Main St. A register of official addresses would settle it.
 
 ## Rules that must always hold
 1. Erasing someone never changes a quarter's count of complaints, in total or for any cause.
-2. An erased resident's complaint names an area only while the required number of households live there. Otherwise it has no location.
+2. An erased resident's complaint names an area only while the required number of households live there. Otherwise it has no location. A home counts once, however its address is spaced or capitalized, and a blank address doesn't count.
 3. An erased resident's complaint keeps its day or its month only if enough other households complained then too. Their own household never counts as one of the others.
-4. Nothing that an erased resident said remains: no name, contact, free text, callback or sound reading.
+4. Nothing that an erased resident said remains: no name, contact, free text, callback, sound reading, time of day or machine.
 5. Housemates keep all of their own records.
-6. An auditor sees counts, and nothing about a person, a household or a place.
+6. An auditor sees counts, and nothing about a person, a household or a place. The report depends only on each complaint's quarter and cause.
 
 ## Other rules
 - Days and times are the district's local ones, with no zone, and quarters are calendar quarters. A day that hasn't begun anywhere on Earth is refused.
@@ -21,8 +23,10 @@
 - A household counts toward its area with or without named residents. If erasure removes one where people still live, the liaison can enter it again.
 - A resident's own households are their present one, and any that they've complained from.
 - When a retained complaint is looked at again, every household in its area counts, since its author's is no longer known. For the same reason, a retained complaint doesn't count toward sharing another's day or month.
+- A retained day or month stays when the neighbors who shared it are erased later, since they did complain then.
 - Raising the required number widens every retained day and month to its quarter.
-- Two households in one area can't have the same address, whatever its capitals. One that a resident or a complaint refers to can't be deleted.
+- Two households in one area can't have the same address, whatever its capitals, Unicode form or invisible characters, or the spaces, commas and full stops around its words. An address needs a letter or a digit, and is kept as it was typed.
+- A household that a resident or a complaint refers to can't be deleted.
 - A write of personal data that's repeated under the same `Idempotency-Key` gets 409 `already_done`, since no reply is stored. A repeated erasure gets 404.
 - A report leaves out quarters and causes that have no complaints.
 - Areas nest at most 10 deep, a reading is 0 to 200 dB, and a page has at most 100 items. Notes have at most 10,000 characters, an address or a contact 300, a resident's name 200, and any other name 100.

@@ -8,7 +8,9 @@ Postgres 14 or later has to be installed. This builds the service, and serves it
     export ADMIN_TOKEN=$(openssl rand -hex 16)
     stet run
 
-`stet release` builds it into out/ for production, where DATABASE_URL names the database, HOST and PORT say where to listen, and HOSTS lists the names that it answers to.
+`stet release` builds it into out/ for production, where DATABASE_URL names the database, HOST and PORT say where to listen, and HOSTS lists the names that it answers to. Give the database the encoding UTF8 and a UTF-8 locale, since it's what compares addresses.
+
+The first release accepted "1 Main St" and "1  Main St" as two households. Starting on its database merges such entries into the one that arrived last, with their residents and complaints, and takes a household with a blank address out of its area. If it finds any, retained complaints widen to areas that still have enough households, and to their quarters. That can't be undone.
 
 In another shell with the same ADMIN_TOKEN, this logs a complaint and erases its author:
 
@@ -32,7 +34,7 @@ In another shell with the same ADMIN_TOKEN, this logs a complaint and erases its
 - **The time** becomes its day, or else its month, if that many other households complained from that area then. Otherwise it becomes its quarter.
 - **Later,** if households leave or more are required, retained complaints widen again. They never narrow.
 
-It can't reach backups, or what Postgres keeps in its write-ahead log and in rows that it hasn't yet vacuumed. The service keeps no list of who was erased, so after restoring a backup, repeat the erasures since.
+It can't reach backups, or what Postgres keeps in its write-ahead log and in rows that it hasn't yet vacuumed. The service keeps no list of who was erased, so after restoring a backup, repeat the erasures since. The server's log also shows when each route was called, and a write's `Idempotency-Key` records that for a day, though neither says whom it was about.
 
 ## Routes
 Send `Authorization: Bearer TOKEN`. An admin can use every route, and a liaison can also use an auditor's. A field with `?` is optional. A POST replies with the new `id`. A list has `items`, and while there are more, a `next` to pass as `after`.
@@ -58,18 +60,30 @@ A cause is `alarms`, `blasting`, `conveyors`, `crushing`, `digging`, `drilling`,
 ## How sure it is
 **Proved,** of the functions that decide what's kept (src/blur.stet, src/census.stet and src/periods.stet), for any households and complaints that they're given:
 - Each complaint yields one retained complaint, with the same cause and in the same quarter.
-- It names an area only if the required number of other households live there, and it has no location only if no area around it has that many.
-- It keeps its day or its month only if that many other households complained from that area then, or from anywhere if it has no location.
+- It names the smallest area around it where the required number of other households live, and has no location only if there's no such area.
+- It keeps its day if, and only if, that many other households complained that day from that area, or from anywhere if it has no location. Failing that, the same goes for its month. Otherwise it keeps its quarter.
+- A month or a quarter is kept in the same form, whichever of its days the complaint was on.
 
-Reading those households and complaints from the database, finding which households are the resident's own, and saving the result are only tested.
+The proofs stop at the SQL. Reading those households and complaints, putting the areas in order of size, finding which households are the resident's own, saving the result and widening it again later aren't proved. The database catches a slip there that names too small an area or time, as below. Only tests would catch one that widens too far, names a wrong area or time that's well shared, or counts the resident's own household toward an area.
 
-**Checked by the database at every commit:**
-- Each quarter's count for each cause equals the named complaints plus the retained ones, and never falls.
-- Each area that a retained complaint names has the required number of households.
+**Checked by the compiler:**
+- The report reaches no table but the totals, and only logging a complaint adds to those.
+- Erasure can't read a callback or a sound reading.
+
+**Checked by the database at every commit,** whichever route makes it (src/database.stet):
+- Each quarter's count for each cause equals the named complaints plus the retained ones, and never falls. The totals hold nothing else.
+- Each area that a retained complaint names has the required number of households. No household in an area has a blank address, or the same one as another that's entered there.
+- A complaint is retained with a day or a month only if the required number of households complained from its area then, not counting the erased resident's. After that it can only widen, and it has to if more households are required.
+- A retained complaint holds only an id, an area, a period and one of the listed causes.
+- A resident's complaints, callbacks and readings go when the resident does, and no sooner. None can be edited or handed to someone else.
+- An erased resident's present household goes too, unless someone else's records refer to it.
 
 **Only tested:**
-- Nothing of an erased resident is left in any table or in the log, and housemates' records are unchanged.
+- Nothing of an erased resident is copied elsewhere. Every row of every table is compared before they arrive and a day after they're erased, and the log is searched for what they said.
+- Erasure takes only the one resident, and their housemates' records are unchanged.
+- An auditor is sent the same bytes by every route, whoever complained, from wherever, on whichever day of the quarter, and whether or not anyone was erased. That leaves out how long a reply takes, and watching the counts rise (NOTES.md).
 - Each role is refused the routes above its own.
+- Which spellings count as the same address, and the merging of a first release's households.
 - An erasure is whole or not begun, through crashes, lost replies and races.
-- The server agrees with a plain model over random histories, including how far each complaint widens.
+- The server agrees with a plain model over random histories in which households come, move and go, including the report and how far each complaint widens.
 - With 10,000 households and 100,000 complaints, an ordinary erasure takes about half a second, and one of 20,000 complaints about five.
