@@ -598,6 +598,27 @@ test "once a resident is erased, all that they've added to the database is a blu
   })
 }
 
+// Postgres keeps samples of each column's values for its planner. It takes them by itself once some
+// fifty rows have changed, as `analyze` does here. This returns the columns whose samples match.
+fn sampled_with(pattern: Str) -> List<List<Text?>> {
+  test_db.rows("""
+    select tablename::text, attname::text from pg_stats
+    where schemaname = 'public' and concat(most_common_vals, histogram_bounds) ~* {pattern}
+    """)
+}
+
+test "nothing of an erased resident remains in the database's statistics" {
+  with_server(() => {
+    Village { lia, ann, bo, .. } = set_up_village()
+    _ = (complain_in_full(lia, ann, "Annabel"), complain_in_full(lia, bo, "Boris"))
+    commit(["analyze"])
+    expect not sampled_with("Track").is_empty()
+
+    for resident in [ann, bo] { expect erase(lia, resident) == 204 }
+    expect sampled_with("Annabel|Hilltop|2027-02-03|23:59|47[.]5|{ann}") == []
+  })
+}
+
 test "neither of the households of a resident who moved counts as another" {
   with_server(() => {
     Village { lia, ann, others, farm, .. } = set_up_village()
