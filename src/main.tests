@@ -619,6 +619,28 @@ test "nothing of an erased resident remains in the database's statistics" {
   })
 }
 
+// This reads the schema, so a table, a column or an index that's added later has to be listed here
+// or have its statistics turned off.
+test "Postgres may sample only what erasure and widening leave as it is" {
+  impersonal: List<Text> = ["account", "area", "equipment", "nesting", "policy", "total"]
+    + ["acted_once", "st_rule_turns", "st_step"]
+
+  with_server(() => {
+    sampled = test_db.rows("""
+      select relname || '.' || attname
+      from pg_class join pg_attribute on attrelid = pg_class.oid
+        left join pg_index on indexrelid = pg_class.oid
+      where relnamespace = 'public'::regnamespace and relname <> all({impersonal})
+        and (relkind in ('r', 'p', 'm') or indkey[attnum - 1] = 0)
+        and attnum > 0 and not attisdropped and attstattarget is distinct from 0
+      union all select stxname::text from pg_statistic_ext
+      """)
+
+    expect sampled.map(columns => columns[0] else panic("each has a name")).sorted()
+      == ["complaint.cause", "complaint.quarter", "retained.cause", "retained.quarter"]
+  })
+}
+
 test "neither of the households of a resident who moved counts as another" {
   with_server(() => {
     Village { lia, ann, others, farm, .. } = set_up_village()
