@@ -12,6 +12,10 @@ Postgres 14 or later has to be installed. This builds the service, and serves it
 
 The first release accepted "1 Main St" and "1  Main St" as two households. Starting on its database merges such entries into the one that arrived last, with their residents and complaints, and takes a household with a blank address out of its area. If it finds any, retained complaints widen to areas that still have enough households, and to their quarters. That can't be undone.
 
+Postgres is told to keep no statistics of personal columns, since those are samples of their values. An upgrade drops the samples that it already has of words, times of day and readings. Old samples of ids, areas, and the dates of households and complaints stay until a superuser runs this, once:
+
+    delete from pg_statistic where starelid = any ('{household,resident,complaint,callback,reading,retained}'::regclass[]);
+
 In another shell with the same ADMIN_TOKEN, this logs a complaint and erases its author:
 
     api() { path=$1; shift; curl -s "127.0.0.1:8080$path" -H "Authorization: Bearer $ADMIN_TOKEN" "$@"; echo; }
@@ -79,7 +83,7 @@ The proofs stop at the SQL. Reading those households and complaints, putting the
 - An erased resident's present household goes too, unless someone else's records refer to it.
 
 **Only tested:**
-- Nothing of an erased resident is copied elsewhere. Every row of every table is compared before they arrive and a day after they're erased, and the log is searched for what they said.
+- Nothing of an erased resident is copied elsewhere. Every row of every table is compared before they arrive and a day after they're erased, and the log and Postgres's statistics are searched for what they said.
 - Erasure takes only the one resident, and their housemates' records are unchanged.
 - An auditor is sent the same bytes by every route, whoever complained, from wherever, on whichever day of the quarter, and whether or not anyone was erased. That leaves out how long a reply takes, and watching the counts rise (NOTES.md).
 - Each role is refused the routes above its own.

@@ -362,5 +362,63 @@ pub Migrations is db.Schema {
       "total_counts_something",
       "alter table total add constraint total_counts_something check (complaints > 0)",
     ).ignorable(),
+    // Postgres samples each column's values into pg_statistic, where they'd outlast an erasure.
+    // These steps turn that off. Giving a column the type that it already has rewrites nothing, and
+    // is the only way that a table's owner can drop the samples that have been taken.
+    db.step(
+      "no_samples_of_household",
+      """
+        alter table household alter address type text,
+          alter id set statistics 0, alter address set statistics 0,
+          alter area_id set statistics 0, alter since set statistics 0;
+        alter index household_by_address alter 2 set statistics 0;
+        alter index household_by_key alter 2 set statistics 0
+        """,
+    ).ignorable(),
+    db.step(
+      "no_samples_of_resident",
+      """
+        alter table resident alter name type text, alter contact type text, alter notes type text,
+          alter id set statistics 0, alter household_id set statistics 0,
+          alter name set statistics 0, alter contact set statistics 0, alter notes set statistics 0
+        """,
+    ).ignorable(),
+    db.step(
+      "no_samples_of_complaint",
+      """
+        alter table complaint alter time type time, alter notes type text,
+          alter id set statistics 0, alter resident_id set statistics 0,
+          alter household_id set statistics 0, alter area_id set statistics 0,
+          alter day set statistics 0, alter time set statistics 0,
+          alter equipment_id set statistics 0, alter notes set statistics 0
+        """,
+    ).ignorable(),
+    db.step(
+      "no_samples_of_callback",
+      """
+        alter table callback alter day type date, alter time type time,
+          alter outcome type text, alter notes type text,
+          alter id set statistics 0, alter complaint_id set statistics 0,
+          alter day set statistics 0, alter time set statistics 0,
+          alter outcome set statistics 0, alter notes set statistics 0
+        """,
+    ).ignorable(),
+    db.step(
+      "no_samples_of_reading",
+      """
+        alter table reading alter day type date, alter time type time,
+          alter decibels type numeric(4, 1), alter notes type text,
+          alter id set statistics 0, alter complaint_id set statistics 0,
+          alter day set statistics 0, alter time set statistics 0,
+          alter decibels set statistics 0, alter notes set statistics 0
+        """,
+    ).ignorable(),
+    db.step(
+      "no_samples_of_retained",
+      """
+        alter table retained alter id set statistics 0, alter area_id set statistics 0,
+          alter grain set statistics 0, alter first_day set statistics 0
+        """,
+    ).ignorable(),
   ]
 }

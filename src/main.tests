@@ -619,6 +619,28 @@ test "nothing of an erased resident remains in the database's statistics" {
   })
 }
 
+test "an upgrade drops the samples that were taken of people's words, times and readings" {
+  annabel: Sql = """
+    do $$ begin
+    insert into household (address, since) values ('Annabel Lodge', '2020-01-01');
+    insert into resident (household_id, name, contact, notes)
+      select id, 'Annabel', 'Annabel', 'Annabel' from household;
+    insert into complaint (resident_id, household_id, day, time, cause, notes)
+      select id, household_id, '2026-01-01', '23:59', 'other', name from resident;
+    insert into total values ('2026-01-01', 'other', 3);
+    insert into callback (complaint_id, day, time, outcome, notes)
+      select id, '2026-02-03', time, 'spoke', notes from complaint;
+    insert into reading (complaint_id, day, time, decibels, notes)
+      select id, '2026-02-03', time, 47.5, notes from complaint;
+    end $$
+    """
+
+  with_older_rows([older_district, annabel, "analyze"], () => {
+    expect not sampled_with("Village").is_empty()
+    expect sampled_with("Annabel|23:59|2026-02-03|spoke|47[.]5") == []
+  })
+}
+
 // This reads the schema, so a table, a column or an index that's added later has to be listed here
 // or have its statistics turned off.
 test "Postgres may sample only what erasure and widening leave as it is" {
