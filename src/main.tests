@@ -133,6 +133,30 @@ test "a household that would be counted wrongly is refused" {
   })
 }
 
+test "a lone home that's typed again doesn't get its road named" {
+  (first, again) = each(
+    ("12a Pit Road", "12 a Pit Road"),
+    ("Hilltop Farm", "Hill Top Farm"),
+    ("1/2 Pit Road", "1 / 2 Pit Road"),
+    ("矿山路1号", "矿山路 1 号"),
+    ("Hauptstraße 1", "HAUPTSTRASSE 1"),
+    ("1 O'Brien Road", "1 O\u{2019}Brien Road"),
+    ("5-7 Pit Road", "5\u{2013}7 Pit Road"),
+  )
+
+  with_server(() => {
+    expect set_required(2) == 204
+    road = add_area(admin(), "Road")
+    _ = add_household(admin(), first, road)
+    status = admin().post("/households", household_json(again, road)).status()
+
+    ann = add_resident(admin(), "Annabel", add_household(admin(), "Lodge", road))
+    _ = complain(admin(), ann, "2027-02-03")
+    expect erase(admin(), ann) == 204
+    expect (status, retained_lines()) == (409, ["null 2027-Q1 blasting"])
+  })
+}
+
 test "a home that three people enter at once is added once" {
   with_server(() => {
     road = add_area(admin(), "Road")
@@ -232,6 +256,33 @@ test "an upgrade merges a home's entries, and widens the complaints that hid amo
     }
 
     expect retained_lines() == ["1 2026-Q4 alarms", "1 2026-Q4 rail", "null 2026-Q3 alarms"]
+  })
+}
+
+test "an upgrade stops counting respelled homes, and addresses that are only punctuation" {
+  miscounted: Sql = """
+    do $$ begin
+    insert into household (address, area_id, since)
+      select unnest(array['1Main St', '-', '???']), 2, '2020-01-01';
+    insert into resident (household_id, name) select id, 'Someone' from household where area_id = 2;
+    insert into complaint (resident_id, household_id, area_id, day, time, cause)
+      select id, household_id, 2, '2026-01-01', '23:00', 'other' from resident;
+    insert into total values ('2026-01-01', 'other', 4), ('2026-10-01', 'alarms', 1);
+    insert into retained (area_id, grain, first_day, cause)
+      values (2, 'month', '2026-12-01', 'alarms');
+    end $$
+    """
+
+  with_older_rows([older_district, miscounted], () => {
+    expect retained_lines() == ["1 2026-Q4 alarms", "1 2026-Q4 rail"]
+    lane = admin().get("/households?area_id=2")
+    expect lane.int_at("items.size") == 1 and lane.text_at("items.0.address") == "1 Main St"
+    expect admin().get("/households").int_at("items.size") == 4
+    for list in ["/residents", "/complaints"] {
+      expect admin().get(list).int_at("items.size") == 4
+      expect admin().get("{list}?household_id={lane.text_at("items.0.id")}").int_at("items.size")
+        == 2
+    }
   })
 }
 
