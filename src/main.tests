@@ -210,6 +210,60 @@ test "no kind of space or invisible character makes a new address" {
   })
 }
 
+// Returns the pairs of spellings that the database takes for two homes.
+fn told_apart(pairs: [(Text, Text)]) -> List<List<Text?>> {
+  test_db.rows("""
+    select a, b from unnest({pairs.map(pair => pair.0)}::text[], {pairs.map(pair => pair.1)}::text[])
+      as pair (a, b)
+    where address_key(a) <> address_key(b)
+    """)
+}
+
+test "a space makes a new address only if it splits a number" {
+  kinds: List<Text> = ["1", "2", "a", "\u{df}", "路", "/", "-", "#", "'"]
+  var same = List<(Text, Text)>(), different = List<(Text, Text)>()
+  for left in kinds {
+    for right in kinds {
+      pair = ("Lot {left}{right} Road", "Lot {left} {right} Road")
+      if "{left}{right}".parse_digits(10) is none { same.push(pair) } else { different.push(pair) }
+    }
+  }
+
+  with_server(() => {
+    expect told_apart(same) == []
+    expect told_apart(different).size == different.size
+  })
+}
+
+// The capitals are from Stet's Unicode tables, and the blocks are those of Latin, Greek, Cyrillic
+// and Armenian. Newer scripts depend on the age of the database's locale.
+test "no letter's capital or small form makes a new address" {
+  var pairs = List<(Text, Text)>()
+  for (first, last) in [(0x41, 0x58f), (0x1e00, 0x1fff)] {
+    for code in first..=last {
+      address = "1 {Char.of(u32(code)) else continue} Road"
+      pairs.push((copy address, unicode.upper(address)))
+      pairs.push((copy address, unicode.lower(address)))
+    }
+  }
+
+  with_server(() => { expect told_apart(pairs) == [] })
+}
+
+test "the database counts no address that the API calls blank" {
+  with_server(() => {
+    road = add_area(admin(), "Road")
+    for byte in u8(0x20)..0x7f {
+      address = "{Char(byte)}".repeat(2)
+      if byte.is_letter() or byte.is_digit() { continue }
+      expect admin().post("/households", household_json(address, road)).status() == 400
+      expect_refused_by("counted_home_has_address", [
+        "insert into household values (default, {address}, {road}, '2020-01-01')",
+      ])
+    }
+  })
+}
+
 // Starts the server on rows that the first release saved, which had 14 migrations.
 fn with_older_rows(inserts: [Sql], scene: fn()) {
   test_db.run(main, database.Migrations.steps[..14], inserts: inserts, scene)
