@@ -25,7 +25,7 @@
 - When a retained complaint is looked at again, every household in its area counts, since its author's is no longer known. For the same reason, a retained complaint doesn't count toward sharing another's day or month.
 - A retained day or month stays when the neighbors who shared it are erased later, since they did complain then.
 - Raising the required number widens every retained day and month to its quarter.
-- Two households in one area can't have the same address, whatever its capitals, Unicode form or invisible characters, or the spaces, commas and full stops around its words. An address needs a letter or a digit, and is kept as it was typed.
+- Two households in one area can't have the same address, whatever its capitals, Unicode form, invisible characters, or shape of apostrophe or dash. Spaces, commas and full stops matter only between two digits, so "12 a" is "12a", but "1, 2" isn't "12". An address needs a letter or a digit, and is kept as it was typed.
 - A household that a resident or a complaint refers to can't be deleted.
 - A write of personal data that's repeated under the same `Idempotency-Key` gets 409 `already_done`, since no reply is stored. A repeated erasure gets 404.
 - A report leaves out quarters and causes that have no complaints.

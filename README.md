@@ -10,7 +10,7 @@ Postgres 14 or later has to be installed. This builds the service, and serves it
 
 `stet release` builds it into out/ for production, where DATABASE_URL names the database, HOST and PORT say where to listen, and HOSTS lists the names that it answers to. Give the database the encoding UTF8 and a UTF-8 locale, since it's what compares addresses.
 
-The first release accepted "1 Main St" and "1  Main St" as two households. Starting on its database merges such entries into the one that arrived last, with their residents and complaints, and takes a household with a blank address out of its area. If it finds any, retained complaints widen to areas that still have enough households, and to their quarters. That can't be undone.
+Starting on an earlier release's database merges the households in an area that have the same address (NOTES.md) into the one that arrived last, with their residents and complaints. It also takes a household out of its area if its address is blank or only punctuation. If it finds any, retained complaints widen to areas that still have enough households, and to their quarters. That can't be undone, so first reword any two real homes that differ only by a space, such as "12 E Main St" and "12E Main St".
 
 Postgres is told to keep no statistics of personal columns, since those are samples of their values. An upgrade drops the samples that it already has of words, times of day and readings. Old samples of ids, areas, and the dates of households and complaints stay until a superuser runs this, once:
 
@@ -87,7 +87,7 @@ The proofs stop at the SQL. Reading those households and complaints, putting the
 - Erasure takes only the one resident, and their housemates' records are unchanged.
 - An auditor is sent the same bytes by every route, whoever complained, from wherever, on whichever day of the quarter, and whether or not anyone was erased. That leaves out how long a reply takes, and watching the counts rise (NOTES.md).
 - Each role is refused the routes above its own.
-- Which spellings count as the same address, and the merging of a first release's households.
+- Which spellings count as the same address, and the merging of an earlier release's households.
 - An erasure is whole or not begun, through crashes, lost replies and races.
 - The server agrees with a plain model over random histories in which households come, move and go, including the report and how far each complaint widens.
 - With 10,000 households and 100,000 complaints, an ordinary erasure takes about half a second, and one of 20,000 complaints about five.

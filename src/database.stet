@@ -420,5 +420,63 @@ pub Migrations is db.Schema {
           alter grain set statistics 0, alter first_day set statistics 0
         """,
     ).ignorable(),
+    // The key starts from the old one, which becomes address_words. It also evens out the capitals
+    // that a locale may not, such as SS for ß, and the shapes of an apostrophe and a dash. It keeps
+    // a space only between two digits. The repair is as in count_each_home_once.
+    db.step(
+      "count_respelled_homes_once",
+      """
+        lock table household, resident, complaint in access exclusive mode;
+        drop index household_by_key;
+        alter table household drop constraint counted_home_has_address;
+        alter function address_key rename to address_words;
+        create function address_key(address text) returns text immutable strict
+        return regexp_replace(
+          translate(
+            replace(replace(lower(upper(normalize(address_words(address), nfkd))),
+              U&'\\00df', 'ss'), U&'i\\0307', 'i'),
+            U&'\\a7cb\\a7dc' || U&'\\2018\\2019\\02bc' || U&'\\2010\\2012\\2013\\2014\\2212',
+            U&'\\0264\\019b' || repeat('''', 3) || repeat('-', 5)),
+          '(?<![0-9]) | (?![0-9])', '', 'g');
+
+        create table miscounted as
+          select id, kept_id, is_blank from (
+            select id, address_key(address) !~ '[^[:punct:]]' as is_blank, first_value(id) over (
+              partition by area_id, address_key(address) order by since desc, id) as kept_id
+            from household where area_id is not null) entry
+          where is_blank or id <> kept_id;
+
+        update household set area_id = null where id in (select id from miscounted where is_blank);
+        update resident set household_id = kept_id from miscounted
+          where miscounted.id = household_id and not is_blank;
+        alter table complaint disable trigger user;
+        update complaint set household_id = kept_id from miscounted
+          where miscounted.id = household_id and not is_blank;
+        alter table complaint enable trigger user;
+        delete from household where id in (select id from miscounted where not is_blank);
+
+        with arrival as (
+          select outer_id, date_trunc('quarter', since::timestamp) as quarter,
+            row_number() over (partition by outer_id order by since) as nth
+          from nesting join household using (area_id)),
+        populous as (select * from arrival where nth = (select required_households from policy))
+        update retained set area_id = (
+          select outer_id from nesting join populous using (outer_id)
+          where nesting.area_id = retained.area_id and populous.quarter <= retained.quarter
+          order by steps limit 1)
+        where area_id is not null and not exists (
+          select 1 from populous
+          where outer_id = retained.area_id and populous.quarter <= retained.quarter);
+        update retained set grain = 'quarter', first_day = quarter
+          where grain <> 'quarter' and exists (select 1 from miscounted);
+        drop table miscounted;
+
+        set constraints all immediate;
+        create unique index household_by_key on household (area_id, md5(address_key(address)));
+        alter index household_by_key alter 2 set statistics 0;
+        alter table household add constraint counted_home_has_address
+          check (area_id is null or address_key(address) ~ '[^[:punct:]]')
+        """,
+    ).ignorable(),
   ]
 }

@@ -205,7 +205,7 @@ test "no kind of space or invisible character makes a new address" {
   with_server(() => {
     with db.Pool = db.new_pool(), Db = test_db.of_scene() {
       expect db.all<Text>("select distinct address_key(unnest({spellings}::text[]))")
-        == ["1 pit road"]
+        == ["1pitroad"]
     }
   })
 }
