@@ -768,6 +768,28 @@ test "Postgres may sample only what erasure and widening leave as it is" {
   })
 }
 
+// Returns the retained complaints in the order that a dump or a plain `select` shows them.
+fn retained_as_stored() -> List<Text> {
+  test_db.rows(
+    "select concat_ws(' ', area_id, grain, first_day, cause) from retained order by ctid"
+  ).map(columns => columns[0] else panic("every row has a line"))
+}
+
+test "a month isn't stored between the two days that would give its own away" {
+  with_server(() => {
+    Village { lia, ann, others, village, .. } = set_up_village()
+    (first, last) = ("2027-02-03", "2027-02-05")
+    for resident in [ann] + others {
+      for day in [first, last] { _ = complain(lia, resident, day) }
+    }
+
+    _ = complain(lia, ann, "2027-02-04")
+    expect erase(lia, ann) == 204
+    expect retained_as_stored().size == 3
+    expect retained_as_stored()[1] != "{village} month 2027-02-01 blasting"
+  })
+}
+
 test "neither of the households of a resident who moved counts as another" {
   with_server(() => {
     Village { lia, ann, others, farm, .. } = set_up_village()
