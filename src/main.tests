@@ -790,6 +790,37 @@ test "a month isn't stored between the two days that would give its own away" {
   })
 }
 
+// Two housemates complain alike in all that's kept, but on hidden days and in an order of their
+// own.
+test "two erasures that keep the same complaints store them in the same order" {
+  var rng = random.new(each(0..4))
+  with_server(() => {
+    Village { lia, ann, bo, others, .. } = set_up_village()
+    for other in others { _ = complain(lia, other, "2026-11-15") }
+
+    for resident in [ann, bo] {
+      var complaints = List<(Text, Cause)>()
+      for cause in [Cause.alarms, :blasting, :rail] {
+        for day in [
+          "2026-11-15",
+          "2026-11-{["01", "14", "16", "30"][rng.below(4)]}",
+          "2026-{["10", "12"][rng.below(2)]}-{10 + rng.below(3)}",
+          "2027-0{1 + rng.below(2)}-{10 + rng.below(3)}",
+        ] {
+          complaints.push((copy day, cause))
+        }
+      }
+
+      rng.shuffle(edit complaints)
+      for (day, cause) in complaints { _ = complain(lia, resident, day, cause) }
+    }
+
+    for resident in [ann, bo] { expect erase(lia, resident) == 204 }
+    stored = retained_as_stored()
+    expect stored.size == 24 and stored[..12] == stored[12..]
+  })
+}
+
 test "neither of the households of a resident who moved counts as another" {
   with_server(() => {
     Village { lia, ann, others, farm, .. } = set_up_village()
