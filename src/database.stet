@@ -478,5 +478,17 @@ pub Migrations is db.Schema {
           check (area_id is null or address_key(address) ~ '[^[:punct:]]')
         """,
     ).ignorable(),
+    // Earlier erasures saved complaints in the order of their real days. An update stores a row
+    // anew, and the ids are random.
+    db.step(
+      "shuffle_retained",
+      """
+        do $$ declare next_id uuid; begin
+          for next_id in select id from retained order by id loop
+            update retained set id = id where id = next_id;
+          end loop;
+        end $$
+        """,
+    ).ignorable(),
   ]
 }

@@ -58,10 +58,11 @@ fn retain_complaints(liaison: Liaison, edit tx: Tx, resident_id: Uuid, own: [Uui
   var crowd = Crowd { census: retained.take_census(liaison, edit tx), complainants: [], own }
   for quarter in days.chunks_by(heard => periods.quarter_number(heard.day)) {
     crowd.complainants = complainants_in_quarter(liaison, edit tx, quarter[0].day)
-    _ = tx.insert_all(
-      access.retained(liaison),
-      quarter.flat_map(heard => blur.retain(heard, crowd)),
-    )
+    var blurred = quarter.flat_map(heard => blur.retain(heard, crowd))
+
+    // A dump shows rows in the order that they were saved, so that mustn't follow their real days.
+    blurred.sort_by(kept => (kept.period.label(), kept.area_id else 0, kept.cause.name))
+    _ = tx.insert_all(access.retained(liaison), blurred)
   }
 }
 

@@ -790,6 +790,22 @@ test "a month isn't stored between the two days that would give its own away" {
   })
 }
 
+test "an upgrade forgets the order in which complaints were retained" {
+  in_order: Sql = """
+    do $$ begin
+    insert into total values ('2026-01-01', 'rail', 20);
+    insert into retained (grain, first_day, cause)
+      select 'day', date '2026-01-01' + n, 'rail' from generate_series(1, 20) n;
+    end $$
+    """
+
+  with_older_rows([in_order], () => {
+    expect retained_lines() == List.filled_by(20, i => "null 2026-01-{(i + 2).zero_pad(2)} rail")
+    expect test_db.rows("select id::text from retained order by ctid")
+      == test_db.rows("select id::text from retained order by id::text")
+  })
+}
+
 // Two housemates complain alike in all that's kept, but on hidden days and in an order of their
 // own.
 test "two erasures that keep the same complaints store them in the same order" {
