@@ -5,13 +5,18 @@
 - **What is the required number?** The spec gives none. It starts at 5, and an admin can change it.
 - **Should widening also withstand elimination?** The spec stops at the first area that's populous enough. But if a village has one busy road and one lone farm, someone who knows the rule can tell that a complaint naming the whole village came from the farm. Preventing that would cost the busy road its name too, so it isn't done. Only liaisons and admins see retained complaints, and areas are best drawn so that no lone home is left over.
 - **Should an auditor see a quarter before it ends?** They do, so one who asks every day learns when each complaint was logged, which is often the day that it was about. The spec doesn't say to hold counts back.
-- **When are two addresses one home?** Only differences in typing are caught (below). "1 Main St" and "1 Main Street" still count as two, and so does one address that's entered under two areas, since two villages may each have a Main St. A register of official addresses would settle it.
+- **When are two addresses one home?** Only differences in typing are caught (below). "1 Main St" and "1 Main Street" still count as two, and so does one address that's entered under two areas, since two villages may each have a Main St. That's so even for a lane and its own village, and for an address that's entered twice outside the district. A second entry of the resident's own home then counts as another household, and can get an area named or a day kept. A register of official addresses would settle it.
+- **Should the author's own household count when a complaint is looked at again?** It does, if a housemate stayed, since it's no longer known which it was. So once a neighbor leaves or the number is raised, a named area may have one *other* household too few. Requiring one more at that point would prevent it, but would widen some complaints needlessly.
+- **Should a kept day widen when those who shared it are erased?** It stays, though their complaints may then show only a quarter, which leaves it the one complaint that's listed for that day.
+- **Is a move a new household?** One neighbor who complains from two homes counts as two. A household whose area is changed without a new `since` counts as having lived there all along, since that looks like a correction. A home that the resident left without complaining from it stays in the register when they're erased.
+- **What about the resident's words in other people's records?** If Ann answers a callback about Bo's complaint, the note stays when she's erased. Removing it would change Bo's records, and nothing marks it as hers.
+- **May someone with direct access to the database link one author's retained complaints?** They can, since one erasure's rows are stored together, under one transaction number. The API doesn't show that. Hiding it would take storing all retained complaints again at each erasure.
 
 ## Rules that must always hold
 1. Erasing someone never changes a quarter's count of complaints, in total or for any cause.
-2. An erased resident's complaint names an area only while the required number of households live there. Otherwise it has no location. A home counts once, however its address is spaced or capitalized, and a blank address doesn't count.
+2. An erased resident's complaint names an area only while the required number of households live there. Otherwise it has no location. A home counts once in its area, however its address is spaced or capitalized, and a blank address doesn't count.
 3. An erased resident's complaint keeps its day or its month only if enough other households complained then too. Their own household never counts as one of the others.
-4. Nothing that an erased resident said remains: no name, contact, free text, callback, sound reading, time of day or machine.
+4. Nothing that an erased resident said remains: no name, contact, free text, callback, sound reading, time of day or machine. That includes Postgres's statistics, and the order in which rows are stored.
 5. Housemates keep all of their own records.
 6. An auditor sees counts, and nothing about a person, a household or a place. The report depends only on each complaint's quarter and cause.
 

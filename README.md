@@ -36,9 +36,9 @@ In another shell with the same ADMIN_TOKEN, this logs a complaint and erases its
 - **It deletes** the resident, and their complaints with the callbacks, readings, notes and equipment blamed. Their household goes too, unless someone else's records refer to it.
 - **The place** of each complaint becomes the smallest area around it where the required number of other households live, or no location if there's none. A household counts if it had arrived by the end of the complaint's quarter.
 - **The time** becomes its day, or else its month, if that many other households complained from that area then. Otherwise it becomes its quarter.
-- **Later,** if households leave or more are required, retained complaints widen again. They never narrow.
+- **Later,** if households leave or more are required, retained complaints widen again. Every household counts then, including the author's if it's still there. They never narrow.
 
-It can't reach backups, or what Postgres keeps in its write-ahead log and in rows that it hasn't yet vacuumed. The service keeps no list of who was erased, so after restoring a backup, repeat the erasures since. The server's log also shows when each route was called, and a write's `Idempotency-Key` records that for a day, though neither says whom it was about.
+It can't reach backups, or what Postgres keeps in its write-ahead log and in rows that it hasn't yet vacuumed. Someone who reads the database directly can also tell which retained complaints had the same author. The service keeps no list of who was erased, so after restoring a backup, repeat the erasures since. The server's log also shows when each route was called, and a write's `Idempotency-Key` records that for a day, though neither says whom it was about.
 
 ## Routes
 Send `Authorization: Bearer TOKEN`. An admin can use every route, and a liaison can also use an auditor's. A field with `?` is optional. A POST replies with the new `id`. A list has `items`, and while there are more, a `next` to pass as `after`.
@@ -84,6 +84,7 @@ The proofs stop at the SQL. Reading those households and complaints, putting the
 
 **Only tested:**
 - Nothing of an erased resident is copied elsewhere. Every row of every table is compared before they arrive and a day after they're erased, and the log and Postgres's statistics are searched for what they said.
+- The order in which retained complaints are stored says nothing more of their days or times.
 - Erasure takes only the one resident, and their housemates' records are unchanged.
 - An auditor is sent the same bytes by every route, whoever complained, from wherever, on whichever day of the quarter, and whether or not anyone was erased. That leaves out how long a reply takes, and watching the counts rise (NOTES.md).
 - Each role is refused the routes above its own.
