@@ -849,6 +849,49 @@ test "neither of the households of a resident who moved counts as another" {
   })
 }
 
+// ## Elimination
+
+// An area, and one of the households that are entered directly in it.
+data Road { id: Int, home: Text }
+
+fn add_road(parent_id: Int?, homes: Int, since: Str = "2020-01-01") -> Road {
+  id = add_area(admin(), "Road", parent_id)
+  added = List.filled_by(homes, number => {
+    admin().post("/households", household_json("{number} Road {id}", id, since)).text_at("id")
+  })
+
+  Road { id, home: added[0] }
+}
+
+// A resident complains and is erased, and this returns the area and the period that are kept. A
+// housemate stays, so the register is the same afterwards.
+fn kept_from(household_id: Str, day: Str = "2026-05-10") -> Text {
+  _ = add_resident(admin(), "Boris", household_id)
+  ann = add_resident(admin(), "Annabel", household_id)
+  _ = complain(admin(), ann, day)
+  (before, totals) = (retained_lines(), report())
+  expect erase(admin(), ann) == 204
+  expect report() == totals
+
+  var added = retained_lines()
+  for line in before {
+    _ = added.remove(added.find(line) else panic("an older one has changed"))
+  }
+
+  expect added.size == 1
+  added[0].trim_suffix(" blasting")
+}
+
+test "a lone farm isn't the only home whose complaints name its village" {
+  with_server(() => {
+    village = add_area(admin(), "Village")
+    (long, short, track) = (add_road(village, 22), add_road(village, 9), add_road(village, 1))
+    expect kept_from(long.home) == "{long.id} 2026-Q2"
+    expect kept_from(short.home) == "{village} 2026-Q2"
+    expect kept_from(track.home) == "{village} 2026-Q2"
+  })
+}
+
 // ## After an erasure
 
 type Loss = moves_away | arrived_later | is_removed | is_erased | more_required
