@@ -44,6 +44,22 @@ pub fn Census.area_to_name(self, place: Place, day: Date, own: [Uuid]) -> Int? {
   none
 }
 
+// The harm: a name that few homes could have led to. Someone who knows the register and the rule
+// can work out what each household's complaint would name, and rule out all that name another area.
+pub proof fn survives_elimination(census: Census, place: Place, day: Date, own: [Uuid]) {
+  require every home in census.homes {
+    census.homes.count(other => other.household_id == home.household_id) == 1
+  }
+
+  claim if census.area_to_name(place, day, own) is some(named) {
+    census.required <= census.homes.count(home => {
+      (home.since <= day or periods.is_same_quarter(home.since, day))
+        and not own.has(home.household_id)
+        and census.area_to_name(home.place, day, [home.household_id]) == named
+    })
+  }
+}
+
 pub spec fn Census.others_in(self, area: Int, day: Date, own: [Uuid]) -> Int {
   @homes.count(home => {
     home.place.has(area)

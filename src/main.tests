@@ -892,6 +892,29 @@ test "a lone farm isn't the only home whose complaints name its village" {
   })
 }
 
+// This does what someone with the register could, and knows nothing of how areas are chosen.
+test "an area that one home's complaint names is named by enough other homes' too" {
+  var rng = random.new(each(0..6))
+  with_server(() => {
+    expect set_required(2) == 204
+    var areas: List<Int?> = [none], homes = List<Text>()
+    for _ in 0..6 {
+      areas.push(add_area(admin(), "Area", areas[rng.below(areas.size)]))
+    }
+
+    for area in areas {
+      for _ in 0..[0, 1, 3, 4][rng.below(4)] {
+        homes.push(add_household(admin(), "House {homes.size}", area))
+      }
+    }
+
+    kept = homes.map(home => kept_from(home))
+    named = kept.filter(line => not line.starts_with("null"))
+    expect not named.is_empty()
+    for line in named { expect named.count(other => other == line) > 2 }
+  })
+}
+
 // ## After an erasure
 
 type Loss = moves_away | arrived_later | is_removed | is_erased | more_required
