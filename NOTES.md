@@ -3,7 +3,6 @@
 ## Open questions
 - **Who "shares a description"?** The spec says that of both place and time, but ties an area only to who lives there. So the area widens until enough other households *live* in it, and the time widens until enough other households *complained* from that area during it. The time stops at the quarter, whoever complained, since the totals need that.
 - **What is the required number?** The spec gives none. It starts at 5, and an admin can change it.
-- **Should widening also withstand elimination?** The spec stops at the first area that's populous enough. But if a village has one busy road and one lone farm, someone who knows the rule can tell that a complaint naming the whole village came from the farm. Preventing that would cost the busy road its name too, so it isn't done. Only liaisons and admins see retained complaints, and areas are best drawn so that no lone home is left over.
 - **Should an auditor see a quarter before it ends?** They do, so one who asks every day learns when each complaint was logged, which is often the day that it was about. The spec doesn't say to hold counts back.
 - **When are two addresses one home?** Only differences in typing are caught (below). "1 Main St" and "1 Main Street" still count as two, and so does one address that's entered under two areas, since two villages may each have a Main St. That's so even for a lane and its own village, and for an address that's entered twice outside the district. A second entry of the resident's own home then counts as another household, and can get an area named or a day kept. A register of official addresses would settle it.
 - **Should the author's own household count when a complaint is looked at again?** It does, if a housemate stayed, since it's no longer known which it was. So once a neighbor leaves or the number is raised, a named area may have one *other* household too few. Requiring one more at that point would prevent it, but would widen some complaints needlessly.
@@ -19,6 +18,7 @@
 4. Nothing that an erased resident said remains: no name, contact, free text, callback, sound reading, time of day or machine. That includes Postgres's statistics, and the order in which rows are stored.
 5. Housemates keep all of their own records.
 6. An auditor sees counts, and nothing about a person, a household or a place. The report depends only on each complaint's quarter and cause.
+7. At erasure, someone who knows the register and the rule can't narrow a named area down to fewer than the required number of other households.
 
 ## Other rules
 - Days and times are the district's local ones, with no zone, and quarters are calendar quarters. A day that hasn't begun anywhere on Earth is refused.

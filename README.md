@@ -34,9 +34,19 @@ In another shell with the same ADMIN_TOKEN, this logs a complaint and erases its
 
 ## What erasure does
 - **It deletes** the resident, and their complaints with the callbacks, readings, notes and equipment blamed. Their household goes too, unless someone else's records refer to it.
-- **The place** of each complaint becomes the smallest area around it where the required number of other households live, or no location if there's none. A household counts if it had arrived by the end of the complaint's quarter.
-- **The time** becomes its day, or else its month, if that many other households complained from that area then. Otherwise it becomes its quarter.
-- **Later,** if households leave or more are required, retained complaints widen again. Every household counts then, including the author's if it's still there. They never narrow.
+- **The place** of each complaint becomes the smallest area around it whose group (below) has the required number of households besides the resident's own, or no location if there's none.
+- **The time** becomes its day, or else its month, if that many other households complained then, from anywhere in that area. Otherwise it becomes its quarter.
+- **Later,** if households leave or more are required, retained complaints widen again, to the smallest area where the required number live. Every household counts then, including the author's if it's still there. They never narrow.
+
+**Groups** keep a lone home from being found by elimination, since a whole group's complaints name the same area. They're made of the households that had arrived by the end of the complaint's quarter, including the author's, going from inner areas to outer ones:
+- An area's pool is the households entered directly in it, and those passed on by the areas directly within it.
+- A pool of more than the required number becomes the area's group. An empty pool makes none.
+- A smaller pool takes over the smallest of the outermost groups inside the area, or in a tie the one whose area was added first. Together they become the area's group, and the other area has none. If there's no group to take, the pool is passed on.
+- The whole district comes last. Its pool also has the households outside the district, and its group means no location.
+
+So in a village with roads of 22 and 9 homes and one lone farm, the shorter road's complaints name the village, as the farm's do.
+
+Groups apply only at the moment of erasure. A complaint that has widened since, or that was retained by a release without groups, names an area where enough households live, but elimination may still point to its home.
 
 It can't reach backups, or what Postgres keeps in its write-ahead log and in rows that it hasn't yet vacuumed. Someone who reads the database directly can also tell which retained complaints had the same author. The service keeps no list of who was erased, so after restoring a backup, repeat the erasures since. The server's log also shows when each route was called, and a write's `Idempotency-Key` records that for a day, though neither says whom it was about.
 
@@ -62,13 +72,14 @@ Send `Authorization: Bearer TOKEN`. An admin can use every route, and a liaison 
 A cause is `alarms`, `blasting`, `conveyors`, `crushing`, `digging`, `drilling`, `haulage`, `rail`, `other` or `unknown`.
 
 ## How sure it is
-**Proved,** of the functions that decide what's kept (src/blur.stet, src/census.stet and src/periods.stet), for any households and complaints that they're given:
+**Proved,** of the functions that decide what's kept (src/blur.stet, src/census.stet, src/groups.stet and src/periods.stet), for any households and complaints that they're given, and whichever areas have groups:
 - Each complaint yields one retained complaint, with the same cause and in the same quarter.
-- It names the smallest area around it where the required number of other households live, and has no location only if there's no such area.
+- It names the smallest area around it whose group has more than the required number of households, and at least that many besides the resident's own. It has no location only if there's no such area.
+- A named area can't be narrowed down by elimination. The required number of other households live there whose own complaints of that quarter would name it too. That takes each household to be listed once, and is about the area alone, and not the time that's kept with it (NOTES.md).
 - It keeps its day if, and only if, that many other households complained that day from that area, or from anywhere if it has no location. Failing that, the same goes for its month. Otherwise it keeps its quarter.
 - A month or a quarter is kept in the same form, whichever of its days the complaint was on.
 
-The proofs stop at the SQL. Reading those households and complaints, putting the areas in order of size, finding which households are the resident's own, saving the result and widening it again later aren't proved. The database catches a slip there that names too small an area or time, as below. Only tests would catch one that widens too far, names a wrong area or time that's well shared, or counts the resident's own household toward an area.
+Choosing which areas have groups is only tested, and the proofs stop at the SQL. Reading those households and complaints, putting the areas in order of size, finding which households are the resident's own, saving the result and widening it again later aren't proved. The database catches a slip there that names too small an area or time, as below. Only tests would catch one that widens too far, names a wrong area or time that's well shared, leaves a populous area open to elimination, or counts the resident's own household toward an area.
 
 **Checked by the compiler:**
 - The report reaches no table but the totals, and only logging a complaint adds to those.

@@ -4,6 +4,7 @@ import time { Date }
 import uuid { Uuid }
 import ./causes { Cause }
 import ./census { Census, Place }
+import ./groups { Groups }
 import ./periods { Period }
 
 // The resident's complaints from one place on one day, with a cause for each.
@@ -12,9 +13,9 @@ pub data Heard is Row { place: Place, day: Date, causes: List<Cause> }
 // The days on which a household complained from one place.
 pub data Complainant is Row { household_id: Uuid, place: Place, days: List<Date> }
 
-// What the resident can be hidden among. `own` has their household, and any other that they've
-// complained from.
-pub data Crowd { census: Census, complainants: List<Complainant>, own: List<Uuid> }
+// What the resident can be hidden among in one quarter. `own` has their household, and any other
+// that they've complained from.
+pub data Crowd { census: Census, groups: Groups, complainants: List<Complainant>, own: List<Uuid> }
 
 // All that's left of a complaint. It has no text, and nothing that leads to a person.
 pub data Retained is Row { area_id: Int?, period: Period, cause: Cause }
@@ -34,6 +35,13 @@ pub fn retain(heard: Heard, crowd: Crowd) -> List<Retained> {
     match kept.area_id {
       some(area) => heard.place.has(area) and crowd.is_hidden_in(area, heard.day)
       none => not heard.place.any(area => crowd.is_hidden_in(area, heard.day))
+    }
+  }
+
+  // The harm: an area where few others live.
+  claim every kept in result {
+    if kept.area_id is some(area) {
+      crowd.census.others_in(area, heard.day, crowd.own) >= crowd.census.required
     }
   }
 
@@ -61,7 +69,7 @@ pub fn retain(heard: Heard, crowd: Crowd) -> List<Retained> {
     }
   }
 
-  area_id = crowd.census.area_to_name(heard.place, heard.day, crowd.own)
+  area_id = crowd.groups.area_to_name(crowd.census, heard.place, heard.day, crowd.own)
   period = crowd.period_to_name(area_id, heard.day)
   heard.causes.map(cause => Retained { area_id, period, cause })
 }
@@ -91,7 +99,7 @@ pub fn Crowd.shares(self, area_id: Int?, period: Period) -> Bool {
 }
 
 pub spec fn Crowd.is_hidden_in(self, area: Int, day: Date) -> Bool {
-  @census.others_in(area, day, @own) >= @census.required
+  @groups.hides(@census, area, day, @own)
 }
 
 pub spec fn Crowd.others_who_complained(self, area_id: Int?, period: Period) -> Set<Uuid> {

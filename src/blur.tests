@@ -18,7 +18,8 @@ fn crowd_of(take complainants: List<Complainant>) -> Crowd {
     Home { household_id: household(number), place: [road, valley], since: date("2020-01-01") }
   })
 
-  Crowd { census: Census { required: 2, homes }, complainants, own: [household(1)] }
+  census = Census { required: 2, homes }
+  Crowd { groups: Groups(census, date("2026-05-10")), census, complainants, own: [household(1)] }
 }
 
 fn kept_period(take complainants: List<Complainant>, take place: Place = [road, valley]) -> Text {

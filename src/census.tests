@@ -10,16 +10,13 @@ fn home(number: u64, take place: Place, since: Str = "2020-01-01") -> Home {
   Home { household_id: household(number), place, since: date(since) }
 }
 
-// The author is household 1, on the road, and complained on 2026-05-10.
+// The complaint names the road, and is of 2026-05-10.
 fn named(required: Required, take homes: List<Home>) -> Int? {
-  Census { required, homes }.area_to_name([road, village, valley], date("2026-05-10"), [
-    household(1),
-  ])
+  Census { required, homes }.populous_area([road, village, valley], date("2026-05-10"))
 }
 
-test "the area widens until enough other households live in it" {
+test "the area widens until enough households live in it" {
   homes: List<Home> = [
-    home(1, [road, village, valley]),
     home(2, [road, village, valley]),
     home(3, [road, village, valley]),
     home(4, [village, valley]),

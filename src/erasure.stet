@@ -9,6 +9,7 @@ import ./access { Liaison }
 import ./api
 import ./areas
 import ./blur { Complainant, Crowd, Heard }
+import ./groups { Groups }
 import ./periods { Period }
 import ./retained
 
@@ -55,8 +56,10 @@ fn retain_complaints(liaison: Liaison, edit tx: Tx, resident_id: Uuid, own: [Uui
     group by day, area_id order by day
     """)
 
-  var crowd = Crowd { census: retained.take_census(liaison, edit tx), complainants: [], own }
+  census = retained.take_census(liaison, edit tx)
+  var crowd = Crowd { census, groups: Groups {}, complainants: [], own }
   for quarter in days.chunks_by(heard => periods.quarter_number(heard.day)) {
+    crowd.groups = Groups(crowd.census, quarter[0].day)
     crowd.complainants = complainants_in_quarter(liaison, edit tx, quarter[0].day)
     var blurred = quarter.flat_map(heard => blur.retain(heard, crowd))
 

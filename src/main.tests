@@ -926,12 +926,12 @@ test "a retained complaint widens again when its area no longer has enough house
     valley = add_area(lia, "Valley")
     village = add_area(lia, "Village", valley)
     lane = add_area(lia, "Lane", village)
-    _ = add_household(lia, "Mill", valley)
     _ = add_household(lia, "Inn", village)
     cottage = add_household(lia, "Cottage", lane)
     ann = add_resident(lia, "Annabel", add_household(lia, "Farm", village))
     _ = complain(lia, ann, "2026-11-03")
     expect erase(lia, ann) == 204
+    _ = add_household(lia, "Mill", valley)  // Any sooner, it would take over the village's group.
     expect retained_lines() == ["{village} 2026-Q4 blasting"]
 
     (before, path) = (report(), "/households/{cottage}")
@@ -1285,7 +1285,7 @@ test "the server agrees with a plain model of the district" {
   with_server(() => {
     expect set_required(2) == 204
     var twins = Twins { lia: add_account("Lia", :liaison) }
-    for parent in model.parents { _ = add_area(twins.lia, "Area", parent) }
+    for parent in twins.model.parents { _ = add_area(twins.lia, "Area", parent) }
     for _ in 0..9 { twins.add_house(edit rng) }
     for _ in 0..12 {
       house = rng.below(9)

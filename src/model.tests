@@ -2,15 +2,14 @@
 // and its dates are just text.
 import json
 
-// Area 1 is a valley, with a village (2) and a track (4). The village has a lane (3). Area 5 is
-// on its own.
-pub const parents: List<Int?> = [none, 1, 2, 1, none]
-
 pub data House { area: Int?, since: Text, is_gone: Bool = false }
 pub data Named { person: Int, house: Int, area: Int?, day: Text, cause: Text }
 pub data Kept { area: Int?, period: Text, quarter: Text, cause: Text }
 
 pub data Model {
+  // Area 1 is a valley, with a village (2) and a track (4). The village has a lane (3). Area 5 is
+  // on its own.
+  parents: List<Int?> = [none, 1, 2, 1, none],
   required: Int = 2,
   houses: List<House> = [],
   house_of: List<Int?> = [],  // It's none for a person who's been erased.
@@ -29,27 +28,61 @@ fn quarter_of(day: Str) -> Text {
   "{day[..4]}-Q{number}"
 }
 
-fn is_within(inner: Int?, outer: Int) -> Bool {
+fn Model.is_within(self, inner: Int?, outer: Int) -> Bool {
   area = inner else return false
-  area == outer or is_within(parents[area - 1], outer)
+  area == outer or @is_within(@parents[area - 1], outer)
 }
 
-fn Model.widened(self, start: Int?, quarter: Str, own: [Int]) -> Int? {
-  area = try start
-  var living = 0
+fn House.counts_in(self, quarter: Str) -> Bool { not @is_gone and quarter_of(@since) <= quarter }
+
+// Returns the houses in each group, by its area. The whole district is 0, and an area always has a
+// higher number than those around it.
+fn Model.groups(self, quarter: Str) -> Map<Int, List<Int>> {
+  var pools = List.filled(@parents.size + 1, List<Int>()), groups = Map<Int, List<Int>>()
   for number, house in @houses {
-    if house.is_gone or own.has(number) or quarter_of(house.since) > quarter { continue }
-    if is_within(house.area, area) { living += 1 }
+    if house.counts_in(quarter) { pools[house.area else 0].push(number) }
   }
 
-  if living >= @required { area } else { @widened(parents[area - 1], quarter, own) }
+  for area in reverse 0..pools.size {
+    pool = pools[area]
+    inside = groups.keys().filter(inner => area == 0 or @is_within(inner, area))
+    outermost = inside.filter(inner => inside.count(outer => @is_within(inner, outer)) == 1)
+    if pool.size > @required {
+      groups[area] = pool
+    } else if pool.is_empty() {
+      continue
+    } else if outermost.sorted().sorted_by(inner => groups[inner].size).first() is some(giver) {
+      groups[area] = groups[giver] + pool
+      _ = groups.swap_remove(giver)
+    } else if area != 0 {
+      pools[@parents[area - 1] else 0] += pool
+    }
+  }
+
+  groups
+}
+
+pub fn Model.area_at_erasure(self, start: Int?, quarter: Str, own: [Int]) -> Int? {
+  area = try start
+  if @groups(quarter).get(area) is some(group)
+      and group.count(house => not own.has(house)) >= @required {
+    return area
+  }
+
+  @area_at_erasure(@parents[area - 1], quarter, own)
+}
+
+fn Model.widened(self, start: Int?, quarter: Str) -> Int? {
+  area = try start
+  living = @houses.count(house => house.counts_in(quarter) and @is_within(house.area, area))
+  if living >= @required { area } else { @widened(@parents[area - 1], quarter) }
 }
 
 fn Model.is_shared(self, area: Int?, period: Str, own: [Int]) -> Bool {
   var houses = List<Int>()
   for other in @named {
     if own.has(other.house) or not other.day.starts_with(period) { continue }
-    if area is some(outer) and not is_within(other.area, outer) { continue }
+    if area is some(outer) and not @is_within(other.area, outer) { continue }
     houses.push_unique(other.house)
   }
 
@@ -61,7 +94,7 @@ pub fn Model.erase(edit self, person: Int) {
   own = theirs.map(complaint => complaint.house) + [@house_of[person] else panic("they're here")]
   for complaint in theirs {
     quarter = quarter_of(complaint.day)
-    area = @widened(complaint.area, quarter, own)
+    area = @area_at_erasure(complaint.area, quarter, own)
     var period = copy quarter
     if @is_shared(area, complaint.day[..7], own) { period = complaint.day[..7] }
     if @is_shared(area, complaint.day, own) { period = complaint.day }
@@ -91,7 +124,7 @@ pub fn Model.set_required(edit self, required: Int) {
 
 // Call this after every change.
 pub fn Model.settle(edit self) {
-  @kept = @kept.map(kept => Kept { ..kept, area: @widened(kept.area, kept.quarter, []) })
+  @kept = @kept.map(kept => Kept { ..kept, area: @widened(kept.area, kept.quarter) })
 }
 
 pub fn Model.retained_lines(self) -> List<Text> {

@@ -38,9 +38,9 @@ pub fn take_census(liaison: Liaison, edit tx: Tx) -> Census {
 
   homes = tx.all<Home>("""
     select household.id as household_id, household.since,
-      array_agg(nesting.outer_id order by nesting.steps) as place
+      array_remove(array_agg(nesting.outer_id order by nesting.steps), null) as place
     from {access.households(liaison)}
-    join {access.nesting(liaison)} on nesting.area_id = household.area_id
+    left join {access.nesting(liaison)} on nesting.area_id = household.area_id
     group by household.id, household.since
     """)
 
@@ -60,7 +60,7 @@ pub fn widen_thin_areas(liaison: Liaison, edit tx: Tx, area_ids: [Int]) {
     for quarter in tx.all<Date>(
       "select distinct quarter from {retained} where area_id = {area_id}"
     ) {
-      wider = census.area_to_name(place, quarter, own: [])
+      wider = census.populous_area(place, quarter)
       if wider == area_id { continue }
       tx.execute("""
         update {retained} set area_id = {wider} where area_id = {area_id} and quarter = {quarter}

@@ -1,0 +1,153 @@
+// Chooses the area that an erased resident's complaint names. A populous area isn't enough: if
+// every other home's complaint would name its road, one that names the village is the lone farm's.
+// So the households are put in groups, and all of a group's complaints name the same area.
+import time { Date }
+import uuid { Uuid }
+import ./census { Census, Home, Place }
+import ./periods
+
+// The areas that have a group. A household is in the group of the smallest of them around it.
+pub data Groups { areas: Set<Int> = Set() }
+
+// Groups the households that had arrived by the end of the quarter of `day`. It mustn't depend on
+// who is being erased, or the groups themselves could give them away.
+pub fn Groups.new(census: Census, day: Date) -> Groups {
+  places =
+    census.homes.filter_map(home => if home.had_arrived(day) { home.place[..] } else { none })
+  var groups = Groups {}
+  _ = groups.form(none, places, census.required)
+  groups
+}
+
+data Group { area: Int, size: Int }
+
+// What an area leaves to the one around it: the households that it passes on, and its outermost
+// groups.
+data Leftover { passed_on: Int = 0, outermost: List<Group> = [] }
+
+// Forms the groups within an area, and then its own. None stands for the whole district. There's a
+// place for each household in the area, which has only the areas that are within this one.
+fn Groups.form(edit self, area_id: Int?, places: [[Int]], required: Int) -> Leftover {
+  var pool = 0, outermost = List<Group>()
+  for inner, theirs in places.group_by(place => place.last()) {
+    if inner is none {
+      pool += theirs.size
+    } else {
+      // allow(may-not-terminate): the places get shorter, and areas nest at most 10 deep.
+      leftover = @form(inner, theirs.map(place => place[..place.size - 1]), required)
+      pool += leftover.passed_on
+      outermost += leftover.outermost
+    }
+  }
+
+  if pool == 0 { return Leftover { outermost } }
+  if pool <= required {
+    // Areas are numbered in the order that they were added.
+    taken = outermost.min_by(group => (group.size, group.area))
+      else return Leftover { passed_on: pool }
+
+    @areas.swap_remove(taken.area)
+    pool += taken.size
+  }
+
+  // The district's group has no area to name.
+  area = area_id else return Leftover {}
+  @areas.add(area)
+  Leftover { outermost: [Group { area, size: pool }] }
+}
+
+// Returns the smallest area of `place` whose group has enough households that aren't in `own`.
+pub fn Groups.area_to_name(self, census: Census, place: Place, day: Date, own: [Uuid]) -> Int? {
+  claim (result is none) == every area in place { not @hides(census, area, day, own) }
+  claim if result is some(named) {
+    any i in 0..place.size {
+      place[i] == named
+        and @hides(census, named, day, own)
+        and every smaller in place[..i] { not @hides(census, smaller, day, own) }
+    }
+  }
+
+  // The harm: an area that points to a few homes.
+  claim if result is some(named) { census.others_in(named, day, own) >= census.required }
+
+  for area in place {
+    if not @areas.has(area) { continue }
+    members = census.homes.count(home => @is_member(home, area, day))
+    others =
+      census.homes.count(home => @is_member(home, area, day) and not own.has(home.household_id))
+
+    // Every group has that many members. Asking here keeps `form` out of the proof below.
+    if members > census.required and others >= census.required { return area }
+  }
+
+  none
+}
+
+fn Groups.is_member(self, home: Home, area: Int, day: Date) -> Bool {
+  claim result
+    == (home.had_arrived(day) and @areas.has(area) and any i in 0..home.place.size {
+      home.place[i] == area and every smaller in home.place[..i] { not @areas.has(smaller) }
+    })
+
+  // The first test rules out most homes, and costs less than the second.
+  home.place.has(area)
+    and home.place.first_where(around => @areas.has(around)) == area
+    and home.had_arrived(day)
+}
+
+pub spec fn Groups.hides(self, census: Census, area: Int, day: Date, own: [Uuid]) -> Bool {
+  census.homes.count(home => @is_member(home, area, day)) > census.required
+    and census.homes.count(home => @is_member(home, area, day) and not own.has(home.household_id))
+      >= census.required
+}
+
+// The harm: a name that few homes could have led to. Someone who knows the register and the rule
+// can work out what each household's complaint would name, and rule out all that name another area.
+pub proof fn survives_elimination(
+  groups: Groups,
+  census: Census,
+  place: Place,
+  day: Date,
+  own: [Uuid],
+) {
+  require every home in census.homes {
+    census.homes.count(other => other.household_id == home.household_id) == 1
+  }
+
+  claim if groups.area_to_name(census, place, day, own) is some(named) {
+    census.required <= census.homes.count(home => {
+      (home.since <= day or periods.is_same_quarter(home.since, day))
+        and not own.has(home.household_id)
+        and groups.area_to_name(census, home.place, day, [home.household_id]) == named
+    })
+  }
+
+  if groups.area_to_name(census, place, day, own) is some(named) {
+    prove groups.hides(census, named, day, own)
+    prove every home in census.homes {
+      if groups.is_member(home, named, day) {
+        groups.area_to_name(census, home.place, day, [home.household_id]) == named
+      }
+    } by {
+      member_names_its_group(groups, census, home, named, day)
+    }
+  }
+}
+
+proof fn member_names_its_group(groups: Groups, census: Census, home: Home, area: Int, day: Date) {
+  require census.homes.count(other => other.household_id == home.household_id) == 1
+  require census.homes.count(other => groups.is_member(other, area, day)) > census.required
+  require groups.is_member(home, area, day)
+  claim groups.area_to_name(census, home.place, day, [home.household_id]) == area
+
+  count_of_rest(census.homes, other => groups.is_member(other, area, day), home.household_id)
+  prove groups.hides(census, area, day, [home.household_id])
+  prove every other in home.place {
+    if groups.hides(census, other, day, [home.household_id]) { groups.areas.has(other) }
+  }
+}
+
+proof fn count_of_rest(homes: [Home], counts: fn(Home) -> Bool, id: Uuid) {
+  claim homes.count(home => counts(home) and not [id].has(home.household_id))
+    >= homes.count(counts) - homes.count(home => home.household_id == id)
+}
