@@ -892,6 +892,80 @@ test "a lone farm isn't the only home whose complaints name its village" {
   })
 }
 
+test "a farm takes over a road's group only from the quarter in which it arrived" {
+  with_server(() => {
+    village = add_area(admin(), "Village")
+    (_, short) = (add_road(village, 22), add_road(village, 9))
+    _ = add_road(village, 1, since: "2026-04-01")
+
+    ann = add_resident(admin(), "Annabel", short.home)
+    _ = add_resident(admin(), "Boris", short.home)
+    for day in ["2026-03-31", "2026-04-01"] { _ = complain(admin(), ann, day) }
+    expect erase(admin(), ann) == 204
+    expect retained_lines() == ["{village} 2026-Q2 blasting", "{short.id} 2026-Q1 blasting"]
+  })
+}
+
+test "a farm joins the first of two equal roads, or one that's too small for a group" {
+  (in_a, in_b) = each((6, 6), (5, 22))
+  with_server(() => {
+    village = add_area(admin(), "Village")
+    (a, b, track) = (add_road(village, in_a), add_road(village, in_b), add_road(village, 1))
+    expect kept_from(a.home) == "{village} 2026-Q2"
+    expect kept_from(track.home) == "{village} 2026-Q2"
+    expect kept_from(b.home) == "{b.id} 2026-Q2"
+  })
+}
+
+test "a household outside the district isn't the only one with no location" {
+  with_server(() => {
+    village = add_area(admin(), "Village")
+    (long, short) = (add_road(village, 22), add_road(village, 9))
+    expect kept_from(add_household(admin(), "9 Far Road", none)) == "null 2026-Q2"
+    expect kept_from(short.home) == "null 2026-Q2"
+    expect kept_from(long.home) == "{long.id} 2026-Q2"
+  })
+}
+
+test "only an outermost group is taken over, even if one inside it is smaller" {
+  with_server(() => {
+    north = add_road(none, 7)
+    (lane, south, moor) = (add_road(north.id, 6), add_road(none, 8), add_road(none, 1))
+    expect kept_from(moor.home) == "null 2026-Q2"
+    expect kept_from(north.home) == "null 2026-Q2"
+    expect kept_from(lane.home) == "{lane.id} 2026-Q2"
+    expect kept_from(south.home) == "{south.id} 2026-Q2"
+  })
+}
+
+test "a day is shared with the whole of the named area, and not just with its group" {
+  with_server(() => {
+    expect set_required(2) == 204
+    village = add_road(none, 3)
+    road = add_road(village.id, 1)
+    for address in ["Inn", "Mill"] {
+      neighbor = add_resident(admin(), "Cyrus", add_household(admin(), address, road.id))
+      _ = complain(admin(), neighbor, "2026-05-10")
+    }
+
+    expect kept_from(village.home) == "{village.id} 2026-05-10"
+    expect kept_from(road.home) == "{road.id} 2026-05-10"
+  })
+}
+
+test "a complaint that's already retained isn't widened when its area's group is taken over" {
+  with_server(() => {
+    village = add_area(admin(), "Village")
+    road = add_road(village, 7)
+    expect kept_from(road.home) == "{road.id} 2026-Q2"
+
+    _ = add_road(village, 1)
+    expect set_required(6) == 204  // This has every retained complaint looked at again.
+    expect kept_from(road.home) == "{village} 2026-Q2"
+    expect retained_lines() == ["{village} 2026-Q2 blasting", "{road.id} 2026-Q2 blasting"]
+  })
+}
+
 // This does what someone with the register could, and knows nothing of how areas are chosen.
 test "an area that one home's complaint names is named by enough other homes' too" {
   var rng = random.new(each(0..6))
