@@ -454,8 +454,9 @@ test "a retry doesn't log a complaint twice, even if a reply is lost" {
 
 // ## Callbacks and readings
 
-fn call_back(lia: TestClient, complaint_id: Str, notes: Str) -> Reply {
-  body = json.object().put("day", "2027-02-28").put("time", "10:00").put("outcome", "spoke")
+fn call_back(lia: TestClient, complaint_id: Str, notes: Str, resident_id: Str? = none) -> Reply {
+  var body = json.object().put("day", "2027-02-28").put("time", "10:00").put("outcome", "spoke")
+  if resident_id is some(id) { body = body.put("resident_id", id) }
   lia.post("/complaints/{complaint_id}/callbacks", body.put("notes", notes).finish())
 }
 
@@ -640,6 +641,30 @@ test "nothing of an erased resident remains, and their housemate keeps everythin
     // The address goes with the last person there.
     expect erase(lia, bo) == 204
     expect not whole_database().contains("Boris") and not whole_database().contains("Hilltop")
+  })
+}
+
+test "a callback with an erased resident goes, and the complaint that it was about stays" {
+  with_server(() => {
+    Village { lia, ann, bo, .. } = set_up_village()
+    his = complain_in_full(lia, bo, "Boris")
+    (before, totals) = (his.map(path => lia.get(path).body), report())
+    complaint = lia.get(his[1]).text_at("id")
+    expect call_back(lia, complaint, "Annabel answered", ann).status() == 201
+
+    // The list is in order of time, and these two have the same.
+    listed = [0, 1].map(i => {
+      ["notes", "resident_id"].map(field => lia.get(his[2]).text_at("items.{i}.{field}")).join(" ")
+    })
+
+    expect listed.sorted() == ["Annabel answered {ann}", "Boris is still upset {bo}"]
+
+    expect erase(lia, ann) == 204
+    expect his.map(path => lia.get(path).body) == before and report() == totals
+    expect not whole_database().contains("Annabel") and not whole_database().contains(ann)
+
+    refusal = call_back(lia, complaint, "Annabel again", ann)
+    expect refusal.status() == 400 and refusal.contains("unknown_resident")
   })
 }
 
