@@ -668,6 +668,36 @@ test "a callback with an erased resident goes, and the complaint that it was abo
   })
 }
 
+// Two housemates and two neighbors are each called back about everyone's complaint, and are then
+// erased in a drawn order.
+test "a callback stays for just as long as its complaint's author and whoever it was with" {
+  var rng = random.new(each(0..4))
+  with_server(() => {
+    Village { lia, ann, bo, others, .. } = set_up_village()
+    var staying = [ann, bo] + others, expected = List<Text>()
+    for author in staying {
+      complaint = complain(lia, author, "2027-02-03")
+      for other in [none] + staying.map(id => some(id)) {
+        notes = "{other else author} about {author}"
+        expect call_back(lia, complaint, notes, other).status() == 201
+        expected.push(notes)
+      }
+    }
+
+    totals = report()
+    rng.shuffle(edit staying)
+    while staying.pop() is some(leaver) {
+      expect erase(lia, leaver) == 204
+      expected.retain(notes => not notes.contains(leaver))
+      stored =
+        test_db.rows("select notes from callback").map(row => row[0] else panic("it has notes"))
+      expect stored.sorted() == expected.sorted()
+      expect not whole_database().contains(leaver)
+      expect report() == totals
+    }
+  })
+}
+
 // Returns a line for each row of each table. It leaves out a retained complaint's random id, and
 // how often db_rules has checked an area or a total.
 fn every_row() -> List<Text> {
@@ -1229,6 +1259,27 @@ test "the database refuses an erasure that keeps too much, or takes a housemate'
   })
 }
 
+test "the database takes a callback with either of its residents, and no sooner" {
+  with_server(() => {
+    Village { lia, ann, bo, others, .. } = set_up_village()
+    his = complain(lia, bo, "2027-02-03")
+    for resident in [ann, others[0]] {
+      expect call_back(lia, his, "Loud", resident).status() == 201
+    }
+
+    erasure = erasure_keeping(ann, none, "quarter")
+    slips: List<(Text, Sql)> = [
+      ("callback_is_final", "update callback set resident_id = null"),
+      ("callback_stays_with_complaint", "delete from callback"),
+    ]
+
+    for (rule, slip) in slips { expect_refused_by(rule, [copy slip] + erasure) }
+    commit(erasure)
+    listed = lia.get("/complaints/{his}/callbacks")
+    expect listed.int_at("items.size") == 1 and listed.text_at("items.0.resident_id") == others[0]
+  })
+}
+
 test "the database's list has every cause" {
   with_server(() => {
     lia = add_account("Lia", :liaison)
@@ -1252,6 +1303,21 @@ test "a complaint that races its author's erasure is either refused or retained"
     expect statuses[1..].sorted() == [204, 404]
     expect (statuses[0], retained_lines().size) is (201, 1) | (400, 0)
     expect (report() == "[]") == (statuses[0] == 400)
+    expect not whole_database().contains("Annabel")
+  })
+}
+
+test "a callback that races the erasure of whoever it was with is either refused or deleted" {
+  with_server(() => {
+    Village { lia, ann, bo, .. } = set_up_village()
+    his = complain(lia, bo, "2027-02-03")
+    replies = simulate(only: [], () => tasks.map_index(2, i => {
+      if i == 0 { lia.delete("/residents/{ann}") } else { call_back(lia, his, "Annabel", ann) }
+    }))
+
+    expect replies[0].status() == 204
+    expect (replies[1].status(), replies[1].contains("unknown_resident")) is (201, false)
+      | (400, true)
     expect not whole_database().contains("Annabel")
   })
 }
