@@ -8,15 +8,14 @@
 - **Should the author's own household count when a complaint is looked at again?** It does, if a housemate stayed, since it's no longer known which it was. So once a neighbor leaves or the number is raised, a named area may have one *other* household too few. Requiring one more at that point would prevent it, but would widen some complaints needlessly.
 - **Should a kept day widen when those who shared it are erased?** It stays, though their complaints may then show only a quarter, which leaves it the one complaint that's listed for that day.
 - **Is a move a new household?** One neighbor who complains from two homes counts as two. A household whose area is changed without a new `since` counts as having lived there all along, since that looks like a correction. A home that the resident left without complaining from it stays in the register when they're erased.
-- **What about the resident's words in other people's records?** If Ann answers a callback about Bo's complaint, the note stays when she's erased. Removing it would change Bo's records, and nothing marks it as hers.
 - **May someone with direct access to the database link one author's retained complaints?** They can, since one erasure's rows are stored together, under one transaction number. The API doesn't show that. Hiding it would take storing all retained complaints again at each erasure.
 
 ## Rules that must always hold
 1. Erasing someone never changes a quarter's count of complaints, in total or for any cause.
 2. An erased resident's complaint names an area only while the required number of households live there. Otherwise it has no location. A home counts once in its area, however its address is spaced or capitalized, and a blank address doesn't count.
 3. An erased resident's complaint keeps its day or its month only if enough other households complained then too. Their own household never counts as one of the others.
-4. Nothing that an erased resident said remains: no name, contact, free text, callback, sound reading, time of day or machine. That includes Postgres's statistics, and the order in which rows are stored.
-5. Housemates keep all of their own records.
+4. Nothing that an erased resident said remains: no name, contact, free text, callback, sound reading, time of day or machine. That includes Postgres's statistics, and the order in which rows are stored. No callback with them remains, whoever's complaint it was about.
+5. Housemates keep all of their own records, apart from callbacks that were with the erased resident.
 6. An auditor sees counts, and nothing about a person, a household or a place. The report depends only on each complaint's quarter and cause.
 7. At erasure, someone who knows the register and the rule can't narrow a named area down to fewer than the required number of other households.
 
@@ -24,7 +23,7 @@
 - Days and times are the district's local ones, with no zone, and quarters are calendar quarters. A day that hasn't begun anywhere on Earth is refused.
 - A complaint, a callback or a reading can't be edited or deleted, except by erasure. Nor can an area or a machine.
 - A complaint is placed where its author's household is when it's logged, and stays there if they move.
-- A callback is taken to be with the complaint's author. A housemate's notes are never changed, even if they mention the erased resident.
+- A callback is with one resident, who may live anywhere. One that names nobody is with the complaint's author, as is every one that an earlier release stored. Other people's notes, readings and callbacks are never changed, even if they mention the erased resident.
 - A household counts toward its area with or without named residents. If erasure removes one where people still live, the liaison can enter it again.
 - A resident's own households are their present one, and any that they've complained from.
 - When a retained complaint is looked at again, every household in its area counts, since its author's is no longer known. For the same reason, a retained complaint doesn't count toward sharing another's day or month.

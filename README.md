@@ -33,7 +33,7 @@ In another shell with the same ADMIN_TOKEN, this logs a complaint and erases its
     api /reports/quarterly     # {"quarters":[{"quarter":"2026-Q4","total":1,"by_cause":{"haulage":1}}]}
 
 ## What erasure does
-- **It deletes** the resident, and their complaints with the callbacks, readings, notes and equipment blamed. Their household goes too, unless someone else's records refer to it.
+- **It deletes** the resident, and their complaints with the callbacks, readings, notes and equipment blamed. It deletes any callback that was with them, whoever's complaint it was about. Their household goes too, unless someone else's records refer to it.
 - **The place** of each complaint becomes the smallest area around it whose group (below) has the required number of households besides the resident's own, or no location if there's none.
 - **The time** becomes its day, or else its month, if that many other households complained then, from anywhere in that area. Otherwise it becomes its quarter.
 - **Later,** if households leave or more are required, retained complaints widen again, to the smallest area where the required number live. Every household counts then, including the author's if it's still there. They never narrow.
@@ -62,7 +62,7 @@ Send `Authorization: Bearer TOKEN`. An admin can use every route, and a liaison 
 | liaison | `POST`, `GET /residents`; `GET`, `PUT /residents/:id` | `household_id`, `name`, `contact?`, `notes?`. Filter by `household_id` or part of `name` |
 | liaison | `DELETE /residents/:id` | Erases the resident |
 | liaison | `POST`, `GET /complaints`; `GET /complaints/:id` | `resident_id`, `day`, `time`, `cause`, `equipment_id?`, `notes?`. Filter by `resident_id` or `household_id` |
-| liaison | `POST`, `GET /complaints/:id/callbacks` | `day`, `time`, `outcome` (`spoke`, `left_message` or `no_answer`), `notes?` |
+| liaison | `POST`, `GET /complaints/:id/callbacks` | `day`, `time`, `outcome` (`spoke`, `left_message` or `no_answer`), `notes?`, `resident_id?` (whom it was with, or else the complaint's author) |
 | liaison | `POST`, `GET /complaints/:id/readings` | `day`, `time`, `decibels`, `notes?` |
 | liaison | `GET /retained-complaints`, `GET /policy` | |
 | admin | `PUT /policy` | `required_households`, which starts at 5 and is at least 2 |
@@ -90,13 +90,13 @@ Choosing which areas have groups is only tested, and the proofs stop at the SQL.
 - Each area that a retained complaint names has the required number of households. No household in an area has a blank address, or the same one as another that's entered there.
 - A complaint is retained with a day or a month only if the required number of households complained from its area then, not counting the erased resident's. After that it can only widen, and it has to if more households are required.
 - A retained complaint holds only an id, an area, a period and one of the listed causes.
-- A resident's complaints, callbacks and readings go when the resident does, and no sooner. None can be edited or handed to someone else.
+- A resident's complaints, callbacks and readings go when the resident does, and no sooner, except that a callback also goes with whoever it was with. None can be edited or handed to someone else.
 - An erased resident's present household goes too, unless someone else's records refer to it.
 
 **Only tested:**
 - Nothing of an erased resident is copied elsewhere. Every row of every table is compared before they arrive and a day after they're erased, and the log and Postgres's statistics are searched for what they said.
 - The order in which retained complaints are stored says nothing more of their days or times.
-- Erasure takes only the one resident, and their housemates' records are unchanged.
+- Erasure takes only the one resident, and their housemates' records are unchanged but for callbacks with that resident.
 - An auditor is sent the same bytes by every route, whoever complained, from wherever, on whichever day of the quarter, and whether or not anyone was erased. That leaves out how long a reply takes, and watching the counts rise (NOTES.md).
 - Each role is refused the routes above its own.
 - Which spellings count as the same address, and the merging of an earlier release's households.

@@ -15,6 +15,7 @@ import ./equipment
 import ./local_time
 import ./personal { Notes }
 import ./reports
+import ./residents
 
 pub fn add_routes(edit router: http.Router<Text>) {
   router.change("POST /complaints", add)
@@ -44,7 +45,7 @@ fn add(liaison: Liaison, edit tx: Tx, new: NewComplaint) -> Created<Added<Uuid>>
     join {access.households(liaison)} on household.id = resident.household_id
     where resident.id = {new.resident_id}
     """)
-    else fail error.bad_request("There's no such resident.", code: "unknown_resident")
+    else fail residents.unknown()
 
   id = row.required(tx.execute_one<Uuid>("""
     insert into {access.complaints(liaison)}

@@ -490,5 +490,26 @@ pub Migrations is db.Schema {
         end $$
         """,
     ).ignorable(),
+    // A null is the complaint's author, so stored callbacks and an older build's need no change.
+    db.step(
+      "callback_goes_with_either_resident",
+      """
+        alter table callback add column resident_id uuid references resident on delete cascade;
+        alter table callback alter resident_id set statistics 0;
+        create index callback_by_resident on callback (resident_id);
+        create or replace function refuse_if_parent_stays() returns trigger language plpgsql as $$
+        begin
+          if tg_table_name = 'complaint' then perform from resident where id = old.resident_id;
+          elsif tg_table_name = 'callback' then perform from complaint where id = old.complaint_id
+            and (old.resident_id is null
+              or exists (select 1 from resident where id = old.resident_id));
+          else perform from complaint where id = old.complaint_id;
+          end if;
+          if found then raise using message = tg_name, errcode = '23R01', constraint = tg_name;
+          end if;
+          return null;
+        end $$
+        """,
+    ).ignorable(),
   ]
 }

@@ -28,7 +28,7 @@ fn erase(liaison: Liaison, edit tx: Tx, id: Uuid) {
 
   retain_complaints(liaison, edit tx, id, own)
 
-  // A complaint's callbacks and readings go with it, by their foreign keys.
+  // Foreign keys take each complaint's callbacks and readings, and any callback with the resident.
   tx.execute("delete from {complaints} where resident_id = {id}")
   tx.must_change("delete from {residents} where id = {id}")
 

@@ -1,5 +1,5 @@
-// What the liaison did about a complaint: callbacks to its author, and sound readings. Both belong
-// to the complaint, and go when its author is erased.
+// What the liaison did about a complaint: callbacks and sound readings. Both belong to the
+// complaint, and go when its author is erased. A callback also goes with whoever it was with.
 import error
 import json { Json }
 import sql { Row }
@@ -13,6 +13,7 @@ import ./access { Liaison }
 import ./api { Added, Paging }
 import ./local_time
 import ./personal { Notes }
+import ./residents
 
 pub fn add_routes(edit router: http.Router<Text>) {
   router.change("POST /complaints/:id/callbacks", add_callback)
@@ -21,8 +22,9 @@ pub fn add_routes(edit router: http.Router<Text>) {
   router.query("GET /complaints/:id/readings", list_readings)
 }
 
-fn check_complaint(liaison: Liaison, edit tx: Tx, id: Uuid) {
-  _ = error.found(tx.one<Uuid>("select id from {access.complaints(liaison)} where id = {id}"))
+// Returns the complaint's author.
+fn check_complaint(liaison: Liaison, edit tx: Tx, id: Uuid) -> ignorable Uuid {
+  error.found(tx.one<Uuid>("select resident_id from {access.complaints(liaison)} where id = {id}"))
 }
 
 // ## Callbacks
@@ -30,25 +32,46 @@ fn check_complaint(liaison: Liaison, edit tx: Tx, id: Uuid) {
 type Outcome = spoke | left_message | no_answer
 Outcome is Json, Row
 
-data NewCallback is Json { day: Date, time: TimeOfDay, outcome: Outcome, notes: Notes? }
+// With no `resident_id`, it was with the complaint's author.
+data NewCallback is Json {
+  resident_id: Uuid?,
+  day: Date,
+  time: TimeOfDay,
+  outcome: Outcome,
+  notes: Notes?,
+}
 
 fn add_callback(liaison: Liaison, edit tx: Tx, id: Uuid, new: NewCallback) -> Created<Added<Uuid>> {
   check_complaint(liaison, edit tx, id)
   local_time.check_has_begun("day", new.day)
+  if new.resident_id is some(resident_id) { residents.check_exists(liaison, edit tx, resident_id) }
+
   added = row.required(tx.execute_one<Uuid>("""
-    insert into {access.callbacks(liaison)} (complaint_id, day, time, outcome, notes)
-    values ({id}, {new.day}, {new.time}, {new.outcome}, {new.notes}) returning id
+    insert into {access.callbacks(liaison)} (complaint_id, resident_id, day, time, outcome, notes)
+    values ({id}, {new.resident_id}, {new.day}, {new.time}, {new.outcome}, {new.notes}) returning id
     """))
 
   Created(Added { id: added })
 }
 
-data Callback is Row { id: Uuid, day: Date, time: TimeOfDay, outcome: Outcome, notes: Notes? }
+data Callback is Row {
+  id: Uuid,
+  resident_id: Uuid,
+  day: Date,
+  time: TimeOfDay,
+  outcome: Outcome,
+  notes: Notes?,
+}
+
 Callback is Json { writes_null = true }
 
 fn list_callbacks(liaison: Liaison, edit tx: Tx, id: Uuid, paging: Paging) -> Page<Callback> {
-  check_complaint(liaison, edit tx, id)
-  rows = access.callbacks(liaison).where("complaint_id = {id}")
+  author = check_complaint(liaison, edit tx, id)
+  rows: sql.Rows<Callback> = """
+    select id, coalesce(resident_id, {author}) as resident_id, day, time, outcome, notes
+    from {access.callbacks(liaison)} where complaint_id = {id}
+    """
+
   tx.page<Callback>(rows, "day, time, id", paging.page())
 }
 

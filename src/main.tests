@@ -465,6 +465,49 @@ fn measure(lia: TestClient, complaint_id: Str, notes: Str, decibels: F64 = 47.5)
   lia.post("/complaints/{complaint_id}/readings", body.put("notes", notes).finish())
 }
 
+test "a callback is with its complaint's author, unless it names another resident" {
+  with_server(() => {
+    farm = add_household(admin(), "Farm", none)
+    bo = add_resident(admin(), "Boris", farm)
+    path = "/complaints/{complain(admin(), bo, "2027-02-01")}/callbacks"
+    body = `{"resident_id":null,"day":"2027-02-28","time":"10:00","outcome":"spoke"}`
+    for who in ["null", json.quote(bo)] {
+      expect admin().post(path, body.replace("null", who)).status() == 201
+    }
+
+    refusal = admin().post(path, body.replace("null", json.quote(no_such_id)))
+    expect refusal.status() == 400 and refusal.contains("unknown_resident")
+    expect call_back(admin(), no_such_id, "Who?", no_such_id).status() == 404
+
+    first = admin().get("{path}?limit=1")
+    rest = admin().get("{path}?after={first.text_at("next")}")
+    expect rest.int_at("items.size") == 1
+    expect [first, rest].all(page => page.text_at("items.0.resident_id") == bo)
+  })
+}
+
+test "a callback that an earlier release stored is with its complaint's author" {
+  boris: Sql = """
+    do $$ begin
+    insert into household (address, since) values ('Farm', '2020-01-01');
+    insert into resident (household_id, name) select id, 'Boris' from household;
+    insert into complaint (resident_id, household_id, day, time, cause)
+      select id, household_id, '2026-01-01', '23:59', 'other' from resident;
+    insert into total values ('2026-01-01', 'other', 1);
+    insert into callback (complaint_id, day, time, outcome, notes)
+      select id, day, time, 'spoke', 'Boris is upset' from complaint;
+    end $$
+    """
+
+  with_older_rows([boris], () => {
+    complaints = admin().get("/complaints")
+    (his, bo) = (complaints.text_at("items.0.id"), complaints.text_at("items.0.resident_id"))
+    expect admin().get("/complaints/{his}/callbacks").text_at("items.0.resident_id") == bo
+    expect erase(admin(), bo) == 204
+    expect not whole_database().contains("Boris")
+  })
+}
+
 test "callbacks and readings belong to one complaint" {
   with_server(() => {
     lia = add_account("Lia", :liaison)

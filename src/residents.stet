@@ -26,6 +26,16 @@ fn check_household(liaison: Liaison, edit tx: Tx, id: Uuid) {
   }
 }
 
+pub fn unknown() -> error.Error {
+  error.bad_request("There's no such resident.", code: "unknown_resident")
+}
+
+pub fn check_exists(liaison: Liaison, edit tx: Tx, id: Uuid) {
+  if tx.one<Uuid>("select id from {access.residents(liaison)} where id = {id}") is none {
+    fail unknown()
+  }
+}
+
 fn add(liaison: Liaison, edit tx: Tx, new: Details) -> Created<Added<Uuid>> {
   check_household(liaison, edit tx, new.household_id)
   id = row.required(tx.execute_one<Uuid>("""
