@@ -157,6 +157,16 @@ test "a lone home that's typed again doesn't get its road named" {
   })
 }
 
+test "a home that's entered again under its hamlet doesn't get the hamlet named" {
+  with_server(() => {
+    hamlet = add_area(admin(), "Hamlet")
+    lane = add_area(admin(), "Mill Lane", hamlet)
+    homes = List.filled_by(5, i => add_household(admin(), "{i + 1} Mill Lane", lane))
+    status = admin().post("/households", household_json("1 Mill Lane", hamlet)).status()
+    expect (status, kept_from(homes[0])) == (409, "null 2026-Q2")
+  })
+}
+
 test "a home that three people enter at once is added once" {
   with_server(() => {
     road = add_area(admin(), "Road")
