@@ -167,10 +167,58 @@ test "a home that's entered again under its hamlet doesn't get the hamlet named"
   })
 }
 
-test "a home that three people enter at once is added once" {
+// This tries every two of the model's areas, and outside the district, in both orders.
+test "an address is taken in its own area, in those around it and in those within it" {
+  (district, areas) = (Model {}, [none, some(1), 2, 3, 4, 5])
+  first = each(areas)
   with_server(() => {
-    road = add_area(admin(), "Road")
-    bodies = ["1 Main St", "1 Main St ", "1  Main St"].map(address => household_json(address, road))
+    for parent in district.parents { _ = add_area(admin(), "Area", parent) }
+    home = add_household(admin(), "1 Mill Lane", first)
+    other = add_household(admin(), "Inn", 5)
+
+    for second in areas {
+      body = household_json("1 MILL LANE", second)
+      if district.overlap(first, second) {
+        for reply in [admin().post("/households", body), admin().put("/households/{other}", body)] {
+          expect reply.status() == 409 and reply.contains("address_taken")
+        }
+
+        slips: List<Sql> = [
+          "insert into household values (default, '1 MILL LANE', {second}, '2020-01-01')",
+          "update household set address = '1 MILL LANE', area_id = {second} where address = 'Inn'",
+        ]
+
+        rule = if first is not none and first == second {
+          "household_by_"
+        } else {
+          "address_is_free"
+        }
+
+        for slip in slips { expect_refused_by(rule, [copy slip]) }
+      } else {
+        expect admin()
+            .delete("/households/{add_household(admin(), "1 MILL LANE", second)}")
+            .status()
+          == 204
+        for sent in [body, household_json("Inn", 5)] {
+          expect admin().put("/households/{other}", sent).status() == 204
+        }
+      }
+    }
+
+    // A household's address isn't taken by itself.
+    for area in areas {
+      expect admin().put("/households/{home}", household_json("1 Mill Lane", area)).status() == 204
+    }
+  })
+}
+
+test "a home that three people enter at once is added once" {
+  areas: [Int?; 3] = each([some(2), 2, 2], [some(1), 2, 3], [none, none, none])
+  with_server(() => {
+    _ = add_area(admin(), "Road", add_area(admin(), "Village", add_area(admin(), "Valley")))
+    addresses: List<Text> = ["1 Main St", "1 Main St ", "1  Main St"]
+    bodies = List.filled_by(3, i => household_json(addresses[i], areas[i]))
     statuses = simulate(only: [], () => tasks.map_index(3, i => {
       admin().post("/households", bodies[i]).status()
     }))

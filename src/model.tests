@@ -33,6 +33,15 @@ fn Model.is_within(self, inner: Int?, outer: Int) -> Bool {
   area == outer or @is_within(@parents[area - 1], outer)
 }
 
+// Whether households in these two areas can't have the same address.
+pub fn Model.overlap(self, a: Int?, b: Int?) -> Bool {
+  if a is some(first) and b is some(second) {
+    return @is_within(first, second) or @is_within(second, first)
+  }
+
+  a == b
+}
+
 fn House.counts_in(self, quarter: Str) -> Bool { not @is_gone and quarter_of(@since) <= quarter }
 
 // Returns the houses in each group, by its area. The whole district is 0, and an area always has a
