@@ -4,7 +4,6 @@
 - **Who "shares a description"?** The spec says that of both place and time, but ties an area only to who lives there. So the area widens until enough other households *live* in it, and the time widens until enough other households *complained* from that area during it. The time stops at the quarter, whoever complained, since the totals need that.
 - **What is the required number?** The spec gives none. It starts at 5, and an admin can change it.
 - **Should an auditor see a quarter before it ends?** They do, so one who asks every day learns when each complaint was logged, which is often the day that it was about. The spec doesn't say to hold counts back.
-- **When are two addresses one home?** Only differences in typing are caught (below). "1 Main St" and "1 Main Street" still count as two, and so does one address that's entered under two areas, since two villages may each have a Main St. That's so even for a lane and its own village, and for an address that's entered twice outside the district. A second entry of the resident's own home then counts as another household, and can get an area named or a day kept. A register of official addresses would settle it.
 - **Should the author's own household count when a complaint is looked at again?** It does, if a housemate stayed, since it's no longer known which it was. So once a neighbor leaves or the number is raised, a named area may have one *other* household too few. Requiring one more at that point would prevent it, but would widen some complaints needlessly.
 - **Should a kept day widen when those who shared it are erased?** It stays, though their complaints may then show only a quarter, which leaves it the one complaint that's listed for that day.
 - **Is a move a new household?** One neighbor who complains from two homes counts as two. A household whose area is changed without a new `since` counts as having lived there all along, since that looks like a correction. A home that the resident left without complaining from it stays in the register when they're erased.
@@ -29,7 +28,8 @@
 - When a retained complaint is looked at again, every household in its area counts, since its author's is no longer known. For the same reason, a retained complaint doesn't count toward sharing another's day or month.
 - A retained day or month stays when the neighbors who shared it are erased later, since they did complain then.
 - Raising the required number widens every retained day and month to its quarter.
-- Two households in one area can't have the same address, whatever its capitals, Unicode form, invisible characters, or shape of apostrophe or dash. Spaces, commas and full stops matter only between two digits, so "12 a" is "12a", but "1, 2" isn't "12". An address needs a letter or a digit, and is kept as it was typed.
+- A household can't be added or changed to have another's address (409 `address_taken`) if they're in one area, if one's area is within the other's at any depth, or if both are outside the district. Areas side by side may share an address.
+- An address is the same whatever its capitals, Unicode form, invisible characters, or shape of apostrophe or dash. Spaces, commas and full stops matter only between two digits, so "12 a" is "12a", but "1, 2" isn't "12". "1 Main St" and "1 Main Street" count as two homes. An address needs a letter or a digit, and is kept as it was typed.
 - A household that a resident or a complaint refers to can't be deleted.
 - A write of personal data that's repeated under the same `Idempotency-Key` gets 409 `already_done`, since no reply is stored. A repeated erasure gets 404.
 - A report leaves out quarters and causes that have no complaints.

@@ -12,6 +12,8 @@ Postgres 14 or later has to be installed. This builds the service, and serves it
 
 Starting on an earlier release's database merges the households in an area that have the same address (NOTES.md) into the one that arrived last, with their residents and complaints. It also takes a household out of its area if its address is blank or only punctuation. If it finds any, retained complaints widen to areas that still have enough households, and to their quarters. That can't be undone, so first reword any two real homes that differ only by a space, such as "12 E Main St" and "12E Main St".
 
+An earlier release also accepted one address in both an area and another around it, or twice outside the district. Those pairs are left for the liaison to mend, and count as two households until then. Changing either gets 409 `address_taken` while they'd still clash. If they're two homes, reword one. If they're one, move its residents to one entry and delete the other. An entry that complaints refer to can't be deleted, but it counts toward no area once its `area_id` is null.
+
 Postgres is told to keep no statistics of personal columns, since those are samples of their values. An upgrade drops the samples that it already has of words, times of day and readings. Old samples of ids, areas, and the dates of households and complaints stay until a superuser runs this, once:
 
     delete from pg_statistic where starelid = any ('{household,resident,complaint,callback,reading,retained}'::regclass[]);
@@ -88,6 +90,7 @@ Choosing which areas have groups is only tested, and the proofs stop at the SQL.
 **Checked by the database at every commit,** whichever route makes it (src/database.stet):
 - Each quarter's count for each cause equals the named complaints plus the retained ones, and never falls. The totals hold nothing else.
 - Each area that a retained complaint names has the required number of households. No household in an area has a blank address, or the same one as another that's entered there.
+- No household is added or changed to have the same address as one in an area around or within its own, or as another outside the district if it's outside too.
 - A complaint is retained with a day or a month only if the required number of households complained from its area then, not counting the erased resident's. After that it can only widen, and it has to if more households are required.
 - A retained complaint holds only an id, an area, a period and one of the listed causes.
 - A resident's complaints, callbacks and readings go when the resident does, and no sooner, except that a callback also goes with whoever it was with. None can be edited or handed to someone else.

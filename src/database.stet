@@ -511,5 +511,28 @@ pub Migrations is db.Schema {
         end $$
         """,
     ).ignorable(),
+    // No unique index can span nested areas, and db_rules can't call address_key.
+    // This checks only the rows that are written, so pairs that are already stored stay.
+    db.step(
+      "address_is_free",
+      """
+        create index household_by_key_alone on household (md5(address_key(address)));
+        alter index household_by_key_alone alter 1 set statistics 0;
+        create function refuse_taken_address() returns trigger language plpgsql as $$
+        begin
+          if exists (
+            select 1 from household
+            where md5(address_key(address)) = md5(address_key(new.address)) and id <> new.id
+              and (area_id is null and new.area_id is null
+                or area_id in (select outer_id from nesting where area_id = new.area_id)
+                or area_id in (select area_id from nesting where outer_id = new.area_id)))
+          then raise using message = tg_name, errcode = '23R01', constraint = tg_name;
+          end if;
+          return null;
+        end $$;
+        create trigger address_is_free after insert or update of address, area_id on household
+          for each row execute function refuse_taken_address()
+        """,
+    ).ignorable(),
   ]
 }

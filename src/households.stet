@@ -41,13 +41,31 @@ fn checked_area(liaison: Liaison, edit tx: Tx, details: Details) -> Int? {
   area_id
 }
 
-// A household that's entered twice would make its area seem more populous than it is.
 fn address_taken() -> error.Error {
-  error.conflict("A household in that area has that address.", code: "address_taken")
+  error.conflict("Another household has that address.", code: "address_taken")
+}
+
+// A home that's entered twice would count as its own neighbor. Areas side by side may each have a
+// Main St, so only those around or within this one matter. `id` is the household being changed.
+fn check_address(liaison: Liaison, edit tx: Tx, address: Address, area_id: Int?, id: Uuid?) {
+  nesting = access.nesting(liaison)
+  same = access.households(liaison).where("md5(address_key(address)) = md5(address_key({address}))")
+  other = tx.one<Uuid>("""
+    select id from {same} where id is distinct from {id}
+      and (area_id is not distinct from {area_id}
+        or area_id in (select outer_id from {nesting} where nesting.area_id = {area_id})
+        or area_id in (select nesting.area_id from {nesting} where outer_id = {area_id}))
+    limit 1
+    """)
+
+  if other is not none { fail address_taken() }
 }
 
 fn add(liaison: Liaison, edit tx: Tx, new: Details) -> Created<Added<Uuid>> {
   area_id = checked_area(liaison, edit tx, new)
+  check_address(liaison, edit tx, new.address, area_id, id: none)
+
+  // In a race, the unique index would refuse this too, but would put the address in Postgres's log.
   id = tx.execute_one<Uuid>("""
     insert into {access.households(liaison)} (address, area_id, since)
     values ({new.address}, {area_id}, {new.since}) on conflict do nothing returning id
@@ -76,13 +94,7 @@ fn update(liaison: Liaison, edit tx: Tx, id: Uuid, new: Details) {
   households = access.households(liaison)
   former = error.found(tx.find<Household>(households, id))
   area_id = checked_area(liaison, edit tx, new)
-
-  // The unique index would refuse this too, but Postgres would put the address in its log.
-  same = households.where(
-    "area_id = {area_id} and md5(address_key(address)) = md5(address_key({new.address}))"
-  )
-  if tx.one<Uuid>("select id from {same} where id <> {id}") is not none { fail address_taken() }
-
+  check_address(liaison, edit tx, new.address, area_id, id)
   tx.must_change("""
     update {households} set address = {new.address}, area_id = {area_id}, since = {new.since}
     where id = {id}

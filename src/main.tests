@@ -213,6 +213,32 @@ test "an address is taken in its own area, in those around it and in those withi
   })
 }
 
+test "an address is refused in a hamlet and its valley, but not in the next lane" {
+  with_server(() => {
+    valley = add_area(admin(), "Valley")
+    hamlet = add_area(admin(), "Hamlet", valley)
+    (mill, pit) = (add_area(admin(), "Mill Lane", hamlet), add_area(admin(), "Pit Lane", hamlet))
+    path = "/households/{add_household(admin(), "Inn", pit)}"
+
+    entries: List<(Text, Int?, Int)> = [
+      ("1 Mill Lane", mill, 201),
+      ("1 MILL LANE", hamlet, 409),
+      ("1 MILL LANE", valley, 409),
+      ("1 MILL LANE", pit, 201),
+      ("Rose Cottage", valley, 201),
+      ("Rose Cottage", pit, 409),
+      ("9 Far Road", none, 201),
+      ("9 Far Road", none, 409),
+    ]
+
+    for (address, area, status) in entries {
+      body = household_json(address, area)
+      expect admin().post("/households", body).status() == status
+      if status == 409 { expect admin().put(path, body).status() == 409 }
+    }
+  })
+}
+
 test "a home that three people enter at once is added once" {
   areas: [Int?; 3] = each([some(2), 2, 2], [some(1), 2, 3], [none, none, none])
   with_server(() => {
@@ -395,6 +421,28 @@ test "an upgrade stops counting respelled homes, and addresses that are only pun
       expect admin().get("{list}?household_id={lane.text_at("items.0.id")}").int_at("items.size")
         == 2
     }
+  })
+}
+
+test "an upgrade leaves a home that's in two areas for the liaison to mend" {
+  twice: Sql = """
+    insert into household (address, area_id, since) values ('1 Main St', 1, '2020-01-01'),
+      ('9 Far Road', null, '2020-01-01'), ('9 Far Road', null, '2020-01-01')
+    """
+
+  with_older_rows([older_district, twice], () => {
+    expect admin().get("/households").int_at("items.size") == 5
+    expect retained_lines() == ["1 2026-11-03 rail"]
+
+    path = "/households/{admin().get("/households?area_id=2").text_at("items.0.id")}"
+    expect admin().put(path, household_json("1 Main St", 2)).status() == 409
+    status = if each(true, false) {
+      admin().put(path, household_json("1 Main St, rear", 2)).status()
+    } else {
+      admin().delete(path).status()
+    }
+
+    expect status == 204
   })
 }
 
