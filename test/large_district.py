@@ -2,12 +2,13 @@
 """Runs the built server on a district that's far larger than a real one, and times each route.
 
 It has 521 areas, 10,000 households and 100,000 complaints over ten years. One resident made
-20,000 of those, and 10,000 more are already retained.
+20,000 of those, and 10,000 more are already retained. Another answered 20,000 callbacks about them.
 """
 import json
 import os
 import subprocess
 import time
+import urllib.error
 import urllib.request
 from collections import Counter
 
@@ -31,6 +32,8 @@ insert into complaint (resident_id, household_id, area_id, day, time, cause, not
   from generate_series(1, 100000) n,
     lateral (select case when n <= 20000 then 0 else 1 + n % 9999 end as who) author;
 insert into callback (complaint_id, day, time, outcome) select id, day, time, 'spoke' from complaint;
+insert into callback (complaint_id, resident_id, day, time, outcome)
+  select id, md5('r18')::uuid, day, time, 'spoke' from complaint where resident_id = md5('r0')::uuid;
 insert into total select quarter, cause, count(*) from complaint group by quarter, cause;
 insert into retained (area_id, grain, first_day, cause)
   select 22 + n % 500, 'quarter', date '2015-01-01' + n / 500 * interval '3 months', 'rail'
@@ -70,7 +73,9 @@ def call(method, path, body=None):
 
 def check():
     sql(SEED)
-    busiest, ordinary = (call("GET", f"/residents/{sql(f'select md5({name!r})::uuid')}") for name in ["r0", "r1"])
+    busiest, ordinary, answerer = (
+        call("GET", f"/residents/{sql(f'select md5({name!r})::uuid')}") for name in ["r0", "r1", "r18"]
+    )
 
     # The longest notes, in characters that JSON makes as long as it can.
     notes = "\U0001F4A5" * 10_000
@@ -80,19 +85,33 @@ def check():
     for path in ["/areas", "/households", "/residents?name=dent", "/complaints", "/retained-complaints"]:
         assert len(call("GET", path)["items"]) == 100
 
+    # An address under the valley is compared with every household's.
+    farm = {"address": "HOUSE 9999", "area_id": 1, "since": "2000-01-01"}
+    try:
+        call("POST", "/households", farm)
+        raise AssertionError("it was added")
+    except urllib.error.HTTPError as refusal:
+        assert refusal.code == 409
+    farm_id = call("POST", "/households", {**farm, "address": "Farm"})["id"]
+    call("PUT", f"/households/{farm_id}", {**farm, "address": "Farm", "area_id": 2})
+
     report = call("GET", "/reports/quarterly")
     assert sum(quarter["total"] for quarter in report["quarters"]) == 110_001
 
+    # The farm takes over the group of its village's first road, where the answerer lives.
     call("DELETE", f"/residents/{ordinary['id']}")
+    call("DELETE", f"/residents/{answerer['id']}")
+    assert sql("select count(*) from callback") == "99984"
     call("DELETE", f"/residents/{busiest['id']}")
     assert sql("select count(*) from retained where area_id > 21") == "30009"
-    assert sql("select count(*) from callback") == "79992"
+    assert sql("select count(*) from retained where area_id = 2") == "8"
+    assert sql("select count(*) from callback") == "79984"
 
     # Every retained complaint widens from its road to its village, and then loses its location.
     call("PUT", "/policy", {"required_households": 21})
-    assert sql("select count(*) from retained where area_id between 2 and 21") == "30009"
+    assert sql("select count(*) from retained where area_id between 2 and 21") == "30017"
     call("PUT", "/policy", {"required_households": 10_000})
-    assert sql("select count(*) from retained where area_id is null") == "30009"
+    assert sql("select count(*) from retained where area_id is null") == "30017"
     assert call("GET", "/reports/quarterly") == report
 
     # The database counts who shares each day and month that's kept. From outside every area, a
@@ -101,7 +120,7 @@ def check():
     call("PUT", "/policy", {"required_households": 22})
     call("DELETE", f"/residents/{call('GET', '/residents?name=Daily')['items'][0]['id']}")
     kept = sql("select grain, count(*) from retained where cause = 'alarms' group by 1 order by 1")
-    others_by_day = Counter(n % 3653 for n in range(20_001, 100_001) if n % 9999 != 0)
+    others_by_day = Counter(n % 3653 for n in range(20_001, 100_001) if n % 9999 not in (0, 17))
     shared = sum(others >= 22 for others in others_by_day.values())
     assert kept.split() == [f"day|{shared}", f"month|{3653 - shared}"], kept
 
