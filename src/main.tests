@@ -1595,12 +1595,16 @@ fn Twins.compare(edit self) {
 
 test "the server agrees with a plain model of the district" {
   set_time_limit(5m)
-  var rng = random.new(each(0..12))
+  seed = each(0..18)
+  var rng = random.new(seed)
   with_server(() => {
     expect set_required(2) == 204
     var twins = Twins { lia: add_account("Lia", :liaison) }
     for parent in twins.model.parents { _ = add_area(twins.lia, "Area", parent) }
-    for _ in 0..9 { twins.add_house(edit rng) }
+
+    // Most of a thin district's complaints have no location, so some histories have more homes.
+    homes = if seed < 12 { 9 } else { 22 }
+    for _ in 0..homes { twins.add_house(edit rng) }
     for _ in 0..12 {
       house = rng.below(9)
       twins.people.push(add_resident(twins.lia, "Someone", twins.houses[house]))
