@@ -48,7 +48,7 @@ In another shell with the same ADMIN_TOKEN, this logs a complaint and erases its
 
 So in a village with roads of 22 and 9 homes and one lone farm, the shorter road's complaints name the village, as the farm's do.
 
-Groups apply only at the moment of erasure. A complaint that has widened since, or that was retained by a release without groups, names an area where enough households live, but elimination may still point to its home.
+Groups apply only at the moment of erasure, and don't stop someone from noticing that a household has gone from the register. A complaint that has widened since, or that was retained by a release without groups, names an area where enough households live, but elimination may still point to its home.
 
 It can't reach backups, or what Postgres keeps in its write-ahead log and in rows that it hasn't yet vacuumed. Someone who reads the database directly can also tell which retained complaints had the same author. The service keeps no list of who was erased, so after restoring a backup, repeat the erasures since. The server's log also shows when each route was called, and a write's `Idempotency-Key` records that for a day, though neither says whom it was about.
 
@@ -104,5 +104,5 @@ Choosing which areas have groups is only tested, and the proofs stop at the SQL.
 - Each role is refused the routes above its own.
 - Which spellings count as the same address, and the merging of an earlier release's households.
 - An erasure is whole or not begun, through crashes, lost replies and races.
-- The server agrees with a plain model over random histories in which households come, move and go, including the report and how far each complaint widens.
+- The server agrees with a plain model over random histories in which households come, move and go, including the report and how far each complaint widens. The groups agree with it in 2,000 drawn districts.
 - With 10,000 households and 100,000 complaints, an ordinary erasure takes about half a second, and one of 20,000 complaints about five.
