@@ -817,6 +817,19 @@ test "a callback with an erased resident goes, and the complaint that it was abo
   })
 }
 
+test "an author's erasure takes a housemate's callback about their complaint, and no other" {
+  with_server(() => {
+    Village { lia, ann, bo, .. } = set_up_village()
+    (hers, his) = (complain_in_full(lia, ann, "Annabel"), complain_in_full(lia, bo, "Boris"))
+    before = hers.map(path => lia.get(path).body)
+    expect call_back(lia, lia.get(his[1]).text_at("id"), "Boris is out", ann).status() == 201
+
+    expect erase(lia, bo) == 204
+    expect hers.map(path => lia.get(path).body) == before
+    expect not whole_database().contains("Boris")
+  })
+}
+
 // Two housemates and two neighbors are each called back about everyone's complaint, and are then
 // erased in a drawn order.
 test "a callback stays for just as long as its complaint's author and whoever it was with" {
