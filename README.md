@@ -50,7 +50,7 @@ So in a village with roads of 22 and 9 homes and one lone farm, the shorter road
 
 Groups apply only at the moment of erasure, and don't stop someone from noticing that a household has gone from the register. A complaint that has widened since, or that was retained by a release without groups, names an area where enough households live, but elimination may still point to its home.
 
-It can't reach backups, or what Postgres keeps in its write-ahead log and in rows that it hasn't yet vacuumed. Someone who reads the database directly can also tell which retained complaints had the same author. The service keeps no list of who was erased, so after restoring a backup, repeat the erasures since. The server's log also shows when each route was called, and a write's `Idempotency-Key` records that for a day, though neither says whom it was about.
+Erasure can't reach backups, or what Postgres keeps in its write-ahead log and in rows that it hasn't yet vacuumed. Someone who reads the database directly can also tell which retained complaints had the same author. The service keeps no list of who was erased, so after restoring a backup, repeat the erasures since. The server's log also shows when each route was called, and a write's `Idempotency-Key` records that for a day, though neither says whom it was about.
 
 ## Routes
 Send `Authorization: Bearer TOKEN`. An admin can use every route, and a liaison can also use an auditor's. A field with `?` is optional. A POST replies with the new `id`. A list has `items`, and while there are more, a `next` to pass as `after`.

@@ -141,6 +141,8 @@ proof fn member_names_its_group(groups: Groups, census: Census, home: Home, area
   claim groups.area_to_name(census, home.place, day, [home.household_id]) == area
 
   count_of_rest(census.homes, other => groups.is_member(other, area, day), home.household_id)
+
+  // Its group is large enough without it, and no smaller area around it has a group.
   prove groups.hides(census, area, day, [home.household_id])
   prove every other in home.place {
     if groups.hides(census, other, day, [home.household_id]) { groups.areas.has(other) }
