@@ -1,21 +1,28 @@
 # Notes
 
 ## Open questions
-- **Should a kept day or month wait for the group to have arrived?** A group counts everyone who arrived by the end of the quarter, while a day is shared with the whole area. Say that a village's group is one farm and five homes that arrived on June 30, and that a road with its own group complained on April 2. The farmer's complaint of that day is kept as the village on April 2, and the farm was the only one of its group there then. The time is chosen as the owner asked, so rule 7 covers the area and the quarter, and not a shorter period. Keeping a day or a month only if enough of the group had arrived by its end would close the gap.
+None.
 
 ## Rules that must always hold
-1. Erasing someone never changes a quarter's count of complaints, in total or for any cause.
+1. Erasing someone changes nothing in the report: no total, count for a cause, adjustment or count of withdrawals.
 2. An erased resident's complaint names an area only while the required number of households live there. Otherwise it has no location. A home counts once in its area, however its address is spaced or capitalized, and a blank address doesn't count.
-3. An erased resident's complaint keeps its day or its month only if enough other households complained then too. Their own household never counts as one of the others.
-4. Nothing that an erased resident said remains: no name, contact, free text, callback, sound reading, time of day or machine. That includes Postgres's statistics, and the order in which rows are stored. No callback with them remains, whoever's complaint it was about.
+3. An erased resident's complaint keeps its day or its month only if enough other households complained then too. Their own household never counts as one of the others. It never rests on a complaint that was withdrawn or moved out of it.
+4. Nothing that an erased resident said remains: no name, contact, free text, callback, sound reading, time of day, machine, earlier version or reason. That includes Postgres's statistics, and the order in which rows are stored. No callback with them remains, whoever's complaint it was about.
 5. Housemates keep all of their own records, apart from callbacks that were with the erased resident.
-6. An auditor sees counts, and nothing about a person, a household or a place. The report depends only on each complaint's quarter and cause.
-7. At erasure, someone who knows the register and the rule can't narrow a named area down to fewer than the required number of other households.
+6. An auditor sees counts, and nothing about a person, a household or a place. The report depends only on each complaint's quarter and cause, on which were withdrawn, and on what was counted when a quarter closed.
+7. At erasure, someone who knows the register and the rule can't narrow a named area down to fewer than the required number of other households. A day or a month is kept only if that many others in the complaint's group had arrived by its end.
+8. A closed quarter's reported counts never change, and it never reopens. With its adjustments, they always equal its counted complaints, named and retained, even when requests race.
+9. A withdrawal is for good, and is counted in the report for good. A correction keeps the version that it replaces, which can't be edited.
 
 ## Other rules
 - An area is shared by the households that *live* in it, and a day or a month by those that *complained* from that area during it. The time stops at the quarter, whoever complained, since the totals need that.
 - Days and times are the district's local ones, with no zone, and quarters are calendar quarters. A day that hasn't begun anywhere on Earth is refused.
-- A complaint, a callback or a reading can't be edited or deleted, except by erasure. Nor can an area or a machine.
+- A complaint can be corrected or withdrawn, but only erasure deletes it. A callback or a reading can't be edited or deleted, except by erasure. Nor can an area or a machine.
+- A correction replaces the day, time, cause, machine and notes, so a machine or notes that it leaves out are cleared. One that changes none of those keeps no version and no reason.
+- A reason has at most 1,000 characters, and is kept as it was typed. One that has only spaces and invisible characters is blank.
+- A withdrawn complaint is counted as withdrawn in the quarter that it was last corrected to. Its history, callbacks and readings can still be read. Erasure retains nothing for it, but the home that it came from is still one of its author's own.
+- A quarter can be closed once the next has begun anywhere on Earth, and in any order. It's written as 2026-Q3, from the year 0001, and anything else gets 404.
+- A closed quarter's counts may include a complaint under a cause that was later corrected, or one that was later withdrawn. They stay when its author is erased.
 - A complaint is placed where its author's household is when it's logged, and stays there if they move.
 - A callback is with one resident, who may live anywhere. One that names nobody is with the complaint's author, as is every one that an earlier release stored. Other people's notes, readings and callbacks are never changed, even if they mention the erased resident.
 - A household counts toward its area with or without named residents. If erasure removes one where people still live, the liaison can enter it again.
@@ -24,10 +31,12 @@
 - One neighbor who complains from two homes counts as two households. A household whose area is changed without a new `since` counts as having lived there all along.
 - When a retained complaint is looked at again, every household in its area counts, since its author's is no longer known. So once a neighbor leaves or the number is raised, a named area may have one *other* household too few. For the same reason, a retained complaint doesn't count toward sharing another's day or month.
 - A retained day or month stays when the neighbors who shared it are erased later, since they did complain then. It may then be the only complaint that's listed for that day.
+- If a correction or a withdrawal leaves a household with no complaint in a retained complaint's area (or anywhere, if it has none) during its day or month, that widens to its quarter, however many others shared it. It goes for any household that had one, including the author's and one that complained after the erasure. Only named complaints that still count are looked at.
+- Whether a group had arrived by a day or a month is asked only at erasure. With no location it's the district's group, so if the district has none, the quarter is kept.
 - Raising the required number widens every retained day and month to its quarter.
 - A household can't be added or changed to have another's address (409 `address_taken`) if they're in one area, if one's area is within the other's at any depth, or if both are outside the district. Areas side by side may share an address.
 - An address is the same whatever its capitals, Unicode form, invisible characters, or shape of apostrophe or dash. Spaces, commas and full stops matter only between two digits, so "12 a" is "12a", but "1, 2" isn't "12". "1 Main St" and "1 Main Street" count as two homes. An address needs a letter or a digit, and is kept as it was typed.
 - A household that a resident or a complaint refers to can't be deleted.
 - A write of personal data that's repeated under the same `Idempotency-Key` gets 409 `already_done`, since no reply is stored. A repeated erasure gets 404.
-- A report leaves out quarters and causes that have no complaints. It includes the present quarter, so an auditor who asks every day learns when each complaint was logged.
+- A report leaves out causes at zero, and quarters that are open and have no counted or withdrawn complaint. It includes the present quarter, so an auditor who asks every day learns when each complaint was logged, recounted or withdrawn.
 - Areas nest at most 10 deep, a reading is 0 to 200 dB, and a page has at most 100 items. Notes have at most 10,000 characters, an address or a contact 300, a resident's name 200, and any other name 100.
