@@ -28,7 +28,7 @@ pub fn retain(heard: Heard, crowd: Crowd) -> List<Retained> {
   // What's kept is true, and enough other households share it.
   claim every kept in result {
     kept.period.covers(heard.day)
-      and (kept.period.grain == :quarter or crowd.shares(kept.area_id, kept.period))
+      and (kept.period.grain == :quarter or crowd.is_hidden_during(kept.area_id, kept.period))
   }
 
   claim every kept in result {
@@ -55,9 +55,9 @@ pub fn retain(heard: Heard, crowd: Crowd) -> List<Retained> {
   }
 
   claim every kept in result {
-    if crowd.shares(kept.area_id, Period.around(heard.day, :day)) {
+    if crowd.is_hidden_during(kept.area_id, Period.around(heard.day, :day)) {
       kept.period.grain == :day
-    } else if crowd.shares(kept.area_id, Period.around(heard.day, :month)) {
+    } else if crowd.is_hidden_during(kept.area_id, Period.around(heard.day, :month)) {
       kept.period.grain == :month
     }
   }
@@ -77,7 +77,9 @@ pub fn retain(heard: Heard, crowd: Crowd) -> List<Retained> {
 fn Crowd.period_to_name(self, area_id: Int?, day: Date) -> Period {
   for grain in [periods.Grain.day, :month] {
     period = Period.around(day, grain)
-    if @shares(area_id, period) { return period }
+    if @shares(area_id, period) and @groups.had_arrived(@census, area_id, period, @own) {
+      return period
+    }
   }
 
   Period.around(day, :quarter)
@@ -100,6 +102,11 @@ pub fn Crowd.shares(self, area_id: Int?, period: Period) -> Bool {
 
 pub spec fn Crowd.is_hidden_in(self, area: Int, day: Date) -> Bool {
   @groups.hides(@census, area, day, @own)
+}
+
+pub spec fn Crowd.is_hidden_during(self, area_id: Int?, period: Period) -> Bool {
+  @others_who_complained(area_id, period).size >= @census.required
+    and @groups.hides_during(@census, area_id, period, @own)
 }
 
 pub spec fn Crowd.others_who_complained(self, area_id: Int?, period: Period) -> Set<Uuid> {

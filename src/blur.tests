@@ -12,19 +12,28 @@ fn complained(number: u64, take place: Place, day: Str) -> Complainant {
   Complainant { household_id: household(number), place, days: [date(day)] }
 }
 
-// Two households are required, and three live on the road. The author is in household 1.
-fn crowd_of(take complainants: List<Complainant>) -> Crowd {
-  homes = [u64(1), 2, 3].map(number => {
+// Two households are required, and three live on the road. The author is in household 1. There's
+// one more outside the district for each day in `arrivals`.
+fn crowd_of(take complainants: List<Complainant>, arrivals: [Str] = []) -> Crowd {
+  var homes = [u64(1), 2, 3].map(number => {
     Home { household_id: household(number), place: [road, valley], since: date("2020-01-01") }
   })
+
+  for i, since in arrivals {
+    homes.push(Home { household_id: household(u64(10 + i)), place: [], since: date(since) })
+  }
 
   census = Census { required: 2, homes }
   Crowd { groups: Groups(census, date("2026-05-10")), census, complainants, own: [household(1)] }
 }
 
-fn kept_period(take complainants: List<Complainant>, take place: Place = [road, valley]) -> Text {
+fn kept_period(
+  take complainants: List<Complainant>,
+  take place: Place = [road, valley],
+  arrivals: [Str] = [],
+) -> Text {
   heard = Heard { place, day: date("2026-05-10"), causes: [:blasting] }
-  retain(heard, crowd_of(complainants))[0].period.label()
+  retain(heard, crowd_of(complainants, arrivals))[0].period.label()
 }
 
 test "the time widens until enough other households complained in it, or it's a quarter" {
@@ -47,7 +56,31 @@ test "housemates, repeats and households outside the area hide nobody" {
 
 test "a complaint with no location shares its time with the whole district" {
   others = [complained(2, [road], "2026-05-10"), complained(4, [9], "2026-05-10")]
-  expect kept_period(others, place: [elsewhere]) == "2026-05-10"
+  expect kept_period(others, place: [elsewhere], arrivals: ["2020-01-01"]) == "2026-05-10"
+}
+
+test "with no location, a day or a month waits for the district's group to have arrived" {
+  others = [complained(2, [road], "2026-05-10"), complained(3, [road], "2026-05-10")]
+  (second, period) = each(
+    ("2026-05-10", "2026-05-10"),
+    ("2026-05-11", "2026-05"),
+    ("2026-05-31", "2026-05"),
+    ("2026-06-01", "2026-Q2"),
+  )
+
+  expect kept_period(others, [elsewhere], ["2020-01-01", second, "2026-06-30"]) == period
+}
+
+test "with no location, the quarter is kept if the district has no group" {
+  others = [complained(2, [road], "2026-05-10"), complained(3, [road], "2026-05-10")]
+  expect kept_period(others, place: [elsewhere]) == "2026-Q2"
+
+  // Two households are a pool, and too few for a group.
+  var crowd = crowd_of(others)
+  _ = crowd.census.homes.remove(0)
+  crowd.groups = Groups(crowd.census, date("2026-05-10"))
+  heard = Heard { place: [road, valley], day: date("2026-05-10"), causes: [:rail] }
+  expect retain(heard, crowd)[0].period.label() == "2026-Q2"
 }
 
 test "each of a day's complaints is kept, with its cause" {

@@ -4,7 +4,7 @@
 import time { Date }
 import uuid { Uuid }
 import ./census { Census, Home, Place }
-import ./periods
+import ./periods { Period }
 
 // The areas that have a group. A household is in the group of the smallest of them around it.
 pub data Groups { areas: Set<Int> = Set() }
@@ -95,6 +95,54 @@ fn Groups.is_member(self, home: Home, area: Int, day: Date) -> Bool {
     and home.had_arrived(day)
 }
 
+// Whether enough of a group's other households had arrived by the end of the period. With no area,
+// it's the district's group.
+pub fn Groups.had_arrived(
+  self,
+  census: Census,
+  area_id: Int?,
+  period: Period,
+  own: [Uuid],
+) -> Bool {
+  claim result == @hides_during(census, area_id, period, own)
+
+  var members = 0, others = 0
+  for home in census.homes {
+    if not @is_in_group(home, area_id, period.first_day) { continue }
+    members += 1
+    if not period.ends_before(home.since) and not own.has(home.household_id) { others += 1 }
+
+    // With fewer members, the district has a pool but no group.
+    if members > census.required and others >= census.required { return true }
+  }
+
+  false
+}
+
+fn Groups.is_in_group(self, home: Home, area_id: Int?, day: Date) -> Bool {
+  claim if area_id is none {
+    result == (home.had_arrived(day) and every area in home.place { not @areas.has(area) })
+  }
+
+  if area_id is some(area) { return @is_member(home, area, day) }
+  not home.place.any(area => @areas.has(area)) and home.had_arrived(day)
+}
+
+pub spec fn Groups.hides_during(
+  self,
+  census: Census,
+  area_id: Int?,
+  period: Period,
+  own: [Uuid],
+) -> Bool {
+  census.homes.count(home => @is_in_group(home, area_id, period.first_day)) > census.required
+    and census.required <= census.homes.count(home => {
+      @is_in_group(home, area_id, period.first_day)
+        and (home.since <= period.first_day or period.covers(home.since))
+        and not own.has(home.household_id)
+    })
+}
+
 pub spec fn Groups.hides(self, census: Census, area: Int, day: Date, own: [Uuid]) -> Bool {
   census.homes.count(home => @is_member(home, area, day)) > census.required
     and census.homes.count(home => @is_member(home, area, day) and not own.has(home.household_id))
@@ -130,6 +178,36 @@ pub proof fn survives_elimination(
       }
     } by {
       member_names_its_group(groups, census, home, named, day)
+    }
+  }
+}
+
+// The same harm, by way of a day or a month, which rules out the homes that arrived after it.
+pub proof fn time_survives_elimination(
+  groups: Groups,
+  census: Census,
+  area_id: Int?,
+  period: Period,
+  own: [Uuid],
+) {
+  require every home in census.homes {
+    census.homes.count(other => other.household_id == home.household_id) == 1
+  }
+
+  require groups.hides_during(census, area_id, period, own)
+  claim census.required <= census.homes.count(home => {
+    (home.since <= period.first_day or period.covers(home.since))
+      and not own.has(home.household_id)
+      and groups.area_to_name(census, home.place, period.first_day, [home.household_id]) == area_id
+  })
+
+  prove every home in census.homes {
+    if groups.is_in_group(home, area_id, period.first_day) {
+      groups.area_to_name(census, home.place, period.first_day, [home.household_id]) == area_id
+    }
+  } by {
+    if area_id is some(named) {
+      member_names_its_group(groups, census, home, named, period.first_day)
     }
   }
 }

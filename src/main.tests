@@ -1170,6 +1170,22 @@ test "a day is shared with the whole of the named area, and not just with its gr
   })
 }
 
+test "a day or a month is kept only if the rest of the group had arrived by its end" {
+  (since, period) =
+    each(("2026-06-30", "2026-Q2"), ("2026-04-30", "2026-04"), ("2026-04-02", "2026-04-02"))
+
+  with_server(() => {
+    village = add_road(none, 5, since).id
+    road = add_area(admin(), "Road", village)
+    for number in 0..7 {
+      neighbor = add_resident(admin(), "Cyrus", add_household(admin(), "House {number}", road))
+      _ = complain(admin(), neighbor, "2026-04-02")
+    }
+
+    expect kept_from(add_household(admin(), "Farm", village), "2026-04-02") == "{village} {period}"
+  })
+}
+
 test "a complaint that's already retained isn't widened when its area's group is taken over" {
   with_server(() => {
     village = add_area(admin(), "Village")
@@ -1539,7 +1555,7 @@ fn any_house(edit rng: random.Rng) -> House {
   area = rng.below(6)
   House {
     area: if area == 0 { none } else { area },
-    since: ["2020-01-01", "2026-12-31", "2027-01-01"][rng.below(3)],
+    since: ["2020-01-01", "2026-12-31", "2027-01-01", "2027-01-02", "2027-02-01"][rng.below(5)],
   }
 }
 

@@ -95,7 +95,11 @@ fn Model.is_shared(self, area: Int?, period: Str, own: [Int]) -> Bool {
     houses.push_unique(other.house)
   }
 
-  houses.size >= @required
+  // `period` is a day or a month, so as much of `since` is compared.
+  group = @groups(quarter_of(period)).get(area else 0) else return false
+  arrived =
+    group.count(house => not own.has(house) and @houses[house].since[..period.size] <= period)
+  houses.size >= @required and arrived >= @required
 }
 
 pub fn Model.erase(edit self, person: Int) {

@@ -40,6 +40,16 @@ pub fn Period.covers(self, day: Date) -> Bool {
   }
 }
 
+pub fn Period.ends_before(self, day: Date) -> Bool {
+  claim result == (@first_day < day and not @covers(day))
+
+  match @grain {
+    :day => @first_day < day
+    :month => (@first_day.year, @first_day.month) < (day.year, day.month)
+    :quarter => quarter_number(@first_day) < quarter_number(day)
+  }
+}
+
 // Returns 2027-02-03, 2027-02 or 2027-Q1.
 pub fn Period.label(self) -> Text {
   match @grain {
