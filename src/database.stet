@@ -534,5 +534,79 @@ pub Migrations is db.Schema {
           for each row execute function refuse_taken_address()
         """,
     ).ignorable(),
+    // A correction or a withdrawal lowers a total, and deletes one that counts nothing. So this
+    // replaces the rules that totals never fall, and complaint's foreign key to them.
+    db.step(
+      "erasure_keeps_report",
+      """
+        create function refuse_in_erasure() returns trigger language plpgsql as $$
+        begin
+          if current_setting('erasure.own_households', true) <> ''
+          then raise using message = tg_name, errcode = '23R01', constraint = tg_name;
+          end if;
+          return null;
+        end $$;
+        create constraint trigger erasure_keeps_report after insert or update or delete on total
+          deferrable initially deferred for each row execute function refuse_in_erasure()
+        """,
+    ).ignorable(),
+    db_rules.on_delete("retained_stays", "retained", "false").ignorable(),
+    // This is a plain trigger, since db_rules keeps a counter for each quarter and cause that it
+    // has checked. That would be a trace of an erased complaint's earlier version. It runs at the
+    // commit, when nothing changes any more, so each quarter and cause is counted only once.
+    db.step(
+      "total_adds_up_without_trace",
+      """
+        create function check_total(its_quarter date, its_cause text) returns void
+        language plpgsql strict as $$
+        declare
+          checked text := coalesce(current_setting('total.checked', true), '');
+          description text := row(its_quarter, its_cause)::text;
+        begin
+          if strpos(checked, description) > 0 then return; end if;
+          if coalesce(
+              (select complaints from total where quarter = its_quarter and cause = its_cause), 0)
+            <> (select count(*) from complaint where quarter = its_quarter and cause = its_cause)
+              + (select count(*) from retained where quarter = its_quarter and cause = its_cause)
+          then raise 'total_adds_up' using errcode = '23R01', constraint = 'total_adds_up';
+          end if;
+          perform set_config('total.checked', checked || description, true);
+        end $$;
+        create function total_adds_up() returns trigger language plpgsql as $$
+        begin
+          if tg_op = 'TRUNCATE'
+          then raise 'total_adds_up' using errcode = '23R01', constraint = 'total_adds_up';
+          end if;
+          perform check_total(old.quarter, old.cause), check_total(new.quarter, new.cause);
+          return null;
+        end $$;
+        create constraint trigger total_adds_up after insert or update or delete on complaint
+          deferrable initially deferred for each row execute function total_adds_up();
+        create constraint trigger total_adds_up after insert or update or delete on total
+          deferrable initially deferred for each row execute function total_adds_up();
+        create constraint trigger total_adds_up after insert on retained
+          deferrable initially deferred for each row execute function total_adds_up();
+        create trigger total_adds_up_at_truncate before truncate on complaint
+          execute function total_adds_up();
+        alter table complaint drop constraint complaint_quarter_cause_fkey
+        """,
+    ).ignorable(),
+    db_rules.drop("total_adds_up").ignorable(),
+    db_rules.drop("total_never_falls").ignorable(),
+    db_rules.drop("total_stays").ignorable(),
+    // This drops those counters, and the samples of quarters and causes, which could be traces too.
+    db.step(
+      "no_trace_of_former_totals",
+      """
+        alter table complaint alter quarter type date, alter cause type text,
+          alter quarter set statistics 0, alter cause set statistics 0;
+        alter table total alter quarter type date, alter cause type text,
+          alter quarter set statistics 0, alter cause set statistics 0,
+          alter complaints set statistics 0;
+        do $$ begin
+          if to_regclass('st_rule_turns') is not null then delete from st_rule_turns; end if;
+        end $$
+        """,
+    ).ignorable(),
   ]
 }

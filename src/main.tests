@@ -861,7 +861,7 @@ test "a callback stays for just as long as its complaint's author and whoever it
 }
 
 // Returns a line for each row of each table. It leaves out a retained complaint's random id, and
-// how often db_rules has checked an area or a total.
+// how often db_rules has checked an area.
 fn every_row() -> List<Text> {
   rows = test_db.rows("""
     select tablename || ' ' || unnest(xpath('//line/text()', query_to_xml(
@@ -959,14 +959,14 @@ test "an upgrade drops the samples that were taken of people's words, times and 
 
   with_older_rows([older_district, annabel, "analyze"], () => {
     expect not sampled_with("Village").is_empty()
-    expect sampled_with("Annabel|23:59|2026-02-03|spoke|47[.]5") == []
+    expect sampled_with("Annabel|23:59|2026-02-03|spoke|47[.]5|other") == []
   })
 }
 
 // This reads the schema, so a table, a column or an index that's added later has to be listed here
 // or have its statistics turned off.
 test "Postgres may sample only what erasure and widening leave as it is" {
-  impersonal: List<Text> = ["account", "area", "equipment", "nesting", "policy", "total"]
+  impersonal: List<Text> = ["account", "area", "equipment", "nesting", "policy"]
     + ["acted_once", "st_rule_turns", "st_step"]
 
   with_server(() => {
@@ -981,7 +981,7 @@ test "Postgres may sample only what erasure and widening leave as it is" {
       """)
 
     expect sampled.map(columns => columns[0] else panic("each has a name")).sorted()
-      == ["complaint.cause", "complaint.quarter", "retained.cause", "retained.quarter"]
+      == ["retained.cause", "retained.quarter"]
   })
 }
 
@@ -1430,10 +1430,37 @@ test "the database refuses an erasure that keeps too much, or takes a housemate'
     )
 
     lowered: List<Sql> = ["update total set complaints = 1"]
-    expect_refused_by("total_never_falls", lowered + erasure[1..])
+    expect_refused_by("erasure_keeps_report", lowered + erasure[1..])
 
     commit(erasure)
     expect retained_lines() == ["{village} 2027-Q1 blasting"]
+  })
+}
+
+test "the database keeps each total equal to its complaints" {
+  with_server(() => {
+    Village { lia, ann, bo, .. } = set_up_village()
+    _ = (complain(lia, ann, "2027-02-03", :rail), complain(lia, bo, "2027-02-03"))
+    expect erase(lia, ann) == 204
+
+    slips: List<Sql> = [
+      "truncate complaint cascade",
+      "delete from total where cause = 'blasting'",
+      "update total set cause = 'alarms' where cause = 'blasting'",
+      "update total set complaints = 2 where cause = 'rail'",
+      "insert into total values ('2026-01-01', 'rail', 1)",
+      "insert into retained (grain, first_day, cause) values ('quarter', '2027-01-01', 'rail')",
+      """
+        insert into complaint (resident_id, household_id, day, time, cause)
+        select resident_id, household_id, day, time, 'alarms' from complaint
+        """,
+    ]
+
+    for slip in slips { expect_refused_by("total_adds_up", [copy slip]) }
+    expect_refused_by("retained_stays", [
+      "delete from retained",
+      "delete from total where cause = 'rail'",
+    ])
   })
 }
 
