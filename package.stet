@@ -9,9 +9,11 @@ limits src/main.stet
   only src/access may use server/tables
   nobody may use db.unchecked
 
-  // An auditor reaches only the reports, and only logging a complaint changes those.
-  only src/reports may use http.SignedIn.admit, src/access.totals_to_add_to
+  // An auditor reaches only the reports, and only logging or withdrawing a complaint changes those.
+  only src/reports may use http.SignedIn.admit, src/access.totals_to_change
+  only src/reports may use src/access.withdrawn_to_add_to
   only src/complaints may use src/reports.count_complaint
+  only src/corrections may use src/reports.count_withdrawal
 
   // Erasure can't read a callback or a reading, so it can't keep anything of one.
   only src/follow_ups may use src/access.callbacks, src/access.readings

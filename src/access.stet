@@ -82,6 +82,10 @@ pub type Complaints {}
 Complaints is tables.Shared { name = "complaint" }
 pub fn complaints(_: Liaison) -> Table<Complaints> { Complaints.rows() }
 
+pub fn counted_complaints(_: Liaison) -> sql.Rows<Complaints> {
+  Complaints.rows().where("withdrawn_reason is null").read_only()
+}
+
 pub type Callbacks {}
 Callbacks is tables.Shared { name = "callback" }
 pub fn callbacks(_: Liaison) -> Table<Callbacks> { Callbacks.rows() }
@@ -92,8 +96,13 @@ pub fn readings(_: Liaison) -> Table<Readings> { Readings.rows() }
 
 pub type Totals {}
 Totals is tables.Shared { name = "total" }
-pub fn totals_to_add_to(_: Liaison) -> Table<Totals> { Totals.rows() }
+pub fn totals_to_change(_: Liaison) -> Table<Totals> { Totals.rows() }
 pub fn totals(_: Auditor) -> sql.Rows<Totals> { Totals.rows().read_only() }
+
+pub type WithdrawnTotals {}
+WithdrawnTotals is tables.Shared { name = "withdrawn_total" }
+pub fn withdrawn_to_add_to(_: Liaison) -> Table<WithdrawnTotals> { WithdrawnTotals.rows() }
+pub fn withdrawn(_: Auditor) -> sql.Rows<WithdrawnTotals> { WithdrawnTotals.rows().read_only() }
 
 pub type Policy {}
 Policy is tables.Shared { name = "policy" }

@@ -13,7 +13,7 @@ import ./api { Added, Paging }
 import ./causes { Cause }
 import ./equipment
 import ./local_time
-import ./personal { Notes }
+import ./personal { Notes, Reason }
 import ./reports
 import ./residents
 
@@ -59,7 +59,7 @@ fn add(liaison: Liaison, edit tx: Tx, new: NewComplaint) -> Created<Added<Uuid>>
   Created(Added { id })
 }
 
-data Complaint is Row {
+pub data Complaint is Row {
   id: Uuid,
   resident_id: Uuid,
   household_id: Uuid,
@@ -69,6 +69,7 @@ data Complaint is Row {
   cause: Cause,
   equipment_id: Int?,
   notes: Notes?,
+  withdrawn_reason: Reason?,
 }
 
 Complaint is Json { writes_null = true }
@@ -84,4 +85,14 @@ fn list(liaison: Liaison, filter: Filter, paging: Paging) -> Page<Complaint> {
 
 fn show(liaison: Liaison, id: Uuid) -> Complaint {
   error.found(db.find<Complaint>(access.complaints(liaison), id))
+}
+
+// Returns a complaint that may still be changed or added to.
+pub fn find_counted(liaison: Liaison, edit tx: Tx, id: Uuid) -> ignorable Complaint {
+  complaint = error.found(tx.find<Complaint>(access.complaints(liaison), id))
+  if complaint.withdrawn_reason is not none {
+    fail error.conflict("That complaint has been withdrawn.", code: "withdrawn")
+  }
+
+  complaint
 }

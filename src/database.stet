@@ -534,6 +534,20 @@ pub Migrations is db.Schema {
           for each row execute function refuse_taken_address()
         """,
     ).ignorable(),
+    // An older build would take a withdrawn complaint for one that counts. Withdrawals are counted
+    // by quarter alone, so that the cause of one goes with its author.
+    db.step(
+      "create_withdrawals",
+      """
+        alter table complaint add column withdrawn_reason text;
+        alter table complaint alter withdrawn_reason set statistics 0;
+        drop index complaint_by_quarter;
+        create index counted_by_quarter on complaint (quarter, cause) where withdrawn_reason is null;
+        create table withdrawn_total (
+          quarter date primary key check (quarter = date_trunc('quarter', quarter::timestamp)),
+          complaints bigint not null check (complaints > 0))
+        """,
+    ).block_rollback(),
     // A correction or a withdrawal lowers a total, and deletes one that counts nothing. So this
     // replaces the rules that totals never fall, and complaint's foreign key to them.
     db.step(
@@ -547,6 +561,8 @@ pub Migrations is db.Schema {
           return null;
         end $$;
         create constraint trigger erasure_keeps_report after insert or update or delete on total
+          deferrable initially deferred for each row execute function refuse_in_erasure();
+        create constraint trigger erasure_keeps_report after insert or update on withdrawn_total
           deferrable initially deferred for each row execute function refuse_in_erasure()
         """,
     ).ignorable(),
@@ -566,7 +582,8 @@ pub Migrations is db.Schema {
           if strpos(checked, description) > 0 then return; end if;
           if coalesce(
               (select complaints from total where quarter = its_quarter and cause = its_cause), 0)
-            <> (select count(*) from complaint where quarter = its_quarter and cause = its_cause)
+            <> (select count(*) from complaint
+                where quarter = its_quarter and cause = its_cause and withdrawn_reason is null)
               + (select count(*) from retained where quarter = its_quarter and cause = its_cause)
           then raise 'total_adds_up' using errcode = '23R01', constraint = 'total_adds_up';
           end if;
@@ -606,6 +623,39 @@ pub Migrations is db.Schema {
         do $$ begin
           if to_regclass('st_rule_turns') is not null then delete from st_rule_turns; end if;
         end $$
+        """,
+    ).ignorable(),
+    db_rules.on_update(
+      "withdrawn_total_never_falls",
+      "withdrawn_total",
+      "new.complaints >= old.complaints and new.quarter = old.quarter",
+    ).ignorable(),
+    db_rules.on_delete("withdrawn_total_stays", "withdrawn_total", "false").ignorable(),
+    db_rules.on_update(
+      "complaint_keeps_its_origin",
+      "complaint",
+      """
+        new.id = old.id and new.resident_id = old.resident_id
+        and new.household_id = old.household_id and new.area_id is not distinct from old.area_id
+        """,
+    ).ignorable(),
+    db_rules.on_update("withdrawal_is_final", "complaint", "old.withdrawn_reason is null")
+      .ignorable(),
+    db_rules.drop("complaint_is_final").ignorable(),
+    db.step(
+      "withdrawn_takes_no_follow_up",
+      """
+        create function refuse_if_withdrawn() returns trigger language plpgsql as $$
+        begin
+          if (select withdrawn_reason from complaint where id = new.complaint_id) is not null
+          then raise using message = tg_name, errcode = '23R01', constraint = tg_name;
+          end if;
+          return null;
+        end $$;
+        create trigger withdrawn_takes_no_follow_up after insert on callback
+          for each row execute function refuse_if_withdrawn();
+        create trigger withdrawn_takes_no_follow_up after insert on reading
+          for each row execute function refuse_if_withdrawn()
         """,
     ).ignorable(),
   ]

@@ -52,7 +52,7 @@ fn retain_complaints(liaison: Liaison, edit tx: Tx, resident_id: Uuid, own: [Uui
     select day, array_agg(cause) as causes,
       array(select outer_id from {access.nesting(liaison)}
         where nesting.area_id = complaint.area_id order by steps) as place
-    from {access.complaints(liaison)} where resident_id = {resident_id}
+    from {access.counted_complaints(liaison)} where resident_id = {resident_id}
     group by day, area_id order by day
     """)
 
@@ -74,7 +74,8 @@ fn complainants_in_quarter(liaison: Liaison, edit tx: Tx, day: Date) -> List<Com
     select household_id, array_agg(distinct day) as days,
       array(select outer_id from {access.nesting(liaison)}
         where nesting.area_id = complaint.area_id order by steps) as place
-    from {access.complaints(liaison)} where quarter = {Period.around(day, :quarter).first_day}
+    from {access.counted_complaints(liaison)}
+    where quarter = {Period.around(day, :quarter).first_day}
     group by household_id, area_id
     """)
 }

@@ -11,6 +11,7 @@ import server/row
 import server/verbs { Verbs }
 import ./access { Liaison }
 import ./api { Added, Paging }
+import ./complaints
 import ./local_time
 import ./personal { Notes }
 import ./residents
@@ -42,7 +43,7 @@ data NewCallback is Json {
 }
 
 fn add_callback(liaison: Liaison, edit tx: Tx, id: Uuid, new: NewCallback) -> Created<Added<Uuid>> {
-  check_complaint(liaison, edit tx, id)
+  complaints.find_counted(liaison, edit tx, id)
   local_time.check_has_begun("day", new.day)
   if new.resident_id is some(resident_id) { residents.check_exists(liaison, edit tx, resident_id) }
 
@@ -83,7 +84,7 @@ type Decibels = Decimal(1) where 0 <= it <= 200
 data NewReading is Json { day: Date, time: TimeOfDay, decibels: Decibels, notes: Notes? }
 
 fn add_reading(liaison: Liaison, edit tx: Tx, id: Uuid, new: NewReading) -> Created<Added<Uuid>> {
-  check_complaint(liaison, edit tx, id)
+  complaints.find_counted(liaison, edit tx, id)
   local_time.check_has_begun("day", new.day)
   added = row.required(tx.execute_one<Uuid>("""
     insert into {access.readings(liaison)} (complaint_id, day, time, decibels, notes)

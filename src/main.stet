@@ -12,6 +12,7 @@ import ./access { Role }
 import ./accounts
 import ./areas
 import ./complaints
+import ./corrections
 import ./database
 import ./equipment
 import ./erasure
@@ -36,6 +37,7 @@ fn add_routes(edit router: http.Router<Text>) {
     households.add_routes(edit group)
     residents.add_routes(edit group)
     complaints.add_routes(edit group)
+    corrections.add_routes(edit group)
     follow_ups.add_routes(edit group)
     erasure.add_routes(edit group)
   })

@@ -645,8 +645,8 @@ test "an auditor gets each quarter's counts by cause" {
     _ = complain(lia, ann, "2026-10-01", :rail)
     _ = complain(lia, ann, "2026-11-15", :blasting)
 
-    last_year = `{"quarter":"2026-Q4","total":3,"by_cause":{"blasting":1,"rail":2}}`
-    this_year = `{"quarter":"2027-Q1","total":1,"by_cause":{"rail":1}}`
+    last_year = `{"quarter":"2026-Q4","total":3,"by_cause":{"blasting":1,"rail":2},"withdrawn":0}`
+    this_year = `{"quarter":"2027-Q1","total":1,"by_cause":{"rail":1},"withdrawn":0}`
     expect add_account("Aud", :auditor).get("/reports/quarterly").json_at("quarters")
       == "[{last_year},{this_year}]"
     expect report("?year=2026") == "[{last_year}]"
@@ -967,7 +967,7 @@ test "an upgrade drops the samples that were taken of people's words, times and 
 // or have its statistics turned off.
 test "Postgres may sample only what erasure and widening leave as it is" {
   impersonal: List<Text> = ["account", "area", "equipment", "nesting", "policy"]
-    + ["acted_once", "st_rule_turns", "st_step"]
+    + ["withdrawn_total", "acted_once", "st_rule_turns", "st_step"]
 
   with_server(() => {
     sampled = test_db.rows("""
@@ -1310,6 +1310,82 @@ test "the database refuses to lose a count or to name a thin area" {
   })
 }
 
+// ## Withdrawing
+
+fn withdraw(lia: TestClient, complaint_id: Str, reason: Str = "Entered twice") -> Reply {
+  lia.post("/complaints/{complaint_id}/withdrawal", json.object().put("reason", reason).finish())
+}
+
+fn add_annabel() -> Text {
+  add_resident(admin(), "Annabel", add_household(admin(), "Farm", none))
+}
+
+test "a withdrawn complaint stops counting, stays listed, and isn't retained" {
+  with_server(() => {
+    (lia, ann) = (add_account("Lia", :liaison), add_annabel())
+    (first, second) =
+      (complain(lia, ann, "2026-05-02", :rail), complain(lia, ann, "2026-05-02", :rail))
+    expect call_back(lia, second, "Loud").status() == 201
+    expect withdraw(lia, second).status() == 204
+    expect withdraw(lia, no_such_id).status() == 404
+
+    expected = `[{"quarter":"2026-Q2","total":1,"by_cause":{"rail":1},"withdrawn":1}]`
+    expect report() == expected
+    expect [0, 1].map(i => lia.get("/complaints").json_at("items.{i}.withdrawn_reason")).sorted()
+      == [`"Entered twice"`, "null"]
+    expect lia.get("/complaints/{first}").json_at("withdrawn_reason") == "null"
+
+    for reply in [
+      withdraw(lia, second, "Again"),
+      call_back(lia, second, "Loud"),
+      measure(lia, second, "Loud"),
+    ] {
+      expect reply.status() == 409 and reply.contains(`"withdrawn"`)
+    }
+
+    expect lia.get("/complaints/{second}").text_at("withdrawn_reason") == "Entered twice"
+    expect lia.get("/complaints/{second}/callbacks").int_at("items.size") == 1
+
+    expect erase(lia, ann) == 204
+    expect retained_lines() == ["null 2026-Q2 rail"]
+    expect report() == expected
+    expect not whole_database().contains("Entered twice")
+  })
+}
+
+test "a quarter whose complaints were all withdrawn is still listed" {
+  with_server(() => {
+    ann = add_annabel()
+    for id in [0, 1].map(_ => complain(admin(), ann, "2026-05-02", :rail)) {
+      expect withdraw(admin(), id).status() == 204
+    }
+
+    expected = `[{"quarter":"2026-Q2","total":0,"by_cause":{},"withdrawn":2}]`
+    expect report() == expected
+    expect erase(admin(), ann) == 204
+    expect retained_lines() == [] and report() == expected
+    expect report("?year=2026") == expected and report("?year=2027") == "[]"
+    expect not whole_database().contains("rail")
+  })
+}
+
+test "a reason can't be missing, blank or over 1,000 characters" {
+  with_server(() => {
+    id = complain(admin(), add_annabel(), "2026-05-02")
+    for body in ["\{}", `{"reason":null}`] {
+      expect admin().post("/complaints/{id}/withdrawal", body).status() == 400
+    }
+
+    longest = "\u{1f4a5}".repeat(1000)
+    for reason in ["", "   ", "\t\n\u{a0}\u{200b}\u{3164}", "{longest}a"] {
+      expect withdraw(admin(), id, reason).status() == 400
+    }
+
+    expect withdraw(admin(), id, longest).status() == 204
+    expect admin().get("/complaints/{id}").text_at("withdrawn_reason") == longest
+  })
+}
+
 // ## Slips that the database refuses
 
 // Sends the statements as one transaction, as a later route with a slip in it might.
@@ -1409,7 +1485,8 @@ test "the database refuses an erasure that keeps too much, or takes a housemate'
     erasure = erasure_keeping(ann, village, "quarter")
 
     slips: List<(Text, Sql)> = [
-      ("complaint_is_final", "update complaint set resident_id = {bo}::text::uuid"),
+      ("complaint_keeps_its_origin", "update complaint set resident_id = {bo}::text::uuid"),
+      ("complaint_keeps_its_origin", "update complaint set area_id = null"),
       ("callback_is_final", "update callback set complaint_id = {his}::text::uuid"),
       ("reading_is_final", "update reading set complaint_id = {his}::text::uuid"),
       ("callback_stays_with_complaint", "delete from callback"),
@@ -1461,6 +1538,40 @@ test "the database keeps each total equal to its complaints" {
       "delete from retained",
       "delete from total where cause = 'rail'",
     ])
+  })
+}
+
+test "the database keeps a withdrawal for good" {
+  with_server(() => {
+    ann = add_annabel()
+    ids = [0, 1, 2].map(_ => complain(admin(), ann, "2027-02-03"))
+    expect_refused_by("total_adds_up", ["update complaint set withdrawn_reason = 'Why not'"])
+    for id in ids[1..] { expect withdraw(admin(), id).status() == 204 }
+
+    expect_refused_by("withdrawal_is_final", [
+      "update total set complaints = 3",
+      "update complaint set withdrawn_reason = null",
+    ])
+
+    slips: List<(Text, Sql)> = [
+      ("withdrawn_total_never_falls", "update withdrawn_total set complaints = 1"),
+      ("withdrawn_total_stays", "delete from withdrawn_total"),
+      (
+        "withdrawn_takes_no_follow_up",
+        "insert into callback select id, id, day, time, 'spoke' from complaint",
+      ),
+      (
+        "withdrawn_takes_no_follow_up",
+        "insert into reading select id, id, day, time, 47.5 from complaint",
+      ),
+    ]
+
+    for (rule, slip) in slips { expect_refused_by(rule, [copy slip]) }
+
+    erasure = erasure_keeping(ann, none, "quarter") + ["delete from household"]
+    expect_refused_by("total_adds_up", erasure)
+    recounted: List<Sql> = ["update withdrawn_total set complaints = 3"]
+    expect_refused_by("erasure_keeps_report", recounted + erasure)
   })
 }
 

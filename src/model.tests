@@ -159,6 +159,7 @@ pub fn Model.report(self) -> Text {
       .put("quarter", quarter)
       .put("total", causes.values().sum())
       .put("by_cause", causes)
+      .put("withdrawn", 0)
       .finish()
   })
 

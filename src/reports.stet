@@ -14,40 +14,71 @@ pub fn add_routes(edit router: http.Router<Text>) {
   router.read("GET /reports/quarterly", quarterly)
 }
 
-// This is the only write to the totals, so erasure has no way to change them.
+// ## Counting
+
+// These are the only writes to the totals, and package.stet keeps erasure from calling them.
+
+fn quarter_of(day: Date) -> Date { Period.around(day, :quarter).first_day }
+
 pub fn count_complaint(liaison: Liaison, edit tx: Tx, day: Date, cause: Cause) {
   tx.execute("""
-    insert into {access.totals_to_add_to(liaison)} (quarter, cause, complaints)
-    values ({Period.around(day, :quarter).first_day}, {cause}, 1)
+    insert into {access.totals_to_change(liaison)} (quarter, cause, complaints)
+    values ({quarter_of(day)}, {cause}, 1)
     on conflict (quarter, cause) do update set complaints = total.complaints + 1
     """)
 }
 
+// A total of zero is deleted, since it would say what a complaint used to be.
+fn uncount_complaint(liaison: Liaison, edit tx: Tx, day: Date, cause: Cause) {
+  total = access.totals_to_change(liaison).where("quarter = {quarter_of(day)} and cause = {cause}")
+  tx.execute("delete from {total} where complaints = 1")
+  tx.execute("update {total} set complaints = complaints - 1 where complaints > 1")
+}
+
+pub fn count_withdrawal(liaison: Liaison, edit tx: Tx, day: Date, cause: Cause) {
+  uncount_complaint(liaison, edit tx, day, cause)
+  tx.execute("""
+    insert into {access.withdrawn_to_add_to(liaison)} (quarter, complaints)
+    values ({quarter_of(day)}, 1)
+    on conflict (quarter) do update set complaints = withdrawn_total.complaints + 1
+    """)
+}
+
+// ## The report
+
 // A year is the only filter. With a finer one, two reports could be subtracted to find a complaint.
 data Filter is http.Query { year: Year? }
 
-data Total is Row { quarter: Date, cause: Cause, complaints: Int }
+// Complaints by the name of their cause.
+type Counts = Map<Text, Int>
 
-data QuarterReport is Json { quarter: Text, total: Int, by_cause: Map<Text, Int> }
+data Stored is Row { quarter: Date, counted: json.AsText<Counts>, withdrawn: Int }
+
+data QuarterReport is Json { quarter: Text, total: Int, by_cause: Counts, withdrawn: Int }
 data Report is Json { quarters: List<QuarterReport> }
 
 fn quarterly(auditor: Auditor, filter: Filter) -> Report {
-  // The totals are the only table that it can reach.
-  claim never uses tables.Shared.rows except [access.totals]
-  claim never uses tables.Shared.whole except [access.totals]
+  // The totals are the only tables that it can reach.
+  claim never uses tables.Shared.rows except [access.totals, access.withdrawn]
+  claim never uses tables.Shared.whole except [access.totals, access.withdrawn]
 
-  var rows = access.totals(auditor)
+  var rows: sql.Rows<Stored> = """
+    select quarter, coalesce(counted.by_cause, '\{}') as counted,
+      coalesce(withdrawn_total.complaints, 0) as withdrawn
+    from (select quarter, json_object_agg(cause, complaints order by cause) as by_cause
+      from {access.totals(auditor)} group by quarter) counted
+    full join {access.withdrawn(auditor)} using (quarter)
+    """
+
   if filter.year is some(year) { rows = rows.where("extract(year from quarter) = {year}") }
-  totals = db.all<Total>("select * from {rows} order by quarter, cause")
+  Report { quarters: db.all<Stored>("select * from {rows} order by quarter").map(report_on) }
+}
 
-  var quarters = List<QuarterReport>()
-  for same in totals.chunks_by(total => total.quarter) {
-    quarters.push(QuarterReport {
-      quarter: Period.around(same[0].quarter, :quarter).label(),
-      total: same.sum(total => total.complaints),
-      by_cause: Map.of(same, total => (copy total.cause.name, total.complaints)),
-    })
+fn report_on(stored: Stored) -> QuarterReport {
+  QuarterReport {
+    quarter: Period.around(stored.quarter, :quarter).label(),
+    total: stored.counted.value.values().sum(),
+    by_cause: stored.counted.value,
+    withdrawn: stored.withdrawn,
   }
-
-  Report { quarters }
 }
