@@ -8,6 +8,7 @@ import ./access { Liaison }
 import ./complaints
 import ./personal { Reason }
 import ./reports
+import ./retained
 
 pub fn add_routes(edit router: http.Router<Text>) {
   router.change("POST /complaints/:id/withdrawal", withdraw)
@@ -22,4 +23,5 @@ fn withdraw(liaison: Liaison, edit tx: Tx, id: Uuid, withdrawal: Withdrawal) {
     """)
 
   reports.count_withdrawal(liaison, edit tx, former.day, former.cause)
+  retained.widen_uncovered_times(liaison, edit tx, former)
 }

@@ -658,5 +658,58 @@ pub Migrations is db.Schema {
           for each row execute function refuse_if_withdrawn()
         """,
     ).ignorable(),
+    db.step(
+      "withdrawn_shares_no_time",
+      """
+        create or replace function kept_time_is_shared() returns trigger language plpgsql as $$
+        declare
+          own text := coalesce(current_setting('erasure.own_households', true), '');
+          description text := row(new.area_id, new.grain, new.first_day)::text;
+          day_after date := new.first_day + ('1 ' || new.grain)::interval;
+        begin
+          if description = current_setting('erasure.last_shared', true) then return null; end if;
+          if (select required_households from policy) <= (
+            select count(distinct household_id) from complaint
+            where day >= new.first_day and day < day_after and strpos(own, household_id::text) = 0
+              and withdrawn_reason is null
+              and (new.area_id is null
+                or area_id in (select area_id from nesting where outer_id = new.area_id)))
+          then
+            perform set_config('erasure.last_shared', description, true);
+            return null;
+          end if;
+          raise 'kept_time_is_shared' using errcode = '23R01', constraint = 'kept_time_is_shared';
+        end $$
+        """,
+    ).ignorable(),
+    // Each retained day or month that a complaint was in still has one from that household.
+    db.step(
+      "kept_time_keeps_its_cover",
+      """
+        create function refuse_lost_cover() returns trigger language plpgsql as $$
+        begin
+          if exists (
+            select 1 from (
+              select distinct area_id, grain, first_day from retained
+              where grain = 'day' and first_day = old.day
+                or grain = 'month' and first_day = date_trunc('month', old.day::timestamp)::date) kept
+            where (kept.area_id is null
+                or kept.area_id in (select outer_id from nesting where area_id = old.area_id))
+              and not exists (
+                select 1 from complaint
+                where household_id = old.household_id and withdrawn_reason is null
+                  and day >= kept.first_day and day < kept.first_day + ('1 ' || kept.grain)::interval
+                  and (kept.area_id is null
+                    or area_id in (select area_id from nesting where outer_id = kept.area_id))))
+          then raise using message = tg_name, errcode = '23R01', constraint = tg_name;
+          end if;
+          return null;
+        end $$;
+        create constraint trigger kept_time_keeps_its_cover after update on complaint
+          deferrable initially deferred for each row
+          when (new.day <> old.day or new.withdrawn_reason is not null)
+          execute function refuse_lost_cover()
+        """,
+    ).ignorable(),
   ]
 }

@@ -1386,6 +1386,77 @@ test "a reason can't be missing, blank or over 1,000 characters" {
   })
 }
 
+// ## Cover that's taken away
+
+// A lane has 8 homes. Annabel and residents of five others have complained on 2026-02-03. Boris is
+// one of those, and `his` and `other` are complaints.
+data Lane { id: Int, ann: Text, bo: Text, his: Text, other: Text }
+
+fn set_up_lane(parent_id: Int? = none) -> Lane {
+  id = add_area(admin(), "Lane", parent_id)
+  homes = List.filled_by(8, number => add_household(admin(), "{number} Lane", id))
+  names: List<Text> = ["Annabel", "Boris", "Cyrus", "Delia", "Evelyn", "Fay"]
+  people = List.filled_by(6, i => add_resident(admin(), names[i], homes[i]))
+  logged = people.map(person => complain(admin(), person, "2026-02-03"))
+  Lane { id, ann: people[0], bo: people[1], his: logged[1], other: logged[2] }
+}
+
+test "a withdrawn complaint shares no day or month, even if it's withdrawn after the erasure" {
+  with_server(() => {
+    Lane { id, ann, his, .. } = set_up_lane()
+    if each(true, false) {
+      expect withdraw(admin(), his).status() == 204 and erase(admin(), ann) == 204
+    } else {
+      expect erase(admin(), ann) == 204 and withdraw(admin(), his).status() == 204
+    }
+
+    expect retained_lines() == ["{id} 2026-Q1 blasting"]
+  })
+}
+
+test "a retained day widens when any household's last complaint leaves it, however many remain" {
+  with_server(() => {
+    Lane { id, ann, .. } = set_up_lane()
+    expect erase(admin(), ann) == 204
+    mill = add_household(admin(), "Mill", id)
+    late = ["Gus", "Hal"].map(name => {
+      complain(admin(), add_resident(admin(), name, mill), "2026-02-03")
+    })
+
+    expect withdraw(admin(), late[0]).status() == 204
+    expect retained_lines() == ["{id} 2026-02-03 blasting"]
+    expect withdraw(admin(), late[1]).status() == 204
+    expect retained_lines() == ["{id} 2026-Q1 blasting"]
+  })
+}
+
+// Boris complains again that day, after his household is moved out of the lane.
+test "only a complaint from a retained one's area covers it, or any if it has no location" {
+  with_server(() => {
+    village = add_area(admin(), "Village")
+    Lane { id, ann, bo, his, .. } = set_up_lane(village)
+    (inn, far) = (add_road(village, 6).id, add_road(none, 6).home)
+    expect kept_from(add_household(admin(), "Far", none), "2026-02-03") == "null 2026-02-03"
+    expect erase(admin(), ann) == 204
+
+    outsider = complain(admin(), add_resident(admin(), "Gus", far), "2026-02-04")
+    expect withdraw(admin(), outsider).status() == 204
+
+    home = admin().get("/residents/{bo}").text_at("household_id")
+    expect admin().put("/households/{home}", household_json("Inn", inn)).status() == 204
+    elsewhere = [0, 1].map(_ => complain(admin(), bo, "2026-02-03"))
+    expect withdraw(admin(), elsewhere[0]).status() == 204
+    expect retained_lines() == ["{id} 2026-02-03 blasting", "null 2026-02-03 blasting"]
+
+    (first, last) = if each(true, false) { (his, elsewhere[1]) } else { (elsewhere[1], his) }
+    expect withdraw(admin(), first).status() == 204
+    in_lane = if first == his { "2026-Q1" } else { "2026-02-03" }
+    expect retained_lines() == ["{id} {in_lane} blasting", "null 2026-02-03 blasting"]
+    expect withdraw(admin(), last).status() == 204
+    expect retained_lines() == ["{id} 2026-Q1 blasting", "null 2026-Q1 blasting"]
+  })
+}
+
 // ## Slips that the database refuses
 
 // Sends the statements as one transaction, as a later route with a slip in it might.
@@ -1420,7 +1491,14 @@ fn erasure_keeping(resident_id: Str, area_id: Int?, grain: Str) -> List<Sql> {
   ]
 }
 
-type NoCover = same_neighbor | housemate | old_housemate | new_housemate | outsider | other_months
+type NoCover =
+  | same_neighbor
+  | housemate
+  | old_housemate
+  | new_housemate
+  | outsider
+  | other_months
+  | withdrawn
 
 test "the database refuses a day or a month that too few other households share" {
   with_server(() => {
@@ -1440,6 +1518,7 @@ test "the database refuses a day or a month that too few other households share"
         _ = complain(lia, others[1], "2027-01-31")
         complain(lia, others[1], "2027-03-01")
       }
+      :withdrawn => withdraw(lia, complain(lia, others[1], "2027-02-01")).body
     }
 
     if second is :old_housemate | :new_housemate {
@@ -1455,6 +1534,22 @@ test "the database refuses a day or a month that too few other households share"
     expect_refused_by("kept_time_is_shared", erasure_keeping(ann, village, "day"))
     commit(erasure_keeping(ann, village, "month"))
     expect retained_lines() == ["{village} 2027-02 blasting"]
+  })
+}
+
+test "the database refuses to take away a kept day's or month's cover" {
+  (grain, has_area) = (each("day", "month"), each(true, false))
+  with_server(() => {
+    Lane { id, ann, his, .. } = set_up_lane()
+    commit(
+      erasure_keeping(ann, if has_area { id } else { none }, grain)
+        + ["delete from household where address = '0 Lane'"]
+    )
+
+    lowered: List<Sql> = ["update total set complaints = 5"]
+    withdrawal = lowered + ["update complaint set withdrawn_reason = 'Why' where id::text = {his}"]
+    expect_refused_by("kept_time_keeps_its_cover", withdrawal)
+    commit(withdrawal + ["update retained set grain = 'quarter', first_day = quarter"])
   })
 }
 

@@ -13,6 +13,8 @@ import ./areas
 import ./blur { Retained }
 import ./causes { Cause }
 import ./census { Census, Home, Required }
+import ./complaints { Complaint }
+import ./periods { Period }
 
 pub fn add_routes(edit router: http.Router<Text>) { router.read("GET /retained-complaints", list) }
 
@@ -76,4 +78,28 @@ pub fn widen_to_quarters(liaison: Liaison, edit tx: Tx) {
     update {access.retained(liaison)} set grain = 'quarter', first_day = quarter
     where grain <> 'quarter'
     """)
+}
+
+// Call this after a complaint is corrected or withdrawn, with what it was before. An erasure may
+// have relied on it to share a day or a month, and the others who did can't be counted again. So
+// that widens to its quarter, unless the household still has a complaint in its area then.
+pub fn widen_uncovered_times(liaison: Liaison, edit tx: Tx, former: Complaint) {
+  nesting = access.nesting(liaison)
+  for grain in [periods.Grain.day, :month] {
+    first_day = Period.around(former.day, grain).first_day
+    remaining = access.counted_complaints(liaison).where("""
+      household_id = {former.household_id}
+      and day >= {first_day} and day < {first_day}::date + ('1 ' || {grain})::interval
+      """)
+
+    tx.execute("""
+      update {access.retained(liaison)} set grain = 'quarter', first_day = quarter
+      where grain = {grain} and first_day = {first_day}
+        and (area_id is null and not exists (select 1 from {remaining})
+          or area_id in (
+            select outer_id from {nesting} where nesting.area_id = {former.area_id}
+            except select outer_id from {nesting}
+              where nesting.area_id in (select complaint.area_id from {remaining})))
+      """)
+  }
 }
