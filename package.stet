@@ -9,12 +9,13 @@ limits src/main.stet
   only src/access may use server/tables
   nobody may use db.unchecked
 
-  // An auditor reaches only the reports, and only logging or withdrawing a complaint changes those.
+  // An auditor reaches only the reports, and erasure can't change those.
   only src/reports may use http.SignedIn.admit, src/access.totals_to_change
   only src/reports may use src/access.withdrawn_to_add_to
   only src/complaints may use src/reports.count_complaint
-  only src/corrections may use src/reports.count_withdrawal
+  only src/corrections may use src/reports.count_correction, src/reports.count_withdrawal
 
-  // Erasure can't read a callback or a reading, so it can't keep anything of one.
+  // Erasure can't read a callback, a reading or an earlier version, so it can't keep anything of one.
+  only src/corrections may use src/access.versions
   only src/follow_ups may use src/access.callbacks, src/access.readings
   only src/erasure, src/retained may use src/access.retained

@@ -86,6 +86,10 @@ pub fn counted_complaints(_: Liaison) -> sql.Rows<Complaints> {
   Complaints.rows().where("withdrawn_reason is null").read_only()
 }
 
+pub type Versions {}
+Versions is tables.Shared { name = "complaint_version" }
+pub fn versions(_: Liaison) -> Table<Versions> { Versions.rows() }
+
 pub type Callbacks {}
 Callbacks is tables.Shared { name = "callback" }
 pub fn callbacks(_: Liaison) -> Table<Callbacks> { Callbacks.rows() }

@@ -32,13 +32,16 @@ data NewComplaint is Json {
   notes: Notes?,
 }
 
+pub fn check_details(liaison: Liaison, edit tx: Tx, day: Date, equipment_id: Int?) {
+  local_time.check_has_begun("day", day)
+  if equipment_id is some(id) { equipment.check_exists(liaison, edit tx, id) }
+}
+
 data Origin is Row { household_id: Uuid, area_id: Int? }
 
 // A complaint keeps the household and the area that it came from, wherever its author goes later.
 fn add(liaison: Liaison, edit tx: Tx, new: NewComplaint) -> Created<Added<Uuid>> {
-  local_time.check_has_begun("day", new.day)
-  if new.equipment_id is some(id) { equipment.check_exists(liaison, edit tx, id) }
-
+  check_details(liaison, edit tx, new.day, new.equipment_id)
   origin = tx.one<Origin>("""
     select resident.household_id, household.area_id
     from {access.residents(liaison)}

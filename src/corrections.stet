@@ -1,18 +1,91 @@
 // Puts a complaint right after it's been logged.
+import error
 import json { Json }
+import sql { Row }
+import time { Date, TimeOfDay }
 import uuid { Uuid }
-import server/db { Tx }
+import server/db { Page, Tx }
 import server/http
 import server/verbs { Verbs }
 import ./access { Liaison }
-import ./complaints
-import ./personal { Reason }
+import ./api { Paging }
+import ./causes { Cause }
+import ./complaints { Complaint }
+import ./personal { Notes, Reason }
 import ./reports
 import ./retained
 
 pub fn add_routes(edit router: http.Router<Text>) {
+  // The body has room for the longest reason as well as the longest notes.
+  router.with(
+    http.Options { max_body: 147_456 },
+    group => group.change("PUT /complaints/:id", correct),
+  )
+  router.query("GET /complaints/:id/history", list_versions)
   router.change("POST /complaints/:id/withdrawal", withdraw)
 }
+
+// ## Correcting
+
+data Correction is Json {
+  day: Date,
+  time: TimeOfDay,
+  cause: Cause,
+  equipment_id: Int?,
+  notes: Notes?,
+  reason: Reason,
+}
+
+fn correct(liaison: Liaison, edit tx: Tx, id: Uuid, new: Correction) {
+  former = complaints.find_counted(liaison, edit tx, id)
+  complaints.check_details(liaison, edit tx, new.day, new.equipment_id)
+
+  changed = tx.execute_one<Uuid>("""
+    update {access.complaints(liaison)}
+    set day = {new.day}, time = {new.time}, cause = {new.cause}, equipment_id = {new.equipment_id},
+      notes = {new.notes}
+    where id = {id} and (day, time, cause, equipment_id, notes)
+      is distinct from ({new.day}, {new.time}, {new.cause}, {new.equipment_id}, {new.notes})
+    returning id
+    """)
+
+  if changed is none { return }
+
+  versions = access.versions(liaison)
+  tx.execute("""
+    insert into {versions}
+      (complaint_id, number, day, time, cause, equipment_id, notes, reason, replaced_at)
+    values ({id}, (select coalesce(max(number), 0) + 1 from {versions} where complaint_id = {id}),
+      {former.day}, {former.time}, {former.cause}, {former.equipment_id}, {former.notes},
+      {new.reason}, {Clock.now()})
+    """)
+
+  reports.count_correction(liaison, edit tx, (former.day, former.cause), (new.day, new.cause))
+  retained.widen_uncovered_times(liaison, edit tx, former)
+}
+
+data Version is Row {
+  number: Int = 0,
+  day: Date,
+  time: TimeOfDay,
+  cause: Cause,
+  equipment_id: Int?,
+  notes: Notes?,
+  reason: Reason,
+  replaced_at: Moment,
+}
+
+Version is Json {
+  writes_null = true
+  skip number
+}
+
+fn list_versions(liaison: Liaison, edit tx: Tx, id: Uuid, paging: Paging) -> Page<Version> {
+  _ = error.found(tx.find<Complaint>(access.complaints(liaison), id))
+  tx.page<Version>(access.versions(liaison).where("complaint_id = {id}"), "number", paging.page())
+}
+
+// ## Withdrawing
 
 data Withdrawal is Json { reason: Reason }
 

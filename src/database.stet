@@ -711,5 +711,52 @@ pub Migrations is db.Schema {
           execute function refuse_lost_cover()
         """,
     ).ignorable(),
+    // Each complaint numbers its own versions. A gap in one sequence would show an erased one.
+    db.step(
+      "create_version",
+      """
+        create table complaint_version (
+          complaint_id uuid not null references complaint on delete cascade,
+          number bigint not null,
+          day date not null,
+          time time not null,
+          cause text not null,
+          equipment_id bigint references equipment,
+          notes text,
+          reason text not null,
+          replaced_at timestamptz not null,
+          primary key (complaint_id, number));
+        alter table complaint_version alter complaint_id set statistics 0,
+          alter number set statistics 0, alter day set statistics 0, alter time set statistics 0,
+          alter cause set statistics 0, alter equipment_id set statistics 0,
+          alter notes set statistics 0, alter reason set statistics 0,
+          alter replaced_at set statistics 0;
+        create constraint trigger version_stays_with_complaint after delete on complaint_version
+          deferrable initially deferred for each row execute function refuse_if_parent_stays()
+        """,
+    ).ignorable(),
+    db_rules.on_update("version_is_final", "complaint_version", "false").ignorable(),
+    db.step(
+      "correction_keeps_version",
+      """
+        create function refuse_lost_version() returns trigger language plpgsql as $$
+        begin
+          if not exists (
+            select 1 from complaint_version
+            where complaint_id = old.id
+              and number = (select max(number) from complaint_version where complaint_id = old.id)
+              and (day, time, cause, equipment_id, notes)
+                is not distinct from (old.day, old.time, old.cause, old.equipment_id, old.notes))
+          then raise using message = tg_name, errcode = '23R01', constraint = tg_name;
+          end if;
+          return null;
+        end $$;
+        create constraint trigger correction_keeps_version after update on complaint
+          deferrable initially deferred for each row
+          when ((old.day, old.time, old.cause, old.equipment_id, old.notes)
+            is distinct from (new.day, new.time, new.cause, new.equipment_id, new.notes))
+          execute function refuse_lost_version()
+        """,
+    ).ignorable(),
   ]
 }

@@ -886,19 +886,20 @@ test "once a resident is erased, all that they've added to the database is a blu
     (before, since) = (every_row(), checkpoint())
 
     // Evelyn complains from a house of her own, and then moves in with Boris.
-    keyed = ["a", "b", "c", "d", "e", "f"].map(key => lia.with_header("idempotency-key", key))
+    keyed = ["a", "b", "c", "d", "e", "f", "g"].map(key => lia.with_header("idempotency-key", key))
     house = add_household(keyed[0], "Quarry Lodge", track)
     eve = add_resident(keyed[1], "Evelyn", house)
-    body = complaint_json(eve, "2027-02-17", notes: "Evelyn couldn't sleep")
+    body = complaint_json(eve, "2026-08-09", :drilling, notes: "Evelyn couldn't sleep")
     hers = keyed[2].post("/complaints", body.replace(`"notes"`, `"equipment_id":1,"notes"`))
       .text_at("id")
     expect call_back(keyed[3], hers, "Evelyn is still upset").status() == 201
     expect measure(keyed[4], hers, "At Evelyn's gate", decibels: 163.7).status() == 201
+    expect correct(keyed[6], hers, "2027-02-17", reason: "Evelyn rang back").status() == 204
     expect keyed[5].put("/residents/{eve}", resident_json("Evelyn", farm)).status() == 204
     expect lia.get("/residents?name=Evelyn").int_at("items.size") == 1
     expect erase(lia, eve) == 204
 
-    traces: List<Text> = ["Evelyn", "Quarry Lodge", "2027-02-17", house, eve, hers]
+    traces: List<Text> = ["Evelyn", "Quarry Lodge", "2026-08-09", "2027-02-17", house, eve, hers]
     for trace in traces {
       expect not whole_database().contains(trace)
       expect since.places_reached(trace) == [:peer("sql")]
@@ -909,7 +910,7 @@ test "once a resident is erased, all that they've added to the database is a blu
     // The idempotency keys last a day, with nothing of their requests or replies.
     expect test_db.rows(
       "select 1 from acted_once where sum = '' and num_nonnulls(body, response) = 0"
-    ).size == 6
+    ).size == 7
     wait(26h)
 
     blurred = `retained {"cause": "blasting", "grain": "month", "area_id": `
@@ -1310,14 +1311,116 @@ test "the database refuses to lose a count or to name a thin area" {
   })
 }
 
+// ## Correcting
+
+fn add_annabel() -> Text {
+  add_resident(admin(), "Annabel", add_household(admin(), "Farm", none))
+}
+
+// Its time and notes are those that `complain` logs.
+fn correction_json(day: Str, cause: Cause = :blasting, reason: Str = "A slip") -> Text {
+  json.object()
+    .put("day", day)
+    .put("time", "23:59")
+    .put("cause", cause.name)
+    .put("notes", "Loud")
+    .put("reason", reason)
+    .finish()
+}
+
+fn correct(
+  lia: TestClient,
+  id: Str,
+  day: Str,
+  cause: Cause = :blasting,
+  reason: Str = "A slip",
+) -> Reply {
+  lia.put("/complaints/{id}", correction_json(day, cause, reason))
+}
+
+// Returns each replaced version's day, cause and reason.
+fn history_lines(id: Str) -> List<Text> {
+  page = admin().get("/complaints/{id}/history")
+  List.filled_by(page.int_at("items.size"), i => {
+    ["day", "cause", "reason"].map(field => page.text_at("items.{i}.{field}")).join(" ")
+  })
+}
+
+test "a corrected complaint is counted and retained as it now is, and its history goes with it" {
+  with_server(() => {
+    (lia, ann, since) = (add_account("Lia", :liaison), add_annabel(), checkpoint())
+    id = complain(lia, ann, "2026-03-31", :unknown)
+    expect call_back(lia, id, "Loud").status() == 201 and measure(lia, id, "Loud").status() == 201
+    paths = ["", "/callbacks", "/readings"].map(part => "/complaints/{id}{part}")
+    before = paths.map(path => lia.get(path).body)
+
+    expect correct(lia, id, "2026-03-31", :blasting, "Blast log").status() == 204
+    for _ in 0..2 {
+      expect correct(lia, id, "2026-04-01", :blasting, "After midnight").status() == 204
+    }
+
+    expect correct(lia, id, "2026-04-02", reason: "   ").status() == 400
+    expect correct(lia, id, "2028-01-01").status() == 400
+    expect correct(lia, no_such_id, "2026-04-01").status() == 404
+
+    expect paths.map(path => lia.get(path).body)
+      == before.map(body => body.replace("2026-03-31", "2026-04-01").replace("unknown", "blasting"))
+    expect history_lines(id)
+      == ["2026-03-31 unknown Blast log", "2026-03-31 blasting After midnight"]
+    expected = `[{"quarter":"2026-Q2","total":1,"by_cause":{"blasting":1},"withdrawn":0}]`
+    expect report() == expected
+
+    expect erase(lia, ann) == 204
+    expect lia.get("/complaints/{id}/history").status() == 404
+    expect retained_lines() == ["null 2026-Q2 blasting"] and report() == expected
+    for trace in ["Blast log", "After midnight", "2026-03-31", "unknown"] {
+      expect not whole_database().contains(trace)
+      expect since.places_reached(trace) == [:peer("sql")]
+    }
+  })
+}
+
+test "a change to any one field makes a version, and the history comes in pages" {
+  with_server(() => {
+    id = complain(admin(), add_annabel(), "2026-05-02")
+    path = "/complaints/{id}"
+    var body = correction_json("2026-05-02")
+    for extra in [`"equipment_id":1,"notes"`, `"area_id":null,"notes"`] {
+      expect admin().put(path, body.replace(`"notes"`, extra)).status() == 400
+    }
+
+    _ = admin().post("/equipment", `{"name":"Dragline 2"}`)
+    for (former, new) in [
+      ("23:59", "06:00"),
+      ("Loud", "Louder"),
+      (`"notes":"Louder"`, `"notes":"Louder","equipment_id":1`),
+      (`"notes":"Louder",`, ""),
+      (`"equipment_id":1,`, ""),
+    ] {
+      body = body.replace(former, new)
+      for _ in 0..2 { expect admin().put(path, body).status() == 204 }
+      wait(1h)
+    }
+
+    first = admin().get("{path}/history?limit=3")
+    rest = admin().get("{path}/history?after={first.text_at("next")}")
+    expect (first.int_at("items.size"), rest.int_at("items.size")) == (3, 2)
+    expect ["items.0.time", "items.1.notes", "items.2.notes"].map(at => first.text_at(at))
+      == ["23:59:00", "Loud", "Louder"]
+
+    replaced_at = rest.text_at("items.1.replaced_at")
+    expect replaced_at.starts_with("2027-03-01T13:00:") and replaced_at.ends_with("Z")
+    expect rest.json_at("items.1").replace(replaced_at, "then")
+      == `{"day":"2026-05-02","time":"06:00:00","cause":"blasting","equipment_id":1,"notes":null,`
+        + `"reason":"A slip","replaced_at":"then"}`
+    expect admin().get(path).json_at("equipment_id") == "null"
+  })
+}
+
 // ## Withdrawing
 
 fn withdraw(lia: TestClient, complaint_id: Str, reason: Str = "Entered twice") -> Reply {
   lia.post("/complaints/{complaint_id}/withdrawal", json.object().put("reason", reason).finish())
-}
-
-fn add_annabel() -> Text {
-  add_resident(admin(), "Annabel", add_household(admin(), "Farm", none))
 }
 
 test "a withdrawn complaint stops counting, stays listed, and isn't retained" {
@@ -1336,6 +1439,8 @@ test "a withdrawn complaint stops counting, stays listed, and isn't retained" {
     expect lia.get("/complaints/{first}").json_at("withdrawn_reason") == "null"
 
     for reply in [
+      correct(lia, second, "2026-05-02", :rail),
+      correct(lia, second, "2026-05-03"),
       withdraw(lia, second, "Again"),
       call_back(lia, second, "Loud"),
       measure(lia, second, "Loud"),
@@ -1376,13 +1481,21 @@ test "a reason can't be missing, blank or over 1,000 characters" {
       expect admin().post("/complaints/{id}/withdrawal", body).status() == 400
     }
 
+    for reason in ["", `,"reason":null`] {
+      body = correction_json("2026-05-03").replace(`,"reason":"A slip"`, reason)
+      expect admin().put("/complaints/{id}", body).status() == 400
+    }
+
     longest = "\u{1f4a5}".repeat(1000)
     for reason in ["", "   ", "\t\n\u{a0}\u{200b}\u{3164}", "{longest}a"] {
       expect withdraw(admin(), id, reason).status() == 400
+      expect correct(admin(), id, "2026-05-03", reason: reason).status() == 400
     }
 
+    expect correct(admin(), id, "2026-05-03", reason: longest).status() == 204
     expect withdraw(admin(), id, longest).status() == 204
     expect admin().get("/complaints/{id}").text_at("withdrawn_reason") == longest
+    expect history_lines(id) == ["2026-05-02 blasting {longest}"]
   })
 }
 
@@ -1399,6 +1512,39 @@ fn set_up_lane(parent_id: Int? = none) -> Lane {
   people = List.filled_by(6, i => add_resident(admin(), names[i], homes[i]))
   logged = people.map(person => complain(admin(), person, "2026-02-03"))
   Lane { id, ann: people[0], bo: people[1], his: logged[1], other: logged[2] }
+}
+
+test "a retained day widens once a neighbor's last complaint is moved out of it, and for good" {
+  with_server(() => {
+    Lane { id, ann, bo, his, other } = set_up_lane()
+    second = complain(admin(), bo, "2026-02-03")
+    expect erase(admin(), ann) == 204
+    expect correct(admin(), other, "2026-02-03", :rail).status() == 204
+    expect withdraw(admin(), second).status() == 204
+    expect retained_lines() == ["{id} 2026-02-03 blasting"]
+
+    for day in ["2026-02-04", "2026-02-03"] {
+      expect correct(admin(), his, day).status() == 204
+      expect retained_lines() == ["{id} 2026-Q1 blasting"]
+    }
+  })
+}
+
+test "a corrected complaint shares only its new day, and covers a month while it's in it" {
+  with_server(() => {
+    Lane { id, ann, his, .. } = set_up_lane()
+    expect correct(admin(), his, "2026-02-10").status() == 204
+    expect erase(admin(), ann) == 204
+    expect retained_lines() == ["{id} 2026-02 blasting"]
+
+    for day in ["2026-02-11", "2026-02-01", "2026-02-28"] {
+      expect correct(admin(), his, day).status() == 204
+      expect retained_lines() == ["{id} 2026-02 blasting"]
+    }
+
+    expect correct(admin(), his, each("2026-03-01", "2026-01-31", "2025-02-10")).status() == 204
+    expect retained_lines() == ["{id} 2026-Q1 blasting"]
+  })
 }
 
 test "a withdrawn complaint shares no day or month, even if it's withdrawn after the erasure" {
@@ -1537,6 +1683,30 @@ test "the database refuses a day or a month that too few other households share"
   })
 }
 
+fn keep_version(complaint_id: Str) -> Sql {
+  """
+    insert into complaint_version
+    select id, 100, day, time, cause, equipment_id, notes, 'Why', now()
+    from complaint where id::text = {complaint_id}
+    """
+}
+
+test "the database keeps each version that's replaced, as it was" {
+  with_server(() => {
+    id = complain(admin(), add_annabel(), "2027-02-03")
+    expect correct(admin(), id, "2027-02-04").status() == 204
+    slips: List<(Text, Sql)> = [
+      ("version_is_final", "update complaint_version set reason = 'Why'"),
+      ("version_stays_with_complaint", "delete from complaint_version"),
+      ("correction_keeps_version", "update complaint set notes = null"),
+    ]
+
+    for (rule, slip) in slips { expect_refused_by(rule, [copy slip]) }
+    expect_refused_by("total_adds_up", [keep_version(id), "update complaint set cause = 'rail'"])
+    commit([keep_version(id), "update complaint set notes = null"])
+  })
+}
+
 test "the database refuses to take away a kept day's or month's cover" {
   (grain, has_area) = (each("day", "month"), each(true, false))
   with_server(() => {
@@ -1549,6 +1719,11 @@ test "the database refuses to take away a kept day's or month's cover" {
     lowered: List<Sql> = ["update total set complaints = 5"]
     withdrawal = lowered + ["update complaint set withdrawn_reason = 'Why' where id::text = {his}"]
     expect_refused_by("kept_time_keeps_its_cover", withdrawal)
+    expect_refused_by("kept_time_keeps_its_cover", [
+      keep_version(his),
+      "update complaint set day = '2026-03-01' where id::text = {his}",
+    ])
+
     commit(withdrawal + ["update retained set grain = 'quarter', first_day = quarter"])
   })
 }

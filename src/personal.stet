@@ -25,13 +25,19 @@ pub type Notes { text: Text } where text.char_count() <= 10_000
 pub Notes is Confidential
 
 pub Notes is Row {
-  kept_in = ["resident.notes", "complaint.notes", "callback.notes", "reading.notes"]
+  kept_in = [
+    "resident.notes", "complaint.notes", "complaint_version.notes", "callback.notes",
+    "reading.notes",
+  ]
 }
 
 // Why a complaint was corrected or withdrawn.
 pub type Reason { text: Text } where text.char_count() <= 1_000 and shows_something(text)
 pub Reason is Confidential
-pub Reason is Row { kept_in = ["complaint.withdrawn_reason"] }
+
+pub Reason is Row {
+  kept_in = ["complaint.withdrawn_reason", "complaint_version.reason"]
+}
 
 fn shows_something(text: Str) -> Bool {
   text.chars.any(c => not c.is_space() and not unicode.is_default_ignorable(c))

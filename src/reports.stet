@@ -35,6 +35,16 @@ fn uncount_complaint(liaison: Liaison, edit tx: Tx, day: Date, cause: Cause) {
   tx.execute("update {total} set complaints = complaints - 1 where complaints > 1")
 }
 
+pub fn count_correction(liaison: Liaison, edit tx: Tx, former: (Date, Cause), new: (Date, Cause)) {
+  former_key = (quarter_of(former.0), former.1.name)
+  new_key = (quarter_of(new.0), new.1.name)
+
+  // The totals are changed in one order, so that opposite corrections can't deadlock.
+  if new_key < former_key { count_complaint(liaison, edit tx, new.0, new.1) }
+  if new_key != former_key { uncount_complaint(liaison, edit tx, former.0, former.1) }
+  if new_key > former_key { count_complaint(liaison, edit tx, new.0, new.1) }
+}
+
 pub fn count_withdrawal(liaison: Liaison, edit tx: Tx, day: Date, cause: Cause) {
   uncount_complaint(liaison, edit tx, day, cause)
   tx.execute("""
