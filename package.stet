@@ -11,7 +11,7 @@ limits src/main.stet
 
   // An auditor reaches only the reports, and erasure can't change those.
   only src/reports may use http.SignedIn.admit, src/access.totals_to_change
-  only src/reports may use src/access.withdrawn_to_add_to
+  only src/reports may use src/access.withdrawn_to_add_to, src/access.closings_to_add_to
   only src/complaints may use src/reports.count_complaint
   only src/corrections may use src/reports.count_correction, src/reports.count_withdrawal
 

@@ -108,6 +108,11 @@ WithdrawnTotals is tables.Shared { name = "withdrawn_total" }
 pub fn withdrawn_to_add_to(_: Liaison) -> Table<WithdrawnTotals> { WithdrawnTotals.rows() }
 pub fn withdrawn(_: Auditor) -> sql.Rows<WithdrawnTotals> { WithdrawnTotals.rows().read_only() }
 
+pub type Closings {}
+Closings is tables.Shared { name = "closing" }
+pub fn closings_to_add_to(_: Admin) -> Table<Closings> { Closings.rows() }
+pub fn closings(_: Auditor) -> sql.Rows<Closings> { Closings.rows().read_only() }
+
 pub type Policy {}
 Policy is tables.Shared { name = "policy" }
 pub fn policy_to_change(_: Admin) -> Table<Policy> { Policy.rows() }

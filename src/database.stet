@@ -758,5 +758,33 @@ pub Migrations is db.Schema {
           execute function refuse_lost_version()
         """,
     ).ignorable(),
+    // A quarter's counts at closing are one row, so nothing can be added to them later. An older
+    // build would report the quarter as if it were open.
+    db.step(
+      "create_closing",
+      """
+        create table closing (
+          quarter date primary key check (quarter = date_trunc('quarter', quarter::timestamp)),
+          by_cause json not null)
+        """,
+    ).block_rollback(),
+    // With db_rules, this too would leave a counter for each quarter that has ever had a total.
+    db.step(
+      "closing_has_the_totals",
+      """
+        create function refuse_other_counts() returns trigger language plpgsql as $$
+        begin
+          if new.by_cause::jsonb <> (select coalesce(jsonb_object_agg(cause, complaints), '\{}')
+            from total where quarter = new.quarter)
+          then raise using message = tg_name, errcode = '23R01', constraint = tg_name;
+          end if;
+          return null;
+        end $$;
+        create constraint trigger closing_has_the_totals after insert on closing
+          deferrable initially deferred for each row execute function refuse_other_counts()
+        """,
+    ).ignorable(),
+    db_rules.on_update("closing_is_final", "closing", "false").ignorable(),
+    db_rules.on_delete("closing_stays", "closing", "false").ignorable(),
   ]
 }

@@ -6,9 +6,12 @@ import time { Date }
 // No clock is further ahead of UTC than this.
 const max_offset = 14h
 
+// The latest day that has begun anywhere.
+pub fn latest_day() -> Date { time.date(Clock.now() + max_offset) }
+
 // Refuses a day that hasn't begun anywhere, or one in the year 0, which Postgres doesn't have.
 pub fn check_has_begun(field: Literal, day: Date) {
-  if day.year == 0 or day > time.date(Clock.now() + max_offset) {
+  if day.year == 0 or day > latest_day() {
     fail error.bad_request("{field} has to be today or earlier.", code: "bad_date")
   }
 }

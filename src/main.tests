@@ -9,7 +9,7 @@ import tasks
 import unicode
 import server/access_test { Customer }
 import server/db { Schema }
-import server/scenarios { Reply, TestClient, anonymous, as_user, checkpoint, wait }
+import server/scenarios { Reply, TestClient, anonymous, as_user, checkpoint, move_clock, wait }
 import server/test_db
 import server/two_worlds
 import ./causes { Cause }
@@ -645,8 +645,10 @@ test "an auditor gets each quarter's counts by cause" {
     _ = complain(lia, ann, "2026-10-01", :rail)
     _ = complain(lia, ann, "2026-11-15", :blasting)
 
-    last_year = `{"quarter":"2026-Q4","total":3,"by_cause":{"blasting":1,"rail":2},"withdrawn":0}`
-    this_year = `{"quarter":"2027-Q1","total":1,"by_cause":{"rail":1},"withdrawn":0}`
+    last_year = `{"quarter":"2026-Q4","closed":false,"total":3,"by_cause":{"blasting":1,"rail":2},`
+      + `"adjustments":{},"withdrawn":0}`
+    this_year = `{"quarter":"2027-Q1","closed":false,"total":1,"by_cause":{"rail":1},`
+      + `"adjustments":{},"withdrawn":0}`
     expect add_account("Aud", :auditor).get("/reports/quarterly").json_at("quarters")
       == "[{last_year},{this_year}]"
     expect report("?year=2026") == "[{last_year}]"
@@ -968,7 +970,7 @@ test "an upgrade drops the samples that were taken of people's words, times and 
 // or have its statistics turned off.
 test "Postgres may sample only what erasure and widening leave as it is" {
   impersonal: List<Text> = ["account", "area", "equipment", "nesting", "policy"]
-    + ["withdrawn_total", "acted_once", "st_rule_turns", "st_step"]
+    + ["closing", "withdrawn_total", "acted_once", "st_rule_turns", "st_step"]
 
   with_server(() => {
     sampled = test_db.rows("""
@@ -1367,7 +1369,8 @@ test "a corrected complaint is counted and retained as it now is, and its histor
       == before.map(body => body.replace("2026-03-31", "2026-04-01").replace("unknown", "blasting"))
     expect history_lines(id)
       == ["2026-03-31 unknown Blast log", "2026-03-31 blasting After midnight"]
-    expected = `[{"quarter":"2026-Q2","total":1,"by_cause":{"blasting":1},"withdrawn":0}]`
+    expected = `[{"quarter":"2026-Q2","closed":false,"total":1,"by_cause":{"blasting":1},`
+      + `"adjustments":{},"withdrawn":0}]`
     expect report() == expected
 
     expect erase(lia, ann) == 204
@@ -1432,7 +1435,8 @@ test "a withdrawn complaint stops counting, stays listed, and isn't retained" {
     expect withdraw(lia, second).status() == 204
     expect withdraw(lia, no_such_id).status() == 404
 
-    expected = `[{"quarter":"2026-Q2","total":1,"by_cause":{"rail":1},"withdrawn":1}]`
+    expected = `[{"quarter":"2026-Q2","closed":false,"total":1,"by_cause":{"rail":1},`
+      + `"adjustments":{},"withdrawn":1}]`
     expect report() == expected
     expect [0, 1].map(i => lia.get("/complaints").json_at("items.{i}.withdrawn_reason")).sorted()
       == [`"Entered twice"`, "null"]
@@ -1465,7 +1469,8 @@ test "a quarter whose complaints were all withdrawn is still listed" {
       expect withdraw(admin(), id).status() == 204
     }
 
-    expected = `[{"quarter":"2026-Q2","total":0,"by_cause":{},"withdrawn":2}]`
+    expected = `[{"quarter":"2026-Q2","closed":false,"total":0,"by_cause":{},`
+      + `"adjustments":{},"withdrawn":2}]`
     expect report() == expected
     expect erase(admin(), ann) == 204
     expect retained_lines() == [] and report() == expected
@@ -1496,6 +1501,123 @@ test "a reason can't be missing, blank or over 1,000 characters" {
     expect withdraw(admin(), id, longest).status() == 204
     expect admin().get("/complaints/{id}").text_at("withdrawn_reason") == longest
     expect history_lines(id) == ["2026-05-02 blasting {longest}"]
+  })
+}
+
+// ## Closing
+
+fn close(quarter: Str, by: TestClient = admin()) -> Reply {
+  by.post("/quarters/{quarter}/close", "")
+}
+
+test "a closed quarter keeps its counts, and shows what came later as adjustments" {
+  with_server(() => {
+    Village { lia, ann, bo, others, .. } = set_up_village()
+    hauls = [ann, bo].map(resident => complain(lia, resident, "2026-08-10", :haulage))
+    unknown = complain(lia, others[0], "2026-07-01", :unknown)
+    expect close("2026-Q3").status() == 204
+
+    _ = complain(lia, others[1], "2026-09-30", :rail)
+    expect correct(lia, unknown, "2026-07-01", :blasting).status() == 204
+    expect withdraw(lia, hauls[0]).status() == 204
+    expected = `[{"quarter":"2026-Q3","closed":true,"total":3,"by_cause":{"haulage":2,"unknown":1},`
+      + `"adjustments":{"blasting":1,"haulage":-1,"rail":1,"unknown":-1},"withdrawn":1}]`
+    expect report() == expected
+    expect close("2026-Q3").status() == 409
+
+    for resident in [ann, bo] + others {
+      expect erase(lia, resident) == 204
+      expect report() == expected
+    }
+
+    expect retained_lines().map(line => line.cut_text(" 2026-Q3 ").1 else line).sorted()
+      == ["blasting", "haulage", "rail"]
+  })
+}
+
+test "a complaint that's moved out of a closed quarter is an adjustment until it's moved back" {
+  with_server(() => {
+    id = complain(admin(), add_annabel(), "2026-03-31", :rail)
+    expect close("2026-Q1").status() == 204
+    first = `{"quarter":"2026-Q1","closed":true,"total":1,"by_cause":{"rail":1},`
+    second = `{"quarter":"2026-Q2","closed":false,"total":1,"by_cause":{"rail":1},`
+    unadjusted = `"adjustments":{},"withdrawn":0}`
+
+    expect correct(admin(), id, "2026-04-01", :rail).status() == 204
+    expect report()
+      == "[{first}" + `"adjustments":{"rail":-1},"withdrawn":0},` + "{second}{unadjusted}]"
+    expect correct(admin(), id, "2026-03-31", :rail).status() == 204
+    expect report() == "[{first}{unadjusted}]"
+  })
+}
+
+test "an admin closes a quarter once, even if it has no complaints" {
+  with_server(() => {
+    (lia, aud) = (add_account("Lia", :liaison), add_account("Aud", :auditor))
+    expect close("2025-Q4", lia).status() == 403
+    expect close("2025-Q4").status() == 204
+    expect report()
+      == `[{"quarter":"2025-Q4","closed":true,"total":0,"by_cause":{},"adjustments":{},`
+        + `"withdrawn":0}]`
+    expect report("?year=2025") == report() and report("?year=2026") == "[]"
+
+    for (quarter, code) in [
+      ("2025-Q4", "already_closed"),
+      ("2028-Q1", "quarter_not_over"),
+      ("9999-Q4", "quarter_not_over"),
+    ] {
+      refusal = close(quarter)
+      expect refusal.status() == 409 and refusal.contains(code)
+    }
+
+    for quarter in ["2026-Q5", "0000-Q1"] { expect close(quarter).status() == 404 }
+    for quarter in ["2026-Q4", "0001-Q1"] { expect close(quarter).status() == 204 }
+
+    id = complain(lia, add_annabel(), "2026-03-31")
+    for reply in [
+      correct(aud, id, "2026-04-01"),
+      withdraw(aud, id),
+      aud.get("/complaints/{id}/history"),
+    ] {
+      expect reply.status() == 403
+    }
+  })
+}
+
+test "a quarter can be closed as soon as a complaint can be dated in the next" {
+  with_server(() => {
+    body = complaint_json(add_annabel(), "2027-04-01")
+
+    // April begins somewhere at 10:00 UTC on March 31.
+    move_clock(30 * 24h + 58m)
+    expect admin().post("/complaints", body).status() == 400 and close("2027-Q1").status() == 409
+    move_clock(2m)
+    expect admin().post("/complaints", body).status() == 201 and close("2027-Q1").status() == 204
+    expect close("2027-Q2").status() == 409
+  })
+}
+
+test "an earlier release's quarters start open, and its complaints can be put right" {
+  boris: Sql = """
+    do $$ begin
+    insert into resident (household_id, name) select id, 'Boris' from household where address = 'Inn';
+    insert into complaint (resident_id, household_id, area_id, day, time, cause)
+      select id, household_id, 1, '2026-11-03', '23:59', 'other' from resident;
+    insert into total values ('2026-10-01', 'other', 1);
+    end $$
+    """
+
+  with_older_rows([older_district, boris], () => {
+    opened = `[{"quarter":"2026-Q4","closed":false,"total":2,"by_cause":{"other":1,"rail":1},`
+      + `"adjustments":{},"withdrawn":0}]`
+    expect report() == opened
+    expect close("2026-Q4").status() == 204
+
+    id = admin().get("/complaints").text_at("items.0.id")
+    expect history_lines(id) == []
+    expect correct(admin(), id, "2026-11-04", :rail).status() == 204
+    expect report() == opened.replace("false", "true").replace("\{}", `{"other":-1,"rail":1}`)
+    expect retained_lines() == ["1 2026-Q4 rail"]
   })
 }
 
@@ -1845,6 +1967,21 @@ test "the database keeps a withdrawal for good" {
   })
 }
 
+test "the database closes a quarter with its true counts, and for good" {
+  with_server(() => {
+    _ = complain(admin(), add_annabel(), "2026-02-03", :rail)
+    for counts in ["\{}", `{"rail":2}`, `{"rail":1,"Annabel":1}`] {
+      expect_refused_by("closing_has_the_totals", [
+        "insert into closing values ('2026-01-01', {counts}::text::json)",
+      ])
+    }
+
+    expect close("2026-Q1").status() == 204
+    expect_refused_by("closing_is_final", ["update closing set by_cause = '\{}'"])
+    expect_refused_by("closing_stays", ["delete from closing"])
+  })
+}
+
 test "the database takes a callback with either of its residents, and no sooner" {
   with_server(() => {
     Village { lia, ann, bo, others, .. } = set_up_village()
@@ -2079,6 +2216,7 @@ fn set_up_staff(name: Str) -> Customer {
       (aud, "/* except /reports/quarterly /healthz"),
       (lia, "/accounts/*"),
       (lia, "PUT /policy"),
+      (lia, "/quarters/*"),
     ],
   }
 }

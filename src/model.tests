@@ -157,8 +157,10 @@ pub fn Model.report(self) -> Text {
   lines = quarters.map((quarter, causes) => {
     json.object()
       .put("quarter", quarter)
+      .put("closed", false)
       .put("total", causes.values().sum())
       .put("by_cause", causes)
+      .put("adjustments", Map<Text, Int>())
       .put("withdrawn", 0)
       .finish()
   })

@@ -59,6 +59,21 @@ pub fn Period.label(self) -> Text {
   }
 }
 
+// Reads a quarter's label. No complaint can be of the year 0, which Postgres doesn't have.
+pub fn parse_quarter(label: Str) -> Period? {
+  (digits, rest) = label.cut_text("-Q")
+  month = match try rest {
+    "1" => "01"
+    "2" => "04"
+    "3" => "07"
+    "4" => "10"
+    else => return none
+  }
+
+  first_day = try Date.parse("{digits}-{month}-01")
+  if first_day.year == 0 { none } else { Period { grain: :quarter, first_day } }
+}
+
 // Counts quarters from the start of the year 0, so a later quarter has a larger number.
 pub fn quarter_number(day: Date) -> Int { day.year * 4 + (day.month - 1) / 3 }
 

@@ -1,4 +1,5 @@
 // The district's quarterly counts by cause, which are all that an auditor sees.
+import error
 import json { Json }
 import sql { Row }
 import time { Date, Year }
@@ -6,12 +7,14 @@ import server/db { Tx }
 import server/http
 import server/tables
 import server/verbs { Verbs }
-import ./access { Auditor, Liaison }
+import ./access { Admin, Auditor, Liaison }
 import ./causes { Cause }
+import ./local_time
 import ./periods { Period }
 
 pub fn add_routes(edit router: http.Router<Text>) {
   router.read("GET /reports/quarterly", quarterly)
+  router.change("POST /quarters/:label/close", close)
 }
 
 // ## Counting
@@ -54,6 +57,26 @@ pub fn count_withdrawal(liaison: Liaison, edit tx: Tx, day: Date, cause: Cause) 
     """)
 }
 
+// ## Closing
+
+// The totals go on following the complaints. This keeps a copy of them, which is what's reported.
+fn close(admin: Admin, edit tx: Tx, label: Str) {
+  quarter = error.found(periods.parse_quarter(label))
+  if not quarter.ends_before(local_time.latest_day()) {
+    fail error.conflict("That quarter isn't over.", code: "quarter_not_over")
+  }
+
+  totals = access.totals_to_change(admin.as_liaison).read_only()
+  _ = tx.execute_one<Date>("""
+    insert into {access.closings_to_add_to(admin)} (quarter, by_cause)
+    values ({quarter.first_day}, (
+      select coalesce(json_object_agg(cause, complaints order by cause), '\{}')
+      from {totals} where total.quarter = {quarter.first_day}))
+    on conflict do nothing returning quarter
+    """)
+    else fail error.conflict("That quarter is already closed.", code: "already_closed")
+}
+
 // ## The report
 
 // A year is the only filter. With a finer one, two reports could be subtracted to find a complaint.
@@ -62,21 +85,35 @@ data Filter is http.Query { year: Year? }
 // Complaints by the name of their cause.
 type Counts = Map<Text, Int>
 
-data Stored is Row { quarter: Date, counted: json.AsText<Counts>, withdrawn: Int }
+data Stored is Row {
+  quarter: Date,
+  counted: json.AsText<Counts>,
+  at_closing: json.AsText<Counts>?,
+  withdrawn: Int,
+}
 
-data QuarterReport is Json { quarter: Text, total: Int, by_cause: Counts, withdrawn: Int }
+data QuarterReport is Json {
+  quarter: Text,
+  closed: Bool,
+  total: Int,
+  by_cause: Counts,
+  adjustments: Counts,
+  withdrawn: Int,
+}
+
 data Report is Json { quarters: List<QuarterReport> }
 
 fn quarterly(auditor: Auditor, filter: Filter) -> Report {
-  // The totals are the only tables that it can reach.
-  claim never uses tables.Shared.rows except [access.totals, access.withdrawn]
-  claim never uses tables.Shared.whole except [access.totals, access.withdrawn]
+  // It can reach only the tables of counts.
+  claim never uses tables.Shared.rows except [access.totals, access.closings, access.withdrawn]
+  claim never uses tables.Shared.whole except [access.totals, access.closings, access.withdrawn]
 
   var rows: sql.Rows<Stored> = """
-    select quarter, coalesce(counted.by_cause, '\{}') as counted,
+    select quarter, coalesce(counted.by_cause, '\{}') as counted, closing.by_cause as at_closing,
       coalesce(withdrawn_total.complaints, 0) as withdrawn
     from (select quarter, json_object_agg(cause, complaints order by cause) as by_cause
       from {access.totals(auditor)} group by quarter) counted
+    full join {access.closings(auditor)} using (quarter)
     full join {access.withdrawn(auditor)} using (quarter)
     """
 
@@ -85,10 +122,38 @@ fn quarterly(auditor: Auditor, filter: Filter) -> Report {
 }
 
 fn report_on(stored: Stored) -> QuarterReport {
+  // A closed quarter's counts don't depend on anything that came later.
+  claim result.closed == (stored.at_closing is not none)
+  claim result.total == result.by_cause.values().sum()
+  claim match stored.at_closing {
+    some(at_closing) => result.by_cause == at_closing.value
+    none => result.by_cause == stored.counted.value and result.adjustments.is_empty()
+  }
+
+  // The harm: a complaint that an auditor is told of twice, or not at all.
+  claim every cause in Cause.all {
+    count_of(result.by_cause, cause) + count_of(result.adjustments, cause)
+      == count_of(stored.counted.value, cause)
+  }
+
+  claim every _, change in result.adjustments { change != 0 }
+
+  counted = stored.counted.value
+  reported = stored.at_closing?.value else counted
+  var adjustments = Counts()
+  for cause in Cause.all {
+    change = (counted.get(cause.name) else 0) - (reported.get(cause.name) else 0)
+    if change != 0 { adjustments[cause.name] = change }
+  }
+
   QuarterReport {
     quarter: Period.around(stored.quarter, :quarter).label(),
-    total: stored.counted.value.values().sum(),
-    by_cause: stored.counted.value,
+    closed: stored.at_closing is not none,
+    total: reported.values().sum(),
+    by_cause: reported,
+    adjustments,
     withdrawn: stored.withdrawn,
   }
 }
+
+spec fn count_of(counts: Counts, cause: Cause) -> Int { counts.get(cause.name) else 0 }
