@@ -2060,6 +2060,106 @@ test "neighbors who are erased at once don't hide behind each other" {
   })
 }
 
+test "an erasure that races a neighbor's correction or withdrawal doesn't rest on it" {
+  withdraws = each(true, false)
+  with_server(() => {
+    Lane { id, ann, his, .. } = set_up_lane()
+    statuses = simulate(only: [], () => tasks.map_index(2, i => {
+      if i == 0 { return erase(admin(), ann) }
+      if withdraws {
+        withdraw(admin(), his).status()
+      } else {
+        correct(admin(), his, "2026-03-01").status()
+      }
+    }))
+
+    expect statuses == [204, 204]
+    expect retained_lines() == ["{id} 2026-Q1 blasting"]
+  })
+}
+
+test "a correction that races its author's erasure is either retained or refused" {
+  with_server(() => {
+    ann = add_annabel()
+    id = complain(admin(), ann, "2026-03-31")
+    statuses = simulate(only: [], () => tasks.map_index(2, i => {
+      if i == 0 {
+        erase(admin(), ann)
+      } else {
+        correct(admin(), id, "2026-04-01", :rail, "Annabel").status()
+      }
+    }))
+
+    expect statuses is [204, 204 | 404]
+    expect retained_lines()
+      == [if statuses[1] == 204 { "null 2026-Q2 rail" } else { "null 2026-Q1 blasting" }]
+    expect not whole_database().contains("Annabel")
+  })
+}
+
+test "corrections and withdrawals of one complaint at once take turns" {
+  with_server(() => {
+    id = complain(admin(), add_annabel(), "2026-05-01")
+    statuses = simulate(only: [], () => tasks.map_index(4, i => {
+      if i < 2 { return withdraw(admin(), id).status() }
+      correct(admin(), id, "2026-05-0{i}", Cause.all[i]).status()
+    }))
+
+    expect statuses[..2].sorted() == [204, 409]
+    expect statuses[2..].all(status => status is 204 | 409)
+    days = history_lines(id).map(line => copy line[..10])
+      + [admin().get("/complaints/{id}").text_at("day")]
+    expect days[0] == "2026-05-01"
+    expect days[1..].sorted() == [2, 3].filter(i => statuses[i] == 204).map(i => "2026-05-0{i}")
+    expect report()
+      == `[{"quarter":"2026-Q2","closed":false,"total":0,"by_cause":{},"adjustments":{},`
+        + `"withdrawn":1}]`
+  })
+}
+
+test "whatever races a closing is counted once, before it or after it" {
+  with_server(() => {
+    ann = add_annabel()
+    ids = [Cause.haulage, :unknown].map(cause => complain(admin(), ann, "2026-08-10", cause))
+    replies = simulate(only: [], () => tasks.map_index(5, i => match i {
+      0 => admin().post("/complaints", complaint_json(ann, "2026-09-30", :rail))
+      1 => withdraw(admin(), ids[0])
+      2 => correct(admin(), ids[1], "2026-08-10", :blasting)
+      else => close("2026-Q3")
+    }))
+
+    statuses = replies.map(reply => reply.status())
+    expect statuses[..3] == [201, 204, 204] and statuses[3..].sorted() == [204, 409]
+
+    quarter = json.parse(admin().get("/reports/quarterly").json_at("quarters.0"))
+    reported = quarter.at("by_cause").decode<Map<Text, Int>>()
+    adjustments = quarter.at("adjustments").decode<Map<Text, Int>>()
+    expect reported.has("unknown") != reported.has("blasting")
+    for cause in Cause.all {
+      expect (reported.get(cause.name) else 0) + (adjustments.get(cause.name) else 0)
+        == if cause is :blasting | :rail { 1 } else { 0 }
+    }
+  })
+}
+
+test "whatever fails, a correction is whole or hasn't begun, and it's safe to repeat" {
+  set_time_limit(5m)
+  with_server(() => {
+    Village { lia, ann, others, village, .. } = set_up_village()
+    id = ([ann] + others).map(resident => complain(lia, resident, "2026-03-31"))[1]
+    expect erase(lia, ann) == 204
+    before = (report(), retained_lines(), history_lines(id))
+
+    reply = simulate(() => correct(lia, id, "2026-04-01"))
+    wait(2m)
+    first = (report(), retained_lines(), history_lines(id))
+    expect correct(lia, id, "2026-04-01").status() == 204
+    after = (report(), retained_lines(), history_lines(id))
+    expect (after.1, after.2) == (["{village} 2026-Q1 blasting"], ["2026-03-31 blasting A slip"])
+    expect first == after or (first == before and reply.end is not :status(204))
+  })
+}
+
 test "whatever fails, an erasure is whole or hasn't begun, and it's safe to repeat" {
   set_time_limit(5m)
   with_server(() => {
@@ -2148,13 +2248,34 @@ fn Twins.take_step(edit self, edit rng: random.Rng) {
     10 => @add_house(edit rng)
     else => {
       (day, cause) = (some_days[rng.below(5)], Cause.all[rng.below(2)])
-      _ = complain(@lia, @people[person], day, cause)
+      id = complain(@lia, @people[person], day, cause)
       area = @model.houses[home].area
-      @model.named.push(Named { person, house: home, area, day, cause: cause.name })
+      @model.named.push(Named { id, person, house: home, area, day, cause: cause.name })
       return
     }
   }
 
+  @compare()
+}
+
+// Corrects or withdraws a complaint, or closes a quarter.
+fn Twins.put_right(edit self, edit rng: random.Rng) {
+  if @model.named.is_empty() { return }
+  at = rng.below(@model.named.size)
+  id = @model.named[at].id
+  match rng.below(16) {
+    0 => {
+      quarter = ["2026-Q3", "2026-Q4", "2026-Q4", "2027-Q1"][rng.below(4)]
+      expect close(quarter).status() == @model.close(quarter, today: "2027-03-01")
+    }
+    1..=4 => expect withdraw(@lia, id).status() == @model.withdraw(at)
+    else => {
+      (day, cause) = (some_days[rng.below(5)], Cause.all[rng.below(2)])
+      expect correct(@lia, id, day, cause).status() == @model.correct(at, day, cause.name)
+    }
+  }
+
+  expect history_lines(id) == @model.named[at].history.map(line => "{line} A slip")
   @compare()
 }
 
@@ -2169,7 +2290,7 @@ fn Twins.compare(edit self) {
 
 test "the server agrees with a plain model of the district" {
   set_time_limit(5m)
-  seed = each(0..18)
+  seed = each(0..30)
   var rng = random.new(seed)
   with_server(() => {
     expect set_required(2) == 204
@@ -2177,7 +2298,7 @@ test "the server agrees with a plain model of the district" {
     for parent in twins.model.parents { _ = add_area(twins.lia, "Area", parent) }
 
     // Most of a thin district's complaints have no location, so some histories have more homes.
-    homes = if seed < 12 { 9 } else { 22 }
+    homes = if 12 <= seed < 24 { 22 } else { 9 }
     for _ in 0..homes { twins.add_house(edit rng) }
     for _ in 0..12 {
       house = rng.below(9)
@@ -2185,7 +2306,13 @@ test "the server agrees with a plain model of the district" {
       twins.model.house_of.push(house)
     }
 
-    for _ in 0..120 { twins.take_step(edit rng) }
+    for _ in 0..120 {
+      twins.take_step(edit rng)
+
+      // The first histories have no corrections, so more of their days and months are kept.
+      if seed >= 18 and rng.below(3) == 0 { twins.put_right(edit rng) }
+    }
+
     expect not twins.model.kept.is_empty()
 
     // Last, every household that can go does, so that areas thin out one home at a time.

@@ -3,7 +3,19 @@
 import json
 
 pub data House { area: Int?, since: Text, is_gone: Bool = false }
-pub data Named { person: Int, house: Int, area: Int?, day: Text, cause: Text }
+
+// `history` has a day and a cause for each version that's been replaced.
+pub data Named {
+  id: Text,
+  person: Int,
+  house: Int,
+  area: Int?,
+  day: Text,
+  cause: Text,
+  is_withdrawn: Bool = false,
+  history: List<Text> = [],
+}
+
 pub data Kept { area: Int?, period: Text, quarter: Text, cause: Text }
 
 pub data Model {
@@ -15,6 +27,8 @@ pub data Model {
   house_of: List<Int?> = [],  // It's none for a person who's been erased.
   named: List<Named> = [],
   kept: List<Kept> = [],
+  at_closing: Map<Text, List<Text>> = Map(),  // Each closed quarter has a cause for each complaint.
+  withdrawn: List<Text> = [],                 // It has a quarter for each withdrawal.
 }
 
 fn quarter_of(day: Str) -> Text {
@@ -87,13 +101,20 @@ fn Model.widened(self, start: Int?, quarter: Str) -> Int? {
   if living >= @required { area } else { @widened(@parents[area - 1], quarter) }
 }
 
-fn Model.is_shared(self, area: Int?, period: Str, own: [Int]) -> Bool {
+// Returns the houses with a complaint that counts, from the area and in the day or the month.
+fn Model.who_complained(self, area: Int?, period: Str) -> List<Int> {
   var houses = List<Int>()
   for other in @named {
-    if own.has(other.house) or not other.day.starts_with(period) { continue }
+    if other.is_withdrawn or not other.day.starts_with(period) { continue }
     if area is some(outer) and not @is_within(other.area, outer) { continue }
     houses.push_unique(other.house)
   }
+
+  houses
+}
+
+fn Model.is_shared(self, area: Int?, period: Str, own: [Int]) -> Bool {
+  houses = @who_complained(area, period).filter(house => not own.has(house))
 
   // `period` is a day or a month, so as much of `since` is compared.
   group = @groups(quarter_of(period)).get(area else 0) else return false
@@ -106,6 +127,7 @@ pub fn Model.erase(edit self, person: Int) {
   theirs = @named.filter(complaint => complaint.person == person)
   own = theirs.map(complaint => complaint.house) + [@house_of[person] else panic("they're here")]
   for complaint in theirs {
+    if complaint.is_withdrawn { continue }
     quarter = quarter_of(complaint.day)
     area = @area_at_erasure(complaint.area, quarter, own)
     var period = copy quarter
@@ -119,7 +141,43 @@ pub fn Model.erase(edit self, person: Int) {
   for house in own { _ = @remove_house(house) }
 }
 
-// Returns the status that the server should give.
+// A kept day or month widens if any house that had complained then no longer has. No day starts
+// with a quarter's name, so nobody shares one of those.
+fn Model.replace(edit self, at: Int, take new: Named) {
+  before = @kept.map(kept => @who_complained(kept.area, kept.period))
+  @named[at] = new
+  for i, houses in before {
+    after = @who_complained(@kept[i].area, @kept[i].period)
+    if houses.any(house => not after.has(house)) { @kept[i].period = @kept[i].quarter }
+  }
+}
+
+// These four return the status that the server should give.
+
+pub fn Model.correct(edit self, at: Int, day: Str, cause: Str) -> Int {
+  former = @named[at]
+  if former.is_withdrawn { return 409 }
+  if former.day != day or former.cause != cause {
+    history = former.history + ["{former.day} {former.cause}"]
+    @replace(at, Named { ..former, day, cause, history })
+  }
+
+  204
+}
+
+pub fn Model.withdraw(edit self, at: Int) -> Int {
+  if @named[at].is_withdrawn { return 409 }
+  @withdrawn.push(quarter_of(@named[at].day))
+  @replace(at, Named { ..@named[at], is_withdrawn: true })
+  204
+}
+
+pub fn Model.close(edit self, quarter: Str, today: Str) -> Int {
+  if quarter >= quarter_of(today) or @at_closing.has(quarter) { return 409 }
+  @at_closing[quarter] = @causes_in(quarter)
+  204
+}
+
 pub fn Model.remove_house(edit self, house: Int) -> Int {
   if @houses[house].is_gone { return 404 }
   if @house_of.has(house) or @named.any(complaint => complaint.house == house) { return 409 }
@@ -144,24 +202,40 @@ pub fn Model.retained_lines(self) -> List<Text> {
   @kept.map(kept => "{kept.area.map(id => "{id}") else "null"} {kept.period} {kept.cause}").sorted()
 }
 
-// It's made from each complaint's quarter and cause alone.
-pub fn Model.report(self) -> Text {
-  counted = @named.map(named => (quarter_of(named.day), copy named.cause))
-    + @kept.map(kept => (copy kept.quarter, copy kept.cause))
+// Returns a cause for each complaint that counts.
+fn Model.causes_in(self, quarter: Str) -> List<Text> {
+  named = @named.filter(each => not each.is_withdrawn and quarter_of(each.day) == quarter)
+  named.map(each => each.cause)
+    + @kept.filter(each => each.quarter == quarter).map(each => each.cause)
+}
 
-  var quarters = Map<Text, Map<Text, Int>>()
-  for (quarter, cause) in counted.sorted() {
-    quarters.get_or_insert(quarter, Map()).increment(cause)
+// Counts each cause in `added`, less those in `taken`.
+fn net_counts(added: [Text], taken: [Text]) -> Map<Text, Int> {
+  var counts = Map<Text, Int>()
+  for cause in (added + taken).sorted() {
+    net = added.count(each => each == cause) - taken.count(each => each == cause)
+    if net != 0 { counts[cause] = net }
   }
 
-  lines = quarters.map((quarter, causes) => {
+  counts
+}
+
+// It's made from quarters and causes alone.
+pub fn Model.report(self) -> Text {
+  counted = @named.filter(named => not named.is_withdrawn).map(named => quarter_of(named.day))
+    + @kept.map(kept => kept.quarter)
+  quarters = Set.of(counted + @withdrawn + @at_closing.keys()).keys().sorted()
+
+  lines = quarters.map(quarter => {
+    causes = @causes_in(quarter)
+    reported = @at_closing.get(quarter) else causes
     json.object()
       .put("quarter", quarter)
-      .put("closed", false)
-      .put("total", causes.values().sum())
-      .put("by_cause", causes)
-      .put("adjustments", Map<Text, Int>())
-      .put("withdrawn", 0)
+      .put("closed", @at_closing.has(quarter))
+      .put("total", reported.size)
+      .put("by_cause", net_counts(reported, []))
+      .put("adjustments", net_counts(causes, reported))
+      .put("withdrawn", @withdrawn.count(each => each == quarter))
       .finish()
   })
 
