@@ -541,8 +541,6 @@ pub Migrations is db.Schema {
       """
         alter table complaint add column withdrawn_reason text;
         alter table complaint alter withdrawn_reason set statistics 0;
-        drop index complaint_by_quarter;
-        create index counted_by_quarter on complaint (quarter, cause) where withdrawn_reason is null;
         create table withdrawn_total (
           quarter date primary key check (quarter = date_trunc('quarter', quarter::timestamp)),
           complaints bigint not null check (complaints > 0))
