@@ -3,6 +3,7 @@
 
 It has 521 areas, 10,000 households and 100,000 complaints over ten years. One resident made
 20,000 of those, and 10,000 more are already retained. Another answered 20,000 callbacks about them.
+Last, a complaint with a long history is moved out of a day that 20,000 retained ones share.
 """
 import json
 import os
@@ -49,6 +50,20 @@ insert into complaint (resident_id, household_id, day, time, cause)
   select md5('daily')::uuid, md5('daily')::uuid, date '2015-01-01' + n, '23:00', 'alarms'
   from generate_series(0, 3652) n;
 insert into total select quarter, cause, count(*) from complaint where cause = 'alarms' group by 1, 2;
+"""
+
+# Thirty homes share a day with 20,000 retained complaints, and one's complaint has 1,000 versions.
+CROWDED_DAY = """
+insert into total values ('2025-10-01', 'other', 20030);
+insert into complaint (id, resident_id, household_id, area_id, day, time, cause)
+  select md5('c' || n)::uuid, md5('r' || n)::uuid, md5('h' || n)::uuid, 22 + n, '2025-12-31', '23:00', 'other'
+  from generate_series(100, 129) n;
+insert into retained (grain, first_day, cause)
+  select 'day', '2025-12-31', 'other' from generate_series(1, 20000);
+insert into complaint_version
+  select md5('c100')::uuid, n, '2025-12-31', '23:00', 'other', null, repeat(chr(128165), 10000),
+    repeat(chr(128165), 1000), now()
+  from generate_series(1, 1000) n;
 """
 
 
@@ -125,12 +140,42 @@ def check():
     assert kept.split() == [f"day|{shared}", f"month|{3653 - shared}"], kept
 
 
+def check_corrections():
+    sql(CROWDED_DAY)
+    first, second, author = (sql(f"select md5({name!r})::uuid") for name in ["c100", "c101", "r100"])
+    call("POST", "/quarters/2025-Q4/close")
+
+    # The longest notes and the longest reason, together.
+    notes, reason = "\U0001F4A5" * 10_000, "\U0001F4A5" * 1_000
+    correction = {"day": "2026-01-01", "time": "00:10", "cause": "rail", "notes": notes, "reason": reason}
+    call("PUT", f"/complaints/{first}", correction)
+    assert sql("select grain, count(*) from retained where cause = 'other' group by 1") == "quarter|20000"
+    assert call("GET", f"/complaints/{first}")["notes"] == notes
+    versions = call("GET", f"/complaints/{first}/history")["items"]
+    assert [(version["notes"], version["reason"]) for version in versions] == [(notes, reason)] * 100
+
+    call("POST", f"/complaints/{second}/withdrawal", {"reason": reason})
+    report = call("GET", "/reports/quarterly")
+    assert report["quarters"][-2] == {
+        "quarter": "2025-Q4",
+        "closed": True,
+        "total": 20_030,
+        "by_cause": {"other": 20_030},
+        "adjustments": {"other": -2},
+        "withdrawn": 1,
+    }
+    call("DELETE", f"/residents/{author}")
+    assert sql("select count(*) from complaint_version") == "0"
+    assert call("GET", "/reports/quarterly") == report
+
+
 server = subprocess.Popen(
     [os.environ["PROGRAM"]], env={**os.environ, "ADMIN_TOKEN": TOKEN}, stdout=subprocess.PIPE, text=True
 )
 try:
     assert server.stdout.readline().startswith("ready")
     check()
+    check_corrections()
 finally:
     server.terminate()
     server.wait()
