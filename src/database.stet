@@ -616,6 +616,7 @@ pub Migrations is db.Schema {
         alter table complaint alter quarter type date, alter cause type text,
           alter quarter set statistics 0, alter cause set statistics 0;
         alter table total alter quarter type date, alter cause type text,
+          alter complaints type bigint,
           alter quarter set statistics 0, alter cause set statistics 0,
           alter complaints set statistics 0;
         do $$ begin

@@ -32,7 +32,10 @@ pub Notes is Row {
 }
 
 // Why a complaint was corrected or withdrawn.
-pub type Reason { text: Text } where text.char_count() <= 1_000 and shows_something(text)
+pub type Reason { text: Text }
+  where text.char_count() <= 1_000 and shows_something(text),
+    "must have 1 to 1,000 characters, and not be blank"
+
 pub Reason is Confidential
 
 pub Reason is Row {
