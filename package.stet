@@ -15,7 +15,7 @@ limits src/main.stet
   only src/complaints may use src/reports.count_complaint
   only src/corrections may use src/reports.count_correction, src/reports.count_withdrawal
 
-  // Erasure can't read a callback, a reading or an earlier version, so it can't keep anything of one.
+  // Erasure can't read a callback, a reading or a version, so it can't keep anything of one.
   only src/corrections may use src/access.versions
   only src/follow_ups may use src/access.callbacks, src/access.readings
   only src/erasure, src/retained may use src/access.retained

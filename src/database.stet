@@ -691,13 +691,15 @@ pub Migrations is db.Schema {
             select 1 from (
               select distinct area_id, grain, first_day from retained
               where grain = 'day' and first_day = old.day
-                or grain = 'month' and first_day = date_trunc('month', old.day::timestamp)::date) kept
+                or grain = 'month' and first_day = date_trunc('month', old.day::timestamp)::date
+            ) kept
             where (kept.area_id is null
                 or kept.area_id in (select outer_id from nesting where area_id = old.area_id))
               and not exists (
                 select 1 from complaint
                 where household_id = old.household_id and withdrawn_reason is null
-                  and day >= kept.first_day and day < kept.first_day + ('1 ' || kept.grain)::interval
+                  and day >= kept.first_day
+                  and day < kept.first_day + ('1 ' || kept.grain)::interval
                   and (kept.area_id is null
                     or area_id in (select area_id from nesting where outer_id = kept.area_id))))
           then raise using message = tg_name, errcode = '23R01', constraint = tg_name;

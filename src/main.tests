@@ -1600,7 +1600,7 @@ test "a quarter can be closed as soon as a complaint can be dated in the next" {
 test "an earlier release's quarters start open, and its complaints can be put right" {
   boris: Sql = """
     do $$ begin
-    insert into resident (household_id, name) select id, 'Boris' from household where address = 'Inn';
+    insert into resident (household_id, name) select id, 'Boris' from household where area_id = 1;
     insert into complaint (resident_id, household_id, area_id, day, time, cause)
       select id, household_id, 1, '2026-11-03', '23:59', 'other' from resident;
     insert into total values ('2026-10-01', 'other', 1);
@@ -2366,13 +2366,18 @@ test "an auditor can't tell who complained, from where, on which day, or who was
     aud = add_account("Aud", :auditor)
     _ = lia.post("/equipment", `{"name":"Dragline 2"}`)
     _ = add_household(lia, "Inn", none)  // so that there's one that can be deleted
-    for cause in [Cause.blasting, :rail] { _ = complain(lia, ann, "2026-11-15", cause) }
+    logged = [Cause.blasting, :rail].map(cause => complain(lia, ann, "2026-11-15", cause))
 
     _ = worlds.secretly_either(
       owner: lia,
       outsiders: [aud],
       () => lia.post("/complaints", complaint_json(ann, "2026-10-01")),
       () => {
+        // A correction that's put back leaves no sign in the report.
+        for (day, cause) in [("2027-01-01", Cause.alarms), ("2026-11-16", :blasting)] {
+          expect correct(lia, logged[0], day, cause).status() == 204
+        }
+
         if erases { expect erase(lia, ann) == 204 }
         body = complaint_json(others[0], "2026-12-31", notes: "Dreadful")
         lia.post("/complaints", body.replace(`"23:59"`, `"06:00","equipment_id":1`))
