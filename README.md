@@ -1,6 +1,6 @@
 # Forgetting a noise complainant
 
-An HTTP service on Postgres for a mine's noise complaints. A liaison logs complaints, callbacks and sound readings, and auditors get quarterly counts by cause. When a resident asks to be erased, their records go, and each of their complaints is kept only as a cause, a widened area and a widened time.
+An HTTP service on Postgres for a mine's noise complaints. A liaison logs complaints, callbacks and sound readings, and can correct or withdraw a complaint. Auditors get quarterly counts by cause, which stay fixed once an admin closes the quarter. When a resident asks to be erased, their records go, and each of their complaints is kept only as a cause, a widened area and a widened time.
 
 ## Running it
 Postgres 14 or later has to be installed. This builds the service, and serves it at 127.0.0.1:8080 on a development database:
@@ -13,6 +13,8 @@ Postgres 14 or later has to be installed. This builds the service, and serves it
 Starting on an earlier release's database merges the households in an area that have the same address (NOTES.md) into the one that arrived last, with their residents and complaints. It also takes a household out of its area if its address is blank or only punctuation. If it finds any, retained complaints widen to areas that still have enough households, and to their quarters. That can't be undone, so first reword any two real homes that differ only by a space, such as "12 E Main St" and "12E Main St".
 
 An earlier release also accepted one address in both an area and another around it, or twice outside the district. Those pairs are left for the liaison to mend, and count as two households until then. Changing either gets 409 `address_taken` while they'd still clash. If they're two homes, reword one. If they're one, move its residents to one entry and delete the other. An entry that complaints refer to can't be deleted, but it counts toward no area once its `area_id` is null.
+
+An earlier release's quarters start open. Stop that release before you upgrade, since it knows nothing of withdrawals or closed quarters. It won't start on the upgraded database.
 
 Postgres is told to keep no statistics of personal columns, since those are samples of their values. An upgrade drops the samples that it already has of words, times of day and readings. Old samples of ids, areas, and the dates of households and complaints stay until a superuser runs this, once:
 
@@ -32,13 +34,21 @@ In another shell with the same ADMIN_TOKEN, this logs a complaint and erases its
 
     api /residents/$(echo $ann | tr -d '"') -X DELETE
     api /retained-complaints   # {"items":[{"area_id":1,"period":"2026-Q4","cause":"haulage"}]}
-    api /reports/quarterly     # {"quarters":[{"quarter":"2026-Q4","total":1,"by_cause":{"haulage":1}}]}
+    api /reports/quarterly     # {"quarters":[{"quarter":"2026-Q4","closed":false,"total":1,"by_cause":{"haulage":1},"adjustments":{},"withdrawn":0}]}
+
+## Correcting, withdrawing and closing
+- **A correction** replaces a complaint's day, time, cause, equipment and notes, and it then counts under its new quarter and cause. Its history lists each replaced version, oldest first, with the `reason` and `replaced_at` in UTC.
+- **A withdrawal** stops a complaint counting, for good. It stays listed, with its `withdrawn_reason`. Correcting it, withdrawing it again, or adding a callback or a reading gets 409 `withdrawn`.
+- **Closing** a quarter fixes its `total` and `by_cause`, and can't be undone. Late entries, corrections and withdrawals are still accepted, and `adjustments` gives their net effect by cause. Closing gets 409 `quarter_not_over` until a complaint could be dated in the next quarter, and 409 `already_closed` on a repeat.
+
+Each quarter in the report also says whether it's `closed`, and how many of its complaints were ever `withdrawn`.
 
 ## What erasure does
-- **It deletes** the resident, and their complaints with the callbacks, readings, notes and equipment blamed. It deletes any callback that was with them, whoever's complaint it was about. Their household goes too, unless someone else's records refer to it.
+- **It deletes** the resident, and their complaints with the callbacks, readings, notes, equipment blamed, earlier versions and reasons. It deletes any callback that was with them, whoever's complaint it was about. Their household goes too, unless someone else's records refer to it.
+- **It retains** each complaint as last corrected, and nothing for a withdrawn one.
 - **The place** of each complaint becomes the smallest area around it whose group (below) has the required number of households besides the resident's own, or no location if there's none.
-- **The time** becomes its day, or else its month, if that many other households complained then, from anywhere in that area. Otherwise it becomes its quarter.
-- **Later,** if households leave or more are required, retained complaints widen again, to the smallest area where the required number live. Every household counts then, including the author's if it's still there. They never narrow.
+- **The time** becomes its day, or else its month, if that many other households complained then, from anywhere in that area, and that many others in its group had arrived by the end of it. With no location, that's the district's group. Otherwise it becomes its quarter. A withdrawn complaint shares no day, and a corrected one shares only its new day.
+- **Later,** if households leave or more are required, retained complaints widen again, to the smallest area where the required number live. Every household counts then, including the author's if it's still there. A day or a month widens to its quarter if a correction or a withdrawal takes away any household's last complaint from that area then. They never narrow.
 
 **Groups** keep a lone home from being found by elimination, since a whole group's complaints name the same area. They're made of the households that had arrived by the end of the complaint's quarter, including the author's, going from inner areas to outer ones:
 - An area's pool is the households entered directly in it, and those passed on by the areas directly within it.
@@ -48,12 +58,12 @@ In another shell with the same ADMIN_TOKEN, this logs a complaint and erases its
 
 So in a village with roads of 22 and 9 homes and one lone farm, the shorter road's complaints name the village, as the farm's do.
 
-Groups apply only at the moment of erasure, and don't stop someone from noticing that a household has gone from the register. A complaint that has widened since, or that was retained by a release without groups, names an area where enough households live, but elimination may still point to its home.
+Groups apply only at the moment of erasure, and don't stop someone from noticing that a household has gone from the register. A complaint that has widened since, or that was retained by a release without groups, names an area where enough households live, but elimination may still point to its home. So may a day or a month that an earlier release kept before the rest of the group had arrived.
 
-Erasure can't reach backups, or what Postgres keeps in its write-ahead log and in rows that it hasn't yet vacuumed. Someone who reads the database directly can also tell which retained complaints had the same author. The service keeps no list of who was erased, so after restoring a backup, repeat the erasures since. The server's log also shows when each route was called, and a write's `Idempotency-Key` records that for a day, though neither says whom it was about.
+Erasure can't reach backups, or what Postgres keeps in its write-ahead log and in rows that it hasn't yet vacuumed. Someone who reads the database directly can also tell which retained complaints had the same author, and which ones a correction or a withdrawal widened, and so what day or month they had before. The service keeps no list of who was erased, so after restoring a backup, repeat the erasures since. The server's log also shows when each route was called, and a write's `Idempotency-Key` records that for a day, though neither says whom it was about.
 
 ## Routes
-Send `Authorization: Bearer TOKEN`. An admin can use every route, and a liaison can also use an auditor's. A field with `?` is optional. A POST replies with the new `id`. A list has `items`, and while there are more, a `next` to pass as `after`.
+Send `Authorization: Bearer TOKEN`. An admin can use every route, and a liaison can also use an auditor's. A field with `?` is optional. A POST that adds a record replies with its `id`, and other writes reply 204. A list has `items`, and while there are more, a `next` to pass as `after`.
 
 | Role | Route | Body or filters |
 |-|-|-|
@@ -64,9 +74,12 @@ Send `Authorization: Bearer TOKEN`. An admin can use every route, and a liaison 
 | liaison | `POST`, `GET /residents`; `GET`, `PUT /residents/:id` | `household_id`, `name`, `contact?`, `notes?`. Filter by `household_id` or part of `name` |
 | liaison | `DELETE /residents/:id` | Erases the resident |
 | liaison | `POST`, `GET /complaints`; `GET /complaints/:id` | `resident_id`, `day`, `time`, `cause`, `equipment_id?`, `notes?`. Filter by `resident_id` or `household_id` |
+| liaison | `PUT /complaints/:id`; `GET /complaints/:id/history` | `day`, `time`, `cause`, `equipment_id?`, `notes?`, `reason` |
+| liaison | `POST /complaints/:id/withdrawal` | `reason` |
 | liaison | `POST`, `GET /complaints/:id/callbacks` | `day`, `time`, `outcome` (`spoke`, `left_message` or `no_answer`), `notes?`, `resident_id?` (whom it was with, or else the complaint's author) |
 | liaison | `POST`, `GET /complaints/:id/readings` | `day`, `time`, `decibels`, `notes?` |
 | liaison | `GET /retained-complaints`, `GET /policy` | |
+| admin | `POST /quarters/2026-Q3/close` | |
 | admin | `PUT /policy` | `required_households`, which starts at 5 and is at least 2 |
 | admin | `POST`, `GET /accounts`; `DELETE /accounts/:id` | `name`, `role`. The reply to the POST has the `token`, which is shown only once |
 | anyone | `GET /healthz` | |
@@ -77,32 +90,43 @@ A cause is `alarms`, `blasting`, `conveyors`, `crushing`, `digging`, `drilling`,
 **Proved,** of the functions that decide what's kept (src/blur.stet, src/census.stet, src/groups.stet and src/periods.stet), for any households and complaints that they're given, and whichever areas have groups:
 - Each complaint yields one retained complaint, with the same cause and in the same quarter.
 - It names the smallest area around it whose group has more than the required number of households, and at least that many besides the resident's own. It has no location only if there's no such area.
-- A named area can't be narrowed down by elimination. The required number of other households live there whose own complaints of that quarter would name it too. That takes each household to be listed once, and is about the area alone, and not the time that's kept with it (NOTES.md).
-- It keeps its day if, and only if, that many other households complained that day from that area, or from anywhere if it has no location. Failing that, the same goes for its month. Otherwise it keeps its quarter.
+- A named area can't be narrowed down by elimination. The required number of other households live there whose own complaints of that quarter would name it too. That takes each household to be listed once, as does the next rule.
+- Nor can a kept day or month, with or without a location. That many other households had arrived by its end whose own complaints would name the same place.
+- It keeps its day if, and only if, that many other households complained that day from that area, or from anywhere if it has no location, and that many others in its group had arrived by then. Failing that, the same goes for its month. Otherwise it keeps its quarter.
 - A month or a quarter is kept in the same form, whichever of its days the complaint was on.
 
-Choosing which areas have groups is only tested, and the proofs stop at the SQL. Reading those households and complaints, putting the areas in order of size, finding which households are the resident's own, saving the result and widening it again later aren't proved. The database catches a slip there that names too small an area or time, as below. Only tests would catch one that widens too far, names a wrong area or time that's well shared, leaves a populous area open to elimination, or counts the resident's own household toward an area.
+Choosing which areas have groups is only tested, and the proofs stop at the SQL. Reading those households and complaints, leaving out the withdrawn ones, putting the areas in order of size, finding which households are the resident's own, saving the result and widening it again later aren't proved. The database catches a slip there that names too small an area or time, as below. Only tests would catch one that widens too far, names a wrong area or time that's well shared, leaves a populous area or a shared time open to elimination, or counts the resident's own household toward an area.
+
+**Proved,** of the function that makes a quarter's entry in the report (src/reports.stet), for any stored counts:
+- A closed quarter shows the counts that were stored at closing. An open one shows the present counts, with no adjustments.
+- For each cause, the count shown plus its adjustment is the present count, and no adjustment of zero is shown. The total is the sum of the counts shown.
+
+Reading those counts, and which quarters are listed, are only tested.
 
 **Checked by the compiler:**
-- The report reaches no table but the totals, and only logging a complaint adds to those.
-- Erasure can't read a callback or a sound reading.
+- The report reaches no table but those of counts. Only src/reports.stet writes them, and erasure can't call it to.
+- Erasure can't read a callback, a sound reading or an earlier version.
 
 **Checked by the database at every commit,** whichever route makes it (src/database.stet):
-- Each quarter's count for each cause equals the named complaints plus the retained ones, and never falls. The totals hold nothing else.
+- Each quarter's present count for each cause equals the named complaints that aren't withdrawn, plus the retained ones. The totals hold nothing else.
+- An erasure changes no count, and a retained complaint is never deleted.
+- A quarter closes with its present counts, and those never change or go.
+- A withdrawn complaint never changes again, and gets no new callback or reading. A quarter's count of withdrawals never falls.
 - Each area that a retained complaint names has the required number of households. No household in an area has a blank address, or the same one as another that's entered there.
 - No household is added or changed to have the same address as one in an area around or within its own, or as another outside the district if it's outside too.
-- A complaint is retained with a day or a month only if the required number of households complained from its area then, not counting the erased resident's. After that it can only widen, and it has to if more households are required.
+- A complaint is retained with a day or a month only if the required number of households complained from its area then, not counting the erased resident's or any withdrawn complaint. After that it can only widen. It has to if more households are required, or if a household's last complaint from there then is withdrawn or moved out.
 - A retained complaint holds only an id, an area, a period and one of the listed causes.
-- A resident's complaints, callbacks and readings go when the resident does, and no sooner, except that a callback also goes with whoever it was with. None can be edited or handed to someone else.
+- A resident's complaints, earlier versions, callbacks and readings go when the resident does, and no sooner, except that a callback also goes with whoever it was with. None can be handed to someone else. Only a complaint can be edited, and it keeps its household, its area and the version that's replaced.
 - An erased resident's present household goes too, unless someone else's records refer to it.
 
 **Only tested:**
 - Nothing of an erased resident is copied elsewhere. Every row of every table is compared before they arrive and a day after they're erased, and the log and Postgres's statistics are searched for what they said.
-- The order in which retained complaints are stored says nothing more of their days or times.
+- The order in which an erasure stores retained complaints says nothing more of their days or times.
 - Erasure takes only the one resident, and their housemates' records are unchanged but for callbacks with that resident.
-- An auditor is sent the same bytes by every route, whoever complained, from wherever, on whichever day of the quarter, and whether or not anyone was erased. That leaves out how long a reply takes, and watching the counts rise (NOTES.md).
+- An auditor is sent the same bytes by every route, whoever complained, from wherever, on whichever day of the quarter, and whether or not anyone was erased, or a correction was made and put back. That leaves out how long a reply takes, and watching the counts change (NOTES.md).
 - Each role is refused the routes above its own.
 - Which spellings count as the same address, and the merging of an earlier release's households.
-- An erasure is whole or not begun, through crashes, lost replies and races.
-- The server agrees with a plain model over random histories in which households come, move and go, including the report and how far each complaint widens. The groups agree with it in 2,000 drawn districts.
-- With 10,000 households and 100,000 complaints, an ordinary erasure takes about half a second, and one of 20,000 complaints about five.
+- An erasure or a correction is whole or not begun, through crashes, lost replies and races. A write that races a closing is counted once, before it or after it.
+- Each withdrawal is counted in the report, and a quarter can't be closed until it's over.
+- The server agrees with a plain model over random histories in which households come, move and go, complaints are corrected and withdrawn, and quarters close, including the report and how far each complaint widens. The groups agree with it in 2,000 drawn districts.
+- With 10,000 households and 100,000 complaints, an ordinary erasure takes about half a second, and one of 20,000 complaints about five. A correction that widens 20,000 retained complaints takes about a second.
