@@ -787,5 +787,17 @@ pub Migrations is db.Schema {
     ).ignorable(),
     db_rules.on_update("closing_is_final", "closing", "false").ignorable(),
     db_rules.on_delete("closing_stays", "closing", "false").ignorable(),
+    // A complaint's author can change, so a null can no longer stand for them. An older build would
+    // still write one.
+    db.step(
+      "callback_names_its_resident",
+      """
+        alter table callback disable trigger user;
+        update callback set resident_id = complaint.resident_id from complaint
+          where complaint.id = complaint_id and callback.resident_id is null;
+        alter table callback enable trigger user;
+        alter table callback alter resident_id set not null
+        """,
+    ).block_rollback(),
   ]
 }

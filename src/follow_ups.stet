@@ -23,9 +23,8 @@ pub fn add_routes(edit router: http.Router<Text>) {
   router.query("GET /complaints/:id/readings", list_readings)
 }
 
-// Returns the complaint's author.
-fn check_complaint(liaison: Liaison, edit tx: Tx, id: Uuid) -> ignorable Uuid {
-  error.found(tx.one<Uuid>("select resident_id from {access.complaints(liaison)} where id = {id}"))
+fn check_complaint(liaison: Liaison, edit tx: Tx, id: Uuid) {
+  _ = error.found(tx.one<Uuid>("select id from {access.complaints(liaison)} where id = {id}"))
 }
 
 // ## Callbacks
@@ -33,7 +32,7 @@ fn check_complaint(liaison: Liaison, edit tx: Tx, id: Uuid) -> ignorable Uuid {
 type Outcome = spoke | left_message | no_answer
 Outcome is Json, Row
 
-// With no `resident_id`, it was with the complaint's author.
+// With no `resident_id`, it was with the complaint's present author.
 data NewCallback is Json {
   resident_id: Uuid?,
   day: Date,
@@ -43,13 +42,15 @@ data NewCallback is Json {
 }
 
 fn add_callback(liaison: Liaison, edit tx: Tx, id: Uuid, new: NewCallback) -> Created<Added<Uuid>> {
-  complaints.find_counted(liaison, edit tx, id)
+  complaint = complaints.find_counted(liaison, edit tx, id)
   local_time.check_has_begun("day", new.day)
   if new.resident_id is some(resident_id) { residents.check_exists(liaison, edit tx, resident_id) }
 
   added = row.required(tx.execute_one<Uuid>("""
     insert into {access.callbacks(liaison)} (complaint_id, resident_id, day, time, outcome, notes)
-    values ({id}, {new.resident_id}, {new.day}, {new.time}, {new.outcome}, {new.notes}) returning id
+    values ({id}, {new.resident_id else complaint.resident_id}, {new.day}, {new.time},
+      {new.outcome}, {new.notes})
+    returning id
     """))
 
   Created(Added { id: added })
@@ -67,12 +68,8 @@ data Callback is Row {
 Callback is Json { writes_null = true }
 
 fn list_callbacks(liaison: Liaison, edit tx: Tx, id: Uuid, paging: Paging) -> Page<Callback> {
-  author = check_complaint(liaison, edit tx, id)
-  rows: sql.Rows<Callback> = """
-    select id, coalesce(resident_id, {author}) as resident_id, day, time, outcome, notes
-    from {access.callbacks(liaison)} where complaint_id = {id}
-    """
-
+  check_complaint(liaison, edit tx, id)
+  rows = access.callbacks(liaison).where("complaint_id = {id}")
   tx.page<Callback>(rows, "day, time, id", paging.page())
 }
 

@@ -614,6 +614,51 @@ test "a callback that an earlier release stored is with its complaint's author" 
   })
 }
 
+// Starts the server on rows that a release with 62 migrations saved. Annabel and Boris each have a
+// complaint, with a version and a callback that names nobody. Hers also has a callback with him.
+fn with_unmoved_complaints(scene: fn()) {
+  rows: Sql = """
+    do $$ begin
+    insert into household (address, since) values ('Farm', '2020-01-01');
+    insert into resident (household_id, name)
+      select id, unnest(array['Annabel', 'Boris']) from household;
+    insert into complaint (resident_id, household_id, day, time, cause, notes)
+      select id, household_id, '2026-01-01', '23:59', 'other', name from resident;
+    insert into total values ('2026-01-01', 'other', 2);
+    insert into callback (complaint_id, day, time, outcome)
+      select id, day, '10:00', 'spoke' from complaint;
+    insert into callback (complaint_id, resident_id, day, time, outcome)
+      select complaint.id, resident.id, day, '11:00', 'spoke' from complaint, resident
+      where complaint.notes = 'Annabel' and name = 'Boris';
+    insert into complaint_version
+      select id, 1, day, time, 'rail', null, notes, 'A slip', now() from complaint;
+    end $$
+    """
+
+  test_db.run(main, database.Migrations.steps[..62], inserts: [rows], scene)
+}
+
+// Returns the id of the resident with this name, and of their latest complaint.
+fn find_complainant(name: Str) -> (Text, Text) {
+  id = admin().get("/residents?name={name}").text_at("items.0.id")
+  (copy id, admin().get("/complaints?resident_id={id}").text_at("items.0.id"))
+}
+
+// Returns one field of each item in a list.
+fn each_listed(path: Str, field: Str) -> List<Text> {
+  page = admin().get(path)
+  List.filled_by(page.int_at("items.size"), i => page.text_at("items.{i}.{field}"))
+}
+
+test "an upgrade stores whom each callback was with" {
+  with_unmoved_complaints(() => {
+    ((ann, hers), (bo, his)) = (find_complainant("Annabel"), find_complainant("Boris"))
+    expect each_listed("/complaints/{hers}/callbacks", "resident_id") == [ann, bo]
+    expect each_listed("/complaints/{his}/callbacks", "resident_id") == [bo]
+    expect_refused_by("callback_is_final", ["update callback set notes = 'Loud'"])
+  })
+}
+
 test "callbacks and readings belong to one complaint" {
   with_server(() => {
     lia = add_account("Lia", :liaison)
@@ -1950,7 +1995,7 @@ test "the database keeps a withdrawal for good" {
       ("withdrawn_total_stays", "delete from withdrawn_total"),
       (
         "withdrawn_takes_no_follow_up",
-        "insert into callback select id, id, day, time, 'spoke' from complaint",
+        "insert into callback select id, id, day, time, 'spoke', null, resident_id from complaint",
       ),
       (
         "withdrawn_takes_no_follow_up",
@@ -1992,7 +2037,7 @@ test "the database takes a callback with either of its residents, and no sooner"
 
     erasure = erasure_keeping(ann, none, "quarter")
     slips: List<(Text, Sql)> = [
-      ("callback_is_final", "update callback set resident_id = null"),
+      ("callback_is_final", "update callback set resident_id = {bo}::text::uuid"),
       ("callback_stays_with_complaint", "delete from callback"),
     ]
 

@@ -32,7 +32,8 @@ insert into complaint (resident_id, household_id, area_id, day, time, cause, not
     '23:00', (array['blasting', 'haulage', 'rail'])[1 + n % 3], 'Loud'
   from generate_series(1, 100000) n,
     lateral (select case when n <= 20000 then 0 else 1 + n % 9999 end as who) author;
-insert into callback (complaint_id, day, time, outcome) select id, day, time, 'spoke' from complaint;
+insert into callback (complaint_id, resident_id, day, time, outcome)
+  select id, resident_id, day, time, 'spoke' from complaint;
 insert into callback (complaint_id, resident_id, day, time, outcome)
   select id, md5('r18')::uuid, day, time, 'spoke' from complaint where resident_id = md5('r0')::uuid;
 insert into total select quarter, cause, count(*) from complaint group by quarter, cause;
