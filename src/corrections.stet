@@ -54,10 +54,10 @@ fn correct(liaison: Liaison, edit tx: Tx, id: Uuid, new: Correction) {
   versions = access.versions(liaison)
   tx.execute("""
     insert into {versions}
-      (complaint_id, number, day, time, cause, equipment_id, notes, reason, replaced_at)
+      (complaint_id, number, resident_id, day, time, cause, equipment_id, notes, reason, replaced_at)
     values ({id}, (select coalesce(max(number), 0) + 1 from {versions} where complaint_id = {id}),
-      {former.day}, {former.time}, {former.cause}, {former.equipment_id}, {former.notes},
-      {new.reason}, {Clock.now()})
+      {former.resident_id}, {former.day}, {former.time}, {former.cause}, {former.equipment_id},
+      {former.notes}, {new.reason}, {Clock.now()})
     """)
 
   reports.count_correction(liaison, edit tx, (former.day, former.cause), (new.day, new.cause))
@@ -66,6 +66,7 @@ fn correct(liaison: Liaison, edit tx: Tx, id: Uuid, new: Correction) {
 
 data Version is Row {
   number: Int = 0,
+  resident_id: Uuid,
   day: Date,
   time: TimeOfDay,
   cause: Cause,

@@ -799,5 +799,32 @@ pub Migrations is db.Schema {
         alter table callback alter resident_id set not null
         """,
     ).block_rollback(),
+    // A version goes with whoever it was under, as well as with its complaint. An older build would
+    // not say who that was.
+    db.step(
+      "version_names_its_resident",
+      """
+        alter table complaint_version add column resident_id uuid;
+        alter table complaint_version disable trigger user;
+        update complaint_version set resident_id = complaint.resident_id from complaint
+          where complaint.id = complaint_id;
+        alter table complaint_version enable trigger user;
+        alter table complaint_version alter resident_id set not null,
+          alter resident_id set statistics 0,
+          add foreign key (resident_id) references resident on delete cascade;
+        create index version_by_resident on complaint_version (resident_id);
+        create or replace function refuse_if_parent_stays() returns trigger language plpgsql as $$
+        begin
+          if tg_table_name = 'complaint' then perform from resident where id = old.resident_id;
+          elsif tg_table_name = 'reading' then perform from complaint where id = old.complaint_id;
+          else perform from complaint where id = old.complaint_id
+            and exists (select 1 from resident where id = old.resident_id);
+          end if;
+          if found then raise using message = tg_name, errcode = '23R01', constraint = tg_name;
+          end if;
+          return null;
+        end $$
+        """,
+    ).block_rollback(),
   ]
 }

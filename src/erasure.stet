@@ -28,7 +28,8 @@ fn erase(liaison: Liaison, edit tx: Tx, id: Uuid) {
 
   retain_complaints(liaison, edit tx, id, own)
 
-  // Foreign keys take each complaint's callbacks and readings, and any callback with the resident.
+  // Foreign keys take each complaint's callbacks, readings and versions, and any other callback or
+  // version that names the resident.
   tx.execute("delete from {complaints} where resident_id = {id}")
   tx.must_change("delete from {residents} where id = {id}")
 

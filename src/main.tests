@@ -1430,7 +1430,8 @@ test "a corrected complaint is counted and retained as it now is, and its histor
 
 test "a change to any one field makes a version, and the history comes in pages" {
   with_server(() => {
-    id = complain(admin(), add_annabel(), "2026-05-02")
+    ann = add_annabel()
+    id = complain(admin(), ann, "2026-05-02")
     path = "/complaints/{id}"
     var body = correction_json("2026-05-02")
     for extra in [`"equipment_id":1,"notes"`, `"area_id":null,"notes"`] {
@@ -1459,9 +1460,22 @@ test "a change to any one field makes a version, and the history comes in pages"
     replaced_at = rest.text_at("items.1.replaced_at")
     expect replaced_at.starts_with("2027-03-01T13:00:") and replaced_at.ends_with("Z")
     expect rest.json_at("items.1").replace(replaced_at, "then")
-      == `{"day":"2026-05-02","time":"06:00:00","cause":"blasting","equipment_id":1,"notes":null,`
+      == `{"resident_id":`
+        + json.quote(ann)
+        + `,"day":"2026-05-02","time":"06:00:00","cause":"blasting","equipment_id":1,"notes":null,`
         + `"reason":"A slip","replaced_at":"then"}`
     expect admin().get(path).json_at("equipment_id") == "null"
+  })
+}
+
+test "a version that an earlier release stored shows its complaint's author" {
+  with_unmoved_complaints(() => {
+    for name in ["Annabel", "Boris"] {
+      (author, id) = find_complainant(name)
+      expect each_listed("/complaints/{id}/history", "resident_id") == [author]
+    }
+
+    expect_refused_by("version_is_final", ["update complaint_version set reason = 'Why'"])
   })
 }
 
@@ -1853,7 +1867,7 @@ test "the database refuses a day or a month that too few other households share"
 fn keep_version(complaint_id: Str) -> Sql {
   """
     insert into complaint_version
-    select id, 100, day, time, cause, equipment_id, notes, 'Why', now()
+    select id, 100, day, time, cause, equipment_id, notes, 'Why', now(), resident_id
     from complaint where id::text = {complaint_id}
     """
 }

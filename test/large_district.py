@@ -63,7 +63,7 @@ insert into retained (grain, first_day, cause)
   select 'day', '2025-12-31', 'other' from generate_series(1, 20000);
 insert into complaint_version
   select md5('c100')::uuid, n, '2025-12-31', '23:00', 'other', null, repeat(chr(128165), 10000),
-    repeat(chr(128165), 1000), now()
+    repeat(chr(128165), 1000), now(), md5('r100')::uuid
   from generate_series(1, 1000) n;
 """
 
