@@ -37,18 +37,23 @@ pub fn check_details(liaison: Liaison, edit tx: Tx, day: Date, equipment_id: Int
   if equipment_id is some(id) { equipment.check_exists(liaison, edit tx, id) }
 }
 
-data Origin is Row { household_id: Uuid, area_id: Int? }
+pub data Origin is Row { household_id: Uuid, area_id: Int? }
+
+// Returns where a complaint is placed if it's put under the resident now.
+pub fn present_origin(liaison: Liaison, edit tx: Tx, resident_id: Uuid) -> Origin {
+  tx.one<Origin>("""
+    select resident.household_id, household.area_id
+    from {access.residents(liaison)}
+    join {access.households(liaison)} on household.id = resident.household_id
+    where resident.id = {resident_id}
+    """)
+    else fail residents.unknown()
+}
 
 // A complaint keeps the household and the area that it came from, wherever its author goes later.
 fn add(liaison: Liaison, edit tx: Tx, new: NewComplaint) -> Created<Added<Uuid>> {
   check_details(liaison, edit tx, new.day, new.equipment_id)
-  origin = tx.one<Origin>("""
-    select resident.household_id, household.area_id
-    from {access.residents(liaison)}
-    join {access.households(liaison)} on household.id = resident.household_id
-    where resident.id = {new.resident_id}
-    """)
-    else fail residents.unknown()
+  origin = present_origin(liaison, edit tx, new.resident_id)
 
   id = row.required(tx.execute_one<Uuid>("""
     insert into {access.complaints(liaison)}

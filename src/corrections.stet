@@ -10,7 +10,7 @@ import server/verbs { Verbs }
 import ./access { Liaison }
 import ./api { Paging }
 import ./causes { Cause }
-import ./complaints { Complaint }
+import ./complaints { Complaint, Origin }
 import ./personal { Notes, Reason }
 import ./reports
 import ./retained
@@ -27,7 +27,9 @@ pub fn add_routes(edit router: http.Router<Text>) {
 
 // ## Correcting
 
+// With no `resident_id`, the complaint stays under its present author.
 data Correction is Json {
+  resident_id: Uuid?,
   day: Date,
   time: TimeOfDay,
   cause: Cause,
@@ -40,12 +42,20 @@ fn correct(liaison: Liaison, edit tx: Tx, id: Uuid, new: Correction) {
   former = complaints.find_counted(liaison, edit tx, id)
   complaints.check_details(liaison, edit tx, new.day, new.equipment_id)
 
+  resident_id = new.resident_id else former.resident_id
+  origin = if resident_id == former.resident_id {
+    Origin { household_id: former.household_id, area_id: former.area_id }
+  } else {
+    complaints.present_origin(liaison, edit tx, resident_id)
+  }
+
   changed = tx.execute_one<Uuid>("""
     update {access.complaints(liaison)}
-    set day = {new.day}, time = {new.time}, cause = {new.cause}, equipment_id = {new.equipment_id},
-      notes = {new.notes}
-    where id = {id} and (day, time, cause, equipment_id, notes)
-      is distinct from ({new.day}, {new.time}, {new.cause}, {new.equipment_id}, {new.notes})
+    set resident_id = {resident_id}, household_id = {origin.household_id},
+      area_id = {origin.area_id}, day = {new.day}, time = {new.time}, cause = {new.cause},
+      equipment_id = {new.equipment_id}, notes = {new.notes}
+    where id = {id} and (resident_id, day, time, cause, equipment_id, notes) is distinct from
+      ({resident_id}, {new.day}, {new.time}, {new.cause}, {new.equipment_id}, {new.notes})
     returning id
     """)
 

@@ -826,5 +826,54 @@ pub Migrations is db.Schema {
         end $$
         """,
     ).block_rollback(),
+    // These rules now allow for a change of resident. The first becomes a plain trigger, since it
+    // looks the resident up.
+    db.step(
+      "complaint_changes_hands",
+      """
+        create function refuse_other_origin() returns trigger language plpgsql as $$
+        begin
+          if new.id <> old.id or new.resident_id = old.resident_id or not exists (
+            select 1 from resident join household on household.id = household_id
+            where resident.id = new.resident_id and household_id = new.household_id
+              and area_id is not distinct from new.area_id)
+          then raise using message = tg_name, errcode = '23R01', constraint = tg_name;
+          end if;
+          return null;
+        end $$;
+        create trigger complaint_keeps_its_origin after update on complaint for each row
+          when ((old.id, old.resident_id, old.household_id, old.area_id)
+            is distinct from (new.id, new.resident_id, new.household_id, new.area_id))
+          execute function refuse_other_origin();
+
+        create or replace function refuse_lost_version() returns trigger language plpgsql as $$
+        begin
+          if not exists (
+            select 1 from complaint_version
+            where complaint_id = old.id
+              and number = (select max(number) from complaint_version where complaint_id = old.id)
+              and (resident_id, day, time, cause, equipment_id, notes) is not distinct from
+                (old.resident_id, old.day, old.time, old.cause, old.equipment_id, old.notes))
+          then raise using message = tg_name, errcode = '23R01', constraint = tg_name;
+          end if;
+          return null;
+        end $$;
+        drop trigger correction_keeps_version on complaint;
+        create constraint trigger correction_keeps_version after update on complaint
+          deferrable initially deferred for each row
+          when ((old.resident_id, old.day, old.time, old.cause, old.equipment_id, old.notes)
+            is distinct from
+              (new.resident_id, new.day, new.time, new.cause, new.equipment_id, new.notes))
+          execute function refuse_lost_version();
+
+        drop trigger kept_time_keeps_its_cover on complaint;
+        create constraint trigger kept_time_keeps_its_cover after update on complaint
+          deferrable initially deferred for each row
+          when (new.day <> old.day or new.resident_id <> old.resident_id
+            or new.withdrawn_reason is not null)
+          execute function refuse_lost_cover()
+        """,
+    ).ignorable(),
+    db_rules.drop("complaint_keeps_its_origin").ignorable(),
   ]
 }

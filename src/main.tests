@@ -1680,6 +1680,155 @@ test "an earlier release's quarters start open, and its complaints can be put ri
   })
 }
 
+// ## Changing hands
+
+// Annabel lives at 1 Ridge Track, and Boris at 2 Main St. She has one complaint, which is `id`.
+data Lees { ridge: Int, town: Int, hers: Text, his: Text, ann: Text, bo: Text, id: Text }
+
+fn set_up_lees() -> Lees {
+  (ridge, town) = (add_area(admin(), "Ridge"), add_area(admin(), "Town"))
+  hers = add_household(admin(), "1 Ridge Track", ridge)
+  his = add_household(admin(), "2 Main St", town)
+  (ann, bo) = (add_resident(admin(), "Annabel", hers), add_resident(admin(), "Boris", his))
+  body = complaint_json(ann, "2026-05-02", :rail).replace("23:59", "23:10")
+  Lees { ridge, town, hers, his, ann, bo, id: admin().post("/complaints", body).text_at("id") }
+}
+
+// Adds a `resident_id`, which may be null, to a correction.
+fn naming(resident_id: Str?, correction: Str) -> Text {
+  who = resident_id.map(id => json.quote(id)) else "null"
+  "\{\"resident_id\":{who},{correction[1..]}"
+}
+
+fn lee_correction(day: Str = "2026-05-02", cause: Cause = :rail) -> Text {
+  correction_json(day, cause, "Wrong Lee").replace("23:59", "23:10")
+}
+
+fn give(id: Str, resident_id: Str?, correction: Str = lee_correction()) -> Reply {
+  admin().put("/complaints/{id}", naming(resident_id, correction))
+}
+
+// Returns a complaint's resident, household and area.
+fn origin_of(id: Str) -> Text {
+  shown = admin().get("/complaints/{id}")
+  "{shown.text_at("resident_id")} {shown.text_at("household_id")} {shown.json_at("area_id")}"
+}
+
+fn former_authors(id: Str) -> List<Text> { each_listed("/complaints/{id}/history", "resident_id") }
+
+const one_rail: Str = `[{"quarter":"2026-Q2","closed":false,"total":1,"by_cause":{"rail":1},`
+  + `"adjustments":{},"withdrawn":0}]`
+
+test "a complaint that's given to another resident is theirs, and keeps its id and its reading" {
+  with_server(() => {
+    Lees { town, hers, his, ann, bo, id, .. } = set_up_lees()
+    expect measure(admin(), id, "On the porch", decibels: 48.0).status() == 201
+    readings = admin().get("/complaints/{id}/readings").body
+    expect report() == one_rail
+
+    for _ in 0..2 {
+      expect give(id, bo).status() == 204
+      expect origin_of(id) == "{bo} {his} {town}"
+      expect admin().get("/complaints/{id}/readings").body == readings
+      for filter in ["resident_id={bo}", "household_id={his}"] {
+        expect each_listed("/complaints?{filter}", "id") == [id]
+      }
+
+      for filter in ["resident_id={ann}", "household_id={hers}"] {
+        expect each_listed("/complaints?{filter}", "id") == []
+      }
+
+      expect former_authors(id) == [ann] and history_lines(id) == ["2026-05-02 rail Wrong Lee"]
+      expect report() == one_rail
+    }
+  })
+}
+
+test "a complaint can go back, and its history says whom each version was under" {
+  with_server(() => {
+    Lees { ridge, hers, ann, bo, id, .. } = set_up_lees()
+    haulage = lee_correction(cause: :haulage)
+    expect admin().put("/complaints/{id}", haulage).status() == 204
+    for resident in [bo, ann] { expect give(id, resident, haulage).status() == 204 }
+
+    expect origin_of(id) == "{ann} {hers} {ridge}"
+    expect former_authors(id) == [ann, ann, bo]
+    expect each_listed("/complaints/{id}/history", "cause") == ["rail", "haulage", "haulage"]
+  })
+}
+
+test "a complaint stays where it was until it changes hands, even if its author has moved" {
+  with_server(() => {
+    Lees { ridge, town, hers, ann, id, .. } = set_up_lees()
+    flat = add_household(admin(), "3 Main St", town)
+    expect admin().put("/residents/{ann}", resident_json("Annabel", flat)).status() == 204
+    expect give(id, ann).status() == 204 and give(id, none).status() == 204
+    expect origin_of(id) == "{ann} {hers} {ridge}" and former_authors(id) == []
+
+    // Nor does it move when something else is corrected.
+    expect give(id, ann, lee_correction(cause: :haulage)).status() == 204
+    expect origin_of(id) == "{ann} {hers} {ridge}"
+
+    for resident in [add_resident(admin(), "Cyrus", flat), ann] {
+      expect give(id, resident).status() == 204
+      expect origin_of(id) == "{resident} {flat} {town}"
+    }
+  })
+}
+
+test "a change of resident is no adjustment to a closed quarter" {
+  with_server(() => {
+    Lees { ann, bo, id, .. } = set_up_lees()
+    expect close("2026-Q2").status() == 204
+    closed = one_rail.replace("false", "true")
+    expect give(id, bo).status() == 204 and report() == closed
+
+    expect give(id, ann, lee_correction("2026-07-01", :blasting)).status() == 204
+    expect former_authors(id) == [ann, bo]
+    expect report()
+      == closed.replace("\{}", `{"rail":-1}`).trim_suffix("]")
+        + ","
+        + one_rail[1..].replace("Q2", "Q3").replace("rail", "blasting")
+  })
+}
+
+test "a complaint can leave the district, and only later callbacks are with its new author" {
+  with_server(() => {
+    Lees { ann, id, .. } = set_up_lees()
+    far = add_household(admin(), "9 Far Road", none)
+    (di, path) = (add_resident(admin(), "Delia", far), "/complaints/{id}/callbacks")
+    expect call_back(admin(), id, "Before").status() == 201
+    before = admin().get(path).body
+
+    expect give(id, di).status() == 204
+    expect origin_of(id) == "{di} {far} null" and admin().get(path).body == before
+    later = `{"day":"2027-03-01","time":"08:00","outcome":"spoke"}`
+    expect admin().post(path, later).status() == 201
+    expect each_listed(path, "resident_id") == [ann, di]
+  })
+}
+
+test "a change of resident that's refused changes nothing" {
+  with_server(() => {
+    Lees { bo, id, .. } = set_up_lees()
+    aud = add_account("Aud", :auditor)
+    before = every_row()
+
+    unknown = give(id, no_such_id, lee_correction(cause: :blasting))
+    expect unknown.status() == 400 and unknown.contains("unknown_resident")
+    expect give(id, bo, lee_correction().replace(`,"reason":"Wrong Lee"`, "")).status() == 400
+    expect give(id, bo, lee_correction("2028-01-01")).status() == 400
+    expect give(id, "Boris").status() == 400 and give(no_such_id, bo).status() == 404
+    expect aud.put("/complaints/{id}", naming(bo, lee_correction())).status() == 403
+    expect every_row() == before
+
+    expect withdraw(admin(), id).status() == 204
+    for reply in [give(id, bo), give(id, no_such_id)] {
+      expect reply.status() == 409 and reply.contains(`"withdrawn"`)
+    }
+  })
+}
+
 // ## Cover that's taken away
 
 // A lane has 8 homes. Annabel and residents of five others have complained on 2026-02-03. Boris is
@@ -1888,6 +2037,41 @@ test "the database keeps each version that's replaced, as it was" {
   })
 }
 
+fn hand_over(complaint_id: Str, resident_id: Str) -> Sql {
+  """
+    update complaint set (resident_id, household_id, area_id) = (
+      select resident.id, household_id, area_id
+      from resident join household on household.id = household_id
+      where resident.id::text = {resident_id})
+    where id::text = {complaint_id}
+    """
+}
+
+test "the database moves a complaint only to a new author's home, and keeps the version" {
+  with_server(() => {
+    Lees { town, his, ann, bo, id, .. } = set_up_lees()
+    slips: List<Sql> = [
+      "update complaint set id = gen_random_uuid()",
+      "update complaint set resident_id = {bo}::text::uuid, area_id = {town}",
+      "update complaint set resident_id = {bo}::text::uuid, household_id = {his}::text::uuid",
+      "update complaint set household_id = {his}::text::uuid, area_id = {town}",
+    ]
+
+    for slip in slips { expect_refused_by("complaint_keeps_its_origin", [copy slip]) }
+    expect_refused_by("correction_keeps_version", [hand_over(id, bo)])
+    expect_refused_by("correction_keeps_version", [hand_over(id, bo), keep_version(id)])
+
+    // An erasure can't keep a complaint by handing it on, and nor does one follow its author.
+    handed = [keep_version(id), hand_over(id, bo)]
+    expect_refused_by("correction_keeps_version", handed + erasure_keeping(ann, none, "quarter"))
+    expect admin().put("/residents/{ann}", resident_json("Annabel", his)).status() == 204
+    expect_refused_by("complaint_keeps_its_origin", [hand_over(id, ann)])
+
+    commit(handed)
+    expect_refused_by("version_stays_with_complaint", ["delete from complaint_version"])
+  })
+}
+
 test "the database refuses to take away a kept day's or month's cover" {
   (grain, has_area) = (each("day", "month"), each(true, false))
   with_server(() => {
@@ -1904,6 +2088,9 @@ test "the database refuses to take away a kept day's or month's cover" {
       keep_version(his),
       "update complaint set day = '2026-03-01' where id::text = {his}",
     ])
+
+    gus = add_resident(admin(), "Gus", add_household(admin(), "Mill", id))
+    expect_refused_by("kept_time_keeps_its_cover", [keep_version(his), hand_over(his, gus)])
 
     commit(withdrawal + ["update retained set grain = 'quarter', first_day = quarter"])
   })
@@ -1936,7 +2123,7 @@ test "the database refuses an erasure that keeps too much, or takes a housemate'
     erasure = erasure_keeping(ann, village, "quarter")
 
     slips: List<(Text, Sql)> = [
-      ("complaint_keeps_its_origin", "update complaint set resident_id = {bo}::text::uuid"),
+      ("correction_keeps_version", "update complaint set resident_id = {bo}::text::uuid"),
       ("complaint_keeps_its_origin", "update complaint set area_id = null"),
       ("callback_is_final", "update callback set complaint_id = {his}::text::uuid"),
       ("reading_is_final", "update reading set complaint_id = {his}::text::uuid"),
