@@ -1829,6 +1829,75 @@ test "a change of resident that's refused changes nothing" {
   })
 }
 
+test "erasing a former author takes their versions and callbacks, and leaves the complaint" {
+  with_server(() => {
+    Lees { hers, ann, bo, id, .. } = set_up_lees()
+    path = "/complaints/{id}"
+    expect call_back(admin(), id, "Annabel is upset").status() == 201
+    expect measure(admin(), id, "On the porch").status() == 201
+    for (resident, notes) in [(bo, "Boris first"), (ann, "Annabel again"), (bo, "Boris last")] {
+      expect give(id, resident, lee_correction().replace("Loud", notes)).status() == 204
+    }
+
+    expect call_back(admin(), id, "Boris is upset").status() == 201
+    if each(false, true) { expect withdraw(admin(), id).status() == 204 }
+    kept = [copy path, "{path}/readings", "/reports/quarterly"]
+    before = kept.map(shown => admin().get(shown).body)
+    his_version = admin().get("{path}/history").json_at("items.1")
+    commit(["analyze"])
+
+    expect erase(admin(), ann) == 204
+    expect kept.map(shown => admin().get(shown).body) == before and retained_lines() == []
+    expect admin().get("{path}/history").json_at("items") == "[{his_version}]"
+    expect each_listed("{path}/callbacks", "notes") == ["Boris is upset"]
+    for trace in ["Annabel", "Loud", "Ridge Track", ann, hers] {
+      expect not whole_database().contains(trace) and sampled_with(trace) == []
+    }
+  })
+}
+
+test "a complaint can still be corrected once some of its versions have been erased" {
+  with_server(() => {
+    Lees { his, ann, bo, id, .. } = set_up_lees()
+    for resident in [bo, ann, bo] { expect give(id, resident).status() == 204 }
+    expect erase(admin(), ann) == 204
+
+    cy = add_resident(admin(), "Cyrus", his)
+    expect give(id, ann).contains("unknown_resident")
+    for resident in [cy, bo] { expect give(id, resident).status() == 204 }
+    expect former_authors(id) == [bo, bo, cy]
+  })
+}
+
+test "erasing a complaint's new author retains it as theirs, and takes its whole history" {
+  with_server(() => {
+    Lees { ridge, town, hers, ann, bo, id, .. } = set_up_lees()
+    expect set_required(2) == 204
+    for area in [ridge, town] {
+      for address in ["Inn", "Mill"] { _ = add_household(admin(), address, area) }
+    }
+
+    expect call_back(admin(), id, "Loud").status() == 201 and give(id, bo).status() == 204
+
+    expect erase(admin(), bo) == 204
+    expect retained_lines() == ["{town} 2026-Q2 rail"] and report() == one_rail
+    expect admin().get("/residents/{ann}").text_at("household_id") == hers
+    for trace in ["Wrong Lee", "Loud", id, bo] { expect not whole_database().contains(trace) }
+  })
+}
+
+test "erasing a former author takes the versions and callbacks that an earlier release stored" {
+  with_unmoved_complaints(() => {
+    ((ann, hers), (bo, his)) = (find_complainant("Annabel"), find_complainant("Boris"))
+    expect give(hers, bo).status() == 204 and former_authors(hers) == [ann, ann]
+
+    expect erase(admin(), ann) == 204
+    expect former_authors(hers) == [] and former_authors(his) == [bo]
+    expect each_listed("/complaints/{hers}/callbacks", "resident_id") == [bo]
+    expect not whole_database().contains("Annabel") and not whole_database().contains(ann)
+  })
+}
+
 // ## Cover that's taken away
 
 // A lane has 8 homes. Annabel and residents of five others have complained on 2026-02-03. Boris is
@@ -1930,6 +1999,50 @@ test "only a complaint from a retained one's area covers it, or any if it has no
     expect retained_lines() == ["{id} {in_lane} blasting", "null 2026-02-03 blasting"]
     expect withdraw(admin(), last).status() == 204
     expect retained_lines() == ["{id} 2026-Q1 blasting", "null 2026-Q1 blasting"]
+  })
+}
+
+test "a retained day widens when a household's last complaint is given to another household" {
+  with_server(() => {
+    Lane { id, ann, bo, his, other } = set_up_lane()
+    second = complain(admin(), bo, "2026-02-03")
+    (home, cy) = (
+      admin().get("/residents/{bo}").text_at("household_id"),
+      admin().get("/complaints/{other}").text_at("resident_id"),
+    )
+
+    expect erase(admin(), ann) == 204
+    same = correction_json("2026-02-03")
+    expect give(second, cy, same).status() == 204
+    expect give(his, add_resident(admin(), "Gus", home), same).status() == 204
+    expect retained_lines() == ["{id} 2026-02-03 blasting"]
+
+    // Even a housemate takes it out of the lane, once their household has moved.
+    taker = each(cy, add_resident(admin(), "Hal", add_household(admin(), "Mill", id)), bo)
+    if taker == bo {
+      expect admin().put("/households/{home}", household_json("Far", none)).status() == 204
+    }
+
+    expect give(his, taker, same).status() == 204
+    expect retained_lines() == ["{id} 2026-Q1 blasting"]
+  })
+}
+
+test "a complaint that has changed hands shares a day only for its new household" {
+  with_server(() => {
+    Lane { id, ann, his, .. } = set_up_lane()
+    is_neighbor = each(true, false)
+    home = if is_neighbor {
+      add_household(admin(), "Mill", id)
+    } else {
+      admin().get("/residents/{ann}").text_at("household_id")
+    }
+
+    gus = add_resident(admin(), "Gus", home)
+    expect give(his, gus, correction_json("2026-02-03")).status() == 204
+    expect erase(admin(), ann) == 204
+    expect retained_lines()
+      == ["{id} {if is_neighbor { "2026-02-03" } else { "2026-Q1" }} blasting"]
   })
 }
 
