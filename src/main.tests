@@ -2419,16 +2419,19 @@ test "neighbors who are erased at once don't hide behind each other" {
   })
 }
 
+type Mend = withdraws | moves | gives_away
+
 test "an erasure that races a neighbor's correction or withdrawal doesn't rest on it" {
-  withdraws = each(true, false)
+  mend = each(Mend.all)
   with_server(() => {
-    Lane { id, ann, his, .. } = set_up_lane()
+    Lane { id, ann, his, other, .. } = set_up_lane()
+    cy = admin().get("/complaints/{other}").text_at("resident_id")
     statuses = simulate(only: [], () => tasks.map_index(2, i => {
       if i == 0 { return erase(admin(), ann) }
-      if withdraws {
-        withdraw(admin(), his).status()
-      } else {
-        correct(admin(), his, "2026-03-01").status()
+      match mend {
+        :withdraws => withdraw(admin(), his).status()
+        :moves => correct(admin(), his, "2026-03-01").status()
+        :gives_away => give(his, cy, correction_json("2026-02-03")).status()
       }
     }))
 
@@ -2476,6 +2479,49 @@ test "corrections and withdrawals of one complaint at once take turns" {
   })
 }
 
+test "a complaint that's given to several residents at once passes through each, and counts once" {
+  with_server(() => {
+    Lees { town, his, ann, bo, id, .. } = set_up_lees()
+    takers = [bo] + ["Cyrus", "Delia"].map(name => add_resident(admin(), name, his))
+    statuses = simulate(only: [], () => tasks.map_index(4, i => {
+      if i == 3 { close("2026-Q2").status() } else { give(id, takers[i]).status() }
+    }))
+
+    expect statuses == [204, 204, 204, 204]
+    holders = ([ann] + takers).filter(resident => {
+      each_listed("/complaints?resident_id={resident}", "id") == [id]
+    })
+
+    expect holders.size == 1 and origin_of(id) == "{holders[0]} {his} {town}"
+    authors = former_authors(id) + holders
+    expect authors[0] == ann and authors[1..].sorted() == takers.sorted()
+    expect report() == one_rail.replace("false", "true")
+  })
+}
+
+test "a complaint that changes hands as either resident is erased is named or retained, once" {
+  erases_taker = each(false, true)
+  with_server(() => {
+    Lees { ann, bo, id, .. } = set_up_lees()
+    leaver = if erases_taker { bo } else { ann }
+    replies = simulate(only: [], () => tasks.map_index(3, i => match i {
+      0 => admin().delete("/residents/{leaver}")
+      1 => give(id, bo)
+      else => call_back(admin(), id, "Loud")
+    }))
+
+    expect replies[0].status() == 204 and replies[2].status() is 201 | 404
+    outcome = (replies[1].status(), each_listed("/complaints", "resident_id"), retained_lines())
+    if erases_taker {
+      expect outcome == (204, [], ["null 2026-Q2 rail"]) or outcome == (400, [ann], [])
+    } else {
+      expect outcome == (204, [bo], []) or outcome == (404, [], ["null 2026-Q2 rail"])
+    }
+
+    expect report() == one_rail and not whole_database().contains(leaver)
+  })
+}
+
 test "whatever races a closing is counted once, before it or after it" {
   with_server(() => {
     ann = add_annabel()
@@ -2515,6 +2561,22 @@ test "whatever fails, a correction is whole or hasn't begun, and it's safe to re
     expect correct(lia, id, "2026-04-01").status() == 204
     after = (report(), retained_lines(), history_lines(id))
     expect (after.1, after.2) == (["{village} 2026-Q1 blasting"], ["2026-03-31 blasting A slip"])
+    expect first == after or (first == before and reply.end is not :status(204))
+  })
+}
+
+test "whatever fails, a change of resident is whole or hasn't begun, and it's safe to repeat" {
+  set_time_limit(5m)
+  with_server(() => {
+    Lees { town, his, ann, bo, id, .. } = set_up_lees()
+    before = (origin_of(id), former_authors(id))
+
+    reply = simulate(() => give(id, bo))
+    wait(2m)
+    first = (origin_of(id), former_authors(id))
+    expect give(id, bo).status() == 204
+    after = (origin_of(id), former_authors(id))
+    expect after == ("{bo} {his} {town}", [ann]) and report() == one_rail
     expect first == after or (first == before and reply.end is not :status(204))
   })
 }
@@ -2630,12 +2692,34 @@ fn Twins.put_right(edit self, edit rng: random.Rng) {
     1..=4 => expect withdraw(@lia, id).status() == @model.withdraw(at)
     else => {
       (day, cause) = (some_days[rng.below(5)], Cause.all[rng.below(2)])
-      expect correct(@lia, id, day, cause).status() == @model.correct(at, day, cause.name)
+      expect correct(@lia, id, day, cause).status() == @model.correct(at, none, day, cause.name)
     }
   }
 
-  expect history_lines(id) == @model.named[at].history.map(line => "{line} A slip")
+  @compare_complaint(@model.named[at])
   @compare()
+}
+
+// Names anyone in a correction, even someone who's been erased. Most change nothing else.
+fn Twins.change_hands(edit self, edit rng: random.Rng) {
+  if @model.named.is_empty() { return }
+  (at, person) = (rng.below(@model.named.size), rng.below(@people.size))
+  Named { id, day, cause, .. } = copy @model.named[at]
+  new_day = if rng.below(4) == 0 { some_days[rng.below(5)] } else { day }
+  body = correction_json(new_day, Cause.from_name(cause) else panic("it was logged with one"))
+
+  before = report()
+  expect give(id, @people[person], body).status() == @model.correct(at, person, new_day, cause)
+  if new_day == day { expect report() == before }
+  @compare_complaint(@model.named[at])
+  @compare()
+}
+
+fn Twins.compare_complaint(self, named: Named) {
+  area = named.area.map(id => "{id}") else "null"
+  expect origin_of(named.id) == "{@people[named.person]} {@houses[named.house]} {area}"
+  expect history_lines(named.id) == named.history.map(each => "{each.day} {each.cause} A slip")
+  expect former_authors(named.id) == named.history.map(each => copy @people[each.person])
 }
 
 fn Twins.compare(edit self) {
@@ -2649,7 +2733,7 @@ fn Twins.compare(edit self) {
 
 test "the server agrees with a plain model of the district" {
   set_time_limit(5m)
-  seed = each(0..30)
+  seed = each(0..42)
   var rng = random.new(seed)
   with_server(() => {
     expect set_required(2) == 204
@@ -2657,7 +2741,7 @@ test "the server agrees with a plain model of the district" {
     for parent in twins.model.parents { _ = add_area(twins.lia, "Area", parent) }
 
     // Most of a thin district's complaints have no location, so some histories have more homes.
-    homes = if 12 <= seed < 24 { 22 } else { 9 }
+    homes = if seed is 12..=23 | 36..=41 { 22 } else { 9 }
     for _ in 0..homes { twins.add_house(edit rng) }
     for _ in 0..12 {
       house = rng.below(9)
@@ -2670,9 +2754,11 @@ test "the server agrees with a plain model of the district" {
 
       // The first histories have no corrections, so more of their days and months are kept.
       if seed >= 18 and rng.below(3) == 0 { twins.put_right(edit rng) }
+      if seed >= 30 and rng.below(3) == 0 { twins.change_hands(edit rng) }
     }
 
     expect not twins.model.kept.is_empty()
+    for named in twins.model.named { twins.compare_complaint(named) }
 
     // Last, every household that can go does, so that areas thin out one home at a time.
     for house in 0..twins.houses.size {
@@ -2735,6 +2821,11 @@ test "an auditor can't tell who complained, from where, on which day, or who was
         // A correction that's put back leaves no sign in the report.
         for (day, cause) in [("2027-01-01", Cause.alarms), ("2026-11-16", :blasting)] {
           expect correct(lia, logged[0], day, cause).status() == 204
+        }
+
+        // Nor does a change of resident.
+        for resident in [others[1], ann] {
+          expect give(logged[1], resident, correction_json("2026-11-15", :rail)).status() == 204
         }
 
         if erases { expect erase(lia, ann) == 204 }

@@ -4,7 +4,9 @@ import json
 
 pub data House { area: Int?, since: Text, is_gone: Bool = false }
 
-// `history` has a day and a cause for each version that's been replaced.
+pub data Version { person: Int, day: Text, cause: Text }
+
+// `history` has the versions that have been replaced.
 pub data Named {
   id: Text,
   person: Int,
@@ -13,7 +15,7 @@ pub data Named {
   day: Text,
   cause: Text,
   is_withdrawn: Bool = false,
-  history: List<Text> = [],
+  history: List<Version> = [],
 }
 
 pub data Kept { area: Int?, period: Text, quarter: Text, cause: Text }
@@ -137,6 +139,10 @@ pub fn Model.erase(edit self, person: Int) {
   }
 
   @named.retain(complaint => complaint.person != person)
+  for edit complaint in @named {
+    complaint.history.retain(version => version.person != person)
+  }
+
   @house_of[person] = none
   for house in own { _ = @remove_house(house) }
 }
@@ -154,11 +160,16 @@ fn Model.replace(edit self, at: Int, take new: Named) {
 
 // These four return the status that the server should give.
 
-pub fn Model.correct(edit self, at: Int, day: Str, cause: Str) -> Int {
+pub fn Model.correct(edit self, at: Int, person: Int?, day: Str, cause: Str) -> Int {
   former = @named[at]
   if former.is_withdrawn { return 409 }
-  if former.day != day or former.cause != cause {
-    history = former.history + ["{former.day} {former.cause}"]
+  history =
+    former.history + [Version { person: former.person, day: former.day, cause: former.cause }]
+  if person is some(taker) and taker != former.person {
+    house = @house_of[taker] else return 400
+    area = @houses[house].area
+    @replace(at, Named { ..former, person: taker, house, area, day, cause, history })
+  } else if former.day != day or former.cause != cause {
     @replace(at, Named { ..former, day, cause, history })
   }
 
