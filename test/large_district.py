@@ -3,7 +3,8 @@
 
 It has 521 areas, 10,000 households and 100,000 complaints over ten years. One resident made
 20,000 of those, and 10,000 more are already retained. Another answered 20,000 callbacks about them.
-Last, a complaint with a long history is moved out of a day that 20,000 retained ones share.
+Last, a complaint with a long history is moved out of a day that 20,000 retained ones share,
+and another such complaint changes hands.
 """
 import json
 import os
@@ -65,6 +66,20 @@ insert into complaint_version
   select md5('c100')::uuid, n, '2025-12-31', '23:00', 'other', null, repeat(chr(128165), 10000),
     repeat(chr(128165), 1000), now(), md5('r100')::uuid
   from generate_series(1, 1000) n;
+"""
+
+# The same on another day, with a complaint that has gone back and forth 20,000 times.
+DISPUTED = """
+insert into total values ('2025-07-01', 'drilling', 20030);
+insert into complaint (id, resident_id, household_id, area_id, day, time, cause)
+  select md5('c' || n)::uuid, md5('r' || n)::uuid, md5('h' || n)::uuid, 22 + n, '2025-09-30', '23:00', 'drilling'
+  from generate_series(200, 229) n;
+insert into retained (grain, first_day, cause)
+  select 'day', '2025-09-30', 'drilling' from generate_series(1, 20000);
+insert into complaint_version
+  select md5('c200')::uuid, n, '2025-09-30', '23:00', 'drilling', null, 'Loud', 'Wrong Lee', now(),
+    md5('r' || 200 + n % 2)::uuid
+  from generate_series(1, 20000) n;
 """
 
 
@@ -170,6 +185,24 @@ def check_corrections():
     assert call("GET", "/reports/quarterly") == report
 
 
+def check_changing_hands():
+    sql(DISPUTED)
+    disputed, giver, taker = (sql(f"select md5({name!r})::uuid") for name in ["c200", "r200", "r201"])
+    report = call("GET", "/reports/quarterly")
+
+    longest = {"notes": "\U0001F4A5" * 10_000, "reason": "\U0001F4A5" * 1_000}
+    correction = {"resident_id": taker, "day": "2025-09-30", "time": "23:00", "cause": "drilling"}
+    call("PUT", f"/complaints/{disputed}", {**correction, **longest})
+    assert sql("select grain, count(*) from retained where cause = 'drilling' group by 1") == "quarter|20000"
+
+    call("DELETE", f"/residents/{giver}")
+    assert sql("select resident_id, count(*) from complaint_version group by 1") == f"{taker}|10000"
+    versions = call("GET", f"/complaints/{disputed}/history")["items"]
+    assert [version["resident_id"] for version in versions] == [taker] * 100
+    assert call("GET", f"/complaints/{disputed}")["resident_id"] == taker
+    assert call("GET", "/reports/quarterly") == report
+
+
 server = subprocess.Popen(
     [os.environ["PROGRAM"]], env={**os.environ, "ADMIN_TOKEN": TOKEN}, stdout=subprocess.PIPE, text=True
 )
@@ -177,6 +210,7 @@ try:
     assert server.stdout.readline().startswith("ready")
     check()
     check_corrections()
+    check_changing_hands()
 finally:
     server.terminate()
     server.wait()
