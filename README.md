@@ -14,7 +14,7 @@ Starting on an earlier release's database merges the households in an area that 
 
 An earlier release also accepted one address in both an area and another around it, or twice outside the district. Those pairs are left for the liaison to mend, and count as two households until then. Changing either gets 409 `address_taken` while they'd still clash. If they're two homes, reword one. If they're one, move its residents to one entry and delete the other. An entry that complaints refer to can't be deleted, but it counts toward no area once its `area_id` is null.
 
-An earlier release's quarters start open. Stop that release before you upgrade, since it knows nothing of withdrawals or closed quarters. It won't start on the upgraded database.
+An earlier release's quarters start open. Stop that release before you upgrade, since it knows nothing of withdrawals or closed quarters. It won't start on the upgraded database. The same goes for a release in which complaints couldn't change hands. The versions that it stored, and its callbacks that named nobody, get their complaint's author.
 
 Postgres is told to keep no statistics of personal columns, since those are samples of their values. An upgrade drops the samples that it already has of words, times of day and readings. Old samples of ids, areas, and the dates of households and complaints stay until a superuser runs this, once:
 
@@ -37,17 +37,18 @@ In another shell with the same ADMIN_TOKEN, this logs a complaint and erases its
     api /reports/quarterly     # {"quarters":[{"quarter":"2026-Q4","closed":false,"total":1,"by_cause":{"haulage":1},"adjustments":{},"withdrawn":0}]}
 
 ## Correcting, withdrawing and closing
-- **A correction** replaces a complaint's day, time, cause, equipment and notes, and it then counts under its new quarter and cause. Its history lists each replaced version, oldest first, with the `reason` and `replaced_at` in UTC.
+- **A correction** replaces a complaint's day, time, cause, equipment and notes, and it then counts under its new quarter and cause. Its history lists each replaced version, oldest first, with the `resident_id` that it was under, the `reason` and `replaced_at` in UTC.
+- **A correction that names another `resident_id`** makes the complaint theirs, in their present household and its present area. That adds a version, and by itself changes nothing in the report. The id, readings and callbacks stay, and each callback is still with whoever it was with. If `resident_id` is left out, null or the present author's, the author, household and area stay. An unknown one gets 400 `unknown_resident`.
 - **A withdrawal** stops a complaint counting, for good. It stays listed, with its `withdrawn_reason`. Correcting it, withdrawing it again, or adding a callback or a reading gets 409 `withdrawn`.
 - **Closing** a quarter fixes its `total` and `by_cause`, and can't be undone. Late entries, corrections and withdrawals are still accepted, and `adjustments` gives their net effect by cause. Closing gets 409 `quarter_not_over` until a complaint could be dated in the next quarter, and 409 `already_closed` on a repeat.
 
 Each quarter in the report also says whether it's `closed`, and how many of its complaints were ever `withdrawn`.
 
 ## What erasure does
-- **It deletes** the resident, and their complaints with the callbacks, readings, notes, equipment blamed, earlier versions and reasons. It deletes any callback that was with them, whoever's complaint it was about. Their household goes too, unless someone else's records refer to it.
+- **It deletes** the resident, and their complaints with the callbacks, readings, notes, equipment blamed, earlier versions and reasons. It deletes any callback that was with them, whoever's complaint it was about. A complaint that was given to someone else stays, but loses the versions that were under them, with those versions' reasons. Their household goes too, unless someone else's records refer to it.
 - **It retains** each complaint as last corrected, and nothing for a withdrawn one.
 - **The place** of each complaint becomes the smallest area around it whose group (below) has the required number of households besides the resident's own, or no location if there's none.
-- **The time** becomes its day, or else its month, if that many other households complained then, from anywhere in that area, and that many others in its group had arrived by the end of it. With no location, that's the district's group. Otherwise it becomes its quarter. A withdrawn complaint shares no day, and a corrected one shares only its new day.
+- **The time** becomes its day, or else its month, if that many other households complained then, from anywhere in that area, and that many others in its group had arrived by the end of it. With no location, that's the district's group. Otherwise it becomes its quarter. A withdrawn complaint shares no day, and a corrected one shares only its new day, for the household that it's now under.
 - **Later,** if households leave or more are required, retained complaints widen again, to the smallest area where the required number live. Every household counts then, including the author's if it's still there. A day or a month widens to its quarter if a correction or a withdrawal takes away any household's last complaint from that area then. They never narrow.
 
 **Groups** keep a lone home from being found by elimination, since a whole group's complaints name the same area. They're made of the households that had arrived by the end of the complaint's quarter, including the author's, going from inner areas to outer ones:
@@ -60,7 +61,7 @@ So in a village with roads of 22 and 9 homes and one lone farm, the shorter road
 
 Groups apply only at the moment of erasure, and don't stop someone from noticing that a household has gone from the register. A complaint that has widened since, or that was retained by a release without groups, names an area where enough households live, but elimination may still point to its home. So may a day or a month that an earlier release kept before the rest of the group had arrived.
 
-Erasure can't reach backups, or what Postgres keeps in its write-ahead log and in rows that it hasn't yet vacuumed. Someone who reads the database directly can also tell which retained complaints had the same author, and which ones a correction or a withdrawal widened, and so what day or month they had before. The service keeps no list of who was erased, so after restoring a backup, repeat the erasures since. The server's log also shows when each route was called, and a write's `Idempotency-Key` records that for a day, though neither says whom it was about.
+Erasure can't reach backups, or what Postgres keeps in its write-ahead log and in rows that it hasn't yet vacuumed. Someone who reads the database directly can also tell which retained complaints had the same author, and which ones a correction or a withdrawal widened, and so what day or month they had before. A gap in the numbers of a complaint's versions, which a page's `next` can also show, says that it was once under someone who's been erased, but not whom. The service keeps no list of who was erased, so after restoring a backup, repeat the erasures since. The server's log also shows when each route was called, and a write's `Idempotency-Key` records that for a day, though neither says whom it was about.
 
 ## Routes
 Send `Authorization: Bearer TOKEN`. An admin can use every route, and a liaison can also use an auditor's. A field with `?` is optional. A POST that adds a record replies with its `id`, and other writes reply 204. A list has `items`, and while there are more, a `next` to pass as `after`.
@@ -74,9 +75,9 @@ Send `Authorization: Bearer TOKEN`. An admin can use every route, and a liaison 
 | liaison | `POST`, `GET /residents`; `GET`, `PUT /residents/:id` | `household_id`, `name`, `contact?`, `notes?`. Filter by `household_id` or part of `name` |
 | liaison | `DELETE /residents/:id` | Erases the resident |
 | liaison | `POST`, `GET /complaints`; `GET /complaints/:id` | `resident_id`, `day`, `time`, `cause`, `equipment_id?`, `notes?`. Filter by `resident_id` or `household_id` |
-| liaison | `PUT /complaints/:id`; `GET /complaints/:id/history` | `day`, `time`, `cause`, `equipment_id?`, `notes?`, `reason` |
+| liaison | `PUT /complaints/:id`; `GET /complaints/:id/history` | `resident_id?`, `day`, `time`, `cause`, `equipment_id?`, `notes?`, `reason` |
 | liaison | `POST /complaints/:id/withdrawal` | `reason` |
-| liaison | `POST`, `GET /complaints/:id/callbacks` | `day`, `time`, `outcome` (`spoke`, `left_message` or `no_answer`), `notes?`, `resident_id?` (whom it was with, or else the complaint's author) |
+| liaison | `POST`, `GET /complaints/:id/callbacks` | `day`, `time`, `outcome` (`spoke`, `left_message` or `no_answer`), `notes?`, `resident_id?` (whom it was with, or else the complaint's author at the time) |
 | liaison | `POST`, `GET /complaints/:id/readings` | `day`, `time`, `decibels`, `notes?` |
 | liaison | `GET /retained-complaints`, `GET /policy` | |
 | admin | `POST /quarters/2026-Q3/close` | |
@@ -114,19 +115,21 @@ Reading those counts, and which quarters are listed, are only tested.
 - A withdrawn complaint never changes again, and gets no new callback or reading. A quarter's count of withdrawals never falls.
 - Each area that a retained complaint names has the required number of households. No household in an area has a blank address, or the same one as another that's entered there.
 - No household is added or changed to have the same address as one in an area around or within its own, or as another outside the district if it's outside too.
-- A complaint is retained with a day or a month only if the required number of households complained from its area then, not counting the erased resident's or any withdrawn complaint. After that it can only widen. It has to if more households are required, or if a household's last complaint from there then is withdrawn or moved out.
+- A complaint is retained with a day or a month only if the required number of households complained from its area then, not counting the erased resident's or any withdrawn complaint. After that it can only widen. It has to if more households are required, or if a household's last complaint from there then is withdrawn, moved out or given to another household.
 - A retained complaint holds only an id, an area, a period and one of the listed causes.
-- A resident's complaints, earlier versions, callbacks and readings go when the resident does, and no sooner, except that a callback also goes with whoever it was with. None can be handed to someone else. Only a complaint can be edited, and it keeps its household, its area and the version that's replaced.
+- A resident's complaints, earlier versions, callbacks and readings go when the resident does, and no sooner, except that a callback also goes with whoever it was with, and a version with whoever it was under.
+- Of those, only a complaint can be edited or handed to someone else, and it keeps the version that's replaced. It's under exactly one resident. Its household and area change only when its resident does, and then to that resident's present ones.
 - An erased resident's present household goes too, unless someone else's records refer to it.
 
 **Only tested:**
 - Nothing of an erased resident is copied elsewhere. Every row of every table is compared before they arrive and a day after they're erased, and the log and Postgres's statistics are searched for what they said.
 - The order in which an erasure stores retained complaints says nothing more of their days or times.
-- Erasure takes only the one resident, and their housemates' records are unchanged but for callbacks with that resident.
+- Erasure takes only the one resident, and their housemates' records are unchanged but for callbacks with that resident and versions under them.
 - An auditor is sent the same bytes by every route, whoever complained, from wherever, on whichever day of the quarter, and whether or not anyone was erased, or a correction was made and put back. That leaves out how long a reply takes, and watching the counts change (NOTES.md).
 - Each role is refused the routes above its own.
 - Which spellings count as the same address, and the merging of an earlier release's households.
 - An erasure or a correction is whole or not begun, through crashes, lost replies and races. A write that races a closing is counted once, before it or after it.
+- Changing only a complaint's resident leaves the report as it was, and a complaint that's given to several residents at once passes through each in turn.
 - Each withdrawal is counted in the report, and a quarter can't be closed until it's over.
-- The server agrees with a plain model over random histories in which households come, move and go, complaints are corrected and withdrawn, and quarters close, including the report and how far each complaint widens. The groups agree with it in 2,000 drawn districts.
+- The server agrees with a plain model over random histories in which households come, move and go, complaints are corrected, change hands and are withdrawn, and quarters close, including the report and how far each complaint widens. The groups agree with it in 2,000 drawn districts.
 - With 10,000 households and 100,000 complaints, an ordinary erasure takes about half a second, and one of 20,000 complaints about five. A correction that widens 20,000 retained complaints takes about a second.
