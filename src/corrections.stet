@@ -63,8 +63,8 @@ fn correct(liaison: Liaison, edit tx: Tx, id: Uuid, new: Correction) {
 
   versions = access.versions(liaison)
   tx.execute("""
-    insert into {versions}
-      (complaint_id, number, resident_id, day, time, cause, equipment_id, notes, reason, replaced_at)
+    insert into {versions} (complaint_id, number, resident_id, day, time, cause, equipment_id,
+      notes, reason, replaced_at)
     values ({id}, (select coalesce(max(number), 0) + 1 from {versions} where complaint_id = {id}),
       {former.resident_id}, {former.day}, {former.time}, {former.cause}, {former.equipment_id},
       {former.notes}, {new.reason}, {Clock.now()})
