@@ -88,15 +88,23 @@ Send `Authorization: Bearer TOKEN`. An admin can use every route, and a liaison 
 A cause is `alarms`, `blasting`, `conveyors`, `crushing`, `digging`, `drilling`, `haulage`, `rail`, `other` or `unknown`.
 
 ## How sure it is
-**Proved,** of the functions that decide what's kept (src/blur.stet, src/census.stet, src/groups.stet and src/periods.stet), for any households and complaints that they're given, and whichever areas have groups:
+**Proved,** of the functions that decide what's kept at erasure (src/blur.stet, src/census.stet, src/groups.stet and src/periods.stet). Here "enough" means the required number of households, not counting the erased resident's own.
 - Each complaint yields one retained complaint, with the same cause and in the same quarter.
-- It names the smallest area around it whose group has more than the required number of households, and at least that many besides the resident's own. It has no location only if there's no such area.
-- A named area can't be narrowed down by elimination. The required number of other households live there whose own complaints of that quarter would name it too. That takes each household to be listed once, as does the next rule.
-- Nor can a kept day or month, with or without a location. That many other households had arrived by its end whose own complaints would name the same place.
-- It keeps its day if, and only if, that many other households complained that day from that area, or from anywhere if it has no location, and that many others in its group had arrived by then. Failing that, the same goes for its month. Otherwise it keeps its quarter.
+- It names the smallest area around it whose group has enough households, and more than the required number in all. It has no location only if there's no such area.
+- A named area, taken alone, can't be narrowed down by elimination. Enough households live there whose own complaints of that quarter would name it too.
+- It keeps its day if, and only if, enough households complained that day from that area, and enough in its group had arrived by then. With no location, they may have complained from anywhere, and the group is the district's. Failing that, the same goes for its month. Otherwise it keeps its quarter.
+- Move-in dates can't narrow down a kept day or month. Enough households had arrived by its end whose own complaints would name the same area, or likewise have no location.
 - A month or a quarter is kept in the same form, whichever of its days the complaint was on.
 
-Choosing which areas have groups is only tested, and the proofs stop at the SQL. Reading those households and complaints, leaving out the withdrawn ones, putting the areas in order of size, finding which households are the resident's own, saving the result and widening it again later aren't proved. The database catches a slip there that names too small an area or time, as below. Only tests would catch one that widens too far, names a wrong area or time that's well shared, leaves a populous area or a shared time open to elimination, or counts the resident's own household toward an area.
+**A kept day or month can still point to one home.** If exactly the required number of households have named complaints from that area then, the author lived in none of them, or it wouldn't have been kept. So if five are required, and five of a road's six homes complained that day, a liaison can tell that it came from the sixth (REVIEWS.md).
+
+The proofs hold for any households and complaints, as long as each household is listed once, and whichever areas have groups. These jobs aren't proved:
+- choosing which areas have groups
+- reading the households and complaints, leaving out the withdrawn ones, and putting the areas in order of size
+- finding which households are the resident's own
+- saving and listing the result, and widening it again later
+
+The database catches a slip there that names too small an area or time, as below. Only tests would catch one that widens too far, names a wrong area or time that's well shared, leaves a populous area or a shared time open to elimination, or counts the resident's own household toward an area.
 
 **Proved,** of the function that makes a quarter's entry in the report (src/reports.stet), for any stored counts:
 - A closed quarter shows the counts that were stored at closing. An open one shows the present counts, with no adjustments.
