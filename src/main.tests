@@ -1234,6 +1234,42 @@ test "a day or a month is kept only if the rest of the group had arrived by its 
   })
 }
 
+fn homes_in(area_id: Int) -> List<Text> { each_listed("/households?area_id={area_id}", "id") }
+
+// A new resident of the household complains, and this returns the complaint's id.
+fn complain_from(household_id: Str, day: Str) -> Text {
+  complain(admin(), add_resident(admin(), "Cyrus", household_id), day)
+}
+
+test "a day or a month that five of six homes share doesn't point to the sixth" {
+  (sixth, period) =
+    each(("2026-07-01", "2026-Q2"), ("2026-05-20", "2026-05"), ("2026-05-02", "2026-05-02"))
+  with_server(() => {
+    road = add_road(none, 6).id
+    homes = homes_in(road)
+    for home in homes[..5] { _ = complain_from(home, "2026-05-02") }
+    expect homes.map(home => kept_from(home, "2026-05-02")) == List.filled(6, "{road} 2026-Q2")
+
+    _ = complain_from(homes[5], sixth)
+    expect homes.map(home => kept_from(home, "2026-05-02")) == List.filled(6, "{road} {period}")
+  })
+}
+
+test "a day needs six homes of a lane's eight, and widens if any of them withdraws" {
+  withdrawn = each(0..6)
+  with_server(() => {
+    lane = add_road(none, 8).id
+    homes = homes_in(lane)
+    var logged = homes[..5].map(home => complain_from(home, "2026-02-03"))
+    expect kept_from(homes[7], "2026-02-03") == "{lane} 2026-Q1"
+
+    logged.push(complain_from(homes[5], "2026-02-03"))
+    expect kept_from(homes[7], "2026-02-03") == "{lane} 2026-02-03"
+    expect withdraw(admin(), logged[withdrawn]).status() == 204
+    expect retained_lines() == List.filled(2, "{lane} 2026-Q1 blasting")
+  })
+}
+
 test "a complaint that's already retained isn't widened when its area's group is taken over" {
   with_server(() => {
     village = add_area(admin(), "Village")
