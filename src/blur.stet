@@ -120,3 +120,14 @@ pub spec fn Crowd.others_who_complained(self, area_id: Int?, period: Period) -> 
       .map(other => other.household_id)
   )
 }
+
+// The harm: a day or a month that's kept from some homes and not from others. Someone who sees who
+// else complained, and when each home arrived, could tell which kind the author's was.
+pub proof fn time_is_alike_from_any_home(crowd: Crowd, area_id: Int?, day: Date, a: Uuid, b: Uuid) {
+  require every id in [a, b] {
+    crowd.census.homes.count(home => home.household_id == id) <= 1
+  }
+
+  claim Crowd { ..crowd, own: [a] }.period_to_name(area_id, day)
+    == Crowd { ..crowd, own: [b] }.period_to_name(area_id, day)
+}

@@ -1128,12 +1128,12 @@ fn add_road(parent_id: Int?, homes: Int, since: Str = "2020-01-01") -> Road {
   Road { id, home: added[0] }
 }
 
-// A resident complains and is erased, and this returns the area and the period that are kept. A
-// housemate stays, so the register is the same afterwards.
-fn kept_from(household_id: Str, day: Str = "2026-05-10") -> Text {
+// A resident complains on each day and is erased, and this returns the areas and the periods that
+// are kept. A housemate stays, so the register is the same afterwards.
+fn all_kept_from(household_id: Str, days: [Str]) -> List<Text> {
   _ = add_resident(admin(), "Boris", household_id)
   ann = add_resident(admin(), "Annabel", household_id)
-  _ = complain(admin(), ann, day)
+  for day in days { _ = complain(admin(), ann, day) }
   (before, totals) = (retained_lines(), report())
   expect erase(admin(), ann) == 204
   expect report() == totals
@@ -1143,8 +1143,12 @@ fn kept_from(household_id: Str, day: Str = "2026-05-10") -> Text {
     _ = added.remove(added.find(line) else panic("an older one has changed"))
   }
 
-  expect added.size == 1
-  added[0].trim_suffix(" blasting")
+  expect added.size == days.size
+  added.map(line => copy line.trim_suffix(" blasting"))
+}
+
+fn kept_from(household_id: Str, day: Str = "2026-05-10") -> Text {
+  all_kept_from(household_id, [day])[0]
 }
 
 test "a lone farm isn't the only home whose complaints name its village" {
@@ -1304,6 +1308,60 @@ test "an area that one home's complaint names is named by enough other homes' to
     expect not named.is_empty()
     for line in named { expect named.count(other => other == line) > 2 }
   })
+}
+
+// Whether a home had arrived by the end of the period in a line such as "2 2026-05".
+fn had_arrived(since: Str, kept: Str) -> Bool {
+  period = kept.cut(' ').1 else panic("it has a period")
+  if period.has('Q') { model.quarter_of(since) <= period } else { since[..period.size] <= period }
+}
+
+// Draws a district and its complaints, and then tries the same complaints from each of its homes.
+// Like the test above, it knows nothing of how an area or a period is chosen.
+fn expect_no_home_stands_out(seed: Int, arrivals: [Str], days: [Str]) {
+  var rng = random.new(seed), areas: List<Int?> = [none]
+  expect set_required(2) == 204
+  for _ in 0..3 {
+    areas.push(add_area(admin(), "Area", areas[rng.below(areas.size)]))
+  }
+
+  // More than the required number have always been there.
+  sinces = List.filled_by(6 + rng.below(7), number => {
+    if number < 3 or rng.below(2) == 0 { "2020-01-01" } else { arrivals[rng.below(arrivals.size)] }
+  })
+
+  homes = List.filled_by(sinces.size, number => {
+    body = household_json("House {number}", areas[rng.below(areas.size)], sinces[number])
+    admin().post("/households", body).text_at("id")
+  })
+
+  for home in homes {
+    for day in days {
+      if rng.below(3) == 0 { _ = complain_from(home, day) }
+    }
+  }
+
+  kept = homes.map(home => all_kept_from(home, days))
+  for number, theirs in kept {
+    var alike = 0
+    for other, since in sinces {
+      if other == number or kept[other] != theirs { continue }
+      if theirs.all(line => had_arrived(since, line)) { alike += 1 }
+    }
+
+    expect alike >= 2
+  }
+}
+
+test "enough other homes could have led to a resident's days and months" {
+  seed = each(0..12)
+  with_server(
+    () => expect_no_home_stands_out(
+      seed,
+      arrivals: ["2026-05-02", "2026-05-03", "2026-06-30"],
+      days: ["2026-05-02", "2026-05-20", "2026-06-01"],
+    )
+  )
 }
 
 // ## After an erasure

@@ -33,7 +33,7 @@ pub data Model {
   withdrawn: List<Text> = [],                 // It has a quarter for each withdrawal.
 }
 
-fn quarter_of(day: Str) -> Text {
+pub fn quarter_of(day: Str) -> Text {
   number = match day[5..7] {
     "01" | "02" | "03" => 1
     "04" | "05" | "06" => 2
