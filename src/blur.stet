@@ -13,8 +13,8 @@ pub data Heard is Row { place: Place, day: Date, causes: List<Cause> }
 // The days on which a household complained from one place.
 pub data Complainant is Row { household_id: Uuid, place: Place, days: List<Date> }
 
-// What the resident can be hidden among in one quarter. `own` has their household, and any other
-// that they've complained from.
+// What the resident can be hidden among in one quarter. `complainants` leaves out their own
+// complaints. `own` has their household, and any other that they've complained from.
 pub data Crowd { census: Census, groups: Groups, complainants: List<Complainant>, own: List<Uuid> }
 
 // All that's left of a complaint. It has no text, and nothing that leads to a person.
@@ -85,19 +85,21 @@ fn Crowd.period_to_name(self, area_id: Int?, day: Date) -> Period {
   Period.around(day, :quarter)
 }
 
-// Whether enough other households complained from the area in the period. With no area, they may be
-// anywhere in the district.
+// Whether enough households complained from the area in the period. With no area, they may be
+// anywhere in the district. It takes more than the required number, so that the answer is the same
+// whichever home is the resident's.
 pub fn Crowd.shares(self, area_id: Int?, period: Period) -> Bool {
-  claim result == (@others_who_complained(area_id, period).size >= @census.required)
+  claim result == @is_shared(area_id, period)
 
   // A household that has moved is listed once for each place, so this counts the distinct ones.
-  others = @complainants.filter(complainant => {
+  sharing = @complainants.filter(complainant => {
     (area_id is not some(area) or complainant.place.has(area))
       and complainant.days.any(day => period.covers(day))
-      and not @own.has(complainant.household_id)
   })
 
-  Set.of(others.map(other => other.household_id)).size >= @census.required
+  households = Set.of(sharing.map(complainant => complainant.household_id))
+  households.size > @census.required
+    and households.keys().count(id => not @own.has(id)) >= @census.required
 }
 
 pub spec fn Crowd.is_hidden_in(self, area: Int, day: Date) -> Bool {
@@ -105,20 +107,21 @@ pub spec fn Crowd.is_hidden_in(self, area: Int, day: Date) -> Bool {
 }
 
 pub spec fn Crowd.is_hidden_during(self, area_id: Int?, period: Period) -> Bool {
-  @others_who_complained(area_id, period).size >= @census.required
-    and @groups.hides_during(@census, area_id, period, @own)
+  @is_shared(area_id, period) and @groups.hides_during(@census, area_id, period, @own)
 }
 
-pub spec fn Crowd.others_who_complained(self, area_id: Int?, period: Period) -> Set<Uuid> {
-  Set.of(
+pub spec fn Crowd.is_shared(self, area_id: Int?, period: Period) -> Bool {
+  households = Set.of(
     @complainants
       .filter(other => {
-        not @own.has(other.household_id)
-          and (if area_id is some(area) { other.place.has(area) } else { true })
+        (if area_id is some(area) { other.place.has(area) } else { true })
           and other.days.any(day => period.covers(day))
       })
       .map(other => other.household_id)
   )
+
+  households.size > @census.required
+    and households.keys().count(id => not @own.has(id)) >= @census.required
 }
 
 // The harm: a day or a month that's kept from some homes and not from others. Someone who sees who

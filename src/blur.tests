@@ -36,43 +36,56 @@ fn kept_period(
   retain(heard, crowd_of(complainants, arrivals))[0].period.label()
 }
 
-test "the time widens until enough other households complained in it, or it's a quarter" {
-  first = complained(2, [road], "2026-05-10")
-  expect kept_period([first, complained(3, [road], "2026-05-10")]) == "2026-05-10"
-  expect kept_period([first, complained(3, [road], "2026-05-31")]) == "2026-05"
-  expect kept_period([first, complained(3, [road], "2026-06-01")]) == "2026-Q2"
+// The author's housemate and one neighbor complained on the same day. One more household is needed.
+fn two_and(take third: Complainant) -> List<Complainant> {
+  [complained(1, [road], "2026-05-10"), complained(2, [road], "2026-05-10"), third]
+}
+
+test "the time widens until enough households complained in it, or it's a quarter" {
+  expect kept_period(two_and(complained(3, [road], "2026-05-10"))) == "2026-05-10"
+  expect kept_period(two_and(complained(3, [road], "2026-05-31"))) == "2026-05"
+  expect kept_period(two_and(complained(3, [road], "2026-06-01"))) == "2026-Q2"
   expect kept_period([]) == "2026-Q2"
 }
 
-test "housemates, repeats and households outside the area hide nobody" {
-  second = each(
+test "repeats and households outside the area hide nobody" {
+  third = each(
     complained(1, [road], "2026-05-10"),
     complained(2, [7, road], "2026-05-10"),
     complained(3, [valley], "2026-05-10"),
   )
 
-  expect kept_period([complained(2, [road], "2026-05-10"), second]) == "2026-Q2"
+  expect kept_period(two_and(third)) == "2026-Q2"
+}
+
+test "a resident's own households are never the required others" {
+  var crowd = crowd_of(two_and(complained(4, [road], "2026-05-10")))
+  heard = Heard { place: [road, valley], day: date("2026-05-10"), causes: [:rail] }
+  expect retain(heard, crowd)[0].period.label() == "2026-05-10"
+  crowd.own.push(household(4))
+  expect retain(heard, crowd)[0].period.label() == "2026-Q2"
 }
 
 test "a complaint with no location shares its time with the whole district" {
-  others = [complained(2, [road], "2026-05-10"), complained(4, [9], "2026-05-10")]
+  others = two_and(complained(4, [9], "2026-05-10"))
   expect kept_period(others, place: [elsewhere], arrivals: ["2020-01-01"]) == "2026-05-10"
 }
 
 test "with no location, a day or a month waits for the district's group to have arrived" {
-  others = [complained(2, [road], "2026-05-10"), complained(3, [road], "2026-05-10")]
-  (second, period) = each(
+  others = two_and(complained(3, [road], "2026-05-10"))
+  (third, period) = each(
     ("2026-05-10", "2026-05-10"),
     ("2026-05-11", "2026-05"),
     ("2026-05-31", "2026-05"),
     ("2026-06-01", "2026-Q2"),
   )
 
-  expect kept_period(others, [elsewhere], ["2020-01-01", second, "2026-06-30"]) == period
+  expect kept_period(others, [elsewhere], ["2020-01-01", "2020-01-01", third, "2026-06-30"])
+    == period
 }
 
 test "with no location, the quarter is kept if the district has no group" {
-  others = [complained(2, [road], "2026-05-10"), complained(3, [road], "2026-05-10")]
+  others = two_and(complained(3, [road], "2026-05-10"))
   expect kept_period(others, place: [elsewhere]) == "2026-Q2"
 
   // Two households are a pool, and too few for a group.

@@ -875,5 +875,36 @@ pub Migrations is db.Schema {
         """,
     ).ignorable(),
     db_rules.drop("complaint_keeps_its_origin").ignorable(),
+    // It runs at the commit, when the erased resident's own complaints have gone. An older build
+    // would keep days that this refuses, and so couldn't erase their authors.
+    db.step(
+      "kept_time_points_to_no_home",
+      """
+        create or replace function kept_time_is_shared() returns trigger language plpgsql as $$
+        declare
+          own text := coalesce(current_setting('erasure.own_households', true), '');
+          description text := row(new.area_id, new.grain, new.first_day)::text;
+          day_after date := new.first_day + ('1 ' || new.grain)::interval;
+          required bigint;
+        begin
+          if description = current_setting('erasure.last_shared', true) then return null; end if;
+          select required_households into required from policy;
+          if (
+            select count(*) > required
+              and count(*) filter (where strpos(own, household_id::text) = 0) >= required
+            from (
+              select distinct household_id from complaint
+              where day >= new.first_day and day < day_after and withdrawn_reason is null
+                and (new.area_id is null
+                  or area_id in (select area_id from nesting where outer_id = new.area_id))
+            ) sharing)
+          then
+            perform set_config('erasure.last_shared', description, true);
+            return null;
+          end if;
+          raise 'kept_time_is_shared' using errcode = '23R01', constraint = 'kept_time_is_shared';
+        end $$
+        """,
+    ).block_rollback(),
   ]
 }

@@ -61,7 +61,7 @@ fn retain_complaints(liaison: Liaison, edit tx: Tx, resident_id: Uuid, own: [Uui
   var crowd = Crowd { census, groups: Groups {}, complainants: [], own }
   for quarter in days.chunks_by(heard => periods.quarter_number(heard.day)) {
     crowd.groups = Groups(crowd.census, quarter[0].day)
-    crowd.complainants = complainants_in_quarter(liaison, edit tx, quarter[0].day)
+    crowd.complainants = other_complainants(liaison, edit tx, resident_id, quarter[0].day)
     var blurred = quarter.flat_map(heard => blur.retain(heard, crowd))
 
     // A dump shows rows in the order that they were saved, so that mustn't follow their real days.
@@ -70,13 +70,19 @@ fn retain_complaints(liaison: Liaison, edit tx: Tx, resident_id: Uuid, own: [Uui
   }
 }
 
-fn complainants_in_quarter(liaison: Liaison, edit tx: Tx, day: Date) -> List<Complainant> {
+// Returns where everyone but the resident complained from in the quarter of `day`, and when.
+fn other_complainants(
+  liaison: Liaison,
+  edit tx: Tx,
+  resident_id: Uuid,
+  day: Date,
+) -> List<Complainant> {
   tx.all<Complainant>("""
     select household_id, array_agg(distinct day) as days,
       array(select outer_id from {access.nesting(liaison)}
         where nesting.area_id = complaint.area_id order by steps) as place
     from {access.counted_complaints(liaison)}
-    where quarter = {Period.around(day, :quarter).first_day}
+    where quarter = {Period.around(day, :quarter).first_day} and resident_id <> {resident_id}
     group by household_id, area_id
     """)
 }

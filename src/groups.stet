@@ -95,8 +95,8 @@ fn Groups.is_member(self, home: Home, area: Int, day: Date) -> Bool {
     and home.had_arrived(day)
 }
 
-// Whether enough of a group's other households had arrived by the end of the period. With no area,
-// it's the district's group.
+// Whether more than the required number in a group had arrived by the end of the period, and enough
+// of those aren't in `own`. With no area, it's the district's group.
 pub fn Groups.had_arrived(
   self,
   census: Census,
@@ -106,14 +106,15 @@ pub fn Groups.had_arrived(
 ) -> Bool {
   claim result == @hides_during(census, area_id, period, own)
 
-  var members = 0, others = 0
+  var arrived = 0, others = 0
   for home in census.homes {
-    if not @is_in_group(home, area_id, period.first_day) { continue }
-    members += 1
-    if not period.ends_before(home.since) and not own.has(home.household_id) { others += 1 }
+    if not @is_in_group(home, area_id, period.first_day) or period.ends_before(home.since) {
+      continue
+    }
 
-    // With fewer members, the district has a pool but no group.
-    if members > census.required and others >= census.required { return true }
+    arrived += 1
+    if not own.has(home.household_id) { others += 1 }
+    if arrived > census.required and others >= census.required { return true }
   }
 
   false
@@ -135,7 +136,10 @@ pub spec fn Groups.hides_during(
   period: Period,
   own: [Uuid],
 ) -> Bool {
-  census.homes.count(home => @is_in_group(home, area_id, period.first_day)) > census.required
+  census.required < census.homes.count(home => {
+    @is_in_group(home, area_id, period.first_day)
+      and (home.since <= period.first_day or period.covers(home.since))
+  })
     and census.required <= census.homes.count(home => {
       @is_in_group(home, area_id, period.first_day)
         and (home.since <= period.first_day or period.covers(home.since))

@@ -776,7 +776,7 @@ test "erasure widens each complaint, and leaves the totals as they were" {
   with_server(() => {
     Village { lia, village, ann, bo, others, .. } = set_up_village()
     for day in ["2026-12-31", "2027-01-05", "2027-02-03"] { _ = complain(lia, ann, day, :rail) }
-    for other in others {
+    for other in [bo] + others {
       for day in ["2027-01-20", "2027-02-03"] { _ = complain(lia, other, day) }
     }
 
@@ -1042,9 +1042,9 @@ fn retained_as_stored() -> List<Text> {
 
 test "a month isn't stored between the two days that would give its own away" {
   with_server(() => {
-    Village { lia, ann, others, village, .. } = set_up_village()
+    Village { lia, ann, bo, others, village, .. } = set_up_village()
     (first, last) = ("2027-02-03", "2027-02-05")
-    for resident in [ann] + others {
+    for resident in [ann, bo] + others {
       for day in [first, last] { _ = complain(lia, resident, day) }
     }
 
@@ -1076,8 +1076,9 @@ test "an upgrade forgets the order in which complaints were retained" {
 test "two erasures that keep the same complaints store them in the same order" {
   var rng = random.new(each(0..4))
   with_server(() => {
-    Village { lia, ann, bo, others, .. } = set_up_village()
+    Village { lia, farm, ann, bo, others, .. } = set_up_village()
     for other in others { _ = complain(lia, other, "2026-11-15") }
+    _ = complain_from(farm, "2026-11-15")
 
     for resident in [ann, bo] {
       var complaints = List<(Text, Cause)>()
@@ -1212,10 +1213,8 @@ test "a day is shared with the whole of the named area, and not just with its gr
     expect set_required(2) == 204
     village = add_road(none, 3)
     road = add_road(village.id, 1)
-    for address in ["Inn", "Mill"] {
-      neighbor = add_resident(admin(), "Cyrus", add_household(admin(), address, road.id))
-      _ = complain(admin(), neighbor, "2026-05-10")
-    }
+    for address in ["Inn", "Mill"] { _ = add_household(admin(), address, road.id) }
+    for home in homes_in(road.id) { _ = complain_from(home, "2026-05-10") }
 
     expect kept_from(village.home) == "{village.id} 2026-05-10"
     expect kept_from(road.home) == "{road.id} 2026-05-10"
@@ -1407,8 +1406,8 @@ test "a retained complaint widens again when its area no longer has enough house
 
 test "a retained day widens to its quarter when more households are required" {
   with_server(() => {
-    Village { lia, ann, others, village, .. } = set_up_village()
-    for resident in [ann] + others { _ = complain(lia, resident, "2027-02-03") }
+    Village { lia, ann, bo, others, village, .. } = set_up_village()
+    for resident in [ann, bo] + others { _ = complain(lia, resident, "2027-02-03") }
     expect erase(lia, ann) == 204
     expect set_required(2) == 204
     expect retained_lines() == ["{village} 2027-02-03 blasting"]
@@ -1994,15 +1993,15 @@ test "erasing a former author takes the versions and callbacks that an earlier r
 
 // ## Cover that's taken away
 
-// A lane has 8 homes. Annabel and residents of five others have complained on 2026-02-03. Boris is
+// A lane has 8 homes. Annabel and residents of six others have complained on 2026-02-03. Boris is
 // one of those, and `his` and `other` are complaints.
 data Lane { id: Int, ann: Text, bo: Text, his: Text, other: Text }
 
 fn set_up_lane(parent_id: Int? = none) -> Lane {
   id = add_area(admin(), "Lane", parent_id)
   homes = List.filled_by(8, number => add_household(admin(), "{number} Lane", id))
-  names: List<Text> = ["Annabel", "Boris", "Cyrus", "Delia", "Evelyn", "Fay"]
-  people = List.filled_by(6, i => add_resident(admin(), names[i], homes[i]))
+  names: List<Text> = ["Annabel", "Boris", "Cyrus", "Delia", "Evelyn", "Fay", "Flo"]
+  people = List.filled_by(7, i => add_resident(admin(), names[i], homes[i]))
   logged = people.map(person => complain(admin(), person, "2026-02-03"))
   Lane { id, ann: people[0], bo: people[1], his: logged[1], other: logged[2] }
 }
@@ -2124,19 +2123,17 @@ test "a retained day widens when a household's last complaint is given to anothe
 
 test "a complaint that has changed hands shares a day only for its new household" {
   with_server(() => {
-    Lane { id, ann, his, .. } = set_up_lane()
-    is_neighbor = each(true, false)
-    home = if is_neighbor {
-      add_household(admin(), "Mill", id)
-    } else {
-      admin().get("/residents/{ann}").text_at("household_id")
-    }
+    Lane { id, ann, his, other, .. } = set_up_lane()
+    (home, period) = each(
+      (add_household(admin(), "Mill", id), "2026-02-03"),
+      (admin().get("/residents/{ann}").text_at("household_id"), "2026-02-03"),
+      (admin().get("/complaints/{other}").text_at("household_id"), "2026-Q1"),
+    )
 
     gus = add_resident(admin(), "Gus", home)
     expect give(his, gus, correction_json("2026-02-03")).status() == 204
     expect erase(admin(), ann) == 204
-    expect retained_lines()
-      == ["{id} {if is_neighbor { "2026-02-03" } else { "2026-Q1" }} blasting"]
+    expect retained_lines() == ["{id} {period} blasting"]
   })
 }
 
@@ -2174,26 +2171,19 @@ fn erasure_keeping(resident_id: Str, area_id: Int?, grain: Str) -> List<Sql> {
   ]
 }
 
-type NoCover =
-  | same_neighbor
-  | housemate
-  | old_housemate
-  | new_housemate
-  | outsider
-  | other_months
-  | withdrawn
+type NoCover = same_neighbor | housemate | second_home | outsider | other_months | withdrawn
 
 test "the database refuses a day or a month that too few other households share" {
   with_server(() => {
     Village { lia, ann, bo, others, village, .. } = set_up_village()
-    for resident in [ann, others[0]] { _ = complain(lia, resident, "2027-02-01") }
+    for resident in [ann, bo, others[0]] { _ = complain(lia, resident, "2027-02-01") }
 
     // One more household is needed, and none of these will do.
-    second = each(NoCover.all)
-    _ = match second {
+    third = each(NoCover.all)
+    _ = match third {
       :same_neighbor => complain(lia, others[0], "2027-02-01")
-      :housemate | :old_housemate => complain(lia, bo, "2027-02-01")
-      :new_housemate => complain(lia, others[1], "2027-02-01")
+      :housemate => complain(lia, bo, "2027-02-01")
+      :second_home => complain(lia, others[1], "2027-02-01")
       :outsider => {
         complain(lia, add_resident(lia, "Eve", add_household(lia, "Mill", 1)), "2027-02-01")
       }
@@ -2204,7 +2194,7 @@ test "the database refuses a day or a month that too few other households share"
       :withdrawn => withdraw(lia, complain(lia, others[1], "2027-02-01")).body
     }
 
-    if second is :old_housemate | :new_housemate {
+    if third is :second_home {
       cottage = lia.get("/residents/{others[1]}").text_at("household_id")
       expect lia.put("/residents/{ann}", resident_json("Annabel", cottage)).status() == 204
     }
@@ -2217,6 +2207,18 @@ test "the database refuses a day or a month that too few other households share"
     expect_refused_by("kept_time_is_shared", erasure_keeping(ann, village, "day"))
     commit(erasure_keeping(ann, village, "month"))
     expect retained_lines() == ["{village} 2027-02 blasting"]
+  })
+}
+
+test "the database refuses a day or a month that just the required number of households share" {
+  grain = each("day", "month")
+  with_server(() => {
+    Village { lia, ann, bo, others, village, .. } = set_up_village()
+    for resident in [ann] + others { _ = complain(lia, resident, "2027-02-01") }
+    expect_refused_by("kept_time_is_shared", erasure_keeping(ann, village, grain))
+
+    _ = complain(lia, bo, "2027-02-01")
+    commit(erasure_keeping(ann, village, grain))
   })
 }
 
@@ -2288,7 +2290,7 @@ test "the database refuses to take away a kept day's or month's cover" {
         + ["delete from household where address = '0 Lane'"]
     )
 
-    lowered: List<Sql> = ["update total set complaints = 5"]
+    lowered: List<Sql> = ["update total set complaints = 6"]
     withdrawal = lowered + ["update complaint set withdrawn_reason = 'Why' where id::text = {his}"]
     expect_refused_by("kept_time_keeps_its_cover", withdrawal)
     expect_refused_by("kept_time_keeps_its_cover", [
@@ -2305,8 +2307,8 @@ test "the database refuses to take away a kept day's or month's cover" {
 
 test "the database lets a retained complaint widen, and never narrow or shift" {
   with_server(() => {
-    Village { lia, ann, others, village, .. } = set_up_village()
-    for resident in [ann] + others { _ = complain(lia, resident, "2027-01-01") }
+    Village { lia, ann, bo, others, village, .. } = set_up_village()
+    for resident in [ann, bo] + others { _ = complain(lia, resident, "2027-01-01") }
     expect erase(lia, ann) == 204
     expect_refused_by("retained_only_widens", ["update retained set first_day = '2027-01-02'"])
 
@@ -2644,8 +2646,8 @@ test "whatever races a closing is counted once, before it or after it" {
 test "whatever fails, a correction is whole or hasn't begun, and it's safe to repeat" {
   set_time_limit(5m)
   with_server(() => {
-    Village { lia, ann, others, village, .. } = set_up_village()
-    id = ([ann] + others).map(resident => complain(lia, resident, "2026-03-31"))[1]
+    Village { lia, ann, bo, others, village, .. } = set_up_village()
+    id = ([ann, bo] + others).map(resident => complain(lia, resident, "2026-03-31"))[2]
     expect erase(lia, ann) == 204
     before = (report(), retained_lines(), history_lines(id))
 

@@ -115,19 +115,20 @@ fn Model.who_complained(self, area: Int?, period: Str) -> List<Int> {
   houses
 }
 
+// Call this once the resident's own complaints have gone.
 fn Model.is_shared(self, area: Int?, period: Str, own: [Int]) -> Bool {
-  houses = @who_complained(area, period).filter(house => not own.has(house))
-
   // `period` is a day or a month, so as much of `since` is compared.
   group = @groups(quarter_of(period)).get(area else 0) else return false
-  arrived =
-    group.count(house => not own.has(house) and @houses[house].since[..period.size] <= period)
-  houses.size >= @required and arrived >= @required
+  arrived = group.filter(house => @houses[house].since[..period.size] <= period)
+  [@who_complained(area, period), arrived].all(houses => {
+    houses.size > @required and houses.count(house => not own.has(house)) >= @required
+  })
 }
 
 pub fn Model.erase(edit self, person: Int) {
   theirs = @named.filter(complaint => complaint.person == person)
   own = theirs.map(complaint => complaint.house) + [@house_of[person] else panic("they're here")]
+  @named.retain(complaint => complaint.person != person)
   for complaint in theirs {
     if complaint.is_withdrawn { continue }
     quarter = quarter_of(complaint.day)
@@ -138,7 +139,6 @@ pub fn Model.erase(edit self, person: Int) {
     @kept.push(Kept { area, period, quarter, cause: complaint.cause })
   }
 
-  @named.retain(complaint => complaint.person != person)
   for edit complaint in @named {
     complaint.history.retain(version => version.person != person)
   }

@@ -152,7 +152,7 @@ def check():
     call("DELETE", f"/residents/{call('GET', '/residents?name=Daily')['items'][0]['id']}")
     kept = sql("select grain, count(*) from retained where cause = 'alarms' group by 1 order by 1")
     others_by_day = Counter(n % 3653 for n in range(20_001, 100_001) if n % 9999 not in (0, 17))
-    shared = sum(others >= 22 for others in others_by_day.values())
+    shared = sum(others > 22 for others in others_by_day.values())
     assert kept.split() == [f"day|{shared}", f"month|{3653 - shared}"], kept
 
 
