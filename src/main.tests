@@ -1176,6 +1176,24 @@ test "a farm takes over a road's group only from the quarter in which it arrived
   })
 }
 
+test "a home that arrived after its complaint's quarter is in a group too" {
+  with_server(() => {
+    village = add_area(admin(), "Village")
+    (long, short, track) =
+      (add_road(village, 22), add_road(village, 9), add_area(admin(), "Track", village))
+    (late_area, from_short, from_late) = each(
+      (some(track), "{village}", "{village}"),
+      (none, "null", "null"),
+      (some(long.id), "{short.id}", "{long.id}"),
+    )
+
+    late =
+      admin().post("/households", household_json("Farm", late_area, "2026-07-01")).text_at("id")
+    expect [late, short.home, long.home].map(home => kept_from(home, "2026-06-30"))
+      == ["{from_late} 2026-Q2", "{from_short} 2026-Q2", "{long.id} 2026-Q2"]
+  })
+}
+
 test "a farm joins the first of two equal roads, or one that's too small for a group" {
   (in_a, in_b) = each((6, 6), (5, 22))
   with_server(() => {
