@@ -36,17 +36,22 @@ fn any_district(edit rng: random.Rng) -> Model {
   district
 }
 
+fn census_of(district: Model) -> Census {
+  homes = List.filled_by(district.houses.size, number => {
+    House { area, since, .. } = district.houses[number]
+    Home { household_id: household(number), place: place_in(district, area), since: date(since) }
+  })
+
+  Census { required: district.required, homes }
+}
+
 test "each home's complaint names the area that a plain model gives it" {
   day = date("2026-05-10")
   for seed in 0..2000 {
     var rng = random.new(seed)
     district = any_district(edit rng)
-    homes = List.filled_by(district.houses.size, number => {
-      House { area, since, .. } = district.houses[number]
-      Home { household_id: household(number), place: place_in(district, area), since: date(since) }
-    })
-
-    census = Census { required: district.required, homes }
+    census = census_of(district)
+    homes = census.homes
     groups = Groups(census, day)
     for number, house in district.houses {
       // The second is a resident who has moved.
@@ -54,6 +59,24 @@ test "each home's complaint names the area that a plain model gives it" {
         expect groups.area_to_name(census, homes[number].place, day, own.map(household))
           == district.area_at_erasure(house.area, "2026-Q2", own)
       }
+    }
+  }
+}
+
+// This knows nothing of how the groups are made.
+test "no home is left out of the groups, once enough have arrived to make one" {
+  for seed in 0..2000 {
+    var rng = random.new(seed)
+    census = census_of(any_district(edit rng))
+    day = date("2026-05-10")
+    groups = Groups(census, day)
+    arrived = census.homes.filter(home => home.since < date("2026-07-01"))
+    if arrived.size <= census.required { continue }
+
+    named = arrived.map(home => groups.area_to_name(census, home.place, day, [home.household_id]))
+    for home in census.homes {
+      area_id = groups.area_to_name(census, home.place, day, [home.household_id])
+      expect named.count(other => other == area_id) > census.required
     }
   }
 }

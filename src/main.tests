@@ -1336,19 +1336,24 @@ fn had_arrived(since: Str, kept: Str) -> Bool {
 // Draws a district and its complaints, and then tries the same complaints from each of its homes.
 // Like the test above, it knows nothing of how an area or a period is chosen.
 fn expect_no_home_stands_out(seed: Int, arrivals: [Str], days: [Str]) {
-  var rng = random.new(seed), areas: List<Int?> = [none]
   expect set_required(2) == 204
+  var rng = random.new(seed), areas: List<Int?> = [some(add_area(admin(), "Village"))]
   for _ in 0..3 {
-    areas.push(add_area(admin(), "Area", areas[rng.below(areas.size)]))
+    areas.push(add_area(admin(), "Road", areas[rng.below(areas.size)]))
   }
 
-  // More than the required number have always been there.
-  sinces = List.filled_by(6 + rng.below(7), number => {
-    if number < 3 or rng.below(2) == 0 { "2020-01-01" } else { arrivals[rng.below(arrivals.size)] }
-  })
+  // The last road has more than the required number. Few districts have a home outside.
+  var houses = List.filled(3, House { area: areas[3], since: "2020-01-01" })
+  if rng.below(4) == 0 { areas.push(none) }
+  for area in areas {
+    for _ in 0..[0, 0, 1, 3][rng.below(4)] { houses.push(House { area, since: "2020-01-01" }) }
+    if rng.below(2) == 0 {
+      houses.push(House { area, since: arrivals[rng.below(arrivals.size)] })
+    }
+  }
 
-  homes = List.filled_by(sinces.size, number => {
-    body = household_json("House {number}", areas[rng.below(areas.size)], sinces[number])
+  homes = List.filled_by(houses.size, number => {
+    body = household_json("House {number}", houses[number].area, houses[number].since)
     admin().post("/households", body).text_at("id")
   })
 
@@ -1361,9 +1366,9 @@ fn expect_no_home_stands_out(seed: Int, arrivals: [Str], days: [Str]) {
   kept = homes.map(home => all_kept_from(home, days))
   for number, theirs in kept {
     var alike = 0
-    for other, since in sinces {
+    for other, house in houses {
       if other == number or kept[other] != theirs { continue }
-      if theirs.all(line => had_arrived(since, line)) { alike += 1 }
+      if theirs.all(line => had_arrived(house.since, line)) { alike += 1 }
     }
 
     expect alike >= 2
@@ -1379,6 +1384,13 @@ test "enough other homes could have led to a resident's days and months" {
       days: ["2026-05-02", "2026-05-20", "2026-06-01"],
     )
   )
+}
+
+test "enough other homes could have led to a complaint that's older than its home" {
+  seed = each(0..12)
+  with_server(() => {
+    expect_no_home_stands_out(seed, arrivals: ["2026-07-01", "2027-01-01"], days: ["2026-06-30"])
+  })
 }
 
 // ## After an erasure
