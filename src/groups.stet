@@ -9,51 +9,63 @@ import ./periods { Period }
 // The areas that have a group. A household is in the group of the smallest of them around it.
 pub data Groups { areas: Set<Int> = Set() }
 
-// Groups the households that had arrived by the end of the quarter of `day`. It mustn't depend on
-// who is being erased, or the groups themselves could give them away.
+// Makes the groups for the quarter of `day`. They mustn't depend on who is being erased, or the
+// groups themselves could give them away.
 pub fn Groups.new(census: Census, day: Date) -> Groups {
-  places =
-    census.homes.filter_map(home => if home.had_arrived(day) { home.place[..] } else { none })
+  entries =
+    census.homes.map(home => Entry { place: home.place, had_arrived: home.had_arrived(day) })
   var groups = Groups {}
-  _ = groups.form(none, places, census.required)
+  _ = groups.form(none, entries, census.required)
   groups
+}
+
+// A household, with only the areas of its place that are within the one being formed.
+data Entry { place: [Int], had_arrived: Bool }
+
+// A household that arrived after the quarter needs a group too, but adds nothing to the size.
+data Pool { is_empty: Bool = true, size: Int = 0 }
+
+fn Pool.add(edit self, other: Pool) {
+  @is_empty = @is_empty and other.is_empty
+  @size += other.size
 }
 
 data Group { area: Int, size: Int }
 
 // What an area leaves to the one around it: the households that it passes on, and its outermost
 // groups.
-data Leftover { passed_on: Int = 0, outermost: List<Group> = [] }
+data Leftover { passed_on: Pool = Pool {}, outermost: List<Group> = [] }
 
-// Forms the groups within an area, and then its own. None stands for the whole district. There's a
-// place for each household in the area, which has only the areas that are within this one.
-fn Groups.form(edit self, area_id: Int?, places: [[Int]], required: Int) -> Leftover {
-  var pool = 0, outermost = List<Group>()
-  for inner, theirs in places.group_by(place => place.last()) {
+// Forms the groups within an area, and then its own. None stands for the whole district.
+fn Groups.form(edit self, area_id: Int?, entries: [Entry], required: Int) -> Leftover {
+  var pool = Pool {}, outermost = List<Group>()
+  for inner, theirs in entries.group_by(entry => entry.place.last()) {
     if inner is none {
-      pool += theirs.size
+      pool.add(Pool { is_empty: false, size: theirs.count(entry => entry.had_arrived) })
     } else {
+      within = theirs.map(entry => Entry { ..entry, place: entry.place[..entry.place.size - 1] })
+
       // allow(may-not-terminate): the places get shorter, and areas nest at most 10 deep.
-      leftover = @form(inner, theirs.map(place => place[..place.size - 1]), required)
-      pool += leftover.passed_on
+      leftover = @form(inner, within, required)
+      pool.add(leftover.passed_on)
       outermost += leftover.outermost
     }
   }
 
-  if pool == 0 { return Leftover { outermost } }
-  if pool <= required {
+  if pool.is_empty { return Leftover { outermost } }
+  if pool.size <= required {
     // Areas are numbered in the order that they were added.
     taken = outermost.min_by(group => (group.size, group.area))
       else return Leftover { passed_on: pool }
 
     @areas.swap_remove(taken.area)
-    pool += taken.size
+    pool.size += taken.size
   }
 
   // The district's group has no area to name.
   area = area_id else return Leftover {}
   @areas.add(area)
-  Leftover { outermost: [Group { area, size: pool }] }
+  Leftover { outermost: [Group { area, size: pool.size }] }
 }
 
 // Returns the smallest area of `place` whose group has enough households that aren't in `own`.

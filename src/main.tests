@@ -1162,7 +1162,7 @@ test "a lone farm isn't the only home whose complaints name its village" {
   })
 }
 
-test "a farm takes over a road's group only from the quarter in which it arrived" {
+test "a farm takes over a road's group even for a quarter before it arrived" {
   with_server(() => {
     village = add_area(admin(), "Village")
     (_, short) = (add_road(village, 22), add_road(village, 9))
@@ -1172,7 +1172,7 @@ test "a farm takes over a road's group only from the quarter in which it arrived
     _ = add_resident(admin(), "Boris", short.home)
     for day in ["2026-03-31", "2026-04-01"] { _ = complain(admin(), ann, day) }
     expect erase(admin(), ann) == 204
-    expect retained_lines() == ["{village} 2026-Q2 blasting", "{short.id} 2026-Q1 blasting"]
+    expect retained_lines() == ["{village} 2026-Q1 blasting", "{village} 2026-Q2 blasting"]
   })
 }
 
@@ -1191,6 +1191,16 @@ test "a home that arrived after its complaint's quarter is in a group too" {
       admin().post("/households", household_json("Farm", late_area, "2026-07-01")).text_at("id")
     expect [late, short.home, long.home].map(home => kept_from(home, "2026-06-30"))
       == ["{from_late} 2026-Q2", "{from_short} 2026-Q2", "{long.id} 2026-Q2"]
+  })
+}
+
+test "a late arrival doesn't make a group of five homes, or break a tie between two" {
+  (in_a, in_b) = each((5, 22), (6, 6))
+  with_server(() => {
+    village = add_area(admin(), "Village")
+    (a, b, _) = (add_road(village, in_a), add_road(village, in_b), add_road(village, 1))
+    _ = admin().post("/households", household_json("Mill", a.id, "2026-07-01")).text_at("id")
+    expect [a, b].map(road => kept_from(road.home)) == ["{village} 2026-Q2", "{b.id} 2026-Q2"]
   })
 }
 

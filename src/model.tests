@@ -60,24 +60,28 @@ pub fn Model.overlap(self, a: Int?, b: Int?) -> Bool {
 
 fn House.counts_in(self, quarter: Str) -> Bool { not @is_gone and quarter_of(@since) <= quarter }
 
-// Returns the houses in each group, by its area. The whole district is 0, and an area always has a
-// higher number than those around it.
+fn Model.counted(self, houses: [Int], quarter: Str) -> List<Int> {
+  houses.filter(house => @houses[house].counts_in(quarter))
+}
+
+// Returns the houses that count toward each group, by its area. The whole district is 0, and an
+// area always has a higher number than those around it.
 fn Model.groups(self, quarter: Str) -> Map<Int, List<Int>> {
   var pools = List.filled(@parents.size + 1, List<Int>()), groups = Map<Int, List<Int>>()
   for number, house in @houses {
-    if house.counts_in(quarter) { pools[house.area else 0].push(number) }
+    if not house.is_gone { pools[house.area else 0].push(number) }
   }
 
   for area in reverse 0..pools.size {
     pool = pools[area]
     inside = groups.keys().filter(inner => area == 0 or @is_within(inner, area))
     outermost = inside.filter(inner => inside.count(outer => @is_within(inner, outer)) == 1)
-    if pool.size > @required {
-      groups[area] = pool
+    if @counted(pool, quarter).size > @required {
+      groups[area] = @counted(pool, quarter)
     } else if pool.is_empty() {
       continue
     } else if outermost.sorted().sorted_by(inner => groups[inner].size).first() is some(giver) {
-      groups[area] = groups[giver] + pool
+      groups[area] = groups[giver] + @counted(pool, quarter)
       _ = groups.swap_remove(giver)
     } else if area != 0 {
       pools[@parents[area - 1] else 0] += pool
