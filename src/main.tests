@@ -1204,6 +1204,37 @@ test "a late arrival doesn't make a group of five homes, or break a tie between 
   })
 }
 
+// Returns a village, its roads A and B of seven homes each, and a track with one farm. An eighth
+// home arrives on A in 2026-Q2, so the farm is grouped with A before that, and with B after.
+fn set_up_shifting_village() -> (Int, Road, Road, Road) {
+  village = add_area(admin(), "Village")
+  (a, b, track) = (add_road(village, 7), add_road(village, 7), add_road(village, 1))
+  _ = admin().post("/households", household_json("Mill", a.id, "2026-04-15")).text_at("id")
+  (village, a, b, track)
+}
+
+test "complaints from two quarters don't point to a farm whose group has changed" {
+  with_server(() => {
+    (village, a, b, track) = set_up_shifting_village()
+    for (road, named) in [(track, village), (a, village), (b, b.id)] {
+      expect all_kept_from(road.home, ["2026-05-02", "2026-02-03"])
+        == ["{named} 2026-Q1", "{named} 2026-Q2"]
+    }
+  })
+}
+
+test "the groups aren't made for the quarter of a withdrawn complaint" {
+  with_server(() => {
+    (village, a, b, track) = set_up_shifting_village()
+    (road, named) = each((a, a.id), (b, village), (track, village))
+    _ = add_resident(admin(), "Boris", road.home)
+    ann = add_resident(admin(), "Annabel", road.home)
+    logged = ["2026-02-03", "2026-05-02"].map(day => complain(admin(), ann, day))
+    expect withdraw(admin(), logged[0]).status() == 204 and erase(admin(), ann) == 204
+    expect retained_lines() == ["{named} 2026-Q2 blasting"]
+  })
+}
+
 test "a farm joins the first of two equal roads, or one that's too small for a group" {
   (in_a, in_b) = each((6, 6), (5, 22))
   with_server(() => {
