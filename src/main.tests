@@ -1434,6 +1434,17 @@ test "enough other homes could have led to a complaint that's older than its hom
   })
 }
 
+test "enough other homes could have led to complaints from several quarters, taken together" {
+  seed = each(0..24)
+  with_server(() => {
+    expect_no_home_stands_out(
+      seed,
+      arrivals: ["2026-02-04", "2026-04-15", "2026-05-03", "2026-10-01"],
+      days: ["2026-11-15", "2026-02-03", "2026-05-02"],
+    )
+  })
+}
+
 // ## After an erasure
 
 type Loss = moves_away | arrived_later | is_removed | is_erased | more_required
