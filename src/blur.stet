@@ -21,6 +21,9 @@ pub data Crowd { census: Census, groups: Groups, complainants: List<Complainant>
 pub data Retained is Row { area_id: Int?, period: Period, cause: Cause }
 
 pub fn retain(heard: Heard, crowd: Crowd) -> List<Retained> {
+  // Groups for a later quarter would count homes that hadn't arrived.
+  require periods.quarter_number(crowd.groups.day) <= periods.quarter_number(heard.day)
+
   // Each complaint is still counted, under its cause and in its quarter.
   claim result.map(kept => kept.cause) == heard.causes
   claim every kept in result { periods.is_same_quarter(kept.period.first_day, heard.day) }
@@ -33,8 +36,8 @@ pub fn retain(heard: Heard, crowd: Crowd) -> List<Retained> {
 
   claim every kept in result {
     match kept.area_id {
-      some(area) => heard.place.has(area) and crowd.is_hidden_in(area, heard.day)
-      none => not heard.place.any(area => crowd.is_hidden_in(area, heard.day))
+      some(area) => heard.place.has(area) and crowd.is_hidden_in(area)
+      none => not heard.place.any(area => crowd.is_hidden_in(area))
     }
   }
 
@@ -48,7 +51,7 @@ pub fn retain(heard: Heard, crowd: Crowd) -> List<Retained> {
   // It's widened no further than that: no smaller area would do, and no shorter period.
   claim every kept in result {
     every i in 0..heard.place.size {
-      if crowd.is_hidden_in(heard.place[i], heard.day) {
+      if crowd.is_hidden_in(heard.place[i]) {
         kept.area_id is some(area) and heard.place[..i + 1].has(area)
       }
     }
@@ -69,7 +72,7 @@ pub fn retain(heard: Heard, crowd: Crowd) -> List<Retained> {
     }
   }
 
-  area_id = crowd.groups.area_to_name(crowd.census, heard.place, heard.day, crowd.own)
+  area_id = crowd.groups.area_to_name(crowd.census, heard.place, crowd.own)
   period = crowd.period_to_name(area_id, heard.day)
   heard.causes.map(cause => Retained { area_id, period, cause })
 }
@@ -102,9 +105,7 @@ pub fn Crowd.shares(self, area_id: Int?, period: Period) -> Bool {
     and households.keys().count(id => not @own.has(id)) >= @census.required
 }
 
-pub spec fn Crowd.is_hidden_in(self, area: Int, day: Date) -> Bool {
-  @groups.hides(@census, area, day, @own)
-}
+pub spec fn Crowd.is_hidden_in(self, area: Int) -> Bool { @groups.hides(@census, area, @own) }
 
 pub spec fn Crowd.is_hidden_during(self, area_id: Int?, period: Period) -> Bool {
   @is_shared(area_id, period) and @groups.hides_during(@census, area_id, period, @own)

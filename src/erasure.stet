@@ -57,10 +57,11 @@ fn retain_complaints(liaison: Liaison, edit tx: Tx, resident_id: Uuid, own: [Uui
     group by day, area_id order by day
     """)
 
+  // The groups are made once. If they differed by quarter, few homes might be in all of the same.
+  earliest = days.first() else return
   census = retained.take_census(liaison, edit tx)
-  var crowd = Crowd { census, groups: Groups {}, complainants: [], own }
+  var crowd = Crowd { groups: Groups(census, earliest.day), census, complainants: [], own }
   for quarter in days.chunks_by(heard => periods.quarter_number(heard.day)) {
-    crowd.groups = Groups(crowd.census, quarter[0].day)
     crowd.complainants = other_complainants(liaison, edit tx, resident_id, quarter[0].day)
     var blurred = quarter.flat_map(heard => blur.retain(heard, crowd))
 

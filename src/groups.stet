@@ -6,15 +6,15 @@ import uuid { Uuid }
 import ./census { Census, Home, Place }
 import ./periods { Period }
 
-// The areas that have a group. A household is in the group of the smallest of them around it.
-pub data Groups { areas: Set<Int> = Set() }
+// The areas that have a group, as made for the quarter of `day`. A household is in the group of the
+// smallest of them around it, and is a member that counts if it had arrived by that quarter's end.
+pub data Groups { day: Date, areas: Set<Int> = Set() }
 
-// Makes the groups for the quarter of `day`. They mustn't depend on who is being erased, or the
-// groups themselves could give them away.
+// They mustn't depend on where the erased resident lives, or they could give that away.
 pub fn Groups.new(census: Census, day: Date) -> Groups {
   entries =
     census.homes.map(home => Entry { place: home.place, had_arrived: home.had_arrived(day) })
-  var groups = Groups {}
+  var groups = Groups { day }
   _ = groups.form(none, entries, census.required)
   groups
 }
@@ -69,24 +69,23 @@ fn Groups.form(edit self, area_id: Int?, entries: [Entry], required: Int) -> Lef
 }
 
 // Returns the smallest area of `place` whose group has enough households that aren't in `own`.
-pub fn Groups.area_to_name(self, census: Census, place: Place, day: Date, own: [Uuid]) -> Int? {
-  claim (result is none) == every area in place { not @hides(census, area, day, own) }
+pub fn Groups.area_to_name(self, census: Census, place: Place, own: [Uuid]) -> Int? {
+  claim (result is none) == every area in place { not @hides(census, area, own) }
   claim if result is some(named) {
     any i in 0..place.size {
       place[i] == named
-        and @hides(census, named, day, own)
-        and every smaller in place[..i] { not @hides(census, smaller, day, own) }
+        and @hides(census, named, own)
+        and every smaller in place[..i] { not @hides(census, smaller, own) }
     }
   }
 
   // The harm: an area that points to a few homes.
-  claim if result is some(named) { census.others_in(named, day, own) >= census.required }
+  claim if result is some(named) { census.others_in(named, @day, own) >= census.required }
 
   for area in place {
     if not @areas.has(area) { continue }
-    members = census.homes.count(home => @is_member(home, area, day))
-    others =
-      census.homes.count(home => @is_member(home, area, day) and not own.has(home.household_id))
+    members = census.homes.count(home => @is_member(home, area))
+    others = census.homes.count(home => @is_member(home, area) and not own.has(home.household_id))
 
     // Every group has that many members. Asking here keeps `form` out of the proof below.
     if members > census.required and others >= census.required { return area }
@@ -95,16 +94,16 @@ pub fn Groups.area_to_name(self, census: Census, place: Place, day: Date, own: [
   none
 }
 
-fn Groups.is_member(self, home: Home, area: Int, day: Date) -> Bool {
+fn Groups.is_member(self, home: Home, area: Int) -> Bool {
   claim result
-    == (home.had_arrived(day) and @areas.has(area) and any i in 0..home.place.size {
+    == (home.had_arrived(@day) and @areas.has(area) and any i in 0..home.place.size {
       home.place[i] == area and every smaller in home.place[..i] { not @areas.has(smaller) }
     })
 
   // The first test rules out most homes, and costs less than the second.
   home.place.has(area)
     and home.place.first_where(around => @areas.has(around)) == area
-    and home.had_arrived(day)
+    and home.had_arrived(@day)
 }
 
 // Whether more than the required number in a group had arrived by the end of the period, and enough
@@ -120,9 +119,7 @@ pub fn Groups.had_arrived(
 
   var arrived = 0, others = 0
   for home in census.homes {
-    if not @is_in_group(home, area_id, period.first_day) or period.ends_before(home.since) {
-      continue
-    }
+    if not @is_in_group(home, area_id) or period.ends_before(home.since) { continue }
 
     arrived += 1
     if not own.has(home.household_id) { others += 1 }
@@ -132,13 +129,13 @@ pub fn Groups.had_arrived(
   false
 }
 
-fn Groups.is_in_group(self, home: Home, area_id: Int?, day: Date) -> Bool {
+fn Groups.is_in_group(self, home: Home, area_id: Int?) -> Bool {
   claim if area_id is none {
-    result == (home.had_arrived(day) and every area in home.place { not @areas.has(area) })
+    result == (home.had_arrived(@day) and every area in home.place { not @areas.has(area) })
   }
 
-  if area_id is some(area) { return @is_member(home, area, day) }
-  not home.place.any(area => @areas.has(area)) and home.had_arrived(day)
+  if area_id is some(area) { return @is_member(home, area) }
+  not home.place.any(area => @areas.has(area)) and home.had_arrived(@day)
 }
 
 pub spec fn Groups.hides_during(
@@ -149,51 +146,44 @@ pub spec fn Groups.hides_during(
   own: [Uuid],
 ) -> Bool {
   census.required < census.homes.count(home => {
-    @is_in_group(home, area_id, period.first_day)
-      and (home.since <= period.first_day or period.covers(home.since))
+    @is_in_group(home, area_id) and (home.since <= period.first_day or period.covers(home.since))
   })
     and census.required <= census.homes.count(home => {
-      @is_in_group(home, area_id, period.first_day)
+      @is_in_group(home, area_id)
         and (home.since <= period.first_day or period.covers(home.since))
         and not own.has(home.household_id)
     })
 }
 
-pub spec fn Groups.hides(self, census: Census, area: Int, day: Date, own: [Uuid]) -> Bool {
-  census.homes.count(home => @is_member(home, area, day)) > census.required
-    and census.homes.count(home => @is_member(home, area, day) and not own.has(home.household_id))
+pub spec fn Groups.hides(self, census: Census, area: Int, own: [Uuid]) -> Bool {
+  census.homes.count(home => @is_member(home, area)) > census.required
+    and census.homes.count(home => @is_member(home, area) and not own.has(home.household_id))
       >= census.required
 }
 
 // The harm: a name that few homes could have led to. Someone who knows the register and the rule
 // can work out what each household's complaint would name, and rule out all that name another area.
-pub proof fn survives_elimination(
-  groups: Groups,
-  census: Census,
-  place: Place,
-  day: Date,
-  own: [Uuid],
-) {
+pub proof fn survives_elimination(groups: Groups, census: Census, place: Place, own: [Uuid]) {
   require every home in census.homes {
     census.homes.count(other => other.household_id == home.household_id) == 1
   }
 
-  claim if groups.area_to_name(census, place, day, own) is some(named) {
+  claim if groups.area_to_name(census, place, own) is some(named) {
     census.required <= census.homes.count(home => {
-      (home.since <= day or periods.is_same_quarter(home.since, day))
+      (home.since <= groups.day or periods.is_same_quarter(home.since, groups.day))
         and not own.has(home.household_id)
-        and groups.area_to_name(census, home.place, day, [home.household_id]) == named
+        and groups.area_to_name(census, home.place, [home.household_id]) == named
     })
   }
 
-  if groups.area_to_name(census, place, day, own) is some(named) {
-    prove groups.hides(census, named, day, own)
+  if groups.area_to_name(census, place, own) is some(named) {
+    prove groups.hides(census, named, own)
     prove every home in census.homes {
-      if groups.is_member(home, named, day) {
-        groups.area_to_name(census, home.place, day, [home.household_id]) == named
+      if groups.is_member(home, named) {
+        groups.area_to_name(census, home.place, [home.household_id]) == named
       }
     } by {
-      member_names_its_group(groups, census, home, named, day)
+      member_names_its_group(groups, census, home, named)
     }
   }
 }
@@ -214,32 +204,30 @@ pub proof fn time_survives_elimination(
   claim census.required <= census.homes.count(home => {
     (home.since <= period.first_day or period.covers(home.since))
       and not own.has(home.household_id)
-      and groups.area_to_name(census, home.place, period.first_day, [home.household_id]) == area_id
+      and groups.area_to_name(census, home.place, [home.household_id]) == area_id
   })
 
   prove every home in census.homes {
-    if groups.is_in_group(home, area_id, period.first_day) {
-      groups.area_to_name(census, home.place, period.first_day, [home.household_id]) == area_id
+    if groups.is_in_group(home, area_id) {
+      groups.area_to_name(census, home.place, [home.household_id]) == area_id
     }
   } by {
-    if area_id is some(named) {
-      member_names_its_group(groups, census, home, named, period.first_day)
-    }
+    if area_id is some(named) { member_names_its_group(groups, census, home, named) }
   }
 }
 
-proof fn member_names_its_group(groups: Groups, census: Census, home: Home, area: Int, day: Date) {
+proof fn member_names_its_group(groups: Groups, census: Census, home: Home, area: Int) {
   require census.homes.count(other => other.household_id == home.household_id) == 1
-  require census.homes.count(other => groups.is_member(other, area, day)) > census.required
-  require groups.is_member(home, area, day)
-  claim groups.area_to_name(census, home.place, day, [home.household_id]) == area
+  require census.homes.count(other => groups.is_member(other, area)) > census.required
+  require groups.is_member(home, area)
+  claim groups.area_to_name(census, home.place, [home.household_id]) == area
 
-  count_of_rest(census.homes, other => groups.is_member(other, area, day), home.household_id)
+  count_of_rest(census.homes, other => groups.is_member(other, area), home.household_id)
 
   // Its group is large enough without it, and no smaller area around it has a group.
-  prove groups.hides(census, area, day, [home.household_id])
+  prove groups.hides(census, area, [home.household_id])
   prove every other in home.place {
-    if groups.hides(census, other, day, [home.household_id]) { groups.areas.has(other) }
+    if groups.hides(census, other, [home.household_id]) { groups.areas.has(other) }
   }
 }
 

@@ -56,7 +56,7 @@ test "each home's complaint names the area that a plain model gives it" {
     for number, house in district.houses {
       // The second is a resident who has moved.
       for own in [List.filled(1, number), [number, rng.below(homes.size)]] {
-        expect groups.area_to_name(census, homes[number].place, day, own.map(household))
+        expect groups.area_to_name(census, homes[number].place, own.map(household))
           == district.area_at_erasure(house.area, "2026-Q2", own)
       }
     }
@@ -73,9 +73,9 @@ test "no home is left out of the groups, once enough have arrived to make one" {
     arrived = census.homes.filter(home => home.since < date("2026-07-01"))
     if arrived.size <= census.required { continue }
 
-    named = arrived.map(home => groups.area_to_name(census, home.place, day, [home.household_id]))
+    named = arrived.map(home => groups.area_to_name(census, home.place, [home.household_id]))
     for home in census.homes {
-      area_id = groups.area_to_name(census, home.place, day, [home.household_id])
+      area_id = groups.area_to_name(census, home.place, [home.household_id])
       expect named.count(other => other == area_id) > census.required
     }
   }

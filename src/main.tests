@@ -1235,6 +1235,16 @@ test "the groups aren't made for the quarter of a withdrawn complaint" {
   })
 }
 
+test "a road that had too few homes at a resident's first complaint is named by none of theirs" {
+  with_server(() => {
+    road = add_road(none, 6, since: "2026-04-01").id
+    homes = homes_in(road)
+    for home in homes { _ = complain_from(home, "2026-05-02") }
+    expect kept_from(homes[0], "2026-05-02") == "{road} 2026-05-02"
+    expect all_kept_from(homes[0], ["2026-03-31", "2026-05-02"]) == ["null 2026-Q1", "null 2026-Q2"]
+  })
+}
+
 test "a farm joins the first of two equal roads, or one that's too small for a group" {
   (in_a, in_b) = each((6, 6), (5, 22))
   with_server(() => {

@@ -119,10 +119,10 @@ fn Model.who_complained(self, area: Int?, period: Str) -> List<Int> {
   houses
 }
 
-// Call this once the resident's own complaints have gone.
-fn Model.is_shared(self, area: Int?, period: Str, own: [Int]) -> Bool {
+// Call this once the resident's own complaints have gone. `grouped` is the groups' quarter.
+fn Model.is_shared(self, area: Int?, period: Str, grouped: Str, own: [Int]) -> Bool {
   // `period` is a day or a month, so as much of `since` is compared.
-  group = @groups(quarter_of(period)).get(area else 0) else return false
+  group = @groups(grouped).get(area else 0) else return false
   arrived = group.filter(house => @houses[house].since[..period.size] <= period)
   [@who_complained(area, period), arrived].all(houses => {
     houses.size > @required and houses.count(house => not own.has(house)) >= @required
@@ -133,13 +133,14 @@ pub fn Model.erase(edit self, person: Int) {
   theirs = @named.filter(complaint => complaint.person == person)
   own = theirs.map(complaint => complaint.house) + [@house_of[person] else panic("they're here")]
   @named.retain(complaint => complaint.person != person)
-  for complaint in theirs {
-    if complaint.is_withdrawn { continue }
+  counted = theirs.filter(complaint => not complaint.is_withdrawn)
+  for complaint in counted {
+    grouped = counted.map(each => quarter_of(each.day)).sorted()[0]
     quarter = quarter_of(complaint.day)
-    area = @area_at_erasure(complaint.area, quarter, own)
+    area = @area_at_erasure(complaint.area, grouped, own)
     var period = copy quarter
-    if @is_shared(area, complaint.day[..7], own) { period = complaint.day[..7] }
-    if @is_shared(area, complaint.day, own) { period = complaint.day }
+    if @is_shared(area, complaint.day[..7], grouped, own) { period = complaint.day[..7] }
+    if @is_shared(area, complaint.day, grouped, own) { period = complaint.day }
     @kept.push(Kept { area, period, quarter, cause: complaint.cause })
   }
 
