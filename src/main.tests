@@ -2083,6 +2083,48 @@ test "erasing a former author takes the versions and callbacks that an earlier r
   })
 }
 
+test "a withdrawn complaint can be given to its real author, and goes when she's erased" {
+  with_server(() => {
+    (ridge, town) = (add_road(none, 1), add_road(none, 1))
+    (ann, bo) =
+      (add_resident(admin(), "Annabel", ridge.home), add_resident(admin(), "Boris", town.home))
+    _ = add_resident(admin(), "Al", ridge.home)
+    words = "Ann Lee: my baby woke"
+    id = admin().post("/complaints", complaint_json(bo, "2026-05-02", :rail, words)).text_at("id")
+    expect call_back(admin(), id, "Loud").status() == 201
+      and measure(admin(), id, "Loud").status() == 201
+    expect withdraw(admin(), id, "Wrong Lee").status() == 204
+    expected = `[{"quarter":"2026-Q2","closed":false,"total":0,"by_cause":{},`
+      + `"adjustments":{},"withdrawn":1}]`
+    expect report() == expected
+
+    same = correction_json("2026-05-02", :rail, "It was hers").replace("Loud", words)
+    for reply in [
+      give(id, ann, same.replace("rail", "haulage")),
+      give(id, bo, same),
+      give(id, none, same),
+    ] {
+      expect reply.status() == 409 and reply.contains(`"withdrawn"`)
+    }
+
+    expect give(id, ann, same).status() == 204
+    expect origin_of(id) == "{ann} {ridge.home} {ridge.id}" and former_authors(id) == [bo]
+    expect admin().get("/complaints/{id}").text_at("withdrawn_reason") == "Wrong Lee"
+    refusal = call_back(admin(), id, "Loud")
+    expect refusal.status() == 409 and refusal.contains(`"withdrawn"`)
+    expect report() == expected
+
+    expect erase(admin(), ann) == 204
+    expect admin().get("/complaints/{id}").status() == 404
+    for trace in [words, "Wrong Lee", "It was hers", "Loud"] {
+      expect not whole_database().contains(trace)
+    }
+
+    expect retained_lines() == [] and report() == expected
+    expect admin().get("/residents/{bo}").status() == 200
+  })
+}
+
 // ## Cover that's taken away
 
 // A lane has 8 homes. Annabel and residents of six others have complained on 2026-02-03. Boris is
@@ -2226,6 +2268,18 @@ test "a complaint that has changed hands shares a day only for its new household
     expect give(his, gus, correction_json("2026-02-03")).status() == 204
     expect erase(admin(), ann) == 204
     expect retained_lines() == ["{id} {period} blasting"]
+  })
+}
+
+test "a withdrawn complaint that changes hands takes away no cover" {
+  with_server(() => {
+    Lane { id, ann, bo, .. } = set_up_lane()
+    withdrawn = complain_from(add_household(admin(), "Mill", id), "2026-02-03")
+    expect withdraw(admin(), withdrawn).status() == 204 and erase(admin(), ann) == 204
+    expect retained_lines() == ["{id} 2026-02-03 blasting"]
+
+    expect give(withdrawn, bo, correction_json("2026-02-03")).status() == 204
+    expect retained_lines() == ["{id} 2026-02-03 blasting"]
   })
 }
 
