@@ -2125,6 +2125,45 @@ test "a withdrawn complaint can be given to its real author, and goes when she's
   })
 }
 
+// Each of these may have happened to a complaint before the liaison learns whose it is.
+type Past = followed_up | corrected | given_to_another | closed | withdrawn
+
+test "whatever has happened to a complaint, it can go to its real author and be erased with her" {
+  past = Past.all.filter(_ => each(false, true))
+  with_server(() => {
+    Lees { his, ann, bo, .. } = set_up_lees()
+    cy = add_resident(admin(), "Cyrus", his)
+    id = admin()
+      .post("/complaints", complaint_json(bo, "2026-05-03", notes: "Annabel woke"))
+      .text_at("id")
+    var details =
+      correction_json("2026-05-03", reason: "Annabel rang").replace("Loud", "Annabel woke")
+    for event in past {
+      status = match event {
+        :followed_up => {
+          expect call_back(admin(), id, "Annabel is upset", cy).status() == 201
+          measure(admin(), id, "At Annabel's gate").status()
+        }
+        :corrected => {
+          details = details.replace("woke", "couldn't sleep")
+          give(id, none, details).status()
+        }
+        :given_to_another => give(id, cy, details).status()
+        :closed => close("2026-Q2").status()
+        :withdrawn => withdraw(admin(), id, "Annabel took it back").status()
+      }
+
+      expect status == if event is :followed_up { 201 } else { 204 }
+    }
+
+    before = report()
+    expect give(id, ann, details).status() == 204 and report() == before
+    expect erase(admin(), ann) == 204 and report() == before
+    for trace in ["Annabel", "2026-05-03", ann, id] { expect not whole_database().contains(trace) }
+    expect retained_lines().size == if past.has(:withdrawn) { 1 } else { 2 }
+  })
+}
+
 // ## Cover that's taken away
 
 // A lane has 8 homes. Annabel and residents of six others have complained on 2026-02-03. Boris is

@@ -167,7 +167,11 @@ fn Model.replace(edit self, at: Int, take new: Named) {
 
 pub fn Model.correct(edit self, at: Int, person: Int?, day: Str, cause: Str) -> Int {
   former = @named[at]
-  if former.is_withdrawn { return 409 }
+  changes_hands = person is some(other) and other != former.person and @house_of[other] is not none
+  if former.is_withdrawn and not (changes_hands and former.day == day and former.cause == cause) {
+    return 409
+  }
+
   history =
     former.history + [Version { person: former.person, day: former.day, cause: former.cause }]
   if person is some(taker) and taker != former.person {
