@@ -95,12 +95,13 @@ fn show(liaison: Liaison, id: Uuid) -> Complaint {
   error.found(db.find<Complaint>(access.complaints(liaison), id))
 }
 
-// Returns a complaint that may still be changed or added to.
+pub fn withdrawn() -> error.Error {
+  error.conflict("That complaint has been withdrawn.", code: "withdrawn")
+}
+
+// Returns a complaint that may still be withdrawn or added to.
 pub fn find_counted(liaison: Liaison, edit tx: Tx, id: Uuid) -> ignorable Complaint {
   complaint = error.found(tx.find<Complaint>(access.complaints(liaison), id))
-  if complaint.withdrawn_reason is not none {
-    fail error.conflict("That complaint has been withdrawn.", code: "withdrawn")
-  }
-
+  if complaint.withdrawn_reason is not none { fail withdrawn() }
   complaint
 }

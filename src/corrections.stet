@@ -13,6 +13,7 @@ import ./causes { Cause }
 import ./complaints { Complaint, Origin }
 import ./personal { Notes, Reason }
 import ./reports
+import ./residents
 import ./retained
 
 pub fn add_routes(edit router: http.Router<Text>) {
@@ -38,8 +39,24 @@ data Correction is Json {
   reason: Reason,
 }
 
+// Whether it names another resident, and changes nothing else.
+fn only_changes_hands(liaison: Liaison, edit tx: Tx, former: Complaint, new: Correction) -> Bool {
+  resident_id = new.resident_id else return false
+  resident_id != former.resident_id
+    and (new.day, new.time, new.cause, new.equipment_id)
+      == (former.day, former.time, former.cause, former.equipment_id)
+    and new.notes == former.notes
+    and residents.exists(liaison, edit tx, resident_id)
+}
+
 fn correct(liaison: Liaison, edit tx: Tx, id: Uuid, new: Correction) {
-  former = complaints.find_counted(liaison, edit tx, id)
+  // A withdrawn complaint can still go to its real author, so that it's erased with them.
+  former = error.found(tx.find<Complaint>(access.complaints(liaison), id))
+  is_withdrawn = former.withdrawn_reason is not none
+  if is_withdrawn and not only_changes_hands(liaison, edit tx, former, new) {
+    fail complaints.withdrawn()
+  }
+
   complaints.check_details(liaison, edit tx, new.day, new.equipment_id)
 
   resident_id = new.resident_id else former.resident_id
@@ -70,6 +87,8 @@ fn correct(liaison: Liaison, edit tx: Tx, id: Uuid, new: Correction) {
       {former.notes}, {new.reason}, {Clock.now()})
     """)
 
+  // A withdrawn one isn't counted, and shares no retained day.
+  if is_withdrawn { return }
   reports.count_correction(liaison, edit tx, (former.day, former.cause), (new.day, new.cause))
   retained.widen_uncovered_times(liaison, edit tx, former)
 }

@@ -906,5 +906,28 @@ pub Migrations is db.Schema {
         end $$
         """,
     ).block_rollback(),
+    // A withdrawn complaint may change hands. It was nobody's cover, so that takes none away.
+    db_rules.on_update(
+      "withdrawn_only_changes_hands",
+      "complaint",
+      """
+        old.withdrawn_reason is null or new.resident_id <> old.resident_id
+          and (new.day, new.time, new.cause, new.equipment_id, new.notes, new.withdrawn_reason)
+            is not distinct from
+              (old.day, old.time, old.cause, old.equipment_id, old.notes, old.withdrawn_reason)
+        """,
+    ).ignorable(),
+    db_rules.drop("withdrawal_is_final").ignorable(),
+    db.step(
+      "withdrawn_is_no_cover",
+      """
+        drop trigger kept_time_keeps_its_cover on complaint;
+        create constraint trigger kept_time_keeps_its_cover after update on complaint
+          deferrable initially deferred for each row
+          when (old.withdrawn_reason is null and (new.day <> old.day
+            or new.resident_id <> old.resident_id or new.withdrawn_reason is not null))
+          execute function refuse_lost_cover()
+        """,
+    ).ignorable(),
   ]
 }

@@ -1993,6 +1993,17 @@ test "a complaint can leave the district, and only later callbacks are with its 
   })
 }
 
+test "a withdrawn complaint's time can be repeated as it was typed, however fine it is" {
+  with_server(() => {
+    Lees { ann, bo, .. } = set_up_lees()
+    time = each("23:59:00", "23:59:59.5", "23:59:59.123456789")
+    body = complaint_json(ann, "2026-05-03").replace("23:59", time)
+    id = admin().post("/complaints", body).text_at("id")
+    expect withdraw(admin(), id).status() == 204
+    expect give(id, bo, correction_json("2026-05-03").replace("23:59", time)).status() == 204
+  })
+}
+
 test "a change of resident that's refused changes nothing" {
   with_server(() => {
     Lees { bo, id, .. } = set_up_lees()
@@ -2008,9 +2019,26 @@ test "a change of resident that's refused changes nothing" {
     expect every_row() == before
 
     expect withdraw(admin(), id).status() == 204
-    for reply in [give(id, bo), give(id, no_such_id)] {
+    _ = admin().post("/equipment", `{"name":"Dragline 2"}`)
+    withdrawn = every_row()
+    changes = [
+      ("2026-05-02", "2026-05-03"),
+      ("2026-05-02", "2028-01-01"),
+      ("2026-05-02", "0000-01-01"),
+      ("23:10", "23:11"),
+      ("rail", "haulage"),
+      ("Loud", "Louder"),
+      (`"notes":"Loud",`, ""),
+      (`"notes"`, `"equipment_id":1,"notes"`),
+      (`"notes"`, `"equipment_id":2,"notes"`),
+    ]
+
+    refusals = changes.map(((former, new)) => give(id, bo, lee_correction().replace(former, new)))
+    for reply in refusals + [give(id, no_such_id)] {
       expect reply.status() == 409 and reply.contains(`"withdrawn"`)
     }
+
+    expect every_row() == withdrawn
   })
 }
 
@@ -2580,7 +2608,7 @@ test "the database keeps a withdrawal for good" {
     expect_refused_by("total_adds_up", ["update complaint set withdrawn_reason = 'Why not'"])
     for id in ids[1..] { expect withdraw(admin(), id).status() == 204 }
 
-    expect_refused_by("withdrawal_is_final", [
+    expect_refused_by("withdrawn_only_changes_hands", [
       "update total set complaints = 3",
       "update complaint set withdrawn_reason = null",
     ])
@@ -2604,6 +2632,37 @@ test "the database keeps a withdrawal for good" {
     expect_refused_by("total_adds_up", erasure)
     recounted: List<Sql> = ["update withdrawn_total set complaints = 3"]
     expect_refused_by("erasure_keeps_report", recounted + erasure)
+  })
+}
+
+test "the database lets a withdrawn complaint change hands, and nothing else about it" {
+  with_server(() => {
+    Lees { town, his, bo, id, .. } = set_up_lees()
+    _ = admin().post("/equipment", `{"name":"Dragline 2"}`)
+    expect withdraw(admin(), id).status() == 204
+
+    changes: List<Sql> = [
+      "day = '2026-05-03'",
+      "time = '06:00'",
+      "cause = 'other'",
+      "equipment_id = 1",
+      "notes = null",
+      "withdrawn_reason = 'Why'",
+      "withdrawn_reason = null",
+    ]
+
+    for change in changes {
+      expect_refused_by("withdrawn_only_changes_hands", [
+        keep_version(id),
+        """
+          update complaint set {change}, resident_id = {bo}::text::uuid,
+            household_id = {his}::text::uuid, area_id = {town}
+          """,
+      ])
+    }
+
+    expect_refused_by("correction_keeps_version", [hand_over(id, bo)])
+    commit([keep_version(id), hand_over(id, bo)])
   })
 }
 
@@ -2800,6 +2859,29 @@ test "a complaint that changes hands as either resident is erased is named or re
     }
 
     expect report() == one_rail and not whole_database().contains(leaver)
+  })
+}
+
+test "a complaint that's withdrawn and given away as its taker is erased is counted once" {
+  with_server(() => {
+    Lees { ann, bo, id, .. } = set_up_lees()
+    statuses = simulate(only: [], () => tasks.map_index(3, i => match i {
+      0 => erase(admin(), bo)
+      1 => give(id, bo).status()
+      else => withdraw(admin(), id).status()
+    }))
+
+    // If it's given too late, it stays hers. If it's withdrawn too late, it's been retained.
+    expect statuses is [204, 204, 204 | 404] | [204, 400 | 409, 204]
+    expect each_listed("/complaints", "resident_id") == if statuses[1] == 204 { [] } else { [ann] }
+    if statuses[2] == 404 {
+      expect retained_lines() == ["null 2026-Q2 rail"] and report() == one_rail
+    } else {
+      expect retained_lines() == [] and report().contains(`"total":0`)
+      expect report().contains(`"withdrawn":1`)
+    }
+
+    expect not whole_database().contains(bo)
   })
 }
 
