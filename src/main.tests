@@ -157,6 +157,32 @@ test "a lone home that's typed again doesn't get its road named" {
   })
 }
 
+test "a home whose apostrophe or dash is typed another way doesn't get its road named" {
+  with_server(() => {
+    road = add_area(admin(), "Road")
+    homes = List.filled_by(5, i => add_household(admin(), "{i + 1} O'Brien Rd", road))
+    for apostrophe in "\u{b4}`\u{201b}\u{2032}\u{2bb}".chars {
+      body = household_json("1 O{apostrophe}Brien Rd", road)
+      for reply in [
+        admin().post("/households", body),
+        admin().put("/households/{homes[1]}", body),
+      ] {
+        expect reply.status() == 409 and reply.contains("address_taken")
+      }
+    }
+
+    expect kept_from(homes[0]) == "null 2026-Q2"
+
+    _ = add_household(admin(), "1-3 Ash", road)
+    for dash in "\u{2015}\u{2043}".chars {
+      refusal = admin().post("/households", household_json("1{dash}3 Ash", road))
+      expect refusal.status() == 409 and refusal.contains("address_taken")
+    }
+
+    expect admin().post("/households", household_json("13 Ash", road)).status() == 201
+  })
+}
+
 test "a home that's entered again under its hamlet doesn't get the hamlet named" {
   with_server(() => {
     hamlet = add_area(admin(), "Hamlet")
