@@ -360,6 +360,58 @@ test "no letter's capital or small form makes a new address" {
   with_server(() => { expect told_apart(pairs) == [] })
 }
 
+// Each list starts with the plain one.
+const apostrophes: Str = "'`\u{b4}\u{2bb}\u{2bc}\u{2018}\u{2019}\u{201b}\u{2032}"
+const dashes: Str = "-\u{2010}\u{2012}\u{2013}\u{2014}\u{2015}\u{2043}\u{2212}"
+
+// Returns the shapes, their normal forms, and every other character that has one of those forms.
+fn every_form_of(shapes: Str) -> List<Text> {
+  normal = shapes.char_list().map(c => unicode.nfkc("{c}"))
+  var forms = copy normal
+  for code in 0..=0xffff {
+    form = "{Char.of(u32(code)) else continue}"
+    if normal.has(unicode.nfkc(form)) { forms.push_unique(form) }
+  }
+
+  forms
+}
+
+test "no apostrophe or dash makes a new address, in any Unicode form and wherever it stands" {
+  var pairs = List<(Text, Text)>()
+  for shapes in [apostrophes, dashes] {
+    for form in every_form_of(shapes) {
+      for address in [
+        "1 O_Brien Rd",
+        "_t Hoekje",
+        "The Jones_",
+        "1_2 Ash",
+        "1 _ 2",
+        "Caf\u{e9}_s __",
+      ] {
+        pairs.push((address.replace("_", shapes[..1]), address.replace("_", form)))
+      }
+    }
+  }
+
+  with_server(() => {
+    expect told_apart(pairs) == []
+    expect told_apart([("1 O'Brien", "1 \u{d3}Brien"), ("1 O'Brien", "1 O-Brien")]).size == 2
+  })
+}
+
+test "an address that's only an apostrophe or a dash is blank" {
+  forms = every_form_of(apostrophes) + every_form_of(dashes)
+  with_server(() => {
+    road = add_area(admin(), "Road")
+    for form in forms {
+      for area in [some(road), none] {
+        refusal = admin().post("/households", household_json(form, area))
+        expect refusal.status() == 400 and refusal.contains("blank_address")
+      }
+    }
+  })
+}
+
 test "the database counts no address that the API calls blank" {
   with_server(() => {
     road = add_area(admin(), "Road")
