@@ -929,5 +929,67 @@ pub Migrations is db.Schema {
           execute function refuse_lost_cover()
         """,
     ).ignorable(),
+    // The key knows more apostrophes and dashes. Normalizing turns U+00B4 into a space and an
+    // accent, so that's replaced before spaces are. The repair is as in count_each_home_once.
+    db.step(
+      "count_repunctuated_homes_once",
+      """
+        lock table household, resident, complaint in access exclusive mode;
+        drop index household_by_key, household_by_key_alone;
+        alter table household drop constraint counted_home_has_address,
+          disable trigger address_is_free;
+        create or replace function address_key(address text) returns text immutable strict
+        return regexp_replace(
+          translate(
+            replace(replace(lower(upper(normalize(
+              address_words(replace(normalize(address, nfkc), U&' \\0301', '''')), nfkd))),
+              U&'\\00df', 'ss'), U&'i\\0307', 'i'),
+            U&'\\a7cb\\a7dc' || U&'\\0060\\02bb\\02bc\\2018\\2019\\201b\\2032'
+              || U&'\\2010\\2012\\2013\\2014\\2015\\2043\\2212',
+            U&'\\0264\\019b' || repeat('''', 7) || repeat('-', 7)),
+          '(?<![0-9]) | (?![0-9])', '', 'g');
+
+        create table miscounted as
+          select id, kept_id, is_blank from (
+            select id, address_key(address) !~ '[^[:punct:]]' as is_blank, first_value(id) over (
+              partition by area_id, address_key(address) order by since desc, id) as kept_id
+            from household where area_id is not null) entry
+          where is_blank or id <> kept_id;
+
+        update household set area_id = null where id in (select id from miscounted where is_blank);
+        update resident set household_id = kept_id from miscounted
+          where miscounted.id = household_id and not is_blank;
+        alter table complaint disable trigger user;
+        update complaint set household_id = kept_id from miscounted
+          where miscounted.id = household_id and not is_blank;
+        alter table complaint enable trigger user;
+        delete from household where id in (select id from miscounted where not is_blank);
+
+        with arrival as (
+          select outer_id, date_trunc('quarter', since::timestamp) as quarter,
+            row_number() over (partition by outer_id order by since) as nth
+          from nesting join household using (area_id)),
+        populous as (select * from arrival where nth = (select required_households from policy))
+        update retained set area_id = (
+          select outer_id from nesting join populous using (outer_id)
+          where nesting.area_id = retained.area_id and populous.quarter <= retained.quarter
+          order by steps limit 1)
+        where area_id is not null and not exists (
+          select 1 from populous
+          where outer_id = retained.area_id and populous.quarter <= retained.quarter);
+        update retained set grain = 'quarter', first_day = quarter
+          where grain <> 'quarter' and exists (select 1 from miscounted);
+        drop table miscounted;
+
+        set constraints all immediate;
+        create unique index household_by_key on household (area_id, md5(address_key(address)));
+        alter index household_by_key alter 2 set statistics 0;
+        create index household_by_key_alone on household (md5(address_key(address)));
+        alter index household_by_key_alone alter 1 set statistics 0;
+        alter table household enable trigger address_is_free,
+          add constraint counted_home_has_address
+            check (area_id is null or address_key(address) ~ '[^[:punct:]]')
+        """,
+    ).ignorable(),
   ]
 }

@@ -505,11 +505,12 @@ test "an upgrade stops counting respelled homes, and addresses that are only pun
 test "an upgrade leaves a home that's in two areas for the liaison to mend" {
   twice: Sql = """
     insert into household (address, area_id, since) values ('1 Main St', 1, '2020-01-01'),
-      ('9 Far Road', null, '2020-01-01'), ('9 Far Road', null, '2020-01-01')
+      ('9 Far Road', null, '2020-01-01'), ('9 Far Road', null, '2020-01-01'),
+      ('O''Brien Farm', null, '2020-01-01'), ('O`Brien Farm', null, '2020-01-01')
     """
 
   with_older_rows([older_district, twice], () => {
-    expect admin().get("/households").int_at("items.size") == 5
+    expect admin().get("/households").int_at("items.size") == 7
     expect retained_lines() == ["1 2026-11-03 rail"]
 
     path = "/households/{admin().get("/households?area_id=2").text_at("items.0.id")}"
@@ -521,6 +522,45 @@ test "an upgrade leaves a home that's in two areas for the liaison to mend" {
     }
 
     expect status == 204
+  })
+}
+
+// The lane (2) seems to have five homes, and has one. It's in a village (1) with an inn. Someone at
+// each entry has a withdrawn complaint and one that counts, which covered a retained day.
+test "an upgrade merges homes whose apostrophes or dashes differ, with all of their complaints" {
+  rows: Sql = """
+    do $$ begin
+    update policy set required_households = 2;
+    insert into area (name, parent_id) values ('Village', null), ('Lane', 1);
+    insert into nesting values (1, 1, 0), (2, 2, 0), (2, 1, 1);
+    insert into household (address, area_id, since) values
+      ('Inn', 1, '2020-01-01'), ('1-3 O''Brien Rd', 2, '2020-01-01'),
+      (U&'1-3 O\\00b4Brien Rd', 2, '2021-01-01'), (U&'1\\20433 O`Brien Rd', 2, '2020-01-01'),
+      (U&'\\02bb\\02bb', 2, '2020-01-01'), (U&'\\02bb`', 2, '2020-01-01');
+    insert into resident (household_id, name) select id, 'Someone' from household where area_id = 2;
+    insert into complaint (resident_id, household_id, area_id, day, time, cause, withdrawn_reason)
+      select id, household_id, 2, '2026-11-03', '23:00', 'other', unnest(array[null, 'A slip'])
+      from resident;
+    insert into withdrawn_total values ('2026-10-01', 5);
+    insert into total values ('2026-10-01', 'other', 5), ('2026-10-01', 'rail', 1);
+    insert into retained (area_id, grain, first_day, cause) values (2, 'day', '2026-11-03', 'rail');
+    end $$
+    """
+
+  test_db.run(main, database.Migrations.steps[..66], inserts: [rows], () => {
+    expect retained_lines() == ["1 2026-Q4 rail"]
+    expect each_listed("/households?area_id=2", "address") == ["1-3 O\u{b4}Brien Rd"]
+    expect admin().get("/households").int_at("items.size") == 4
+    for (list, each_has) in [("/residents", 1), ("/complaints", 2)] {
+      expect admin().get(list).int_at("items.size") == 5 * each_has
+      expect admin().get("{list}?household_id={homes_in(2)[0]}").int_at("items.size")
+        == 3 * each_has
+    }
+
+    expect report()
+      == `[{"quarter":"2026-Q4","closed":false,"total":6,"by_cause":{"other":5,"rail":1},`
+        + `"adjustments":{},"withdrawn":5}]`
+    expect admin().post("/households", household_json("1-3 O'Brien Rd", 1)).status() == 409
   })
 }
 

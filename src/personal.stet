@@ -8,9 +8,12 @@ pub type Address { text: Text } where 1 <= text.char_count() <= 300
 pub Address is Confidential, Row
 
 // This isn't part of the type, since the blank addresses that were once accepted are still read.
+// Unicode calls U+02BB and U+02BC letters, but in an address they're apostrophes.
 pub fn Address.is_blank(self) -> Bool {
   not @text.chars.any(c => {
-    (unicode.is_letter(c) or unicode.is_digit(c)) and not unicode.is_default_ignorable(c)
+    (unicode.is_letter(c) or unicode.is_digit(c))
+      and not unicode.is_default_ignorable(c)
+      and c is not '\u{2bb}' | '\u{2bc}'
   })
 }
 
