@@ -78,6 +78,8 @@ pub fn retain(heard: Heard, crowd: Crowd) -> List<Retained> {
 }
 
 fn Crowd.period_to_name(self, area_id: Int?, day: Date) -> Period {
+  claim result == @shortest_hidden(area_id, day)
+
   for grain in [periods.Grain.day, :month] {
     period = Period.around(day, grain)
     if @shares(area_id, period) and @groups.had_arrived(@census, area_id, period, @own) {
@@ -112,17 +114,26 @@ pub spec fn Crowd.is_hidden_during(self, area_id: Int?, period: Period) -> Bool 
 }
 
 pub spec fn Crowd.is_shared(self, area_id: Int?, period: Period) -> Bool {
-  households = Set.of(
-    @complainants
+  households = who_complained(@complainants, area_id, period)
+  households.size > @census.required
+    and households.keys().count(id => not @own.has(id)) >= @census.required
+}
+
+spec fn who_complained(complainants: [Complainant], area_id: Int?, period: Period) -> Set<Uuid> {
+  Set.of(
+    complainants
       .filter(other => {
         (if area_id is some(area) { other.place.has(area) } else { true })
           and other.days.any(day => period.covers(day))
       })
       .map(other => other.household_id)
   )
+}
 
-  households.size > @census.required
-    and households.keys().count(id => not @own.has(id)) >= @census.required
+pub spec fn Crowd.shortest_hidden(self, area_id: Int?, day: Date) -> Period {
+  if @is_hidden_during(area_id, Period.around(day, :day)) { return Period.around(day, :day) }
+  if @is_hidden_during(area_id, Period.around(day, :month)) { return Period.around(day, :month) }
+  Period.around(day, :quarter)
 }
 
 // The harm: a day or a month that's kept from some homes and not from others. Someone who sees who
@@ -132,6 +143,26 @@ pub proof fn time_is_alike_from_any_home(crowd: Crowd, area_id: Int?, day: Date,
     crowd.census.homes.count(home => home.household_id == id) <= 1
   }
 
-  claim Crowd { ..crowd, own: [a] }.period_to_name(area_id, day)
-    == Crowd { ..crowd, own: [b] }.period_to_name(area_id, day)
+  claim Crowd { ..crowd, own: [a] }.shortest_hidden(area_id, day)
+    == Crowd { ..crowd, own: [b] }.shortest_hidden(area_id, day)
+
+  sharing_is_alike(crowd, area_id, Period.around(day, :day), a)
+  sharing_is_alike(crowd, area_id, Period.around(day, :day), b)
+  sharing_is_alike(crowd, area_id, Period.around(day, :month), a)
+  sharing_is_alike(crowd, area_id, Period.around(day, :month), b)
+}
+
+proof fn sharing_is_alike(crowd: Crowd, area_id: Int?, period: Period, id: Uuid) {
+  require crowd.census.homes.count(home => home.household_id == id) <= 1
+  claim Crowd { ..crowd, own: [id] }.is_hidden_during(area_id, period)
+    == Crowd { ..crowd, own: [] }.is_hidden_during(area_id, period)
+
+  groups.arrival_is_alike(crowd.groups, crowd.census, area_id, period, id)
+  all_but_one(who_complained(crowd.complainants, area_id, period).keys(), id)
+}
+
+proof fn all_but_one(ids: [Uuid], id: Uuid) {
+  require ids.count(other => other == id) <= 1
+  claim ids.count(other => not [id].has(other)) >= ids.size - 1
+  prove ids.count(other => not [id].has(other)) == ids.size - ids.count(other => other == id)
 }

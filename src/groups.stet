@@ -216,6 +216,24 @@ pub proof fn time_survives_elimination(
   }
 }
 
+// With one own home, whether a group had arrived doesn't depend on which it is.
+pub proof fn arrival_is_alike(
+  groups: Groups,
+  census: Census,
+  area_id: Int?,
+  period: Period,
+  id: Uuid,
+) {
+  require census.homes.count(home => home.household_id == id) <= 1
+  claim groups.hides_during(census, area_id, period, [id])
+    == groups.hides_during(census, area_id, period, [])
+
+  count_of_rest(census.homes, home => {
+    groups.is_in_group(home, area_id)
+      and (home.since <= period.first_day or period.covers(home.since))
+  }, id)
+}
+
 proof fn member_names_its_group(groups: Groups, census: Census, home: Home, area: Int) {
   require census.homes.count(other => other.household_id == home.household_id) == 1
   require census.homes.count(other => groups.is_member(other, area)) > census.required
