@@ -3,9 +3,9 @@ import sql { Row }
 import time { Date }
 import uuid { Uuid }
 import ./causes { Cause }
-import ./census { Census, Place }
+import ./census { Census, Home, Place }
 import ./groups { Groups }
-import ./periods { Period }
+import ./periods { Period, quarter_number }
 
 // The resident's complaints from one place on one day, with a cause for each.
 pub data Heard is Row { place: Place, day: Date, causes: List<Cause> }
@@ -22,7 +22,7 @@ pub data Retained is Row { area_id: Int?, period: Period, cause: Cause }
 
 pub fn retain(heard: Heard, crowd: Crowd) -> List<Retained> {
   // Groups for a later quarter would count homes that hadn't arrived.
-  require periods.quarter_number(crowd.groups.day) <= periods.quarter_number(heard.day)
+  require quarter_number(crowd.groups.day) <= quarter_number(heard.day)
 
   // Each complaint is still counted, under its cause and in its quarter.
   claim result.map(kept => kept.cause) == heard.causes
@@ -70,6 +70,12 @@ pub fn retain(heard: Heard, crowd: Crowd) -> List<Retained> {
     every day: Date {
       if kept.period.covers(day) { kept.period == Period.around(day, kept.period.grain) }
     }
+  }
+
+  // This ties the result to the proofs below, which compare one home with another.
+  claim every kept in result {
+    kept.area_id == crowd.groups.area_to_name(crowd.census, heard.place, crowd.own)
+      and kept.period == crowd.shortest_hidden(kept.area_id, heard.day)
   }
 
   area_id = crowd.groups.area_to_name(crowd.census, heard.place, crowd.own)
@@ -150,6 +156,119 @@ pub proof fn time_is_alike_from_any_home(crowd: Crowd, area_id: Int?, day: Date,
   sharing_is_alike(crowd, area_id, Period.around(day, :day), b)
   sharing_is_alike(crowd, area_id, Period.around(day, :month), a)
   sharing_is_alike(crowd, area_id, Period.around(day, :month), b)
+}
+
+// The harm: descriptions that are each well shared, but that few homes could have led to together.
+// The resident has one home, `id`. Each of `days` has the complainants of its quarter. Another home
+// has to lead to the same area and periods, and to have arrived by the end of each.
+pub proof fn all_survive_elimination(
+  crowd: Crowd,
+  place: Place,
+  id: Uuid,
+  days: [(Date, List<Complainant>)],
+) {
+  spec homes = crowd.census.homes
+  spec area_id = crowd.groups.area_to_name(crowd.census, place, [id])
+
+  require every home in homes {
+    homes.count(other => other.household_id == home.household_id) == 1
+  }
+
+  require every (day, _) in days { quarter_number(crowd.groups.day) <= quarter_number(day) }
+
+  // With no location, it takes the district to have a group.
+  require area_id is not none
+    or homes.count(home => crowd.groups.is_in_group(home, none)) > crowd.census.required
+
+  claim crowd.census.required <= homes.count(home => {
+    home.household_id != id
+      and crowd.groups.area_to_name(crowd.census, home.place, [home.household_id]) == area_id
+      and every day in days {
+        crowd.period_from(home.household_id, area_id, day) == crowd.period_from(id, area_id, day)
+          and not crowd.period_from(id, area_id, day).ends_before(home.since)
+      }
+  })
+
+  prove homes.count(home => home.household_id == id) <= 1
+  group_had_arrived(crowd, area_id, id, days)
+  groups.count_of_rest(homes, home => crowd.had_arrived_for_all(home, id, area_id, days), id)
+  prove every home in homes {
+    if crowd.groups.is_in_group(home, area_id) {
+      crowd.groups.area_to_name(crowd.census, home.place, [home.household_id]) == area_id
+    }
+  } by {
+    if area_id is some(named) {
+      groups.member_names_its_group(crowd.groups, crowd.census, home, named)
+    }
+  }
+
+  prove every home in homes {
+    every day in days {
+      crowd.period_from(home.household_id, area_id, day) == crowd.period_from(id, area_id, day)
+    }
+  } by {
+    time_is_alike_from_any_home(
+      Crowd { ..crowd, complainants: day.1 },
+      area_id,
+      day.0,
+      home.household_id,
+      id,
+    )
+  }
+}
+
+pub spec fn Crowd.period_from(
+  self,
+  id: Uuid,
+  area_id: Int?,
+  day: (Date, List<Complainant>),
+) -> Period {
+  Crowd { ..self, complainants: day.1, own: [id] }.shortest_hidden(area_id, day.0)
+}
+
+spec fn Crowd.had_arrived_for_all(
+  self,
+  home: Home,
+  id: Uuid,
+  area_id: Int?,
+  days: [(Date, List<Complainant>)],
+) -> Bool {
+  @groups.is_in_group(home, area_id)
+    and every day in days { not @period_from(id, area_id, day).ends_before(home.since) }
+}
+
+// The homes that had arrived by the end of the period that ends first had arrived for them all.
+proof fn group_had_arrived(
+  crowd: Crowd,
+  area_id: Int?,
+  id: Uuid,
+  days: [(Date, List<Complainant>)],
+) {
+  spec homes = crowd.census.homes
+
+  require homes.count(home => crowd.groups.is_in_group(home, area_id)) > crowd.census.required
+  require every (day, _) in days { quarter_number(crowd.groups.day) <= quarter_number(day) }
+
+  claim homes.count(home => crowd.had_arrived_for_all(home, id, area_id, days))
+    > crowd.census.required
+
+  if days.size > 0 {
+    group_had_arrived(crowd, area_id, id, days[1..])
+    spec first = crowd.period_from(id, area_id, days[0])
+    prove homes.count(
+      home => crowd.groups.is_in_group(home, area_id) and not first.ends_before(home.since)
+    ) > crowd.census.required
+    prove (every home in homes {
+      if crowd.had_arrived_for_all(home, id, area_id, days[1..]) {
+        crowd.had_arrived_for_all(home, id, area_id, days)
+      }
+    })
+      or (every home in homes {
+        if crowd.groups.is_in_group(home, area_id) and not first.ends_before(home.since) {
+          crowd.had_arrived_for_all(home, id, area_id, days)
+        }
+      })
+  }
 }
 
 proof fn sharing_is_alike(crowd: Crowd, area_id: Int?, period: Period, id: Uuid) {

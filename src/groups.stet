@@ -129,7 +129,7 @@ pub fn Groups.had_arrived(
   false
 }
 
-fn Groups.is_in_group(self, home: Home, area_id: Int?) -> Bool {
+pub fn Groups.is_in_group(self, home: Home, area_id: Int?) -> Bool {
   claim if area_id is none {
     result == (home.had_arrived(@day) and every area in home.place { not @areas.has(area) })
   }
@@ -234,7 +234,7 @@ pub proof fn arrival_is_alike(
   }, id)
 }
 
-proof fn member_names_its_group(groups: Groups, census: Census, home: Home, area: Int) {
+pub proof fn member_names_its_group(groups: Groups, census: Census, home: Home, area: Int) {
   require census.homes.count(other => other.household_id == home.household_id) == 1
   require census.homes.count(other => groups.is_member(other, area)) > census.required
   require groups.is_member(home, area)
@@ -249,7 +249,7 @@ proof fn member_names_its_group(groups: Groups, census: Census, home: Home, area
   }
 }
 
-proof fn count_of_rest(homes: [Home], counts: fn(Home) -> Bool, id: Uuid) {
+pub proof fn count_of_rest(homes: [Home], counts: fn(Home) -> Bool, id: Uuid) {
   claim homes.count(home => counts(home) and not [id].has(home.household_id))
     >= homes.count(counts) - homes.count(home => home.household_id == id)
 }
