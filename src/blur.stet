@@ -152,10 +152,11 @@ pub proof fn time_is_alike_from_any_home(crowd: Crowd, area_id: Int?, day: Date,
   claim Crowd { ..crowd, own: [a] }.shortest_hidden(area_id, day)
     == Crowd { ..crowd, own: [b] }.shortest_hidden(area_id, day)
 
+  // From either home, each period is hidden just as it would be from none.
   sharing_is_alike(crowd, area_id, Period.around(day, :day), a)
   sharing_is_alike(crowd, area_id, Period.around(day, :day), b)
-  sharing_is_alike(crowd, area_id, Period.around(day, :month), a)
-  sharing_is_alike(crowd, area_id, Period.around(day, :month), b)
+  sharing_is_alike(crowd, area_id, Period.around(day, :month), a)  // The same goes for the month,
+  sharing_is_alike(crowd, area_id, Period.around(day, :month), b)  // from either home.
 }
 
 // The harm: descriptions that are each well shared, but that few homes could have led to together.
@@ -258,6 +259,8 @@ proof fn group_had_arrived(
     prove homes.count(
       home => crowd.groups.is_in_group(home, area_id) and not first.ends_before(home.since)
     ) > crowd.census.required
+
+    // Either one of the rest ends first, or this one does.
     prove (every home in homes {
       if crowd.had_arrived_for_all(home, id, area_id, days[1..]) {
         crowd.had_arrived_for_all(home, id, area_id, days)
@@ -283,5 +286,4 @@ proof fn sharing_is_alike(crowd: Crowd, area_id: Int?, period: Period, id: Uuid)
 proof fn all_but_one(ids: [Uuid], id: Uuid) {
   require ids.count(other => other == id) <= 1
   claim ids.count(other => not [id].has(other)) >= ids.size - 1
-  prove ids.count(other => not [id].has(other)) == ids.size - ids.count(other => other == id)
 }

@@ -177,7 +177,6 @@ pub proof fn survives_elimination(groups: Groups, census: Census, place: Place, 
   }
 
   if groups.area_to_name(census, place, own) is some(named) {
-    prove groups.hides(census, named, own)
     prove every home in census.homes {
       if groups.is_member(home, named) {
         groups.area_to_name(census, home.place, [home.household_id]) == named
