@@ -4,7 +4,7 @@
 It has 521 areas, 10,000 households and 100,000 complaints over ten years. One resident made
 20,000 of those, and 10,000 more are already retained. Another answered 20,000 callbacks about them.
 Last, a complaint with a long history is moved out of a day that 20,000 retained ones share,
-and another such complaint changes hands.
+and another such complaint changes hands, both before and after it's withdrawn.
 """
 import json
 import os
@@ -148,11 +148,11 @@ def check():
     # The database counts who shares each day and month that's kept. From outside every area, a
     # daily complainant shares them with the whole district, which is the most there is to count.
     sql(DAILY_COMPLAINANT)
-    call("PUT", "/policy", {"required_households": 22})
+    call("PUT", "/policy", {"required_households": 21})
     call("DELETE", f"/residents/{call('GET', '/residents?name=Daily')['items'][0]['id']}")
     kept = sql("select grain, count(*) from retained where cause = 'alarms' group by 1 order by 1")
     others_by_day = Counter(n % 3653 for n in range(20_001, 100_001) if n % 9999 not in (0, 17))
-    shared = sum(others > 22 for others in others_by_day.values())
+    shared = sum(others > 21 for others in others_by_day.values())
     assert kept.split() == [f"day|{shared}", f"month|{3653 - shared}"], kept
 
 
@@ -200,6 +200,13 @@ def check_changing_hands():
     versions = call("GET", f"/complaints/{disputed}/history")["items"]
     assert [version["resident_id"] for version in versions] == [taker] * 100
     assert call("GET", f"/complaints/{disputed}")["resident_id"] == taker
+    assert call("GET", "/reports/quarterly") == report
+
+    call("POST", f"/complaints/{disputed}/withdrawal", {"reason": longest["reason"]})
+    report, author = call("GET", "/reports/quarterly"), sql("select md5('r202')::uuid")
+    call("PUT", f"/complaints/{disputed}", {**correction, **longest, "resident_id": author})
+    call("DELETE", f"/residents/{author}")
+    assert sql("select count(*) from complaint_version") == "0"
     assert call("GET", "/reports/quarterly") == report
 
 
