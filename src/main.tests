@@ -2981,12 +2981,20 @@ test "a complaint that changes hands as either resident is erased is named or re
 }
 
 test "a complaint that's withdrawn and given away as its taker is erased is counted once" {
+  // Without a head start, the gift and the erasure never both finish before the withdrawal.
+  lag = each(0ms, 1s)
   with_server(() => {
     Lees { ann, bo, id, .. } = set_up_lees()
     statuses = simulate(only: [], () => tasks.map_index(3, i => match i {
-      0 => erase(admin(), bo)
+      0 => {
+        wait(lag)
+        erase(admin(), bo)
+      }
       1 => give(id, bo).status()
-      else => withdraw(admin(), id).status()
+      else => {
+        wait(lag * 2)
+        withdraw(admin(), id).status()
+      }
     }))
 
     // If it's given too late, it stays hers. If it's withdrawn too late, it's been retained.
