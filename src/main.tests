@@ -9,34 +9,29 @@ import tasks
 import unicode
 import server/access_test { Customer }
 import server/db { Schema }
-import server/scenarios { Reply, TestClient, anonymous, as_user, checkpoint, move_clock, wait }
+import server/scenarios { TestClient, anonymous, checkpoint, move_clock, wait }
 import server/test_db
 import server/two_worlds
 import ./causes { Cause }
 import ./model { House, Model, Named }
+import ./scenes/helpers/requests {
+  add_account, add_area, add_household, add_resident, admin, call_back, close, complain,
+  complain_from, complain_in_full, complaint_json, correct, correction_json, each_listed, erase,
+  former_authors, give, history_lines, homes_in, household_json, lee_correction, measure, naming,
+  no_such_id, one_rail, origin_of, report, resident_json, retained_lines, set_required, withdraw,
+}
 
 with scenarios
 
-const admin_token: Str = "the admin's token for tests"
+pub const admin_token: Str = "the admin's token for tests"
 
 // The test database accepts any client, so its password is empty.
 with Keys, KeyChecks =
   FakeKeys.with_keys([("DATABASE_URL", "".bytes), ("ADMIN_TOKEN", admin_token.bytes)])
 
-fn with_server(scene: fn()) { test_db.run(main, database.Migrations.steps, scene) }
+pub fn with_server(scene: fn()) { test_db.run(main, database.Migrations.steps, scene) }
 
 // ## Accounts
-
-fn with_token(name: Str, token: Str) -> TestClient {
-  as_user(name).with_header("authorization", "Bearer {token}")
-}
-
-fn admin() -> TestClient { with_token("admin", admin_token) }
-
-fn add_account(name: Str, role: Role) -> TestClient {
-  body = json.object().put("name", name).put("role", role.name).finish()
-  with_token(name, admin().post("/accounts", body).text_at("token"))
-}
 
 test "only an admin gives out accounts" {
   with_server(() => {
@@ -59,11 +54,6 @@ test "a removed account's token stops working" {
 
 // ## Areas
 
-fn add_area(lia: TestClient, name: Str, parent_id: Int? = none) -> Int {
-  lia.post("/areas", json.object().put("name", name).put("parent_id", parent_id).finish())
-    .int_at("id")
-}
-
 test "areas nest, up to a limit" {
   with_server(() => {
     lia = add_account("Lia", :liaison)
@@ -77,15 +67,6 @@ test "areas nest, up to a limit" {
 }
 
 // ## Households
-
-fn household_json(address: Str, area_id: Int?, since: Str = "2020-01-01") -> Text {
-  area = area_id.map(id => "{id}") else "null"
-  "\{\"address\":{json.quote(address)},\"area_id\":{area},\"since\":\"{since}\"}"
-}
-
-fn add_household(lia: TestClient, address: Str, area_id: Int?) -> Text {
-  lia.post("/households", household_json(address, area_id)).text_at("id")
-}
 
 test "a household is added, moved and removed" {
   with_server(() => {
@@ -573,22 +554,6 @@ test "an upgrade widens nothing if each home was entered once" {
 
 // ## Residents
 
-// Each text that the helpers save has the resident's name in it, so that a test can search for it.
-fn resident_json(name: Str, household_id: Str) -> Text {
-  json.object()
-    .put("household_id", household_id)
-    .put("name", name)
-    .put("contact", "{name}@example.com")
-    .put("notes", "{name} works nights")
-    .finish()
-}
-
-fn add_resident(lia: TestClient, name: Str, household_id: Str) -> Text {
-  lia.post("/residents", resident_json(name, household_id)).text_at("id")
-}
-
-const no_such_id: Str = "00000000-0000-4000-8000-000000000000"
-
 test "a resident is found by name or by household, and can move" {
   with_server(() => {
     lia = add_account("Lia", :liaison)
@@ -607,25 +572,6 @@ test "a resident is found by name or by household, and can move" {
 }
 
 // ## Complaints
-
-fn complaint_json(
-  resident_id: Str,
-  day: Str,
-  cause: Cause = :blasting,
-  notes: Str = "Loud",
-) -> Text {
-  json.object()
-    .put("resident_id", resident_id)
-    .put("day", day)
-    .put("time", "23:59")
-    .put("cause", cause.name)
-    .put("notes", notes)
-    .finish()
-}
-
-fn complain(lia: TestClient, resident_id: Str, day: Str, cause: Cause = :blasting) -> Text {
-  lia.post("/complaints", complaint_json(resident_id, day, cause)).text_at("id")
-}
 
 test "complaints are listed newest first, and stay where they were made" {
   with_server(() => {
@@ -677,17 +623,6 @@ test "a retry doesn't log a complaint twice, even if a reply is lost" {
 }
 
 // ## Callbacks and readings
-
-fn call_back(lia: TestClient, complaint_id: Str, notes: Str, resident_id: Str? = none) -> Reply {
-  var body = json.object().put("day", "2027-02-28").put("time", "10:00").put("outcome", "spoke")
-  if resident_id is some(id) { body = body.put("resident_id", id) }
-  lia.post("/complaints/{complaint_id}/callbacks", body.put("notes", notes).finish())
-}
-
-fn measure(lia: TestClient, complaint_id: Str, notes: Str, decibels: F64 = 47.5) -> Reply {
-  body = json.object().put("day", "2027-02-28").put("time", "22:10").put("decibels", decibels)
-  lia.post("/complaints/{complaint_id}/readings", body.put("notes", notes).finish())
-}
 
 test "a callback is with its complaint's author, unless it names another resident" {
   with_server(() => {
@@ -762,12 +697,6 @@ fn find_complainant(name: Str) -> (Text, Text) {
   (copy id, admin().get("/complaints?resident_id={id}").text_at("items.0.id"))
 }
 
-// Returns one field of each item in a list.
-fn each_listed(path: Str, field: Str) -> List<Text> {
-  page = admin().get(path)
-  List.filled_by(page.int_at("items.size"), i => page.text_at("items.{i}.{field}"))
-}
-
 test "an upgrade stores whom each callback was with" {
   with_unmoved_complaints(() => {
     ((ann, hers), (bo, his)) = (find_complainant("Annabel"), find_complainant("Boris"))
@@ -796,8 +725,6 @@ test "callbacks and readings belong to one complaint" {
 
 // ## Reports
 
-fn report(query: Str = "") -> Text { admin().get("/reports/quarterly{query}").json_at("quarters") }
-
 test "an auditor gets each quarter's counts by cause" {
   with_server(() => {
     lia = add_account("Lia", :liaison)
@@ -820,10 +747,6 @@ test "an auditor gets each quarter's counts by cause" {
 }
 
 // ## The required number
-
-fn set_required(households: Int) -> Int {
-  admin().put("/policy", json.object().put("required_households", households).finish()).status()
-}
 
 test "five households are required, until an admin says otherwise" {
   with_server(() => {
@@ -862,21 +785,6 @@ fn set_up_village() -> Village {
   })
 
   Village { lia, track, village, farm, ann, bo, others }
-}
-
-fn erase(lia: TestClient, resident_id: Str) -> Int {
-  lia.delete("/residents/{resident_id}").status()
-}
-
-// Returns a line such as "2 2027-Q1 rail" for each retained complaint, in sorted order.
-fn retained_lines() -> List<Text> {
-  page = admin().get("/retained-complaints")
-  List
-    .filled_by(page.int_at("items.size"), i => {
-      at = "items.{i}"
-      "{page.json_at("{at}.area_id")} {page.text_at("{at}.period")} {page.text_at("{at}.cause")}"
-    })
-    .sorted()
 }
 
 // Returns every row of every table as text, including the library's, and those that are added
@@ -918,20 +826,6 @@ test "a complaint keeps no location if no area around it has enough other househ
     expect erase(lia, ann) == 204
     expect retained_lines() == ["null 2027-Q1 blasting"]
   })
-}
-
-// Logs a complaint with a callback and a reading, and returns the paths that show them.
-fn complain_in_full(lia: TestClient, resident_id: Str, name: Str) -> List<Text> {
-  body = complaint_json(resident_id, "2027-02-03", notes: "{name} couldn't sleep")
-  id = lia.with_header("idempotency-key", "{name.size}").post("/complaints", body).text_at("id")
-  expect call_back(lia, id, "{name} is still upset").status() == 201
-  expect measure(lia, id, "Outside {name}'s bedroom").status() == 201
-  [
-    "/residents/{resident_id}",
-    "/complaints/{id}",
-    "/complaints/{id}/callbacks",
-    "/complaints/{id}/readings",
-  ]
 }
 
 test "nothing of an erased resident remains, and their housemate keeps everything" {
@@ -1424,13 +1318,6 @@ test "a day or a month is kept only if the rest of the group had arrived by its 
   })
 }
 
-fn homes_in(area_id: Int) -> List<Text> { each_listed("/households?area_id={area_id}", "id") }
-
-// A new resident of the household complains, and this returns the complaint's id.
-fn complain_from(household_id: Str, day: Str) -> Text {
-  complain(admin(), add_resident(admin(), "Cyrus", household_id), day)
-}
-
 test "a day or a month that five of six homes share doesn't point to the sixth" {
   (sixth, period) =
     each(("2026-07-01", "2026-Q2"), ("2026-05-20", "2026-05"), ("2026-05-02", "2026-05-02"))
@@ -1667,35 +1554,6 @@ fn add_annabel() -> Text {
   add_resident(admin(), "Annabel", add_household(admin(), "Farm", none))
 }
 
-// Its time and notes are those that `complain` logs.
-fn correction_json(day: Str, cause: Cause = :blasting, reason: Str = "A slip") -> Text {
-  json.object()
-    .put("day", day)
-    .put("time", "23:59")
-    .put("cause", cause.name)
-    .put("notes", "Loud")
-    .put("reason", reason)
-    .finish()
-}
-
-fn correct(
-  lia: TestClient,
-  id: Str,
-  day: Str,
-  cause: Cause = :blasting,
-  reason: Str = "A slip",
-) -> Reply {
-  lia.put("/complaints/{id}", correction_json(day, cause, reason))
-}
-
-// Returns each replaced version's day, cause and reason.
-fn history_lines(id: Str) -> List<Text> {
-  page = admin().get("/complaints/{id}/history")
-  List.filled_by(page.int_at("items.size"), i => {
-    ["day", "cause", "reason"].map(field => page.text_at("items.{i}.{field}")).join(" ")
-  })
-}
-
 test "a corrected complaint is counted and retained as it now is, and its history goes with it" {
   with_server(() => {
     (lia, ann, since) = (add_account("Lia", :liaison), add_annabel(), checkpoint())
@@ -1784,10 +1642,6 @@ test "a version that an earlier release stored shows its complaint's author" {
 
 // ## Withdrawing
 
-fn withdraw(lia: TestClient, complaint_id: Str, reason: Str = "Entered twice") -> Reply {
-  lia.post("/complaints/{complaint_id}/withdrawal", json.object().put("reason", reason).finish())
-}
-
 test "a withdrawn complaint stops counting, stays listed, and isn't retained" {
   with_server(() => {
     (lia, ann) = (add_account("Lia", :liaison), add_annabel())
@@ -1867,10 +1721,6 @@ test "a reason can't be missing, blank or over 1,000 characters" {
 }
 
 // ## Closing
-
-fn close(quarter: Str, by: TestClient = admin()) -> Reply {
-  by.post("/quarters/{quarter}/close", "")
-}
 
 test "a closed quarter keeps its counts, and shows what came later as adjustments" {
   with_server(() => {
@@ -1996,31 +1846,6 @@ fn set_up_lees() -> Lees {
   body = complaint_json(ann, "2026-05-02", :rail).replace("23:59", "23:10")
   Lees { ridge, town, hers, his, ann, bo, id: admin().post("/complaints", body).text_at("id") }
 }
-
-// Adds a `resident_id`, which may be null, to a correction.
-fn naming(resident_id: Str?, correction: Str) -> Text {
-  who = resident_id.map(id => json.quote(id)) else "null"
-  "\{\"resident_id\":{who},{correction[1..]}"
-}
-
-fn lee_correction(day: Str = "2026-05-02", cause: Cause = :rail) -> Text {
-  correction_json(day, cause, "Wrong Lee").replace("23:59", "23:10")
-}
-
-fn give(id: Str, resident_id: Str?, correction: Str = lee_correction()) -> Reply {
-  admin().put("/complaints/{id}", naming(resident_id, correction))
-}
-
-// Returns a complaint's resident, household and area.
-fn origin_of(id: Str) -> Text {
-  shown = admin().get("/complaints/{id}")
-  "{shown.text_at("resident_id")} {shown.text_at("household_id")} {shown.json_at("area_id")}"
-}
-
-fn former_authors(id: Str) -> List<Text> { each_listed("/complaints/{id}/history", "resident_id") }
-
-const one_rail: Str = `[{"quarter":"2026-Q2","closed":false,"total":1,"by_cause":{"rail":1},`
-  + `"adjustments":{},"withdrawn":0}]`
 
 test "a complaint that's given to another resident is theirs, and keeps its id and its reading" {
   with_server(() => {

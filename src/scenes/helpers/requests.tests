@@ -1,0 +1,207 @@
+// The requests that scenes send, and what they read back. A helper that writes takes the client who
+// sends it. One that only reads asks as the admin.
+import json
+import server/scenarios { Reply, TestClient, as_user }
+import ../../access { Role }
+import ../../causes { Cause }
+import ../../main { admin_token }
+
+// ## Accounts
+
+pub fn with_token(name: Str, token: Str) -> TestClient {
+  as_user(name).with_header("authorization", "Bearer {token}")
+}
+
+pub fn admin() -> TestClient { with_token("admin", admin_token) }
+
+pub fn add_account(name: Str, role: Role) -> TestClient {
+  body = json.object().put("name", name).put("role", role.name).finish()
+  with_token(name, admin().post("/accounts", body).text_at("token"))
+}
+
+// ## The register
+
+pub const no_such_id: Str = "00000000-0000-4000-8000-000000000000"
+
+pub fn set_required(households: Int) -> Int {
+  admin().put("/policy", json.object().put("required_households", households).finish()).status()
+}
+
+pub fn add_area(lia: TestClient, name: Str, parent_id: Int? = none) -> Int {
+  lia.post("/areas", json.object().put("name", name).put("parent_id", parent_id).finish())
+    .int_at("id")
+}
+
+pub fn household_json(address: Str, area_id: Int?, since: Str = "2020-01-01") -> Text {
+  area = area_id.map(id => "{id}") else "null"
+  "\{\"address\":{json.quote(address)},\"area_id\":{area},\"since\":\"{since}\"}"
+}
+
+pub fn add_household(lia: TestClient, address: Str, area_id: Int?) -> Text {
+  lia.post("/households", household_json(address, area_id)).text_at("id")
+}
+
+// Each text that the helpers save has the resident's name in it, so that a test can search for it.
+pub fn resident_json(name: Str, household_id: Str) -> Text {
+  json.object()
+    .put("household_id", household_id)
+    .put("name", name)
+    .put("contact", "{name}@example.com")
+    .put("notes", "{name} works nights")
+    .finish()
+}
+
+pub fn add_resident(lia: TestClient, name: Str, household_id: Str) -> Text {
+  lia.post("/residents", resident_json(name, household_id)).text_at("id")
+}
+
+pub fn erase(lia: TestClient, resident_id: Str) -> Int {
+  lia.delete("/residents/{resident_id}").status()
+}
+
+// ## Complaints
+
+pub fn complaint_json(
+  resident_id: Str,
+  day: Str,
+  cause: Cause = :blasting,
+  notes: Str = "Loud",
+) -> Text {
+  json.object()
+    .put("resident_id", resident_id)
+    .put("day", day)
+    .put("time", "23:59")
+    .put("cause", cause.name)
+    .put("notes", notes)
+    .finish()
+}
+
+pub fn complain(lia: TestClient, resident_id: Str, day: Str, cause: Cause = :blasting) -> Text {
+  lia.post("/complaints", complaint_json(resident_id, day, cause)).text_at("id")
+}
+
+pub fn call_back(
+  lia: TestClient,
+  complaint_id: Str,
+  notes: Str,
+  resident_id: Str? = none,
+) -> Reply {
+  var body = json.object().put("day", "2027-02-28").put("time", "10:00").put("outcome", "spoke")
+  if resident_id is some(id) { body = body.put("resident_id", id) }
+  lia.post("/complaints/{complaint_id}/callbacks", body.put("notes", notes).finish())
+}
+
+pub fn measure(lia: TestClient, complaint_id: Str, notes: Str, decibels: F64 = 47.5) -> Reply {
+  body = json.object().put("day", "2027-02-28").put("time", "22:10").put("decibels", decibels)
+  lia.post("/complaints/{complaint_id}/readings", body.put("notes", notes).finish())
+}
+
+// Logs a complaint with a callback and a reading, and returns the paths that show them.
+pub fn complain_in_full(lia: TestClient, resident_id: Str, name: Str) -> List<Text> {
+  body = complaint_json(resident_id, "2027-02-03", notes: "{name} couldn't sleep")
+  id = lia.with_header("idempotency-key", "{name.size}").post("/complaints", body).text_at("id")
+  expect call_back(lia, id, "{name} is still upset").status() == 201
+  expect measure(lia, id, "Outside {name}'s bedroom").status() == 201
+  [
+    "/residents/{resident_id}",
+    "/complaints/{id}",
+    "/complaints/{id}/callbacks",
+    "/complaints/{id}/readings",
+  ]
+}
+
+// A new resident of the household complains, and this returns the complaint's id.
+pub fn complain_from(household_id: Str, day: Str) -> Text {
+  complain(admin(), add_resident(admin(), "Cyrus", household_id), day)
+}
+
+// ## Putting them right
+
+// Its time and notes are those that `complain` logs.
+pub fn correction_json(day: Str, cause: Cause = :blasting, reason: Str = "A slip") -> Text {
+  json.object()
+    .put("day", day)
+    .put("time", "23:59")
+    .put("cause", cause.name)
+    .put("notes", "Loud")
+    .put("reason", reason)
+    .finish()
+}
+
+pub fn correct(
+  lia: TestClient,
+  id: Str,
+  day: Str,
+  cause: Cause = :blasting,
+  reason: Str = "A slip",
+) -> Reply {
+  lia.put("/complaints/{id}", correction_json(day, cause, reason))
+}
+
+// Adds a `resident_id`, which may be null, to a correction.
+pub fn naming(resident_id: Str?, correction: Str) -> Text {
+  who = resident_id.map(id => json.quote(id)) else "null"
+  "\{\"resident_id\":{who},{correction[1..]}"
+}
+
+pub fn lee_correction(day: Str = "2026-05-02", cause: Cause = :rail) -> Text {
+  correction_json(day, cause, "Wrong Lee").replace("23:59", "23:10")
+}
+
+pub fn give(id: Str, resident_id: Str?, correction: Str = lee_correction()) -> Reply {
+  admin().put("/complaints/{id}", naming(resident_id, correction))
+}
+
+pub fn withdraw(lia: TestClient, complaint_id: Str, reason: Str = "Entered twice") -> Reply {
+  lia.post("/complaints/{complaint_id}/withdrawal", json.object().put("reason", reason).finish())
+}
+
+pub fn close(quarter: Str, by: TestClient = admin()) -> Reply {
+  by.post("/quarters/{quarter}/close", "")
+}
+
+// ## Reading
+
+// Returns one field of each item in a list.
+pub fn each_listed(path: Str, field: Str) -> List<Text> {
+  page = admin().get(path)
+  List.filled_by(page.int_at("items.size"), i => page.text_at("items.{i}.{field}"))
+}
+
+pub fn homes_in(area_id: Int) -> List<Text> { each_listed("/households?area_id={area_id}", "id") }
+
+// Returns a complaint's resident, household and area.
+pub fn origin_of(id: Str) -> Text {
+  shown = admin().get("/complaints/{id}")
+  "{shown.text_at("resident_id")} {shown.text_at("household_id")} {shown.json_at("area_id")}"
+}
+
+// Returns each replaced version's day, cause and reason.
+pub fn history_lines(id: Str) -> List<Text> {
+  page = admin().get("/complaints/{id}/history")
+  List.filled_by(page.int_at("items.size"), i => {
+    ["day", "cause", "reason"].map(field => page.text_at("items.{i}.{field}")).join(" ")
+  })
+}
+
+pub fn former_authors(id: Str) -> List<Text> {
+  each_listed("/complaints/{id}/history", "resident_id")
+}
+
+// Returns a line such as "2 2027-Q1 rail" for each retained complaint, in sorted order.
+pub fn retained_lines() -> List<Text> {
+  page = admin().get("/retained-complaints")
+  List
+    .filled_by(page.int_at("items.size"), i => {
+      at = "items.{i}"
+      "{page.json_at("{at}.area_id")} {page.text_at("{at}.period")} {page.text_at("{at}.cause")}"
+    })
+    .sorted()
+}
+
+pub fn report(query: Str = "") -> Text {
+  admin().get("/reports/quarterly{query}").json_at("quarters")
+}
+
+pub const one_rail: Str = `[{"quarter":"2026-Q2","closed":false,"total":1,"by_cause":{"rail":1},`
+  + `"adjustments":{},"withdrawn":0}]`
