@@ -14,11 +14,18 @@ import server/test_db
 import server/two_worlds
 import ./causes { Cause }
 import ./model { House, Model, Named }
+import ./scenes/helpers/districts {
+  Lane, Lees, Road, Village, add_annabel, add_road, all_kept_from, kept_from, set_up_lane,
+  set_up_lees, set_up_village,
+}
 import ./scenes/helpers/requests {
   add_account, add_area, add_household, add_resident, admin, call_back, close, complain,
   complain_from, complain_in_full, complaint_json, correct, correction_json, each_listed, erase,
   former_authors, give, history_lines, homes_in, household_json, lee_correction, measure, naming,
   no_such_id, one_rail, origin_of, report, resident_json, retained_lines, set_required, withdraw,
+}
+import ./scenes/helpers/stored {
+  commit, every_row, expect_refused_by, sampled_with, whole_database,
 }
 
 with scenarios
@@ -761,43 +768,6 @@ test "five households are required, until an admin says otherwise" {
 
 // ## Erasure
 
-// Two households are required. Annabel and Boris share the only house on a track, which is in a
-// village with two more households.
-data Village {
-  lia: TestClient,
-  track: Int,
-  village: Int,
-  farm: Text,
-  ann: Text,
-  bo: Text,
-  others: List<Text>,
-}
-
-fn set_up_village() -> Village {
-  expect set_required(2) == 204
-  lia = add_account("Lia", :liaison)
-  village = add_area(lia, "Village", add_area(lia, "Valley"))
-  track = add_area(lia, "Track", village)
-  farm = add_household(lia, "Hilltop Farm", track)
-  (ann, bo) = (add_resident(lia, "Annabel", farm), add_resident(lia, "Boris", farm))
-  others = ["Cyrus", "Delia"].map(name => {
-    add_resident(lia, name, add_household(lia, "{name}'s cottage", village))
-  })
-
-  Village { lia, track, village, farm, ann, bo, others }
-}
-
-// Returns every row of every table as text, including the library's, and those that are added
-// later.
-fn whole_database() -> Text {
-  tables = test_db.rows("""
-    select query_to_xml('select * from ' || quote_ident(tablename), false, false, '')::text
-    from pg_tables where schemaname = 'public' order by tablename
-    """)
-
-  tables.map(columns => columns[0] else panic("every table has its XML")).join("\n")
-}
-
 test "erasure widens each complaint, and leaves the totals as they were" {
   with_server(() => {
     Village { lia, village, ann, bo, others, .. } = set_up_village()
@@ -919,21 +889,6 @@ test "a callback stays for just as long as its complaint's author and whoever it
   })
 }
 
-// Returns a line for each row of each table. It leaves out a retained complaint's random id, and
-// how often db_rules has checked an area.
-fn every_row() -> List<Text> {
-  rows = test_db.rows("""
-    select tablename || ' ' || unnest(xpath('//line/text()', query_to_xml(
-      format('select to_jsonb(t) - %L as line from %I t',
-        case tablename when 'retained' then 'id' when 'st_rule_turns' then 'turns' else '' end,
-        tablename),
-      false, false, '')))::text
-    from pg_tables where schemaname = 'public'
-    """)
-
-  rows.map(columns => columns[0] else panic("every row has a line")).sorted()
-}
-
 // This doesn't search for traces, so it finds one in any form, and in any table or column.
 test "once a resident is erased, all that they've added to the database is a blurred complaint" {
   with_server(() => {
@@ -978,15 +933,6 @@ test "once a resident is erased, all that they've added to the database is a blu
     counted = before.map(row => row.replace(`"complaints": 3`, `"complaints": 4`))
     expect every_row() == (counted + [blurred]).sorted()
   })
-}
-
-// Postgres keeps samples of each column's values for its planner. It takes them by itself once some
-// fifty rows have changed, as `analyze` does here. This returns the columns whose samples match.
-fn sampled_with(pattern: Str) -> List<List<Text?>> {
-  test_db.rows("""
-    select tablename::text, attname::text from pg_stats
-    where schemaname = 'public' and concat(most_common_vals, histogram_bounds) ~* {pattern}
-    """)
 }
 
 test "nothing of an erased resident remains in the database's statistics" {
@@ -1128,41 +1074,6 @@ test "neither of the households of a resident who moved counts as another" {
 }
 
 // ## Elimination
-
-// An area, and one of the households that are entered directly in it.
-data Road { id: Int, home: Text }
-
-fn add_road(parent_id: Int?, homes: Int, since: Str = "2020-01-01") -> Road {
-  id = add_area(admin(), "Road", parent_id)
-  added = List.filled_by(homes, number => {
-    admin().post("/households", household_json("{number} Road {id}", id, since)).text_at("id")
-  })
-
-  Road { id, home: added[0] }
-}
-
-// A resident complains on each day and is erased, and this returns the areas and the periods that
-// are kept. A housemate stays, so the register is the same afterwards.
-fn all_kept_from(household_id: Str, days: [Str]) -> List<Text> {
-  _ = add_resident(admin(), "Boris", household_id)
-  ann = add_resident(admin(), "Annabel", household_id)
-  for day in days { _ = complain(admin(), ann, day) }
-  (before, totals) = (retained_lines(), report())
-  expect erase(admin(), ann) == 204
-  expect report() == totals
-
-  var added = retained_lines()
-  for line in before {
-    _ = added.remove(added.find(line) else panic("an older one has changed"))
-  }
-
-  expect added.size == days.size
-  added.map(line => copy line.trim_suffix(" blasting"))
-}
-
-fn kept_from(household_id: Str, day: Str = "2026-05-10") -> Text {
-  all_kept_from(household_id, [day])[0]
-}
 
 test "a lone farm isn't the only home whose complaints name its village" {
   with_server(() => {
@@ -1550,10 +1461,6 @@ test "the database refuses to lose a count or to name a thin area" {
 
 // ## Correcting
 
-fn add_annabel() -> Text {
-  add_resident(admin(), "Annabel", add_household(admin(), "Farm", none))
-}
-
 test "a corrected complaint is counted and retained as it now is, and its history goes with it" {
   with_server(() => {
     (lia, ann, since) = (add_account("Lia", :liaison), add_annabel(), checkpoint())
@@ -1834,18 +1741,6 @@ test "an earlier release's quarters start open, and its complaints can be put ri
 }
 
 // ## Changing hands
-
-// Annabel lives at 1 Ridge Track, and Boris at 2 Main St. She has one complaint, which is `id`.
-data Lees { ridge: Int, town: Int, hers: Text, his: Text, ann: Text, bo: Text, id: Text }
-
-fn set_up_lees() -> Lees {
-  (ridge, town) = (add_area(admin(), "Ridge"), add_area(admin(), "Town"))
-  hers = add_household(admin(), "1 Ridge Track", ridge)
-  his = add_household(admin(), "2 Main St", town)
-  (ann, bo) = (add_resident(admin(), "Annabel", hers), add_resident(admin(), "Boris", his))
-  body = complaint_json(ann, "2026-05-02", :rail).replace("23:59", "23:10")
-  Lees { ridge, town, hers, his, ann, bo, id: admin().post("/complaints", body).text_at("id") }
-}
 
 test "a complaint that's given to another resident is theirs, and keeps its id and its reading" {
   with_server(() => {
@@ -2137,19 +2032,6 @@ test "whatever has happened to a complaint, it can go to its real author and be 
 
 // ## Cover that's taken away
 
-// A lane has 8 homes. Annabel and residents of six others have complained on 2026-02-03. Boris is
-// one of those, and `his` and `other` are complaints.
-data Lane { id: Int, ann: Text, bo: Text, his: Text, other: Text }
-
-fn set_up_lane(parent_id: Int? = none) -> Lane {
-  id = add_area(admin(), "Lane", parent_id)
-  homes = List.filled_by(8, number => add_household(admin(), "{number} Lane", id))
-  names: List<Text> = ["Annabel", "Boris", "Cyrus", "Delia", "Evelyn", "Fay", "Flo"]
-  people = List.filled_by(7, i => add_resident(admin(), names[i], homes[i]))
-  logged = people.map(person => complain(admin(), person, "2026-02-03"))
-  Lane { id, ann: people[0], bo: people[1], his: logged[1], other: logged[2] }
-}
-
 test "a retained day widens once a neighbor's last complaint is moved out of it, and for good" {
   with_server(() => {
     Lane { id, ann, bo, his, other } = set_up_lane()
@@ -2294,25 +2176,6 @@ test "a withdrawn complaint that changes hands takes away no cover" {
 }
 
 // ## Slips that the database refuses
-
-// Sends the statements as one transaction, as a later route with a slip in it might.
-fn commit(statements: [Sql]) {
-  with db.Pool = db.new_pool(), Db = test_db.of_scene() {
-    db.transaction(tx => {
-      for statement in statements { tx.execute(db.unchecked(statement)) }
-    })
-  }
-}
-
-// It names the rule, so that a typing mistake or another rule can't pass for it.
-fn expect_refused_by(rule: Str, statements: [Sql]) {
-  commit(statements) catch error.Error(refusal) {
-    expect "{refusal.detail()}".contains(rule)
-    return
-  }
-
-  panic("it was committed")
-}
 
 // Erases someone who has one complaint, and keeps whatever it's told to of that.
 fn erasure_keeping(resident_id: Str, area_id: Int?, grain: Str) -> List<Sql> {
