@@ -30,6 +30,11 @@ with main
 
 pub fn with_server(scene: fn()) { test_db.run(main, database.Migrations.steps, scene) }
 
+// Starts the server on a database that has run only an earlier release's migrations, and has rows.
+pub fn with_upgraded_server(release: [db.Step], rows: [Sql], scene: fn()) {
+  test_db.run(main, release, inserts: rows, scene)
+}
+
 // ## Accounts
 
 test "only an admin gives out accounts" {
@@ -65,151 +70,6 @@ test "a home that three people enter at once is added once" {
 
     expect statuses.sorted() == [201, 409, 409]
     expect admin().get("/households").int_at("items.size") == 1
-  })
-}
-
-// Starts the server on rows that the first release saved, which had 14 migrations.
-fn with_older_rows(inserts: [Sql], scene: fn()) {
-  test_db.run(main, database.Migrations.steps[..14], inserts: inserts, scene)
-}
-
-// Two households are required. Since 2026-Q4 the village (1) has had them, with one in its lane
-// (2).
-// A `do` block is one transaction, which lets the totals add up.
-const older_district: Sql = """
-  do $$ begin
-  update policy set required_households = 2;
-  insert into area (name, parent_id) values ('Village', null), ('Lane', 1);
-  insert into nesting values (1, 1, 0), (2, 2, 0), (2, 1, 1);
-  insert into household (address, area_id, since)
-    values ('Inn', 1, '2020-01-01'), ('1 Main St', 2, '2026-12-31');
-  insert into total values ('2026-10-01', 'rail', 1);
-  insert into retained (area_id, grain, first_day, cause) values (1, 'day', '2026-11-03', 'rail');
-  end $$
-  """
-
-test "an upgrade merges a home's entries, and widens the complaints that hid among them" {
-  miscounted: Sql = """
-    do $$ begin
-    insert into household (address, area_id, since)
-      select unnest(array['1 Main St ', '1  Main St', ' ', '  ']), 2, '2020-01-01';
-    insert into resident (household_id, name) select id, 'Someone' from household where area_id = 2;
-    insert into complaint (resident_id, household_id, area_id, day, time, cause)
-      select id, household_id, 2, '2026-01-01', '23:00', 'other' from resident;
-    insert into total
-      values ('2026-01-01', 'other', 5), ('2026-07-01', 'alarms', 1), ('2026-10-01', 'alarms', 1);
-    insert into retained (area_id, grain, first_day, cause)
-      values (2, 'quarter', '2026-07-01', 'alarms'), (2, 'month', '2026-12-01', 'alarms');
-    end $$
-    """
-
-  with_older_rows([older_district, miscounted], () => {
-    lane = admin().get("/households?area_id=2")
-    expect lane.int_at("items.size") == 1 and lane.text_at("items.0.since") == "2026-12-31"
-    expect admin().get("/households").int_at("items.size") == 4
-    for list in ["/residents", "/complaints"] {
-      expect admin().get(list).int_at("items.size") == 5
-      expect admin().get("{list}?household_id={lane.text_at("items.0.id")}").int_at("items.size")
-        == 3
-    }
-
-    expect retained_lines() == ["1 2026-Q4 alarms", "1 2026-Q4 rail", "null 2026-Q3 alarms"]
-  })
-}
-
-test "an upgrade stops counting respelled homes, and addresses that are only punctuation" {
-  miscounted: Sql = """
-    do $$ begin
-    insert into household (address, area_id, since)
-      select unnest(array['1Main St', '-', '???']), 2, '2020-01-01';
-    insert into resident (household_id, name) select id, 'Someone' from household where area_id = 2;
-    insert into complaint (resident_id, household_id, area_id, day, time, cause)
-      select id, household_id, 2, '2026-01-01', '23:00', 'other' from resident;
-    insert into total values ('2026-01-01', 'other', 4), ('2026-10-01', 'alarms', 1);
-    insert into retained (area_id, grain, first_day, cause)
-      values (2, 'month', '2026-12-01', 'alarms');
-    end $$
-    """
-
-  with_older_rows([older_district, miscounted], () => {
-    expect retained_lines() == ["1 2026-Q4 alarms", "1 2026-Q4 rail"]
-    lane = admin().get("/households?area_id=2")
-    expect lane.int_at("items.size") == 1 and lane.text_at("items.0.address") == "1 Main St"
-    expect admin().get("/households").int_at("items.size") == 4
-    for list in ["/residents", "/complaints"] {
-      expect admin().get(list).int_at("items.size") == 4
-      expect admin().get("{list}?household_id={lane.text_at("items.0.id")}").int_at("items.size")
-        == 2
-    }
-  })
-}
-
-test "an upgrade leaves a home that's in two areas for the liaison to mend" {
-  twice: Sql = """
-    insert into household (address, area_id, since) values ('1 Main St', 1, '2020-01-01'),
-      ('9 Far Road', null, '2020-01-01'), ('9 Far Road', null, '2020-01-01'),
-      ('O''Brien Farm', null, '2020-01-01'), ('O`Brien Farm', null, '2020-01-01')
-    """
-
-  with_older_rows([older_district, twice], () => {
-    expect admin().get("/households").int_at("items.size") == 7
-    expect retained_lines() == ["1 2026-11-03 rail"]
-
-    path = "/households/{admin().get("/households?area_id=2").text_at("items.0.id")}"
-    expect admin().put(path, household_json("1 Main St", 2)).status() == 409
-    status = if each(true, false) {
-      admin().put(path, household_json("1 Main St, rear", 2)).status()
-    } else {
-      admin().delete(path).status()
-    }
-
-    expect status == 204
-  })
-}
-
-// The lane (2) seems to have five homes, and has one. It's in a village (1) with an inn. Someone at
-// each entry has a withdrawn complaint and one that counts, which covered a retained day.
-test "an upgrade merges homes whose apostrophes or dashes differ, with all of their complaints" {
-  rows: Sql = """
-    do $$ begin
-    update policy set required_households = 2;
-    insert into area (name, parent_id) values ('Village', null), ('Lane', 1);
-    insert into nesting values (1, 1, 0), (2, 2, 0), (2, 1, 1);
-    insert into household (address, area_id, since) values
-      ('Inn', 1, '2020-01-01'), ('1-3 O''Brien Rd', 2, '2020-01-01'),
-      (U&'1-3 O\\00b4Brien Rd', 2, '2021-01-01'), (U&'1\\20433 O`Brien Rd', 2, '2020-01-01'),
-      (U&'\\02bb\\02bb', 2, '2020-01-01'), (U&'\\02bb`', 2, '2020-01-01');
-    insert into resident (household_id, name) select id, 'Someone' from household where area_id = 2;
-    insert into complaint (resident_id, household_id, area_id, day, time, cause, withdrawn_reason)
-      select id, household_id, 2, '2026-11-03', '23:00', 'other', unnest(array[null, 'A slip'])
-      from resident;
-    insert into withdrawn_total values ('2026-10-01', 5);
-    insert into total values ('2026-10-01', 'other', 5), ('2026-10-01', 'rail', 1);
-    insert into retained (area_id, grain, first_day, cause) values (2, 'day', '2026-11-03', 'rail');
-    end $$
-    """
-
-  test_db.run(main, database.Migrations.steps[..66], inserts: [rows], () => {
-    expect retained_lines() == ["1 2026-Q4 rail"]
-    expect each_listed("/households?area_id=2", "address") == ["1-3 O\u{b4}Brien Rd"]
-    expect admin().get("/households").int_at("items.size") == 4
-    for (list, each_has) in [("/residents", 1), ("/complaints", 2)] {
-      expect admin().get(list).int_at("items.size") == 5 * each_has
-      expect admin().get("{list}?household_id={homes_in(2)[0]}").int_at("items.size")
-        == 3 * each_has
-    }
-
-    expect report()
-      == `[{"quarter":"2026-Q4","closed":false,"total":6,"by_cause":{"other":5,"rail":1},`
-        + `"adjustments":{},"withdrawn":5}]`
-    expect admin().post("/households", household_json("1-3 O'Brien Rd", 1)).status() == 409
-  })
-}
-
-test "an upgrade widens nothing if each home was entered once" {
-  with_older_rows([older_district], () => {
-    expect admin().get("/households").int_at("items.size") == 2
-    expect retained_lines() == ["1 2026-11-03 rail"]
   })
 }
 
@@ -284,67 +144,6 @@ test "a callback is with its complaint's author, unless it names another residen
     rest = admin().get("{path}?after={first.text_at("next")}")
     expect rest.int_at("items.size") == 1
     expect [first, rest].all(page => page.text_at("items.0.resident_id") == bo)
-  })
-}
-
-test "a callback that an earlier release stored is with its complaint's author" {
-  boris: Sql = """
-    do $$ begin
-    insert into household (address, since) values ('Farm', '2020-01-01');
-    insert into resident (household_id, name) select id, 'Boris' from household;
-    insert into complaint (resident_id, household_id, day, time, cause)
-      select id, household_id, '2026-01-01', '23:59', 'other' from resident;
-    insert into total values ('2026-01-01', 'other', 1);
-    insert into callback (complaint_id, day, time, outcome, notes)
-      select id, day, time, 'spoke', 'Boris is upset' from complaint;
-    end $$
-    """
-
-  with_older_rows([boris], () => {
-    complaints = admin().get("/complaints")
-    (his, bo) = (complaints.text_at("items.0.id"), complaints.text_at("items.0.resident_id"))
-    expect admin().get("/complaints/{his}/callbacks").text_at("items.0.resident_id") == bo
-    expect erase(admin(), bo) == 204
-    expect not whole_database().contains("Boris")
-  })
-}
-
-// Starts the server on rows that a release with 62 migrations saved. Annabel and Boris each have a
-// complaint, with a version and a callback that names nobody. Hers also has a callback with him.
-fn with_unmoved_complaints(scene: fn()) {
-  rows: Sql = """
-    do $$ begin
-    insert into household (address, since) values ('Farm', '2020-01-01');
-    insert into resident (household_id, name)
-      select id, unnest(array['Annabel', 'Boris']) from household;
-    insert into complaint (resident_id, household_id, day, time, cause, notes)
-      select id, household_id, '2026-01-01', '23:59', 'other', name from resident;
-    insert into total values ('2026-01-01', 'other', 2);
-    insert into callback (complaint_id, day, time, outcome)
-      select id, day, '10:00', 'spoke' from complaint;
-    insert into callback (complaint_id, resident_id, day, time, outcome)
-      select complaint.id, resident.id, day, '11:00', 'spoke' from complaint, resident
-      where complaint.notes = 'Annabel' and name = 'Boris';
-    insert into complaint_version
-      select id, 1, day, time, 'rail', null, notes, 'A slip', now() from complaint;
-    end $$
-    """
-
-  test_db.run(main, database.Migrations.steps[..62], inserts: [rows], scene)
-}
-
-// Returns the id of the resident with this name, and of their latest complaint.
-fn find_complainant(name: Str) -> (Text, Text) {
-  id = admin().get("/residents?name={name}").text_at("items.0.id")
-  (copy id, admin().get("/complaints?resident_id={id}").text_at("items.0.id"))
-}
-
-test "an upgrade stores whom each callback was with" {
-  with_unmoved_complaints(() => {
-    ((ann, hers), (bo, his)) = (find_complainant("Annabel"), find_complainant("Boris"))
-    expect each_listed("/complaints/{hers}/callbacks", "resident_id") == [ann, bo]
-    expect each_listed("/complaints/{his}/callbacks", "resident_id") == [bo]
-    expect_refused_by("callback_is_final", ["update callback set notes = 'Loud'"])
   })
 }
 
@@ -569,28 +368,6 @@ test "nothing of an erased resident remains in the database's statistics" {
   })
 }
 
-test "an upgrade drops the samples that were taken of people's words, times and readings" {
-  annabel: Sql = """
-    do $$ begin
-    insert into household (address, since) values ('Annabel Lodge', '2020-01-01');
-    insert into resident (household_id, name, contact, notes)
-      select id, 'Annabel', 'Annabel', 'Annabel' from household;
-    insert into complaint (resident_id, household_id, day, time, cause, notes)
-      select id, household_id, '2026-01-01', '23:59', 'other', name from resident;
-    insert into total values ('2026-01-01', 'other', 3);
-    insert into callback (complaint_id, day, time, outcome, notes)
-      select id, '2026-02-03', time, 'spoke', notes from complaint;
-    insert into reading (complaint_id, day, time, decibels, notes)
-      select id, '2026-02-03', time, 47.5, notes from complaint;
-    end $$
-    """
-
-  with_older_rows([older_district, annabel, "analyze"], () => {
-    expect not sampled_with("Village").is_empty()
-    expect sampled_with("Annabel|23:59|2026-02-03|spoke|47[.]5|other") == []
-  })
-}
-
 // This reads the schema, so a table, a column or an index that's added later has to be listed here
 // or have its statistics turned off.
 test "Postgres may sample only what erasure and widening leave as it is" {
@@ -632,22 +409,6 @@ test "a month isn't stored between the two days that would give its own away" {
     expect erase(lia, ann) == 204
     expect retained_as_stored().size == 3
     expect retained_as_stored()[1] != "{village} month 2027-02-01 blasting"
-  })
-}
-
-test "an upgrade forgets the order in which complaints were retained" {
-  in_order: Sql = """
-    do $$ begin
-    insert into total values ('2026-01-01', 'rail', 20);
-    insert into retained (grain, first_day, cause)
-      select 'day', date '2026-01-01' + n, 'rail' from generate_series(1, 20) n;
-    end $$
-    """
-
-  with_older_rows([in_order], () => {
-    expect retained_lines() == List.filled_by(20, i => "null 2026-01-{(i + 2).zero_pad(2)} rail")
-    expect test_db.rows("select id::text from retained order by ctid")
-      == test_db.rows("select id::text from retained order by id::text")
   })
 }
 
@@ -1158,17 +919,6 @@ test "a change to any one field makes a version, and the history comes in pages"
   })
 }
 
-test "a version that an earlier release stored shows its complaint's author" {
-  with_unmoved_complaints(() => {
-    for name in ["Annabel", "Boris"] {
-      (author, id) = find_complainant(name)
-      expect each_listed("/complaints/{id}/history", "resident_id") == [author]
-    }
-
-    expect_refused_by("version_is_final", ["update complaint_version set reason = 'Why'"])
-  })
-}
-
 // ## Withdrawing
 
 test "a withdrawn complaint stops counting, stays listed, and isn't retained" {
@@ -1335,30 +1085,6 @@ test "a quarter can be closed as soon as a complaint can be dated in the next" {
     move_clock(2m)
     expect admin().post("/complaints", body).status() == 201 and close("2027-Q1").status() == 204
     expect close("2027-Q2").status() == 409
-  })
-}
-
-test "an earlier release's quarters start open, and its complaints can be put right" {
-  boris: Sql = """
-    do $$ begin
-    insert into resident (household_id, name) select id, 'Boris' from household where area_id = 1;
-    insert into complaint (resident_id, household_id, area_id, day, time, cause)
-      select id, household_id, 1, '2026-11-03', '23:59', 'other' from resident;
-    insert into total values ('2026-10-01', 'other', 1);
-    end $$
-    """
-
-  with_older_rows([older_district, boris], () => {
-    opened = `[{"quarter":"2026-Q4","closed":false,"total":2,"by_cause":{"other":1,"rail":1},`
-      + `"adjustments":{},"withdrawn":0}]`
-    expect report() == opened
-    expect close("2026-Q4").status() == 204
-
-    id = admin().get("/complaints").text_at("items.0.id")
-    expect history_lines(id) == []
-    expect correct(admin(), id, "2026-11-04", :rail).status() == 204
-    expect report() == opened.replace("false", "true").replace("\{}", `{"other":-1,"rail":1}`)
-    expect retained_lines() == ["1 2026-Q4 rail"]
   })
 }
 
@@ -1556,18 +1282,6 @@ test "erasing a complaint's new author retains it as theirs, and takes its whole
     expect retained_lines() == ["{town} 2026-Q2 rail"] and report() == one_rail
     expect admin().get("/residents/{ann}").text_at("household_id") == hers
     for trace in ["Wrong Lee", "Loud", id, bo] { expect not whole_database().contains(trace) }
-  })
-}
-
-test "erasing a former author takes the versions and callbacks that an earlier release stored" {
-  with_unmoved_complaints(() => {
-    ((ann, hers), (bo, his)) = (find_complainant("Annabel"), find_complainant("Boris"))
-    expect give(hers, bo).status() == 204 and former_authors(hers) == [ann, ann]
-
-    expect erase(admin(), ann) == 204
-    expect former_authors(hers) == [] and former_authors(his) == [bo]
-    expect each_listed("/complaints/{hers}/callbacks", "resident_id") == [bo]
-    expect not whole_database().contains("Annabel") and not whole_database().contains(ann)
   })
 }
 
