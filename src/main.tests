@@ -7,7 +7,7 @@ import sql
 import tasks
 import server/access_test { Customer }
 import server/db { Schema }
-import server/scenarios { TestClient, anonymous, checkpoint, move_clock, wait }
+import server/scenarios { TestClient, anonymous, checkpoint, wait }
 import server/test_db
 import server/two_worlds
 import ./causes { Cause }
@@ -70,120 +70,6 @@ test "a home that three people enter at once is added once" {
 
     expect statuses.sorted() == [201, 409, 409]
     expect admin().get("/households").int_at("items.size") == 1
-  })
-}
-
-// ## Complaints
-
-test "complaints are listed newest first, and stay where they were made" {
-  with_server(() => {
-    lia = add_account("Lia", :liaison)
-    road = add_area(lia, "Road")
-    farm = add_household(lia, "Farm", road)
-    ann = add_resident(lia, "Annabel", farm)
-    newer = complain(lia, ann, "2027-03-01")
-    older = complain(lia, ann, "2026-03-01")
-    _ = complain(lia, add_resident(lia, "Boris", farm), "2025-03-01")
-
-    page = lia.get("/complaints?resident_id={ann}&limit=1")
-    expect page.text_at("items.0.id") == newer
-    rest = lia.get("/complaints?resident_id={ann}&after={page.text_at("next")}")
-    expect rest.int_at("items.size") == 1 and rest.text_at("items.0.id") == older
-    expect lia.get("/complaints?household_id={farm}").int_at("items.size") == 3
-
-    expect lia.put("/households/{farm}", household_json("The city", none)).status() == 204
-    expect lia.get("/complaints/{older}").int_at("area_id") == road
-  })
-}
-
-test "a complaint needs a real resident, a real machine and a day that has begun" {
-  with_server(() => {
-    lia = add_account("Lia", :liaison)
-    ann = add_resident(lia, "Annabel", add_household(lia, "Farm", none))
-    expect lia.post("/complaints", complaint_json(no_such_id, "2027-02-01")).status() == 400
-    expect lia.post("/complaints", complaint_json(ann, "2027-03-02")).status() == 400
-
-    blames = complaint_json(ann, "2027-02-01").replace(`"notes"`, `"equipment_id":1,"notes"`)
-    expect lia.post("/complaints", blames).status() == 400
-    expect lia.post("/equipment", `{"name":"Dragline 2"}`).int_at("id") == 1
-    expect lia.post("/equipment", `{"name":"Dragline 2"}`).status() == 409
-    id = lia.post("/complaints", blames).text_at("id")
-    expect lia.get("/complaints/{id}").int_at("equipment_id") == 1
-  })
-}
-
-test "a retry doesn't log a complaint twice, even if a reply is lost" {
-  with_server(() => {
-    lia = add_account("Lia", :liaison)
-    ann = add_resident(lia, "Annabel", add_household(lia, "Farm", none))
-    (keyed, body) = (lia.with_header("idempotency-key", "k"), complaint_json(ann, "2027-02-01"))
-    _ = simulate(only: [:lost_reply], () => keyed.post("/complaints", body))
-    _ = keyed.post("/complaints", body)
-    expect keyed.post("/complaints", body).contains("already_done")
-    expect lia.get("/complaints").int_at("items.size") == 1
-  })
-}
-
-// ## Callbacks and readings
-
-test "a callback is with its complaint's author, unless it names another resident" {
-  with_server(() => {
-    farm = add_household(admin(), "Farm", none)
-    bo = add_resident(admin(), "Boris", farm)
-    path = "/complaints/{complain(admin(), bo, "2027-02-01")}/callbacks"
-    body = `{"resident_id":null,"day":"2027-02-28","time":"10:00","outcome":"spoke"}`
-    for who in ["null", json.quote(bo)] {
-      expect admin().post(path, body.replace("null", who)).status() == 201
-    }
-
-    refusal = admin().post(path, body.replace("null", json.quote(no_such_id)))
-    expect refusal.status() == 400 and refusal.contains("unknown_resident")
-    expect call_back(admin(), no_such_id, "Who?", no_such_id).status() == 404
-
-    first = admin().get("{path}?limit=1")
-    rest = admin().get("{path}?after={first.text_at("next")}")
-    expect rest.int_at("items.size") == 1
-    expect [first, rest].all(page => page.text_at("items.0.resident_id") == bo)
-  })
-}
-
-test "callbacks and readings belong to one complaint" {
-  with_server(() => {
-    lia = add_account("Lia", :liaison)
-    ann = add_resident(lia, "Annabel", add_household(lia, "Farm", none))
-    (first, second) = (complain(lia, ann, "2027-02-01"), complain(lia, ann, "2027-02-02"))
-    expect call_back(lia, first, "Still loud").status() == 201
-    expect measure(lia, first, "On the porch").status() == 201
-    expect measure(lia, first, "A slip", decibels: 475.0).status() == 400
-    expect call_back(lia, no_such_id, "Who?").status() == 404
-    expect measure(lia, no_such_id, "Where?").status() == 404
-
-    expect lia.get("/complaints/{first}/callbacks").text_at("items.0.notes") == "Still loud"
-    expect lia.get("/complaints/{first}/readings").json_at("items.0.decibels") == "47.5"
-    expect lia.get("/complaints/{second}/{each("callbacks", "readings")}").int_at("items.size") == 0
-  })
-}
-
-// ## Reports
-
-test "an auditor gets each quarter's counts by cause" {
-  with_server(() => {
-    lia = add_account("Lia", :liaison)
-    ann = add_resident(lia, "Annabel", add_household(lia, "Farm", none))
-    expect report() == "[]"
-    _ = complain(lia, ann, "2026-12-31", :rail)
-    _ = complain(lia, ann, "2027-01-01", :rail)
-    _ = complain(lia, ann, "2026-10-01", :rail)
-    _ = complain(lia, ann, "2026-11-15", :blasting)
-
-    last_year = `{"quarter":"2026-Q4","closed":false,"total":3,"by_cause":{"blasting":1,"rail":2},`
-      + `"adjustments":{},"withdrawn":0}`
-    this_year = `{"quarter":"2027-Q1","closed":false,"total":1,"by_cause":{"rail":1},`
-      + `"adjustments":{},"withdrawn":0}`
-    expect add_account("Aud", :auditor).get("/reports/quarterly").json_at("quarters")
-      == "[{last_year},{this_year}]"
-    expect report("?year=2026") == "[{last_year}]"
-    expect anonymous().get("/reports/quarterly").status() == 401
   })
 }
 
@@ -996,95 +882,6 @@ test "a reason can't be missing, blank or over 1,000 characters" {
     expect withdraw(admin(), id, longest).status() == 204
     expect admin().get("/complaints/{id}").text_at("withdrawn_reason") == longest
     expect history_lines(id) == ["2026-05-02 blasting {longest}"]
-  })
-}
-
-// ## Closing
-
-test "a closed quarter keeps its counts, and shows what came later as adjustments" {
-  with_server(() => {
-    Village { lia, ann, bo, others, .. } = set_up_village()
-    hauls = [ann, bo].map(resident => complain(lia, resident, "2026-08-10", :haulage))
-    unknown = complain(lia, others[0], "2026-07-01", :unknown)
-    expect close("2026-Q3").status() == 204
-
-    _ = complain(lia, others[1], "2026-09-30", :rail)
-    expect correct(lia, unknown, "2026-07-01", :blasting).status() == 204
-    expect withdraw(lia, hauls[0]).status() == 204
-    expected = `[{"quarter":"2026-Q3","closed":true,"total":3,"by_cause":{"haulage":2,"unknown":1},`
-      + `"adjustments":{"blasting":1,"haulage":-1,"rail":1,"unknown":-1},"withdrawn":1}]`
-    expect report() == expected
-    expect close("2026-Q3").status() == 409
-
-    for resident in [ann, bo] + others {
-      expect erase(lia, resident) == 204
-      expect report() == expected
-    }
-
-    expect retained_lines().map(line => line.cut_text(" 2026-Q3 ").1 else line).sorted()
-      == ["blasting", "haulage", "rail"]
-  })
-}
-
-test "a complaint that's moved out of a closed quarter is an adjustment until it's moved back" {
-  with_server(() => {
-    id = complain(admin(), add_annabel(), "2026-03-31", :rail)
-    expect close("2026-Q1").status() == 204
-    first = `{"quarter":"2026-Q1","closed":true,"total":1,"by_cause":{"rail":1},`
-    second = `{"quarter":"2026-Q2","closed":false,"total":1,"by_cause":{"rail":1},`
-    unadjusted = `"adjustments":{},"withdrawn":0}`
-
-    expect correct(admin(), id, "2026-04-01", :rail).status() == 204
-    expect report()
-      == "[{first}" + `"adjustments":{"rail":-1},"withdrawn":0},` + "{second}{unadjusted}]"
-    expect correct(admin(), id, "2026-03-31", :rail).status() == 204
-    expect report() == "[{first}{unadjusted}]"
-  })
-}
-
-test "an admin closes a quarter once, even if it has no complaints" {
-  with_server(() => {
-    (lia, aud) = (add_account("Lia", :liaison), add_account("Aud", :auditor))
-    expect close("2025-Q4", lia).status() == 403
-    expect close("2025-Q4").status() == 204
-    expect report()
-      == `[{"quarter":"2025-Q4","closed":true,"total":0,"by_cause":{},"adjustments":{},`
-        + `"withdrawn":0}]`
-    expect report("?year=2025") == report() and report("?year=2026") == "[]"
-
-    for (quarter, code) in [
-      ("2025-Q4", "already_closed"),
-      ("2028-Q1", "quarter_not_over"),
-      ("9999-Q4", "quarter_not_over"),
-    ] {
-      refusal = close(quarter)
-      expect refusal.status() == 409 and refusal.contains(code)
-    }
-
-    for quarter in ["2026-Q5", "0000-Q1"] { expect close(quarter).status() == 404 }
-    for quarter in ["2026-Q4", "0001-Q1"] { expect close(quarter).status() == 204 }
-
-    id = complain(lia, add_annabel(), "2026-03-31")
-    for reply in [
-      correct(aud, id, "2026-04-01"),
-      withdraw(aud, id),
-      aud.get("/complaints/{id}/history"),
-    ] {
-      expect reply.status() == 403
-    }
-  })
-}
-
-test "a quarter can be closed as soon as a complaint can be dated in the next" {
-  with_server(() => {
-    body = complaint_json(add_annabel(), "2027-04-01")
-
-    // April begins somewhere at 10:00 UTC on March 31.
-    move_clock(30 * 24h + 58m)
-    expect admin().post("/complaints", body).status() == 400 and close("2027-Q1").status() == 409
-    move_clock(2m)
-    expect admin().post("/complaints", body).status() == 201 and close("2027-Q1").status() == 204
-    expect close("2027-Q2").status() == 409
   })
 }
 

@@ -1,0 +1,98 @@
+// Logging complaints, and following them up.
+import json
+import ../main { with_server }
+import ./helpers/requests {
+  add_account, add_area, add_household, add_resident, admin, call_back, complain, complaint_json,
+  household_json, measure, no_such_id,
+}
+
+with main
+
+test "complaints are listed newest first, and stay where they were made" {
+  with_server(() => {
+    lia = add_account("Lia", :liaison)
+    road = add_area(lia, "Road")
+    farm = add_household(lia, "Farm", road)
+    ann = add_resident(lia, "Annabel", farm)
+    newer = complain(lia, ann, "2027-03-01")
+    older = complain(lia, ann, "2026-03-01")
+    _ = complain(lia, add_resident(lia, "Boris", farm), "2025-03-01")
+
+    page = lia.get("/complaints?resident_id={ann}&limit=1")
+    expect page.text_at("items.0.id") == newer
+    rest = lia.get("/complaints?resident_id={ann}&after={page.text_at("next")}")
+    expect rest.int_at("items.size") == 1 and rest.text_at("items.0.id") == older
+    expect lia.get("/complaints?household_id={farm}").int_at("items.size") == 3
+
+    expect lia.put("/households/{farm}", household_json("The city", none)).status() == 204
+    expect lia.get("/complaints/{older}").int_at("area_id") == road
+  })
+}
+
+test "a complaint needs a real resident, a real machine and a day that has begun" {
+  with_server(() => {
+    lia = add_account("Lia", :liaison)
+    ann = add_resident(lia, "Annabel", add_household(lia, "Farm", none))
+    expect lia.post("/complaints", complaint_json(no_such_id, "2027-02-01")).status() == 400
+    expect lia.post("/complaints", complaint_json(ann, "2027-03-02")).status() == 400
+
+    blames = complaint_json(ann, "2027-02-01").replace(`"notes"`, `"equipment_id":1,"notes"`)
+    expect lia.post("/complaints", blames).status() == 400
+    expect lia.post("/equipment", `{"name":"Dragline 2"}`).int_at("id") == 1
+    expect lia.post("/equipment", `{"name":"Dragline 2"}`).status() == 409
+    id = lia.post("/complaints", blames).text_at("id")
+    expect lia.get("/complaints/{id}").int_at("equipment_id") == 1
+  })
+}
+
+test "a retry doesn't log a complaint twice, even if a reply is lost" {
+  with_server(() => {
+    lia = add_account("Lia", :liaison)
+    ann = add_resident(lia, "Annabel", add_household(lia, "Farm", none))
+    (keyed, body) = (lia.with_header("idempotency-key", "k"), complaint_json(ann, "2027-02-01"))
+    _ = simulate(only: [:lost_reply], () => keyed.post("/complaints", body))
+    _ = keyed.post("/complaints", body)
+    expect keyed.post("/complaints", body).contains("already_done")
+    expect lia.get("/complaints").int_at("items.size") == 1
+  })
+}
+
+// ## Callbacks and readings
+
+test "callbacks and readings belong to one complaint" {
+  with_server(() => {
+    lia = add_account("Lia", :liaison)
+    ann = add_resident(lia, "Annabel", add_household(lia, "Farm", none))
+    (first, second) = (complain(lia, ann, "2027-02-01"), complain(lia, ann, "2027-02-02"))
+    expect call_back(lia, first, "Still loud").status() == 201
+    expect measure(lia, first, "On the porch").status() == 201
+    expect measure(lia, first, "A slip", decibels: 475.0).status() == 400
+    expect call_back(lia, no_such_id, "Who?").status() == 404
+    expect measure(lia, no_such_id, "Where?").status() == 404
+
+    expect lia.get("/complaints/{first}/callbacks").text_at("items.0.notes") == "Still loud"
+    expect lia.get("/complaints/{first}/readings").json_at("items.0.decibels") == "47.5"
+    expect lia.get("/complaints/{second}/{each("callbacks", "readings")}").int_at("items.size") == 0
+  })
+}
+
+test "a callback is with its complaint's author, unless it names another resident" {
+  with_server(() => {
+    farm = add_household(admin(), "Farm", none)
+    bo = add_resident(admin(), "Boris", farm)
+    path = "/complaints/{complain(admin(), bo, "2027-02-01")}/callbacks"
+    body = `{"resident_id":null,"day":"2027-02-28","time":"10:00","outcome":"spoke"}`
+    for who in ["null", json.quote(bo)] {
+      expect admin().post(path, body.replace("null", who)).status() == 201
+    }
+
+    refusal = admin().post(path, body.replace("null", json.quote(no_such_id)))
+    expect refusal.status() == 400 and refusal.contains("unknown_resident")
+    expect call_back(admin(), no_such_id, "Who?", no_such_id).status() == 404
+
+    first = admin().get("{path}?limit=1")
+    rest = admin().get("{path}?after={first.text_at("next")}")
+    expect rest.int_at("items.size") == 1
+    expect [first, rest].all(page => page.text_at("items.0.resident_id") == bo)
+  })
+}
