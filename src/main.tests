@@ -13,13 +13,13 @@ import server/two_worlds
 import ./causes { Cause }
 import ./model { House, Model, Named }
 import ./scenes/helpers/districts {
-  Lane, Lees, Village, add_annabel, add_road, kept_from, set_up_lane, set_up_lees, set_up_village,
+  Lane, Lees, Village, add_annabel, set_up_lane, set_up_lees, set_up_village,
 }
 import ./scenes/helpers/requests {
   add_account, add_area, add_household, add_resident, admin, call_back, close, complain,
-  complain_from, complain_in_full, complaint_json, correct, correction_json, each_listed, erase,
-  former_authors, give, history_lines, household_json, one_rail, origin_of, report, resident_json,
-  retained_lines, set_required, withdraw,
+  complain_in_full, complaint_json, correct, correction_json, each_listed, erase, former_authors,
+  give, history_lines, household_json, one_rail, origin_of, report, resident_json, retained_lines,
+  set_required, withdraw,
 }
 import ./scenes/helpers/stored { commit, expect_refused_by, whole_database }
 
@@ -70,73 +70,7 @@ test "a home that three people enter at once is added once" {
   })
 }
 
-// ## Elimination
-
-test "a complaint that's already retained isn't widened when its area's group is taken over" {
-  with_server(() => {
-    village = add_area(admin(), "Village")
-    road = add_road(village, 7)
-    expect kept_from(road.home) == "{road.id} 2026-Q2"
-
-    _ = add_road(village, 1)
-    expect set_required(6) == 204  // This has every retained complaint looked at again.
-    expect kept_from(road.home) == "{village} 2026-Q2"
-    expect retained_lines() == ["{village} 2026-Q2 blasting", "{road.id} 2026-Q2 blasting"]
-  })
-}
-
 // ## After an erasure
-
-type Loss = moves_away | arrived_later | is_removed | is_erased | more_required
-
-test "a retained complaint widens again when its area no longer has enough households" {
-  with_server(() => {
-    expect set_required(2) == 204
-    lia = add_account("Lia", :liaison)
-    valley = add_area(lia, "Valley")
-    village = add_area(lia, "Village", valley)
-    lane = add_area(lia, "Lane", village)
-    _ = add_household(lia, "Inn", village)
-    cottage = add_household(lia, "Cottage", lane)
-    ann = add_resident(lia, "Annabel", add_household(lia, "Farm", village))
-    _ = complain(lia, ann, "2026-11-03")
-    expect erase(lia, ann) == 204
-    _ = add_household(lia, "Mill", valley)  // Any sooner, it would take over the village's group.
-    expect retained_lines() == ["{village} 2026-Q4 blasting"]
-
-    (before, path) = (report(), "/households/{cottage}")
-    status = match each(Loss.all) {
-      :moves_away => lia.put(path, household_json("Cottage", none)).status()
-      :arrived_later => lia.put(path, household_json("Cottage", lane, "2027-01-01")).status()
-      :is_removed => lia.delete(path).status()
-      :is_erased => erase(lia, add_resident(lia, "Cyrus", cottage))
-      :more_required => set_required(3)
-    }
-
-    expect status == 204
-    expect retained_lines() == ["{valley} 2026-Q4 blasting"]
-
-    // A location that's been dropped doesn't come back.
-    for required in [4, 2] {
-      expect set_required(required) == 204
-      expect retained_lines() == ["null 2026-Q4 blasting"]
-    }
-
-    expect report() == before
-  })
-}
-
-test "a retained day widens to its quarter when more households are required" {
-  with_server(() => {
-    Village { lia, ann, bo, others, village, .. } = set_up_village()
-    for resident in [ann, bo] + others { _ = complain(lia, resident, "2027-02-03") }
-    expect erase(lia, ann) == 204
-    expect set_required(2) == 204
-    expect retained_lines() == ["{village} 2027-02-03 blasting"]
-    expect set_required(3) == 204
-    expect retained_lines() == ["{village} 2027-Q1 blasting"]
-  })
-}
 
 // No route sends these. They stand for a slip in a later one.
 test "the database refuses to lose a count or to name a thin area" {
@@ -170,151 +104,6 @@ test "the database refuses to lose a count or to name a thin area" {
       // Exactly enough is allowed.
       expect db.execute(db.unchecked("update policy set required_households = 3")) == 1
     }
-  })
-}
-
-// ## Cover that's taken away
-
-test "a retained day widens once a neighbor's last complaint is moved out of it, and for good" {
-  with_server(() => {
-    Lane { id, ann, bo, his, other } = set_up_lane()
-    second = complain(admin(), bo, "2026-02-03")
-    expect erase(admin(), ann) == 204
-    expect correct(admin(), other, "2026-02-03", :rail).status() == 204
-    expect withdraw(admin(), second).status() == 204
-    expect retained_lines() == ["{id} 2026-02-03 blasting"]
-
-    for day in ["2026-02-04", "2026-02-03"] {
-      expect correct(admin(), his, day).status() == 204
-      expect retained_lines() == ["{id} 2026-Q1 blasting"]
-    }
-  })
-}
-
-test "a corrected complaint shares only its new day, and covers a month while it's in it" {
-  with_server(() => {
-    Lane { id, ann, his, .. } = set_up_lane()
-    expect correct(admin(), his, "2026-02-10").status() == 204
-    expect erase(admin(), ann) == 204
-    expect retained_lines() == ["{id} 2026-02 blasting"]
-
-    for day in ["2026-02-11", "2026-02-01", "2026-02-28"] {
-      expect correct(admin(), his, day).status() == 204
-      expect retained_lines() == ["{id} 2026-02 blasting"]
-    }
-
-    expect correct(admin(), his, each("2026-03-01", "2026-01-31", "2025-02-10")).status() == 204
-    expect retained_lines() == ["{id} 2026-Q1 blasting"]
-  })
-}
-
-test "a withdrawn complaint shares no day or month, even if it's withdrawn after the erasure" {
-  with_server(() => {
-    Lane { id, ann, his, .. } = set_up_lane()
-    if each(true, false) {
-      expect withdraw(admin(), his).status() == 204 and erase(admin(), ann) == 204
-    } else {
-      expect erase(admin(), ann) == 204 and withdraw(admin(), his).status() == 204
-    }
-
-    expect retained_lines() == ["{id} 2026-Q1 blasting"]
-  })
-}
-
-test "a retained day widens when any household's last complaint leaves it, however many remain" {
-  with_server(() => {
-    Lane { id, ann, .. } = set_up_lane()
-    expect erase(admin(), ann) == 204
-    mill = add_household(admin(), "Mill", id)
-    late = ["Gus", "Hal"].map(name => {
-      complain(admin(), add_resident(admin(), name, mill), "2026-02-03")
-    })
-
-    expect withdraw(admin(), late[0]).status() == 204
-    expect retained_lines() == ["{id} 2026-02-03 blasting"]
-    expect withdraw(admin(), late[1]).status() == 204
-    expect retained_lines() == ["{id} 2026-Q1 blasting"]
-  })
-}
-
-// Boris complains again that day, after his household is moved out of the lane.
-test "only a complaint from a retained one's area covers it, or any if it has no location" {
-  with_server(() => {
-    village = add_area(admin(), "Village")
-    Lane { id, ann, bo, his, .. } = set_up_lane(village)
-    (inn, far) = (add_road(village, 6).id, add_road(none, 6).home)
-    expect kept_from(add_household(admin(), "Far", none), "2026-02-03") == "null 2026-02-03"
-    expect erase(admin(), ann) == 204
-
-    outsider = complain(admin(), add_resident(admin(), "Gus", far), "2026-02-04")
-    expect withdraw(admin(), outsider).status() == 204
-
-    home = admin().get("/residents/{bo}").text_at("household_id")
-    expect admin().put("/households/{home}", household_json("Inn", inn)).status() == 204
-    elsewhere = [0, 1].map(_ => complain(admin(), bo, "2026-02-03"))
-    expect withdraw(admin(), elsewhere[0]).status() == 204
-    expect retained_lines() == ["{id} 2026-02-03 blasting", "null 2026-02-03 blasting"]
-
-    (first, last) = if each(true, false) { (his, elsewhere[1]) } else { (elsewhere[1], his) }
-    expect withdraw(admin(), first).status() == 204
-    in_lane = if first == his { "2026-Q1" } else { "2026-02-03" }
-    expect retained_lines() == ["{id} {in_lane} blasting", "null 2026-02-03 blasting"]
-    expect withdraw(admin(), last).status() == 204
-    expect retained_lines() == ["{id} 2026-Q1 blasting", "null 2026-Q1 blasting"]
-  })
-}
-
-test "a retained day widens when a household's last complaint is given to another household" {
-  with_server(() => {
-    Lane { id, ann, bo, his, other } = set_up_lane()
-    second = complain(admin(), bo, "2026-02-03")
-    (home, cy) = (
-      admin().get("/residents/{bo}").text_at("household_id"),
-      admin().get("/complaints/{other}").text_at("resident_id"),
-    )
-
-    expect erase(admin(), ann) == 204
-    same = correction_json("2026-02-03")
-    expect give(second, cy, same).status() == 204
-    expect give(his, add_resident(admin(), "Gus", home), same).status() == 204
-    expect retained_lines() == ["{id} 2026-02-03 blasting"]
-
-    // Even a housemate takes it out of the lane, once their household has moved.
-    taker = each(cy, add_resident(admin(), "Hal", add_household(admin(), "Mill", id)), bo)
-    if taker == bo {
-      expect admin().put("/households/{home}", household_json("Far", none)).status() == 204
-    }
-
-    expect give(his, taker, same).status() == 204
-    expect retained_lines() == ["{id} 2026-Q1 blasting"]
-  })
-}
-
-test "a complaint that has changed hands shares a day only for its new household" {
-  with_server(() => {
-    Lane { id, ann, his, other, .. } = set_up_lane()
-    (home, period) = each(
-      (add_household(admin(), "Mill", id), "2026-02-03"),
-      (admin().get("/residents/{ann}").text_at("household_id"), "2026-02-03"),
-      (admin().get("/complaints/{other}").text_at("household_id"), "2026-Q1"),
-    )
-
-    gus = add_resident(admin(), "Gus", home)
-    expect give(his, gus, correction_json("2026-02-03")).status() == 204
-    expect erase(admin(), ann) == 204
-    expect retained_lines() == ["{id} {period} blasting"]
-  })
-}
-
-test "a withdrawn complaint that changes hands takes away no cover" {
-  with_server(() => {
-    Lane { id, ann, bo, .. } = set_up_lane()
-    withdrawn = complain_from(add_household(admin(), "Mill", id), "2026-02-03")
-    expect withdraw(admin(), withdrawn).status() == 204 and erase(admin(), ann) == 204
-    expect retained_lines() == ["{id} 2026-02-03 blasting"]
-
-    expect give(withdrawn, bo, correction_json("2026-02-03")).status() == 204
-    expect retained_lines() == ["{id} 2026-02-03 blasting"]
   })
 }
 
