@@ -1,11 +1,10 @@
 // Corrections that give a complaint to another resident.
 import ../main { with_server }
-import ./helpers/districts { Lees, add_road, set_up_lees }
+import ./helpers/districts { Lees, add_road, night_train, set_up_lees }
 import ./helpers/requests {
-  add_account, add_household, add_resident, admin, call_back, close, complaint_json,
-  correction_json, each_listed, erase, former_authors, give, history_lines, lee_correction, measure,
-  naming, no_such_id, one_rail, origin_of, report, resident_json, retained_lines, set_required,
-  withdraw,
+  Details, add_account, add_household, add_machine, add_resident, admin, call_back, close,
+  each_listed, erase, former_authors, give, history_lines, measure, no_such_id, one_rail, origin_of,
+  report, resident_json, retained_lines, send_complaint, send_correction, set_required, withdraw,
 }
 import ./helpers/stored { commit, every_row, sampled_with, whole_database }
 
@@ -19,7 +18,7 @@ test "a complaint that's given to another resident is theirs, and keeps its id a
     expect report() == one_rail
 
     for _ in 0..2 {
-      expect give(id, bo).status() == 204
+      expect give(admin(), id, bo, night_train).status() == 204
       expect origin_of(id) == "{bo} {his} {town}"
       expect admin().get("/complaints/{id}/readings").body == readings
       for filter in ["resident_id={bo}", "household_id={his}"] {
@@ -39,9 +38,9 @@ test "a complaint that's given to another resident is theirs, and keeps its id a
 test "a complaint can go back, and its history says whom each version was under" {
   with_server(() => {
     Lees { ridge, hers, ann, bo, id, .. } = set_up_lees()
-    haulage = lee_correction(cause: :haulage)
-    expect admin().put("/complaints/{id}", haulage).status() == 204
-    for resident in [bo, ann] { expect give(id, resident, haulage).status() == 204 }
+    haulage = Details { ..night_train, cause: :haulage }
+    expect send_correction(admin(), id, haulage).status() == 204
+    for resident in [bo, ann] { expect give(admin(), id, resident, haulage).status() == 204 }
 
     expect origin_of(id) == "{ann} {hers} {ridge}"
     expect former_authors(id) == [ann, ann, bo]
@@ -54,15 +53,18 @@ test "a complaint stays where it was until it changes hands, even if its author 
     Lees { ridge, town, hers, ann, id, .. } = set_up_lees()
     flat = add_household(admin(), "3 Main St", town)
     expect admin().put("/residents/{ann}", resident_json("Annabel", flat)).status() == 204
-    expect give(id, ann).status() == 204 and give(id, none).status() == 204
+    for resident in [some(ann), none] {
+      expect give(admin(), id, resident, night_train).status() == 204
+    }
+
     expect origin_of(id) == "{ann} {hers} {ridge}" and former_authors(id) == []
 
     // Nor does it move when something else is corrected.
-    expect give(id, ann, lee_correction(cause: :haulage)).status() == 204
+    expect give(admin(), id, ann, Details { ..night_train, cause: :haulage }).status() == 204
     expect origin_of(id) == "{ann} {hers} {ridge}"
 
     for resident in [add_resident(admin(), "Cyrus", flat), ann] {
-      expect give(id, resident).status() == 204
+      expect give(admin(), id, resident, night_train).status() == 204
       expect origin_of(id) == "{resident} {flat} {town}"
     }
   })
@@ -73,9 +75,10 @@ test "a change of resident is no adjustment to a closed quarter" {
     Lees { ann, bo, id, .. } = set_up_lees()
     expect close("2026-Q2").status() == 204
     closed = one_rail.replace("false", "true")
-    expect give(id, bo).status() == 204 and report() == closed
+    expect give(admin(), id, bo, night_train).status() == 204 and report() == closed
 
-    expect give(id, ann, lee_correction("2026-07-01", :blasting)).status() == 204
+    later = Details { ..night_train, day: "2026-07-01", cause: :blasting }
+    expect give(admin(), id, ann, later).status() == 204
     expect former_authors(id) == [ann, bo]
     expect report()
       == closed.replace("\{}", `{"rail":-1}`).trim_suffix("]")
@@ -92,7 +95,7 @@ test "a complaint can leave the district, and only later callbacks are with its 
     expect call_back(admin(), id, "Before").status() == 201
     before = admin().get(path).body
 
-    expect give(id, di).status() == 204
+    expect give(admin(), id, di, night_train).status() == 204
     expect origin_of(id) == "{di} {far} null" and admin().get(path).body == before
     later = `{"day":"2027-03-01","time":"08:00","outcome":"spoke"}`
     expect admin().post(path, later).status() == 201
@@ -106,31 +109,33 @@ test "a change of resident that's refused changes nothing" {
     aud = add_account("Aud", :auditor)
     before = every_row()
 
-    unknown = give(id, no_such_id, lee_correction(cause: :blasting))
+    unknown = give(admin(), id, no_such_id, Details { ..night_train, cause: :blasting })
     expect unknown.status() == 400 and unknown.contains("unknown_resident")
-    expect give(id, bo, lee_correction().replace(`,"reason":"Wrong Lee"`, "")).status() == 400
-    expect give(id, bo, lee_correction("2028-01-01")).status() == 400
-    expect give(id, "Boris").status() == 400 and give(no_such_id, bo).status() == 404
-    expect aud.put("/complaints/{id}", naming(bo, lee_correction())).status() == 403
+    with_no_reason = night_train.fields().put("resident_id", bo).finish()
+    expect admin().put("/complaints/{id}", with_no_reason).status() == 400
+    expect give(admin(), id, bo, Details { ..night_train, day: "2028-01-01" }).status() == 400
+    expect give(admin(), id, "Boris", night_train).status() == 400
+    expect give(admin(), no_such_id, bo, night_train).status() == 404
+    expect give(aud, id, bo, night_train).status() == 403
     expect every_row() == before
 
     expect withdraw(admin(), id).status() == 204
-    _ = admin().post("/equipment", `{"name":"Dragline 2"}`)
+    _ = add_machine(admin())
     withdrawn = every_row()
     changes = [
-      ("2026-05-02", "2026-05-03"),
-      ("2026-05-02", "2028-01-01"),
-      ("2026-05-02", "0000-01-01"),
-      ("23:10", "23:11"),
-      ("rail", "haulage"),
-      ("Loud", "Louder"),
-      (`"notes":"Loud",`, ""),
-      (`"notes"`, `"equipment_id":1,"notes"`),
-      (`"notes"`, `"equipment_id":2,"notes"`),
+      Details { ..night_train, day: "2026-05-03" },
+      Details { ..night_train, day: "2028-01-01" },
+      Details { ..night_train, day: "0000-01-01" },
+      Details { ..night_train, time: "23:11" },
+      Details { ..night_train, cause: :haulage },
+      Details { ..night_train, notes: "Louder" },
+      Details { ..night_train, notes: none },
+      Details { ..night_train, equipment_id: 1 },
+      Details { ..night_train, equipment_id: 2 },
     ]
 
-    refusals = changes.map(((former, new)) => give(id, bo, lee_correction().replace(former, new)))
-    for reply in refusals + [give(id, no_such_id)] {
+    refusals = changes.map(changed => give(admin(), id, bo, changed))
+    for reply in refusals + [give(admin(), id, no_such_id, night_train)] {
       expect reply.status() == 409 and reply.contains(`"withdrawn"`)
     }
 
@@ -147,7 +152,7 @@ test "erasing a former author takes their versions and callbacks, and leaves the
     expect call_back(admin(), id, "Annabel is upset").status() == 201
     expect measure(admin(), id, "On the porch").status() == 201
     for (resident, notes) in [(bo, "Boris first"), (ann, "Annabel again"), (bo, "Boris last")] {
-      expect give(id, resident, lee_correction().replace("Loud", notes)).status() == 204
+      expect give(admin(), id, resident, Details { ..night_train, notes }).status() == 204
     }
 
     expect call_back(admin(), id, "Boris is upset").status() == 201
@@ -170,12 +175,18 @@ test "erasing a former author takes their versions and callbacks, and leaves the
 test "a complaint can still be corrected once some of its versions have been erased" {
   with_server(() => {
     Lees { his, ann, bo, id, .. } = set_up_lees()
-    for resident in [bo, ann, bo] { expect give(id, resident).status() == 204 }
+    for resident in [bo, ann, bo] {
+      expect give(admin(), id, resident, night_train).status() == 204
+    }
+
     expect erase(admin(), ann) == 204
 
     cy = add_resident(admin(), "Cyrus", his)
-    expect give(id, ann).contains("unknown_resident")
-    for resident in [cy, bo] { expect give(id, resident).status() == 204 }
+    expect give(admin(), id, ann, night_train).contains("unknown_resident")
+    for resident in [cy, bo] {
+      expect give(admin(), id, resident, night_train).status() == 204
+    }
+
     expect former_authors(id) == [bo, bo, cy]
   })
 }
@@ -188,7 +199,8 @@ test "erasing a complaint's new author retains it as theirs, and takes its whole
       for address in ["Inn", "Mill"] { _ = add_household(admin(), address, area) }
     }
 
-    expect call_back(admin(), id, "Loud").status() == 201 and give(id, bo).status() == 204
+    expect call_back(admin(), id, "Loud").status() == 201
+    expect give(admin(), id, bo, night_train).status() == 204
 
     expect erase(admin(), bo) == 204
     expect retained_lines() == ["{town} 2026-Q2 rail"] and report() == one_rail
@@ -206,7 +218,8 @@ test "a withdrawn complaint can be given to its real author, and goes when she's
       (add_resident(admin(), "Annabel", ridge.home), add_resident(admin(), "Boris", town.home))
     _ = add_resident(admin(), "Al", ridge.home)
     words = "Ann Lee: my baby woke"
-    id = admin().post("/complaints", complaint_json(bo, "2026-05-02", :rail, words)).text_at("id")
+    same = Details { day: "2026-05-02", cause: :rail, notes: words }
+    id = send_complaint(admin(), bo, same).text_at("id")
     expect call_back(admin(), id, "Loud").status() == 201
       and measure(admin(), id, "Loud").status() == 201
     expect withdraw(admin(), id, "Wrong Lee").status() == 204
@@ -214,16 +227,15 @@ test "a withdrawn complaint can be given to its real author, and goes when she's
       + `"adjustments":{},"withdrawn":1}]`
     expect report() == expected
 
-    same = correction_json("2026-05-02", :rail, "It was hers").replace("Loud", words)
     for reply in [
-      give(id, ann, same.replace("rail", "haulage")),
-      give(id, bo, same),
-      give(id, none, same),
+      give(admin(), id, ann, Details { ..same, cause: :haulage }),
+      give(admin(), id, bo, same),
+      give(admin(), id, none, same),
     ] {
       expect reply.status() == 409 and reply.contains(`"withdrawn"`)
     }
 
-    expect give(id, ann, same).status() == 204
+    expect give(admin(), id, ann, same, "It was hers").status() == 204
     expect origin_of(id) == "{ann} {ridge.home} {ridge.id}" and former_authors(id) == [bo]
     expect admin().get("/complaints/{id}").text_at("withdrawn_reason") == "Wrong Lee"
     refusal = call_back(admin(), id, "Loud")
@@ -245,10 +257,10 @@ test "a withdrawn complaint's time can be repeated as it was typed, however fine
   with_server(() => {
     Lees { ann, bo, .. } = set_up_lees()
     time = each("23:59:00", "23:59:59.5", "23:59:59.123456789")
-    body = complaint_json(ann, "2026-05-03").replace("23:59", time)
-    id = admin().post("/complaints", body).text_at("id")
+    details = Details { day: "2026-05-03", time }
+    id = send_complaint(admin(), ann, details).text_at("id")
     expect withdraw(admin(), id).status() == 204
-    expect give(id, bo, correction_json("2026-05-03").replace("23:59", time)).status() == 204
+    expect give(admin(), id, bo, details).status() == 204
   })
 }
 
@@ -260,11 +272,8 @@ test "whatever has happened to a complaint, it can go to its real author and be 
   with_server(() => {
     Lees { his, ann, bo, .. } = set_up_lees()
     cy = add_resident(admin(), "Cyrus", his)
-    id = admin()
-      .post("/complaints", complaint_json(bo, "2026-05-03", notes: "Annabel woke"))
-      .text_at("id")
-    var details =
-      correction_json("2026-05-03", reason: "Annabel rang").replace("Loud", "Annabel woke")
+    var details = Details { day: "2026-05-03", notes: "Annabel woke" }
+    (id, reason) = (send_complaint(admin(), bo, details).text_at("id"), "Annabel rang")
     for event in past {
       status = match event {
         :followed_up => {
@@ -272,10 +281,10 @@ test "whatever has happened to a complaint, it can go to its real author and be 
           measure(admin(), id, "At Annabel's gate").status()
         }
         :corrected => {
-          details = details.replace("woke", "couldn't sleep")
-          give(id, none, details).status()
+          details.notes = "Annabel couldn't sleep"
+          give(admin(), id, none, details, reason).status()
         }
-        :given_to_another => give(id, cy, details).status()
+        :given_to_another => give(admin(), id, cy, details, reason).status()
         :closed => close("2026-Q2").status()
         :withdrawn => withdraw(admin(), id, "Annabel took it back").status()
       }
@@ -284,7 +293,7 @@ test "whatever has happened to a complaint, it can go to its real author and be 
     }
 
     before = report()
-    expect give(id, ann, details).status() == 204 and report() == before
+    expect give(admin(), id, ann, details, reason).status() == 204 and report() == before
     expect erase(admin(), ann) == 204 and report() == before
     for trace in ["Annabel", "2026-05-03", ann, id] { expect not whole_database().contains(trace) }
     expect retained_lines().size == if past.has(:withdrawn) { 1 } else { 2 }

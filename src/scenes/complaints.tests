@@ -1,9 +1,8 @@
 // Logging complaints, and following them up.
-import json
 import ../main { with_server }
 import ./helpers/requests {
-  add_account, add_area, add_household, add_resident, admin, call_back, complain, complaint_json,
-  household_json, measure, no_such_id,
+  Details, add_account, add_area, add_household, add_machine, add_resident, admin, call_back,
+  complain, household_json, measure, no_such_id, send_complaint,
 }
 
 with main
@@ -33,14 +32,14 @@ test "a complaint needs a real resident, a real machine and a day that has begun
   with_server(() => {
     lia = add_account("Lia", :liaison)
     ann = add_resident(lia, "Annabel", add_household(lia, "Farm", none))
-    expect lia.post("/complaints", complaint_json(no_such_id, "2027-02-01")).status() == 400
-    expect lia.post("/complaints", complaint_json(ann, "2027-03-02")).status() == 400
+    expect send_complaint(lia, no_such_id, Details { day: "2027-02-01" }).status() == 400
+    expect send_complaint(lia, ann, Details { day: "2027-03-02" }).status() == 400
 
-    blames = complaint_json(ann, "2027-02-01").replace(`"notes"`, `"equipment_id":1,"notes"`)
-    expect lia.post("/complaints", blames).status() == 400
-    expect lia.post("/equipment", `{"name":"Dragline 2"}`).int_at("id") == 1
-    expect lia.post("/equipment", `{"name":"Dragline 2"}`).status() == 409
-    id = lia.post("/complaints", blames).text_at("id")
+    blames = Details { day: "2027-02-01", equipment_id: 1 }
+    expect send_complaint(lia, ann, blames).status() == 400
+    expect add_machine(lia).int_at("id") == 1
+    expect add_machine(lia).status() == 409
+    id = send_complaint(lia, ann, blames).text_at("id")
     expect lia.get("/complaints/{id}").int_at("equipment_id") == 1
   })
 }
@@ -49,10 +48,10 @@ test "a retry doesn't log a complaint twice, even if a reply is lost" {
   with_server(() => {
     lia = add_account("Lia", :liaison)
     ann = add_resident(lia, "Annabel", add_household(lia, "Farm", none))
-    (keyed, body) = (lia.with_header("idempotency-key", "k"), complaint_json(ann, "2027-02-01"))
-    _ = simulate(only: [:lost_reply], () => keyed.post("/complaints", body))
-    _ = keyed.post("/complaints", body)
-    expect keyed.post("/complaints", body).contains("already_done")
+    (keyed, details) = (lia.with_header("idempotency-key", "k"), Details { day: "2027-02-01" })
+    _ = simulate(only: [:lost_reply], () => send_complaint(keyed, ann, details))
+    _ = send_complaint(keyed, ann, details)
+    expect send_complaint(keyed, ann, details).contains("already_done")
     expect lia.get("/complaints").int_at("items.size") == 1
   })
 }
@@ -80,13 +79,13 @@ test "a callback is with its complaint's author, unless it names another residen
   with_server(() => {
     farm = add_household(admin(), "Farm", none)
     bo = add_resident(admin(), "Boris", farm)
-    path = "/complaints/{complain(admin(), bo, "2027-02-01")}/callbacks"
-    body = `{"resident_id":null,"day":"2027-02-28","time":"10:00","outcome":"spoke"}`
-    for who in ["null", json.quote(bo)] {
-      expect admin().post(path, body.replace("null", who)).status() == 201
-    }
+    his = complain(admin(), bo, "2027-02-01")
+    path = "/complaints/{his}/callbacks"
+    with_null = `{"resident_id":null,"day":"2027-02-28","time":"10:00","outcome":"spoke"}`
+    expect admin().post(path, with_null).status() == 201
+    expect call_back(admin(), his, "Loud", bo).status() == 201
 
-    refusal = admin().post(path, body.replace("null", json.quote(no_such_id)))
+    refusal = call_back(admin(), his, "Who?", no_such_id)
     expect refusal.status() == 400 and refusal.contains("unknown_resident")
     expect call_back(admin(), no_such_id, "Who?", no_such_id).status() == 404
 

@@ -4,8 +4,8 @@ import server/scenarios { checkpoint, wait }
 import ../main { with_server }
 import ./helpers/districts { add_annabel }
 import ./helpers/requests {
-  add_account, admin, call_back, complain, correct, correction_json, erase, history_lines, measure,
-  no_such_id, report, retained_lines, withdraw,
+  Details, add_account, add_machine, admin, call_back, complain, correct, erase, history_lines,
+  measure, no_such_id, report, retained_lines, send_correction, withdraw,
 }
 import ./helpers/stored { whole_database }
 
@@ -53,21 +53,22 @@ test "a change to any one field makes a version, and the history comes in pages"
     ann = add_annabel()
     id = complain(admin(), ann, "2026-05-02")
     path = "/complaints/{id}"
-    var body = correction_json("2026-05-02")
-    for extra in [`"equipment_id":1,"notes"`, `"area_id":null,"notes"`] {
-      expect admin().put(path, body.replace(`"notes"`, extra)).status() == 400
-    }
+    logged = Details { day: "2026-05-02" }
+    expect send_correction(admin(), id, Details { ..logged, equipment_id: 1 }).status() == 400
+    with_area = logged.fields().put("reason", "A slip").raw("area_id", "null")
+    expect admin().put(path, with_area.finish()).status() == 400
 
-    _ = admin().post("/equipment", `{"name":"Dragline 2"}`)
-    for (former, new) in [
-      ("23:59", "06:00"),
-      ("Loud", "Louder"),
-      (`"notes":"Louder"`, `"notes":"Louder","equipment_id":1`),
-      (`"notes":"Louder",`, ""),
-      (`"equipment_id":1,`, ""),
+    // Each of these differs in one field from the one before.
+    _ = add_machine(admin())
+    at_dawn = Details { ..logged, time: "06:00" }
+    for details in [
+      at_dawn,
+      Details { ..at_dawn, notes: "Louder" },
+      Details { ..at_dawn, notes: "Louder", equipment_id: 1 },
+      Details { ..at_dawn, notes: none, equipment_id: 1 },
+      Details { ..at_dawn, notes: none },
     ] {
-      body = body.replace(former, new)
-      for _ in 0..2 { expect admin().put(path, body).status() == 204 }
+      for _ in 0..2 { expect send_correction(admin(), id, details).status() == 204 }
       wait(1h)
     }
 
@@ -150,8 +151,8 @@ test "a reason can't be missing, blank or over 1,000 characters" {
       expect admin().post("/complaints/{id}/withdrawal", body).status() == 400
     }
 
-    for reason in ["", `,"reason":null`] {
-      body = correction_json("2026-05-03").replace(`,"reason":"A slip"`, reason)
+    fields = Details { day: "2026-05-03" }.fields()
+    for body in [fields.finish(), fields.raw("reason", "null").finish()] {
       expect admin().put("/complaints/{id}", body).status() == 400
     }
 

@@ -10,8 +10,8 @@ import ./helpers/districts {
   Lane, Lees, Village, add_annabel, set_up_lane, set_up_lees, set_up_village,
 }
 import ./helpers/requests {
-  add_account, add_household, add_resident, admin, call_back, close, complain, complain_in_full,
-  correct, erase, resident_json, retained_lines, withdraw,
+  add_account, add_household, add_machine, add_resident, admin, call_back, close, complain,
+  complain_in_full, correct, erase, resident_json, retained_lines, withdraw,
 }
 import ./helpers/stored { commit, expect_refused_by, whole_database }
 
@@ -319,7 +319,7 @@ test "the database keeps a withdrawal for good" {
 test "the database lets a withdrawn complaint change hands, and nothing else about it" {
   with_server(() => {
     Lees { town, his, bo, id, .. } = set_up_lees()
-    _ = admin().post("/equipment", `{"name":"Dragline 2"}`)
+    _ = add_machine(admin())
     expect withdraw(admin(), id).status() == 204
 
     changes: List<Sql> = [

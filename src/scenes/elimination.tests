@@ -5,7 +5,7 @@ import ../model { House }
 import ./helpers/districts { Road, add_road, all_kept_from, kept_from }
 import ./helpers/requests {
   add_area, add_household, add_resident, admin, complain, complain_from, erase, homes_in,
-  household_json, retained_lines, set_required, withdraw,
+  retained_lines, set_required, withdraw,
 }
 
 with main
@@ -81,8 +81,7 @@ test "a home that arrived after its complaint's quarter is in a group too" {
       (some(long.id), "{short.id}", "{long.id}"),
     )
 
-    late =
-      admin().post("/households", household_json("Farm", late_area, "2026-07-01")).text_at("id")
+    late = add_household(admin(), "Farm", late_area, "2026-07-01")
     expect [late, short.home, long.home].map(home => kept_from(home, "2026-06-30"))
       == ["{from_late} 2026-Q2", "{from_short} 2026-Q2", "{long.id} 2026-Q2"]
   })
@@ -93,7 +92,7 @@ test "a late arrival doesn't make a group of five homes, or break a tie between 
   with_server(() => {
     village = add_area(admin(), "Village")
     (a, b, _) = (add_road(village, in_a), add_road(village, in_b), add_road(village, 1))
-    _ = admin().post("/households", household_json("Mill", a.id, "2026-07-01")).text_at("id")
+    _ = add_household(admin(), "Mill", a.id, "2026-07-01")
     expect [a, b].map(road => kept_from(road.home)) == ["{village} 2026-Q2", "{b.id} 2026-Q2"]
   })
 }
@@ -103,7 +102,7 @@ test "a late arrival doesn't make a group of five homes, or break a tie between 
 fn set_up_shifting_village() -> (Int, Road, Road, Road) {
   village = add_area(admin(), "Village")
   (a, b, track) = (add_road(village, 7), add_road(village, 7), add_road(village, 1))
-  _ = admin().post("/households", household_json("Mill", a.id, "2026-04-15")).text_at("id")
+  _ = add_household(admin(), "Mill", a.id, "2026-04-15")
   (village, a, b, track)
 }
 
@@ -250,8 +249,7 @@ fn expect_no_home_stands_out(seed: Int, arrivals: [Str], days: [Str]) {
   }
 
   homes = List.filled_by(houses.size, number => {
-    body = household_json("House {number}", houses[number].area, houses[number].since)
-    admin().post("/households", body).text_at("id")
+    add_household(admin(), "House {number}", houses[number].area, houses[number].since)
   })
 
   for home in homes {

@@ -6,8 +6,9 @@ import ../causes { Cause }
 import ../main { with_server }
 import ./helpers/districts { Village, set_up_village }
 import ./helpers/requests {
-  add_household, add_resident, call_back, complain, complain_from, complain_in_full, complaint_json,
-  correct, erase, measure, report, resident_json, retained_lines, set_required,
+  Details, add_household, add_machine, add_resident, call_back, complain, complain_from,
+  complain_in_full, correct, erase, measure, report, resident_json, retained_lines, send_complaint,
+  set_required,
 }
 import ./helpers/stored { commit, every_row, sampled_with, whole_database }
 
@@ -154,7 +155,7 @@ test "a callback stays for just as long as its complaint's author and whoever it
 test "once a resident is erased, all that they've added to the database is a blurred complaint" {
   with_server(() => {
     Village { lia, farm, bo, others, track, village, .. } = set_up_village()
-    _ = lia.post("/equipment", `{"name":"Dragline 2"}`)
+    _ = add_machine(lia)
     his = complain(lia, bo, "2027-02-03")
     _ = (call_back(lia, his, "Still loud"), measure(lia, his, "On the porch"))
     for other in others { _ = complain(lia, other, "2027-02-03") }
@@ -164,9 +165,14 @@ test "once a resident is erased, all that they've added to the database is a blu
     keyed = ["a", "b", "c", "d", "e", "f", "g"].map(key => lia.with_header("idempotency-key", key))
     house = add_household(keyed[0], "Quarry Lodge", track)
     eve = add_resident(keyed[1], "Evelyn", house)
-    body = complaint_json(eve, "2026-08-09", :drilling, notes: "Evelyn couldn't sleep")
-    hers = keyed[2].post("/complaints", body.replace(`"notes"`, `"equipment_id":1,"notes"`))
-      .text_at("id")
+    details = Details {
+      day: "2026-08-09",
+      cause: :drilling,
+      equipment_id: 1,
+      notes: "Evelyn couldn't sleep",
+    }
+
+    hers = send_complaint(keyed[2], eve, details).text_at("id")
     expect call_back(keyed[3], hers, "Evelyn is still upset").status() == 201
     expect measure(keyed[4], hers, "At Evelyn's gate", decibels: 163.7).status() == 201
     expect correct(keyed[6], hers, "2027-02-17", reason: "Evelyn rang back").status() == 204

@@ -5,8 +5,8 @@ import ../causes { Cause }
 import ../main { with_server }
 import ../model { House, Model, Named }
 import ./helpers/requests {
-  add_account, add_area, add_resident, close, complain, correct, correction_json, erase,
-  former_authors, give, history_lines, household_json, origin_of, report, resident_json,
+  Details, add_account, add_area, add_household, add_resident, admin, close, complain, correct,
+  erase, former_authors, give, history_lines, household_json, origin_of, report, resident_json,
   retained_lines, set_required, withdraw,
 }
 
@@ -32,8 +32,7 @@ fn any_house(edit rng: random.Rng) -> House {
 
 fn Twins.add_house(edit self, edit rng: random.Rng) {
   house = any_house(edit rng)
-  body = household_json("House {@houses.size}", house.area, house.since)
-  @houses.push(@lia.post("/households", body).text_at("id"))
+  @houses.push(add_household(@lia, "House {@houses.size}", house.area, house.since))
   @model.houses.push(house)
 }
 
@@ -127,10 +126,11 @@ fn Twins.change_hands(edit self, edit rng: random.Rng) {
   (at, person) = (rng.below(@model.named.size), rng.below(@people.size))
   Named { id, day, cause, .. } = copy @model.named[at]
   new_day = if rng.below(4) == 0 { some_days[rng.below(5)] } else { day }
-  body = correction_json(new_day, Cause.from_name(cause) else panic("it was logged with one"))
+  details = Details { day: new_day, cause: Cause.from_name(cause) else panic("it was logged") }
 
   before = report()
-  expect give(id, @people[person], body).status() == @model.correct(at, person, new_day, cause)
+  expect give(admin(), id, @people[person], details, "A slip").status()
+    == @model.correct(at, person, new_day, cause)
   if new_day == day { expect report() == before }
   @compare_complaint(@model.named[at])
   @compare()

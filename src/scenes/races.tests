@@ -5,12 +5,12 @@ import server/scenarios { wait }
 import ../causes { Cause }
 import ../main { with_server }
 import ./helpers/districts {
-  Lane, Lees, Village, add_annabel, set_up_lane, set_up_lees, set_up_village,
+  Lane, Lees, Village, add_annabel, night_train, set_up_lane, set_up_lees, set_up_village,
 }
 import ./helpers/requests {
-  add_area, add_resident, admin, call_back, close, complain, complain_in_full, complaint_json,
-  correct, correction_json, each_listed, erase, former_authors, give, history_lines, household_json,
-  one_rail, origin_of, report, retained_lines, withdraw,
+  Details, add_area, add_resident, admin, call_back, close, complain, complain_in_full, correct,
+  each_listed, erase, former_authors, give, history_lines, household_json, one_rail, origin_of,
+  report, retained_lines, send_complaint, withdraw,
 }
 import ./helpers/stored { whole_database }
 
@@ -23,7 +23,7 @@ test "a complaint that races its author's erasure is either refused or retained"
     Village { lia, ann, .. } = set_up_village()
     statuses = simulate(only: [], () => tasks.map_index(3, i => {
       if i > 0 { return erase(lia, ann) }
-      lia.post("/complaints", complaint_json(ann, "2027-02-03", notes: "Annabel again")).status()
+      send_complaint(lia, ann, Details { day: "2027-02-03", notes: "Annabel again" }).status()
     }))
 
     expect statuses[1..].sorted() == [204, 404]
@@ -75,7 +75,7 @@ test "an erasure that races a neighbor's correction or withdrawal doesn't rest o
       match mend {
         :withdraws => withdraw(admin(), his).status()
         :moves => correct(admin(), his, "2026-03-01").status()
-        :gives_away => give(his, cy, correction_json("2026-02-03")).status()
+        :gives_away => give(admin(), his, cy, Details { day: "2026-02-03" }).status()
       }
     }))
 
@@ -110,7 +110,7 @@ test "a complaint that changes hands as either resident is erased is named or re
     leaver = if erases_taker { bo } else { ann }
     replies = simulate(only: [], () => tasks.map_index(3, i => match i {
       0 => admin().delete("/residents/{leaver}")
-      1 => give(id, bo)
+      1 => give(admin(), id, bo, night_train)
       else => call_back(admin(), id, "Loud")
     }))
 
@@ -136,7 +136,7 @@ test "a complaint that's withdrawn and given away as its taker is erased is coun
         wait(lag)
         erase(admin(), bo)
       }
-      1 => give(id, bo).status()
+      1 => give(admin(), id, bo, night_train).status()
       else => {
         wait(lag * 2)
         withdraw(admin(), id).status()
@@ -199,7 +199,11 @@ test "a complaint that's given to several residents at once passes through each,
     Lees { town, his, ann, bo, id, .. } = set_up_lees()
     takers = [bo] + ["Cyrus", "Delia"].map(name => add_resident(admin(), name, his))
     statuses = simulate(only: [], () => tasks.map_index(4, i => {
-      if i == 3 { close("2026-Q2").status() } else { give(id, takers[i]).status() }
+      if i == 3 {
+        close("2026-Q2").status()
+      } else {
+        give(admin(), id, takers[i], night_train).status()
+      }
     }))
 
     expect statuses == [204, 204, 204, 204]
@@ -219,7 +223,7 @@ test "whatever races a closing is counted once, before it or after it" {
     ann = add_annabel()
     ids = [Cause.haulage, :unknown].map(cause => complain(admin(), ann, "2026-08-10", cause))
     replies = simulate(only: [], () => tasks.map_index(5, i => match i {
-      0 => admin().post("/complaints", complaint_json(ann, "2026-09-30", :rail))
+      0 => send_complaint(admin(), ann, Details { day: "2026-09-30", cause: :rail })
       1 => withdraw(admin(), ids[0])
       2 => correct(admin(), ids[1], "2026-08-10", :blasting)
       else => close("2026-Q3")
@@ -265,10 +269,10 @@ test "whatever fails, a change of resident is whole or hasn't begun, and it's sa
     Lees { town, his, ann, bo, id, .. } = set_up_lees()
     before = (origin_of(id), former_authors(id))
 
-    reply = simulate(() => give(id, bo))
+    reply = simulate(() => give(admin(), id, bo, night_train))
     wait(2m)
     first = (origin_of(id), former_authors(id))
-    expect give(id, bo).status() == 204
+    expect give(admin(), id, bo, night_train).status() == 204
     after = (origin_of(id), former_authors(id))
     expect after == ("{bo} {his} {town}", [ann]) and report() == one_rail
     expect first == after or (first == before and reply.end is not :status(204))

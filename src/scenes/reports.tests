@@ -3,8 +3,8 @@ import server/scenarios { anonymous, move_clock }
 import ../main { with_server }
 import ./helpers/districts { Village, add_annabel, set_up_village }
 import ./helpers/requests {
-  add_account, add_household, add_resident, admin, close, complain, complaint_json, correct, erase,
-  report, retained_lines, withdraw,
+  Details, add_account, add_household, add_resident, admin, close, complain, correct, erase, report,
+  retained_lines, send_complaint, withdraw,
 }
 
 with main
@@ -108,13 +108,13 @@ test "an admin closes a quarter once, even if it has no complaints" {
 
 test "a quarter can be closed as soon as a complaint can be dated in the next" {
   with_server(() => {
-    body = complaint_json(add_annabel(), "2027-04-01")
+    (ann, april) = (add_annabel(), Details { day: "2027-04-01" })
 
     // April begins somewhere at 10:00 UTC on March 31.
     move_clock(30 * 24h + 58m)
-    expect admin().post("/complaints", body).status() == 400 and close("2027-Q1").status() == 409
+    expect send_complaint(admin(), ann, april).status() == 400 and close("2027-Q1").status() == 409
     move_clock(2m)
-    expect admin().post("/complaints", body).status() == 201 and close("2027-Q1").status() == 204
+    expect send_complaint(admin(), ann, april).status() == 201 and close("2027-Q1").status() == 204
     expect close("2027-Q2").status() == 409
   })
 }

@@ -1,5 +1,4 @@
 // Who may call each route, and what an auditor can learn.
-import json
 import server/access_test { Customer }
 import server/scenarios { anonymous }
 import server/two_worlds
@@ -7,8 +6,8 @@ import ../causes { Cause }
 import ../main { with_server }
 import ./helpers/districts { Village, set_up_village }
 import ./helpers/requests {
-  add_account, add_area, add_household, add_resident, admin, complain, complain_in_full,
-  complaint_json, correct, correction_json, erase, give, set_required,
+  Details, add_account, add_area, add_household, add_machine, add_resident, admin, complain,
+  complain_in_full, correct, erase, give, send_complaint, set_required,
 }
 
 with main
@@ -40,7 +39,7 @@ fn set_up_staff(name: Str) -> Customer {
   expect set_required(2) == 204
   (lia, aud) = (add_account("{name} liaison", :liaison), add_account("{name} auditor", :auditor))
   area = add_area(lia, "{name} road")
-  _ = lia.post("/equipment", json.object().put("name", "{name} crusher").finish())
+  _ = add_machine(lia, "{name} crusher")
   farm = add_household(lia, "{name} farm", area)
   _ = add_household(lia, "{name} cottage", area)
   _ = complain_in_full(lia, add_resident(lia, "{name} senior", farm), name)
@@ -73,14 +72,14 @@ test "an auditor can't tell who complained, from where, on which day, or who was
   two_worlds.run(with_server, worlds => {
     Village { lia, farm, ann, others, .. } = set_up_village()
     aud = add_account("Aud", :auditor)
-    _ = lia.post("/equipment", `{"name":"Dragline 2"}`)
+    _ = add_machine(lia)
     _ = add_household(lia, "Inn", none)  // so that there's one that can be deleted
     logged = [Cause.blasting, :rail].map(cause => complain(lia, ann, "2026-11-15", cause))
 
     _ = worlds.secretly_either(
       owner: lia,
       outsiders: [aud],
-      () => lia.post("/complaints", complaint_json(ann, "2026-10-01")),
+      () => send_complaint(lia, ann, Details { day: "2026-10-01" }),
       () => {
         // A correction that's put back leaves no sign in the report.
         for (day, cause) in [("2027-01-01", Cause.alarms), ("2026-11-16", :blasting)] {
@@ -88,13 +87,14 @@ test "an auditor can't tell who complained, from where, on which day, or who was
         }
 
         // Nor does a change of resident.
+        same = Details { day: "2026-11-15", cause: :rail }
         for resident in [others[1], ann] {
-          expect give(logged[1], resident, correction_json("2026-11-15", :rail)).status() == 204
+          expect give(admin(), logged[1], resident, same).status() == 204
         }
 
         if erases { expect erase(lia, ann) == 204 }
-        body = complaint_json(others[0], "2026-12-31", notes: "Dreadful")
-        lia.post("/complaints", body.replace(`"23:59"`, `"06:00","equipment_id":1`))
+        details = Details { day: "2026-12-31", time: "06:00", equipment_id: 1, notes: "Dreadful" }
+        send_complaint(lia, others[0], details)
       },
     )
 

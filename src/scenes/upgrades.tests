@@ -4,7 +4,7 @@ import server/db { Schema }
 import server/test_db
 import ../database
 import ../main { with_upgraded_server }
-import ./helpers/districts { Road }
+import ./helpers/districts { Road, night_train }
 import ./helpers/requests {
   admin, close, correct, each_listed, erase, former_authors, give, history_lines, homes_in,
   household_json, report, retained_lines,
@@ -303,7 +303,8 @@ test "a version that an earlier release stored shows its complaint's author" {
 test "erasing a former author takes the versions and callbacks that an earlier release stored" {
   with_unmoved_complaints(() => {
     ((ann, hers), (bo, his)) = (find_complainant("Annabel"), find_complainant("Boris"))
-    expect give(hers, bo).status() == 204 and former_authors(hers) == [ann, ann]
+    expect give(admin(), hers, bo, night_train).status() == 204
+      and former_authors(hers) == [ann, ann]
 
     expect erase(admin(), ann) == 204
     expect former_authors(hers) == [] and former_authors(his) == [bo]

@@ -2,8 +2,8 @@
 import ../main { with_server }
 import ./helpers/districts { Lane, Village, add_road, kept_from, set_up_lane, set_up_village }
 import ./helpers/requests {
-  add_account, add_area, add_household, add_resident, admin, complain, complain_from, correct,
-  correction_json, erase, give, household_json, report, retained_lines, set_required, withdraw,
+  Details, add_account, add_area, add_household, add_resident, admin, complain, complain_from,
+  correct, erase, give, household_json, report, retained_lines, set_required, withdraw,
 }
 
 with main
@@ -175,9 +175,9 @@ test "a retained day widens when a household's last complaint is given to anothe
     )
 
     expect erase(admin(), ann) == 204
-    same = correction_json("2026-02-03")
-    expect give(second, cy, same).status() == 204
-    expect give(his, add_resident(admin(), "Gus", home), same).status() == 204
+    same = Details { day: "2026-02-03" }
+    expect give(admin(), second, cy, same).status() == 204
+    expect give(admin(), his, add_resident(admin(), "Gus", home), same).status() == 204
     expect retained_lines() == ["{id} 2026-02-03 blasting"]
 
     // Even a housemate takes it out of the lane, once their household has moved.
@@ -186,7 +186,7 @@ test "a retained day widens when a household's last complaint is given to anothe
       expect admin().put("/households/{home}", household_json("Far", none)).status() == 204
     }
 
-    expect give(his, taker, same).status() == 204
+    expect give(admin(), his, taker, same).status() == 204
     expect retained_lines() == ["{id} 2026-Q1 blasting"]
   })
 }
@@ -201,7 +201,7 @@ test "a complaint that has changed hands shares a day only for its new household
     )
 
     gus = add_resident(admin(), "Gus", home)
-    expect give(his, gus, correction_json("2026-02-03")).status() == 204
+    expect give(admin(), his, gus, Details { day: "2026-02-03" }).status() == 204
     expect erase(admin(), ann) == 204
     expect retained_lines() == ["{id} {period} blasting"]
   })
@@ -214,7 +214,7 @@ test "a withdrawn complaint that changes hands takes away no cover" {
     expect withdraw(admin(), withdrawn).status() == 204 and erase(admin(), ann) == 204
     expect retained_lines() == ["{id} 2026-02-03 blasting"]
 
-    expect give(withdrawn, bo, correction_json("2026-02-03")).status() == 204
+    expect give(admin(), withdrawn, bo, Details { day: "2026-02-03" }).status() == 204
     expect retained_lines() == ["{id} 2026-02-03 blasting"]
   })
 }

@@ -1,8 +1,8 @@
 // The districts that scenes start from, and what an erasure keeps in one.
 import server/scenarios { TestClient }
 import ./requests {
-  add_account, add_area, add_household, add_resident, admin, complain, complaint_json, erase,
-  household_json, report, retained_lines, set_required,
+  Details, add_account, add_area, add_household, add_resident, admin, complain, erase,
+  household_json, report, retained_lines, send_complaint, set_required,
 }
 
 pub fn add_annabel() -> Text {
@@ -47,7 +47,10 @@ pub fn set_up_village() -> Village {
   Village { lia, track, village, farm, ann, bo, others }
 }
 
-// Annabel lives at 1 Ridge Track, and Boris at 2 Main St. She has one complaint, which is `id`.
+pub const night_train = Details { day: "2026-05-02", cause: :rail, time: "23:10" }
+
+// Annabel lives at 1 Ridge Track, and Boris at 2 Main St. She has one complaint, which is `id`, of
+// the `night_train`.
 pub data Lees { ridge: Int, town: Int, hers: Text, his: Text, ann: Text, bo: Text, id: Text }
 
 pub fn set_up_lees() -> Lees {
@@ -55,8 +58,8 @@ pub fn set_up_lees() -> Lees {
   hers = add_household(admin(), "1 Ridge Track", ridge)
   his = add_household(admin(), "2 Main St", town)
   (ann, bo) = (add_resident(admin(), "Annabel", hers), add_resident(admin(), "Boris", his))
-  body = complaint_json(ann, "2026-05-02", :rail).replace("23:59", "23:10")
-  Lees { ridge, town, hers, his, ann, bo, id: admin().post("/complaints", body).text_at("id") }
+  id = send_complaint(admin(), ann, night_train).text_at("id")
+  Lees { ridge, town, hers, his, ann, bo, id }
 }
 
 // A lane has 8 homes. Annabel and residents of six others have complained on 2026-02-03. Boris is

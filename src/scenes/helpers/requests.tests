@@ -33,12 +33,16 @@ pub fn add_area(lia: TestClient, name: Str, parent_id: Int? = none) -> Int {
 }
 
 pub fn household_json(address: Str, area_id: Int?, since: Str = "2020-01-01") -> Text {
-  area = area_id.map(id => "{id}") else "null"
-  "\{\"address\":{json.quote(address)},\"area_id\":{area},\"since\":\"{since}\"}"
+  json.object().put("address", address).put("area_id", area_id).put("since", since).finish()
 }
 
-pub fn add_household(lia: TestClient, address: Str, area_id: Int?) -> Text {
-  lia.post("/households", household_json(address, area_id)).text_at("id")
+pub fn add_household(
+  lia: TestClient,
+  address: Str,
+  area_id: Int?,
+  since: Str = "2020-01-01",
+) -> Text {
+  lia.post("/households", household_json(address, area_id, since)).text_at("id")
 }
 
 // Each text that the helpers save has the resident's name in it, so that a test can search for it.
@@ -61,23 +65,34 @@ pub fn erase(lia: TestClient, resident_id: Str) -> Int {
 
 // ## Complaints
 
-pub fn complaint_json(
-  resident_id: Str,
-  day: Str,
-  cause: Cause = :blasting,
-  notes: Str = "Loud",
-) -> Text {
-  json.object()
-    .put("resident_id", resident_id)
-    .put("day", day)
-    .put("time", "23:59")
-    .put("cause", cause.name)
-    .put("notes", notes)
-    .finish()
+pub fn add_machine(lia: TestClient, name: Str = "Dragline 2") -> Reply {
+  lia.post("/equipment", json.object().put("name", name).finish())
 }
 
+// What a complaint says, and a correction replaces. A field that's none is left out of the body.
+pub data Details {
+  day: Text,
+  cause: Cause = :blasting,
+  time: Text = "23:59",
+  equipment_id: Int? = none,
+  notes: Text? = "Loud",
+}
+
+// A test can add to these, to send a body that no helper would.
+pub fn Details.fields(self) -> json.Writer {
+  var body = json.object().put("day", @day).put("time", @time).put("cause", @cause.name)
+  if @equipment_id is some(id) { body = body.put("equipment_id", id) }
+  if @notes is some(notes) { body = body.put("notes", notes) }
+  body
+}
+
+pub fn send_complaint(lia: TestClient, resident_id: Str, details: Details) -> Reply {
+  lia.post("/complaints", details.fields().put("resident_id", resident_id).finish())
+}
+
+// Returns the complaint's id.
 pub fn complain(lia: TestClient, resident_id: Str, day: Str, cause: Cause = :blasting) -> Text {
-  lia.post("/complaints", complaint_json(resident_id, day, cause)).text_at("id")
+  send_complaint(lia, resident_id, Details { day, cause }).text_at("id")
 }
 
 pub fn call_back(
@@ -98,8 +113,9 @@ pub fn measure(lia: TestClient, complaint_id: Str, notes: Str, decibels: F64 = 4
 
 // Logs a complaint with a callback and a reading, and returns the paths that show them.
 pub fn complain_in_full(lia: TestClient, resident_id: Str, name: Str) -> List<Text> {
-  body = complaint_json(resident_id, "2027-02-03", notes: "{name} couldn't sleep")
-  id = lia.with_header("idempotency-key", "{name.size}").post("/complaints", body).text_at("id")
+  details = Details { day: "2027-02-03", notes: "{name} couldn't sleep" }
+  keyed = lia.with_header("idempotency-key", "{name.size}")
+  id = send_complaint(keyed, resident_id, details).text_at("id")
   expect call_back(lia, id, "{name} is still upset").status() == 201
   expect measure(lia, id, "Outside {name}'s bedroom").status() == 201
   [
@@ -117,17 +133,16 @@ pub fn complain_from(household_id: Str, day: Str) -> Text {
 
 // ## Putting them right
 
-// Its time and notes are those that `complain` logs.
-pub fn correction_json(day: Str, cause: Cause = :blasting, reason: Str = "A slip") -> Text {
-  json.object()
-    .put("day", day)
-    .put("time", "23:59")
-    .put("cause", cause.name)
-    .put("notes", "Loud")
-    .put("reason", reason)
-    .finish()
+pub fn send_correction(
+  lia: TestClient,
+  id: Str,
+  details: Details,
+  reason: Str = "A slip",
+) -> Reply {
+  lia.put("/complaints/{id}", details.fields().put("reason", reason).finish())
 }
 
+// Its time and notes are those that `complain` logs.
 pub fn correct(
   lia: TestClient,
   id: Str,
@@ -135,21 +150,19 @@ pub fn correct(
   cause: Cause = :blasting,
   reason: Str = "A slip",
 ) -> Reply {
-  lia.put("/complaints/{id}", correction_json(day, cause, reason))
+  send_correction(lia, id, Details { day, cause }, reason)
 }
 
-// Adds a `resident_id`, which may be null, to a correction.
-pub fn naming(resident_id: Str?, correction: Str) -> Text {
-  who = resident_id.map(id => json.quote(id)) else "null"
-  "\{\"resident_id\":{who},{correction[1..]}"
-}
-
-pub fn lee_correction(day: Str = "2026-05-02", cause: Cause = :rail) -> Text {
-  correction_json(day, cause, "Wrong Lee").replace("23:59", "23:10")
-}
-
-pub fn give(id: Str, resident_id: Str?, correction: Str = lee_correction()) -> Reply {
-  admin().put("/complaints/{id}", naming(resident_id, correction))
+// Sends a correction that has a `resident_id`, which may be null.
+pub fn give(
+  lia: TestClient,
+  id: Str,
+  resident_id: Str?,
+  details: Details,
+  reason: Str = "Wrong Lee",
+) -> Reply {
+  body = details.fields().put("resident_id", resident_id).put("reason", reason)
+  lia.put("/complaints/{id}", body.finish())
 }
 
 pub fn withdraw(lia: TestClient, complaint_id: Str, reason: Str = "Entered twice") -> Reply {
