@@ -1,10 +1,10 @@
 // Corrections that give a complaint to another resident.
 import ../main { with_server }
-import ./helpers/districts { Lees, add_road, night_train, set_up_lees }
+import ./helpers/districts { Lees, add_road, night_train, one_rail, set_up_lees }
 import ./helpers/requests {
-  Details, add_account, add_household, add_machine, add_resident, admin, call_back, close,
-  each_listed, erase, former_authors, give, history_lines, measure, no_such_id, one_rail, origin_of,
-  report, resident_json, retained_lines, send_complaint, send_correction, set_required, withdraw,
+  Details, Quarter, add_account, add_household, add_machine, add_resident, admin, call_back, close,
+  each_listed, erase, former_authors, give, history_lines, measure, no_such_id, origin_of, report,
+  report_of, resident_json, retained_lines, send_complaint, send_correction, set_required, withdraw,
 }
 import ./helpers/stored { commit, every_row, sampled_with, whole_database }
 
@@ -15,7 +15,7 @@ test "a complaint that's given to another resident is theirs, and keeps its id a
     Lees { town, hers, his, ann, bo, id, .. } = set_up_lees()
     expect measure(admin(), id, "On the porch", decibels: 48.0).status() == 201
     readings = admin().get("/complaints/{id}/readings").body
-    expect report() == one_rail
+    expect report() == report_of([one_rail])
 
     for _ in 0..2 {
       expect give(admin(), id, bo, night_train).status() == 204
@@ -30,7 +30,7 @@ test "a complaint that's given to another resident is theirs, and keeps its id a
       }
 
       expect former_authors(id) == [ann] and history_lines(id) == ["2026-05-02 rail Wrong Lee"]
-      expect report() == one_rail
+      expect report() == report_of([one_rail])
     }
   })
 }
@@ -74,16 +74,16 @@ test "a change of resident is no adjustment to a closed quarter" {
   with_server(() => {
     Lees { ann, bo, id, .. } = set_up_lees()
     expect close("2026-Q2").status() == 204
-    closed = one_rail.replace("false", "true")
-    expect give(admin(), id, bo, night_train).status() == 204 and report() == closed
+    closed = Quarter { ..one_rail, closed: true }
+    expect give(admin(), id, bo, night_train).status() == 204 and report() == report_of([closed])
 
     later = Details { ..night_train, day: "2026-07-01", cause: :blasting }
     expect give(admin(), id, ann, later).status() == 204
     expect former_authors(id) == [ann, bo]
-    expect report()
-      == closed.replace("\{}", `{"rail":-1}`).trim_suffix("]")
-        + ","
-        + one_rail[1..].replace("Q2", "Q3").replace("rail", "blasting")
+    expect report() == report_of([
+      Quarter { ..closed, adjustments: [(:rail, -1)] },
+      Quarter { label: "2026-Q3", by_cause: [(:blasting, 1)] },
+    ])
   })
 }
 
@@ -203,7 +203,7 @@ test "erasing a complaint's new author retains it as theirs, and takes its whole
     expect give(admin(), id, bo, night_train).status() == 204
 
     expect erase(admin(), bo) == 204
-    expect retained_lines() == ["{town} 2026-Q2 rail"] and report() == one_rail
+    expect retained_lines() == ["{town} 2026-Q2 rail"] and report() == report_of([one_rail])
     expect admin().get("/residents/{ann}").text_at("household_id") == hers
     for trace in ["Wrong Lee", "Loud", id, bo] { expect not whole_database().contains(trace) }
   })
@@ -223,8 +223,7 @@ test "a withdrawn complaint can be given to its real author, and goes when she's
     expect call_back(admin(), id, "Loud").status() == 201
       and measure(admin(), id, "Loud").status() == 201
     expect withdraw(admin(), id, "Wrong Lee").status() == 204
-    expected = `[{"quarter":"2026-Q2","closed":false,"total":0,"by_cause":{},`
-      + `"adjustments":{},"withdrawn":1}]`
+    expected = report_of([Quarter { label: "2026-Q2", withdrawn: 1 }])
     expect report() == expected
 
     for reply in [

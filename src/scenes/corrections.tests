@@ -4,8 +4,8 @@ import server/scenarios { checkpoint, wait }
 import ../main { with_server }
 import ./helpers/districts { add_annabel }
 import ./helpers/requests {
-  Details, add_account, add_machine, admin, call_back, complain, correct, erase, history_lines,
-  measure, no_such_id, report, retained_lines, send_correction, withdraw,
+  Details, Quarter, add_account, add_machine, admin, call_back, complain, correct, erase,
+  history_lines, measure, no_such_id, report, report_of, retained_lines, send_correction, withdraw,
 }
 import ./helpers/stored { whole_database }
 
@@ -34,8 +34,7 @@ test "a corrected complaint is counted and retained as it now is, and its histor
       == before.map(body => body.replace("2026-03-31", "2026-04-01").replace("unknown", "blasting"))
     expect history_lines(id)
       == ["2026-03-31 unknown Blast log", "2026-03-31 blasting After midnight"]
-    expected = `[{"quarter":"2026-Q2","closed":false,"total":1,"by_cause":{"blasting":1},`
-      + `"adjustments":{},"withdrawn":0}]`
+    expected = report_of([Quarter { label: "2026-Q2", by_cause: [(:blasting, 1)] }])
     expect report() == expected
 
     expect erase(lia, ann) == 204
@@ -100,8 +99,7 @@ test "a withdrawn complaint stops counting, stays listed, and isn't retained" {
     expect withdraw(lia, second).status() == 204
     expect withdraw(lia, no_such_id).status() == 404
 
-    expected = `[{"quarter":"2026-Q2","closed":false,"total":1,"by_cause":{"rail":1},`
-      + `"adjustments":{},"withdrawn":1}]`
+    expected = report_of([Quarter { label: "2026-Q2", by_cause: [(:rail, 1)], withdrawn: 1 }])
     expect report() == expected
     expect [0, 1].map(i => lia.get("/complaints").json_at("items.{i}.withdrawn_reason")).sorted()
       == [`"Entered twice"`, "null"]
@@ -134,8 +132,7 @@ test "a quarter whose complaints were all withdrawn is still listed" {
       expect withdraw(admin(), id).status() == 204
     }
 
-    expected = `[{"quarter":"2026-Q2","closed":false,"total":0,"by_cause":{},`
-      + `"adjustments":{},"withdrawn":2}]`
+    expected = report_of([Quarter { label: "2026-Q2", withdrawn: 2 }])
     expect report() == expected
     expect erase(admin(), ann) == 204
     expect retained_lines() == [] and report() == expected

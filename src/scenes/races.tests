@@ -5,12 +5,12 @@ import server/scenarios { wait }
 import ../causes { Cause }
 import ../main { with_server }
 import ./helpers/districts {
-  Lane, Lees, Village, add_annabel, night_train, set_up_lane, set_up_lees, set_up_village,
+  Lane, Lees, Village, add_annabel, night_train, one_rail, set_up_lane, set_up_lees, set_up_village,
 }
 import ./helpers/requests {
-  Details, add_area, add_resident, admin, call_back, close, complain, complain_in_full, correct,
-  each_listed, erase, former_authors, give, history_lines, household_json, one_rail, origin_of,
-  report, retained_lines, send_complaint, withdraw,
+  Details, Quarter, add_area, add_resident, admin, call_back, close, complain, complain_in_full,
+  correct, each_listed, erase, former_authors, give, history_lines, household_json, origin_of,
+  report, report_of, retained_lines, send_complaint, withdraw,
 }
 import ./helpers/stored { whole_database }
 
@@ -122,7 +122,7 @@ test "a complaint that changes hands as either resident is erased is named or re
       expect outcome == (204, [bo], []) or outcome == (404, [], ["null 2026-Q2 rail"])
     }
 
-    expect report() == one_rail and not whole_database().contains(leaver)
+    expect report() == report_of([one_rail]) and not whole_database().contains(leaver)
   })
 }
 
@@ -147,10 +147,10 @@ test "a complaint that's withdrawn and given away as its taker is erased is coun
     expect statuses is [204, 204, 204 | 404] | [204, 400 | 409, 204]
     expect each_listed("/complaints", "resident_id") == if statuses[1] == 204 { [] } else { [ann] }
     if statuses[2] == 404 {
-      expect retained_lines() == ["null 2026-Q2 rail"] and report() == one_rail
+      expect retained_lines() == ["null 2026-Q2 rail"] and report() == report_of([one_rail])
     } else {
-      expect retained_lines() == [] and report().contains(`"total":0`)
-      expect report().contains(`"withdrawn":1`)
+      expect retained_lines() == []
+      expect report() == report_of([Quarter { label: "2026-Q2", withdrawn: 1 }])
     }
 
     expect not whole_database().contains(bo)
@@ -188,9 +188,7 @@ test "corrections and withdrawals of one complaint at once take turns" {
       + [admin().get("/complaints/{id}").text_at("day")]
     expect days[0] == "2026-05-01"
     expect days[1..].sorted() == [2, 3].filter(i => statuses[i] == 204).map(i => "2026-05-0{i}")
-    expect report()
-      == `[{"quarter":"2026-Q2","closed":false,"total":0,"by_cause":{},"adjustments":{},`
-        + `"withdrawn":1}]`
+    expect report() == report_of([Quarter { label: "2026-Q2", withdrawn: 1 }])
   })
 }
 
@@ -214,7 +212,7 @@ test "a complaint that's given to several residents at once passes through each,
     expect holders.size == 1 and origin_of(id) == "{holders[0]} {his} {town}"
     authors = former_authors(id) + holders
     expect authors[0] == ann and authors[1..].sorted() == takers.sorted()
-    expect report() == one_rail.replace("false", "true")
+    expect report() == report_of([Quarter { ..one_rail, closed: true }])
   })
 }
 
@@ -274,7 +272,7 @@ test "whatever fails, a change of resident is whole or hasn't begun, and it's sa
     first = (origin_of(id), former_authors(id))
     expect give(admin(), id, bo, night_train).status() == 204
     after = (origin_of(id), former_authors(id))
-    expect after == ("{bo} {his} {town}", [ann]) and report() == one_rail
+    expect after == ("{bo} {his} {town}", [ann]) and report() == report_of([one_rail])
     expect first == after or (first == before and reply.end is not :status(204))
   })
 }

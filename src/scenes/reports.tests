@@ -3,8 +3,8 @@ import server/scenarios { anonymous, move_clock }
 import ../main { with_server }
 import ./helpers/districts { Village, add_annabel, set_up_village }
 import ./helpers/requests {
-  Details, add_account, add_household, add_resident, admin, close, complain, correct, erase, report,
-  retained_lines, send_complaint, withdraw,
+  Details, Quarter, add_account, add_household, add_resident, admin, close, complain, correct,
+  erase, report, report_of, retained_lines, send_complaint, withdraw,
 }
 
 with main
@@ -19,6 +19,7 @@ test "an auditor gets each quarter's counts by cause" {
     _ = complain(lia, ann, "2026-10-01", :rail)
     _ = complain(lia, ann, "2026-11-15", :blasting)
 
+    // This is spelled out, so that one test doesn't rest on `report_of`.
     last_year = `{"quarter":"2026-Q4","closed":false,"total":3,"by_cause":{"blasting":1,"rail":2},`
       + `"adjustments":{},"withdrawn":0}`
     this_year = `{"quarter":"2027-Q1","closed":false,"total":1,"by_cause":{"rail":1},`
@@ -42,8 +43,16 @@ test "a closed quarter keeps its counts, and shows what came later as adjustment
     _ = complain(lia, others[1], "2026-09-30", :rail)
     expect correct(lia, unknown, "2026-07-01", :blasting).status() == 204
     expect withdraw(lia, hauls[0]).status() == 204
-    expected = `[{"quarter":"2026-Q3","closed":true,"total":3,"by_cause":{"haulage":2,"unknown":1},`
-      + `"adjustments":{"blasting":1,"haulage":-1,"rail":1,"unknown":-1},"withdrawn":1}]`
+    expected = report_of([
+      Quarter {
+        label: "2026-Q3",
+        closed: true,
+        by_cause: [(:haulage, 2), (:unknown, 1)],
+        adjustments: [(:blasting, 1), (:haulage, -1), (:rail, 1), (:unknown, -1)],
+        withdrawn: 1,
+      },
+    ])
+
     expect report() == expected
     expect close("2026-Q3").status() == 409
 
@@ -61,15 +70,13 @@ test "a complaint that's moved out of a closed quarter is an adjustment until it
   with_server(() => {
     id = complain(admin(), add_annabel(), "2026-03-31", :rail)
     expect close("2026-Q1").status() == 204
-    first = `{"quarter":"2026-Q1","closed":true,"total":1,"by_cause":{"rail":1},`
-    second = `{"quarter":"2026-Q2","closed":false,"total":1,"by_cause":{"rail":1},`
-    unadjusted = `"adjustments":{},"withdrawn":0}`
+    first = Quarter { label: "2026-Q1", closed: true, by_cause: [(:rail, 1)] }
+    second = Quarter { label: "2026-Q2", by_cause: [(:rail, 1)] }
 
     expect correct(admin(), id, "2026-04-01", :rail).status() == 204
-    expect report()
-      == "[{first}" + `"adjustments":{"rail":-1},"withdrawn":0},` + "{second}{unadjusted}]"
+    expect report() == report_of([Quarter { ..first, adjustments: [(:rail, -1)] }, second])
     expect correct(admin(), id, "2026-03-31", :rail).status() == 204
-    expect report() == "[{first}{unadjusted}]"
+    expect report() == report_of([first])
   })
 }
 
@@ -78,9 +85,7 @@ test "an admin closes a quarter once, even if it has no complaints" {
     (lia, aud) = (add_account("Lia", :liaison), add_account("Aud", :auditor))
     expect close("2025-Q4", lia).status() == 403
     expect close("2025-Q4").status() == 204
-    expect report()
-      == `[{"quarter":"2025-Q4","closed":true,"total":0,"by_cause":{},"adjustments":{},`
-        + `"withdrawn":0}]`
+    expect report() == report_of([Quarter { label: "2025-Q4", closed: true }])
     expect report("?year=2025") == report() and report("?year=2026") == "[]"
 
     for (quarter, code) in [

@@ -6,8 +6,8 @@ import ../database
 import ../main { with_upgraded_server }
 import ./helpers/districts { Road, night_train }
 import ./helpers/requests {
-  admin, close, correct, each_listed, erase, former_authors, give, history_lines, homes_in,
-  household_json, report, retained_lines,
+  Quarter, admin, close, correct, each_listed, erase, former_authors, give, history_lines, homes_in,
+  household_json, report, report_of, retained_lines,
 }
 import ./helpers/stored { expect_refused_by, sampled_with, whole_database }
 
@@ -160,9 +160,9 @@ test "an upgrade merges homes whose apostrophes or dashes differ, with all of th
         == 3 * each_has
     }
 
-    expect report()
-      == `[{"quarter":"2026-Q4","closed":false,"total":6,"by_cause":{"other":5,"rail":1},`
-        + `"adjustments":{},"withdrawn":5}]`
+    expect report() == report_of([
+      Quarter { label: "2026-Q4", by_cause: [(:other, 5), (:rail, 1)], withdrawn: 5 },
+    ])
     expect admin().post("/households", household_json("1-3 O'Brien Rd", 1)).status() == 409
   })
 }
@@ -243,15 +243,15 @@ test "an earlier release's quarters start open, and its complaints can be put ri
     """
 
   with_older_rows([older_district, boris], () => {
-    opened = `[{"quarter":"2026-Q4","closed":false,"total":2,"by_cause":{"other":1,"rail":1},`
-      + `"adjustments":{},"withdrawn":0}]`
-    expect report() == opened
+    opened = Quarter { label: "2026-Q4", by_cause: [(:other, 1), (:rail, 1)] }
+    expect report() == report_of([opened])
     expect close("2026-Q4").status() == 204
 
     id = admin().get("/complaints").text_at("items.0.id")
     expect history_lines(id) == []
     expect correct(admin(), id, "2026-11-04", :rail).status() == 204
-    expect report() == opened.replace("false", "true").replace("\{}", `{"other":-1,"rail":1}`)
+    expect report()
+      == report_of([Quarter { ..opened, closed: true, adjustments: [(:other, -1), (:rail, 1)] }])
     expect retained_lines() == ["1 2026-Q4 rail"]
   })
 }

@@ -1,7 +1,7 @@
 // The districts that scenes start from, and what an erasure keeps in one.
 import server/scenarios { TestClient }
 import ./requests {
-  Details, add_account, add_area, add_household, add_resident, admin, complain, erase,
+  Details, Quarter, add_account, add_area, add_household, add_resident, admin, complain, erase,
   household_json, report, retained_lines, send_complaint, set_required,
 }
 
@@ -48,6 +48,9 @@ pub fn set_up_village() -> Village {
 }
 
 pub const night_train = Details { day: "2026-05-02", cause: :rail, time: "23:10" }
+
+// What the report says while that's the only complaint.
+pub const one_rail = Quarter { label: "2026-Q2", by_cause: [(:rail, 1)] }
 
 // Annabel lives at 1 Ridge Track, and Boris at 2 Main St. She has one complaint, which is `id`, of
 // the `night_train`.

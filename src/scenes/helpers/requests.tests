@@ -216,5 +216,33 @@ pub fn report(query: Str = "") -> Text {
   admin().get("/reports/quarterly{query}").json_at("quarters")
 }
 
-pub const one_rail: Str = `[{"quarter":"2026-Q2","closed":false,"total":1,"by_cause":{"rail":1},`
-  + `"adjustments":{},"withdrawn":0}]`
+// What a test expects the report to say of a quarter. Causes go in alphabetical order.
+pub data Quarter {
+  label: Text,
+  closed: Bool = false,
+  by_cause: List<(Cause, Int)> = [],
+  adjustments: List<(Cause, Int)> = [],
+  withdrawn: Int = 0,
+}
+
+fn counts_json(counts: [(Cause, Int)]) -> json.Writer {
+  var object = json.object()
+  for (cause, count) in counts { object = object.put(cause.name, count) }
+  object
+}
+
+// Returns the very bytes that `report` should, if it lists just these quarters.
+pub fn report_of(quarters: [Quarter]) -> Text {
+  entries = quarters.map(quarter => {
+    json.object()
+      .put("quarter", quarter.label)
+      .put("closed", quarter.closed)
+      .put("total", quarter.by_cause.sum(((_, count)) => count))
+      .object("by_cause", counts_json(quarter.by_cause))
+      .object("adjustments", counts_json(quarter.adjustments))
+      .put("withdrawn", quarter.withdrawn)
+      .finish()
+  })
+
+  "[{entries.join(",")}]"
+}
