@@ -5,7 +5,7 @@ import server/db { Db }
 import server/test_db
 import ../main { with_server }
 import ../model { Model }
-import ./helpers/districts { Road, kept_from }
+import ./helpers/districts { kept_from }
 import ./helpers/requests {
   add_account, add_area, add_household, add_resident, admin, complain, erase, household_json,
   retained_lines, set_required,

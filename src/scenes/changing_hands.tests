@@ -1,10 +1,11 @@
 // Corrections that give a complaint to another resident.
 import ../main { with_server }
-import ./helpers/districts { Lees, add_road, night_train, one_rail, set_up_lees }
+import ./helpers/districts { Lees, night_train, one_rail, set_up_area, set_up_lees }
 import ./helpers/requests {
-  Details, Quarter, add_account, add_household, add_machine, add_resident, admin, call_back, close,
-  each_listed, erase, former_authors, give, history_lines, measure, no_such_id, origin_of, report,
-  report_of, resident_json, retained_lines, send_complaint, send_correction, set_required, withdraw,
+  Details, Quarter, add_account, add_household, add_machine, add_resident, address_of, admin,
+  call_back, close, each_listed, erase, former_authors, give, history_lines, measure, no_such_id,
+  origin_of, report, report_of, resident_json, retained_lines, send_complaint, send_correction,
+  set_required, withdraw,
 }
 import ./helpers/stored { commit, every_row, sampled_with, whole_database }
 
@@ -12,20 +13,20 @@ with main
 
 test "a complaint that's given to another resident is theirs, and keeps its id and its reading" {
   with_server(() => {
-    Lees { town, hers, his, ann, bo, id, .. } = set_up_lees()
+    Lees { town, ann_home, bo_home, ann, bo, id, .. } = set_up_lees()
     expect measure(admin(), id, "On the porch", decibels: 48.0).status() == 201
     readings = admin().get("/complaints/{id}/readings").body
     expect report() == report_of([one_rail])
 
     for _ in 0..2 {
       expect give(admin(), id, bo, night_train).status() == 204
-      expect origin_of(id) == "{bo} {his} {town}"
+      expect origin_of(id) == "{bo} {bo_home} {town}"
       expect admin().get("/complaints/{id}/readings").body == readings
-      for filter in ["resident_id={bo}", "household_id={his}"] {
+      for filter in ["resident_id={bo}", "household_id={bo_home}"] {
         expect each_listed("/complaints?{filter}", "id") == [id]
       }
 
-      for filter in ["resident_id={ann}", "household_id={hers}"] {
+      for filter in ["resident_id={ann}", "household_id={ann_home}"] {
         expect each_listed("/complaints?{filter}", "id") == []
       }
 
@@ -37,12 +38,12 @@ test "a complaint that's given to another resident is theirs, and keeps its id a
 
 test "a complaint can go back, and its history says whom each version was under" {
   with_server(() => {
-    Lees { ridge, hers, ann, bo, id, .. } = set_up_lees()
+    Lees { ridge, ann_home, ann, bo, id, .. } = set_up_lees()
     haulage = Details { ..night_train, cause: :haulage }
     expect send_correction(admin(), id, haulage).status() == 204
     for resident in [bo, ann] { expect give(admin(), id, resident, haulage).status() == 204 }
 
-    expect origin_of(id) == "{ann} {hers} {ridge}"
+    expect origin_of(id) == "{ann} {ann_home} {ridge}"
     expect former_authors(id) == [ann, ann, bo]
     expect each_listed("/complaints/{id}/history", "cause") == ["rail", "haulage", "haulage"]
   })
@@ -50,18 +51,18 @@ test "a complaint can go back, and its history says whom each version was under"
 
 test "a complaint stays where it was until it changes hands, even if its author has moved" {
   with_server(() => {
-    Lees { ridge, town, hers, ann, id, .. } = set_up_lees()
+    Lees { ridge, town, ann_home, ann, id, .. } = set_up_lees()
     flat = add_household(admin(), "3 Main St", town)
     expect admin().put("/residents/{ann}", resident_json("Annabel", flat)).status() == 204
     for resident in [some(ann), none] {
       expect give(admin(), id, resident, night_train).status() == 204
     }
 
-    expect origin_of(id) == "{ann} {hers} {ridge}" and former_authors(id) == []
+    expect origin_of(id) == "{ann} {ann_home} {ridge}" and former_authors(id) == []
 
     // Nor does it move when something else is corrected.
     expect give(admin(), id, ann, Details { ..night_train, cause: :haulage }).status() == 204
-    expect origin_of(id) == "{ann} {hers} {ridge}"
+    expect origin_of(id) == "{ann} {ann_home} {ridge}"
 
     for resident in [add_resident(admin(), "Cyrus", flat), ann] {
       expect give(admin(), id, resident, night_train).status() == 204
@@ -147,8 +148,8 @@ test "a change of resident that's refused changes nothing" {
 
 test "erasing a former author takes their versions and callbacks, and leaves the complaint" {
   with_server(() => {
-    Lees { hers, ann, bo, id, .. } = set_up_lees()
-    path = "/complaints/{id}"
+    Lees { ann_home, ann, bo, id, .. } = set_up_lees()
+    (path, address) = ("/complaints/{id}", address_of(ann_home))
     expect call_back(admin(), id, "Annabel is upset").status() == 201
     expect measure(admin(), id, "On the porch").status() == 201
     for (resident, notes) in [(bo, "Boris first"), (ann, "Annabel again"), (bo, "Boris last")] {
@@ -166,7 +167,7 @@ test "erasing a former author takes their versions and callbacks, and leaves the
     expect kept.map(shown => admin().get(shown).body) == before and retained_lines() == []
     expect admin().get("{path}/history").json_at("items") == "[{his_version}]"
     expect each_listed("{path}/callbacks", "notes") == ["Boris is upset"]
-    for trace in ["Annabel", "Loud", "Ridge Track", ann, hers] {
+    for trace in ["Annabel", "Loud", address, ann, ann_home] {
       expect not whole_database().contains(trace) and sampled_with(trace) == []
     }
   })
@@ -174,14 +175,14 @@ test "erasing a former author takes their versions and callbacks, and leaves the
 
 test "a complaint can still be corrected once some of its versions have been erased" {
   with_server(() => {
-    Lees { his, ann, bo, id, .. } = set_up_lees()
+    Lees { bo_home, ann, bo, id, .. } = set_up_lees()
     for resident in [bo, ann, bo] {
       expect give(admin(), id, resident, night_train).status() == 204
     }
 
     expect erase(admin(), ann) == 204
 
-    cy = add_resident(admin(), "Cyrus", his)
+    cy = add_resident(admin(), "Cyrus", bo_home)
     expect give(admin(), id, ann, night_train).contains("unknown_resident")
     for resident in [cy, bo] {
       expect give(admin(), id, resident, night_train).status() == 204
@@ -193,7 +194,7 @@ test "a complaint can still be corrected once some of its versions have been era
 
 test "erasing a complaint's new author retains it as theirs, and takes its whole history" {
   with_server(() => {
-    Lees { ridge, town, hers, ann, bo, id, .. } = set_up_lees()
+    Lees { ridge, town, ann_home, ann, bo, id, .. } = set_up_lees()
     expect set_required(2) == 204
     for area in [ridge, town] {
       for address in ["Inn", "Mill"] { _ = add_household(admin(), address, area) }
@@ -204,7 +205,7 @@ test "erasing a complaint's new author retains it as theirs, and takes its whole
 
     expect erase(admin(), bo) == 204
     expect retained_lines() == ["{town} 2026-Q2 rail"] and report() == report_of([one_rail])
-    expect admin().get("/residents/{ann}").text_at("household_id") == hers
+    expect admin().get("/residents/{ann}").text_at("household_id") == ann_home
     for trace in ["Wrong Lee", "Loud", id, bo] { expect not whole_database().contains(trace) }
   })
 }
@@ -213,10 +214,9 @@ test "erasing a complaint's new author retains it as theirs, and takes its whole
 
 test "a withdrawn complaint can be given to its real author, and goes when she's erased" {
   with_server(() => {
-    (ridge, town) = (add_road(none, 1), add_road(none, 1))
-    (ann, bo) =
-      (add_resident(admin(), "Annabel", ridge.home), add_resident(admin(), "Boris", town.home))
-    _ = add_resident(admin(), "Al", ridge.home)
+    (ridge, town) = (set_up_area(none, 1, ["Annabel"]), set_up_area(none, 1, ["Boris"]))
+    (ann, bo) = (ridge.residents[0], town.residents[0])
+    _ = add_resident(admin(), "Al", ridge.home())
     words = "Ann Lee: my baby woke"
     same = Details { day: "2026-05-02", cause: :rail, notes: words }
     id = send_complaint(admin(), bo, same).text_at("id")
@@ -235,7 +235,7 @@ test "a withdrawn complaint can be given to its real author, and goes when she's
     }
 
     expect give(admin(), id, ann, same, "It was hers").status() == 204
-    expect origin_of(id) == "{ann} {ridge.home} {ridge.id}" and former_authors(id) == [bo]
+    expect origin_of(id) == "{ann} {ridge.home()} {ridge.id}" and former_authors(id) == [bo]
     expect admin().get("/complaints/{id}").text_at("withdrawn_reason") == "Wrong Lee"
     refusal = call_back(admin(), id, "Loud")
     expect refusal.status() == 409 and refusal.contains(`"withdrawn"`)
@@ -269,8 +269,8 @@ type Past = followed_up | corrected | given_to_another | closed | withdrawn
 test "whatever has happened to a complaint, it can go to its real author and be erased with her" {
   past = Past.all.filter(_ => each(false, true))
   with_server(() => {
-    Lees { his, ann, bo, .. } = set_up_lees()
-    cy = add_resident(admin(), "Cyrus", his)
+    Lees { bo_home, ann, bo, .. } = set_up_lees()
+    cy = add_resident(admin(), "Cyrus", bo_home)
     var details = Details { day: "2026-05-03", notes: "Annabel woke" }
     (id, reason) = (send_complaint(admin(), bo, details).text_at("id"), "Annabel rang")
     for event in past {

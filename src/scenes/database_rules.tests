@@ -10,8 +10,8 @@ import ./helpers/districts {
   Lane, Lees, Village, add_annabel, set_up_lane, set_up_lees, set_up_village,
 }
 import ./helpers/requests {
-  add_account, add_household, add_machine, add_resident, admin, call_back, close, complain,
-  complain_in_full, correct, erase, resident_json, retained_lines, withdraw,
+  add_account, add_household, add_machine, add_resident, address_of, admin, call_back, close,
+  complain, complain_in_full, correct, erase, resident_json, retained_lines, withdraw,
 }
 import ./helpers/stored { commit, expect_refused_by, whole_database }
 
@@ -53,10 +53,10 @@ fn hand_over(complaint_id: Str, resident_id: Str) -> Sql {
 // No route sends these. They stand for a slip in a later one.
 test "the database refuses to lose a count or to name a thin area" {
   with_server(() => {
-    Village { lia, ann, bo, track, village, .. } = set_up_village()
+    Village { lia, farm, ann, bo, track, village, .. } = set_up_village()
     for resident in [ann, bo] { _ = complain(lia, resident, "2027-02-03") }
     expect erase(lia, ann) == 204
-    before = whole_database()
+    (before, respelled) = (whole_database(), address_of(farm).replace(" ", "  "))
 
     with db.Pool = db.new_pool(), Db = test_db.of_scene() {
       slips: List<Sql> = [
@@ -69,7 +69,7 @@ test "the database refuses to lose a count or to name a thin area" {
         "update household set area_id = null where area_id = {village}",
         "update household set since = '2027-04-01'",
         "update policy set required_households = 4",
-        "insert into household values (default, 'Hilltop  Farm', {track}, '2020-01-01')",
+        "insert into household values (default, {respelled}, {track}, '2020-01-01')",
         "update household set address = ' ' where area_id = {track}",
       ]
 
@@ -89,7 +89,7 @@ type NoCover = same_neighbor | housemate | second_home | outsider | other_months
 
 test "the database refuses a day or a month that too few other households share" {
   with_server(() => {
-    Village { lia, ann, bo, others, village, .. } = set_up_village()
+    Village { lia, ann, bo, others, cottages, village, valley, .. } = set_up_village()
     for resident in [ann, bo, others[0]] { _ = complain(lia, resident, "2027-02-01") }
 
     // One more household is needed, and none of these will do.
@@ -99,7 +99,7 @@ test "the database refuses a day or a month that too few other households share"
       :housemate => complain(lia, bo, "2027-02-01")
       :second_home => complain(lia, others[1], "2027-02-01")
       :outsider => {
-        complain(lia, add_resident(lia, "Eve", add_household(lia, "Mill", 1)), "2027-02-01")
+        complain(lia, add_resident(lia, "Eve", add_household(lia, "Mill", valley)), "2027-02-01")
       }
       :other_months => {
         _ = complain(lia, others[1], "2027-01-31")
@@ -109,8 +109,7 @@ test "the database refuses a day or a month that too few other households share"
     }
 
     if third is :second_home {
-      cottage = lia.get("/residents/{others[1]}").text_at("household_id")
-      expect lia.put("/residents/{ann}", resident_json("Annabel", cottage)).status() == 204
+      expect lia.put("/residents/{ann}", resident_json("Annabel", cottages[1])).status() == 204
     }
 
     for grain in ["day", "month"] {
@@ -139,22 +138,26 @@ test "the database refuses a day or a month that just the required number of hou
 test "the database refuses to take away a kept day's or month's cover" {
   (grain, has_area) = (each("day", "month"), each(true, false))
   with_server(() => {
-    Lane { id, ann, his, .. } = set_up_lane()
+    Lane { lane, ann, ann_home, bo_complaint, .. } = set_up_lane()
     commit(
-      erasure_keeping(ann, if has_area { id } else { none }, grain)
-        + ["delete from household where address = '0 Lane'"]
+      erasure_keeping(ann, if has_area { lane } else { none }, grain)
+        + ["delete from household where id::text = {ann_home}"]
     )
 
     lowered: List<Sql> = ["update total set complaints = 6"]
-    withdrawal = lowered + ["update complaint set withdrawn_reason = 'Why' where id::text = {his}"]
+    withdrawal =
+      lowered + ["update complaint set withdrawn_reason = 'Why' where id::text = {bo_complaint}"]
     expect_refused_by("kept_time_keeps_its_cover", withdrawal)
     expect_refused_by("kept_time_keeps_its_cover", [
-      keep_version(his),
-      "update complaint set day = '2026-03-01' where id::text = {his}",
+      keep_version(bo_complaint),
+      "update complaint set day = '2026-03-01' where id::text = {bo_complaint}",
     ])
 
-    gus = add_resident(admin(), "Gus", add_household(admin(), "Mill", id))
-    expect_refused_by("kept_time_keeps_its_cover", [keep_version(his), hand_over(his, gus)])
+    gus = add_resident(admin(), "Gus", add_household(admin(), "Mill", lane))
+    expect_refused_by("kept_time_keeps_its_cover", [
+      keep_version(bo_complaint),
+      hand_over(bo_complaint, gus),
+    ])
 
     commit(withdrawal + ["update retained set grain = 'quarter', first_day = quarter"])
   })
@@ -162,19 +165,19 @@ test "the database refuses to take away a kept day's or month's cover" {
 
 test "the database lets a retained complaint widen, and never narrow or shift" {
   with_server(() => {
-    Village { lia, ann, bo, others, village, .. } = set_up_village()
+    Village { lia, ann, bo, others, village, valley, .. } = set_up_village()
     for resident in [ann, bo] + others { _ = complain(lia, resident, "2027-01-01") }
     expect erase(lia, ann) == 204
     expect_refused_by("retained_only_widens", ["update retained set first_day = '2027-01-02'"])
 
-    commit(["update retained set grain = 'month', area_id = 1"])
+    commit(["update retained set grain = 'month', area_id = {valley}"])
     expect_refused_by("retained_only_widens", ["update retained set grain = 'day'"])
     expect_refused_by("retained_only_widens", ["update retained set area_id = {village}"])
     expect_refused_by("higher_number_widens_times", ["update policy set required_households = 3"])
 
     commit(["update retained set grain = 'quarter', area_id = null"])
     expect_refused_by("retained_only_widens", ["update retained set grain = 'month'"])
-    expect_refused_by("retained_only_widens", ["update retained set area_id = 1"])
+    expect_refused_by("retained_only_widens", ["update retained set area_id = {valley}"])
     commit(["update policy set required_households = 3"])
   })
 }
@@ -259,12 +262,12 @@ test "the database keeps each version that's replaced, as it was" {
 
 test "the database moves a complaint only to a new author's home, and keeps the version" {
   with_server(() => {
-    Lees { town, his, ann, bo, id, .. } = set_up_lees()
+    Lees { town, bo_home, ann, bo, id, .. } = set_up_lees()
     slips: List<Sql> = [
       "update complaint set id = gen_random_uuid()",
       "update complaint set resident_id = {bo}::text::uuid, area_id = {town}",
-      "update complaint set resident_id = {bo}::text::uuid, household_id = {his}::text::uuid",
-      "update complaint set household_id = {his}::text::uuid, area_id = {town}",
+      "update complaint set resident_id = {bo}::text::uuid, household_id = {bo_home}::text::uuid",
+      "update complaint set household_id = {bo_home}::text::uuid, area_id = {town}",
     ]
 
     for slip in slips { expect_refused_by("complaint_keeps_its_origin", [copy slip]) }
@@ -274,7 +277,7 @@ test "the database moves a complaint only to a new author's home, and keeps the 
     // An erasure can't keep a complaint by handing it on, and nor does one follow its author.
     handed = [keep_version(id), hand_over(id, bo)]
     expect_refused_by("correction_keeps_version", handed + erasure_keeping(ann, none, "quarter"))
-    expect admin().put("/residents/{ann}", resident_json("Annabel", his)).status() == 204
+    expect admin().put("/residents/{ann}", resident_json("Annabel", bo_home)).status() == 204
     expect_refused_by("complaint_keeps_its_origin", [hand_over(id, ann)])
 
     commit(handed)
@@ -318,7 +321,7 @@ test "the database keeps a withdrawal for good" {
 
 test "the database lets a withdrawn complaint change hands, and nothing else about it" {
   with_server(() => {
-    Lees { town, his, bo, id, .. } = set_up_lees()
+    Lees { town, bo_home, bo, id, .. } = set_up_lees()
     _ = add_machine(admin())
     expect withdraw(admin(), id).status() == 204
 
@@ -337,7 +340,7 @@ test "the database lets a withdrawn complaint change hands, and nothing else abo
         keep_version(id),
         """
           update complaint set {change}, resident_id = {bo}::text::uuid,
-            household_id = {his}::text::uuid, area_id = {town}
+            household_id = {bo_home}::text::uuid, area_id = {town}
           """,
       ])
     }

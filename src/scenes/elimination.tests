@@ -2,10 +2,10 @@
 import random
 import ../main { with_server }
 import ../model { House }
-import ./helpers/districts { Road, add_road, all_kept_from, kept_from }
+import ./helpers/districts { Area, all_kept_from, kept_from, set_up_area }
 import ./helpers/requests {
-  add_area, add_household, add_resident, admin, complain, complain_from, erase, homes_in,
-  retained_lines, set_required, withdraw,
+  add_area, add_household, add_resident, admin, complain, complain_from, erase, retained_lines,
+  set_required, withdraw,
 }
 
 with main
@@ -15,10 +15,11 @@ with main
 test "a lone farm isn't the only home whose complaints name its village" {
   with_server(() => {
     village = add_area(admin(), "Village")
-    (long, short, track) = (add_road(village, 22), add_road(village, 9), add_road(village, 1))
-    expect kept_from(long.home) == "{long.id} 2026-Q2"
-    expect kept_from(short.home) == "{village} 2026-Q2"
-    expect kept_from(track.home) == "{village} 2026-Q2"
+    (long, short, track) =
+      (set_up_area(village, 22), set_up_area(village, 9), set_up_area(village, 1))
+    expect kept_from(long.home()) == "{long.id} 2026-Q2"
+    expect kept_from(short.home()) == "{village} 2026-Q2"
+    expect kept_from(track.home()) == "{village} 2026-Q2"
   })
 }
 
@@ -26,31 +27,32 @@ test "a farm joins the first of two equal roads, or one that's too small for a g
   (in_a, in_b) = each((6, 6), (5, 22))
   with_server(() => {
     village = add_area(admin(), "Village")
-    (a, b, track) = (add_road(village, in_a), add_road(village, in_b), add_road(village, 1))
-    expect kept_from(a.home) == "{village} 2026-Q2"
-    expect kept_from(track.home) == "{village} 2026-Q2"
-    expect kept_from(b.home) == "{b.id} 2026-Q2"
+    (a, b, track) =
+      (set_up_area(village, in_a), set_up_area(village, in_b), set_up_area(village, 1))
+    expect kept_from(a.home()) == "{village} 2026-Q2"
+    expect kept_from(track.home()) == "{village} 2026-Q2"
+    expect kept_from(b.home()) == "{b.id} 2026-Q2"
   })
 }
 
 test "a household outside the district isn't the only one with no location" {
   with_server(() => {
     village = add_area(admin(), "Village")
-    (long, short) = (add_road(village, 22), add_road(village, 9))
+    (long, short) = (set_up_area(village, 22), set_up_area(village, 9))
     expect kept_from(add_household(admin(), "9 Far Road", none)) == "null 2026-Q2"
-    expect kept_from(short.home) == "null 2026-Q2"
-    expect kept_from(long.home) == "{long.id} 2026-Q2"
+    expect kept_from(short.home()) == "null 2026-Q2"
+    expect kept_from(long.home()) == "{long.id} 2026-Q2"
   })
 }
 
 test "only an outermost group is taken over, even if one inside it is smaller" {
   with_server(() => {
-    north = add_road(none, 7)
-    (lane, south, moor) = (add_road(north.id, 6), add_road(none, 8), add_road(none, 1))
-    expect kept_from(moor.home) == "null 2026-Q2"
-    expect kept_from(north.home) == "null 2026-Q2"
-    expect kept_from(lane.home) == "{lane.id} 2026-Q2"
-    expect kept_from(south.home) == "{south.id} 2026-Q2"
+    north = set_up_area(none, 7)
+    (lane, south, moor) = (set_up_area(north.id, 6), set_up_area(none, 8), set_up_area(none, 1))
+    expect kept_from(moor.home()) == "null 2026-Q2"
+    expect kept_from(north.home()) == "null 2026-Q2"
+    expect kept_from(lane.home()) == "{lane.id} 2026-Q2"
+    expect kept_from(south.home()) == "{south.id} 2026-Q2"
   })
 }
 
@@ -59,11 +61,11 @@ test "only an outermost group is taken over, even if one inside it is smaller" {
 test "a farm takes over a road's group even for a quarter before it arrived" {
   with_server(() => {
     village = add_area(admin(), "Village")
-    (_, short) = (add_road(village, 22), add_road(village, 9))
-    _ = add_road(village, 1, since: "2026-04-01")
+    (_, short) = (set_up_area(village, 22), set_up_area(village, 9))
+    _ = set_up_area(village, 1, since: "2026-04-01")
 
-    ann = add_resident(admin(), "Annabel", short.home)
-    _ = add_resident(admin(), "Boris", short.home)
+    ann = add_resident(admin(), "Annabel", short.home())
+    _ = add_resident(admin(), "Boris", short.home())
     for day in ["2026-03-31", "2026-04-01"] { _ = complain(admin(), ann, day) }
     expect erase(admin(), ann) == 204
     expect retained_lines() == ["{village} 2026-Q1 blasting", "{village} 2026-Q2 blasting"]
@@ -74,7 +76,7 @@ test "a home that arrived after its complaint's quarter is in a group too" {
   with_server(() => {
     village = add_area(admin(), "Village")
     (long, short, track) =
-      (add_road(village, 22), add_road(village, 9), add_area(admin(), "Track", village))
+      (set_up_area(village, 22), set_up_area(village, 9), add_area(admin(), "Track", village))
     (late_area, from_short, from_late) = each(
       (some(track), "{village}", "{village}"),
       (none, "null", "null"),
@@ -82,7 +84,7 @@ test "a home that arrived after its complaint's quarter is in a group too" {
     )
 
     late = add_household(admin(), "Farm", late_area, "2026-07-01")
-    expect [late, short.home, long.home].map(home => kept_from(home, "2026-06-30"))
+    expect [late, short.home(), long.home()].map(home => kept_from(home, "2026-06-30"))
       == ["{from_late} 2026-Q2", "{from_short} 2026-Q2", "{long.id} 2026-Q2"]
   })
 }
@@ -91,17 +93,17 @@ test "a late arrival doesn't make a group of five homes, or break a tie between 
   (in_a, in_b) = each((5, 22), (6, 6))
   with_server(() => {
     village = add_area(admin(), "Village")
-    (a, b, _) = (add_road(village, in_a), add_road(village, in_b), add_road(village, 1))
+    (a, b, _) = (set_up_area(village, in_a), set_up_area(village, in_b), set_up_area(village, 1))
     _ = add_household(admin(), "Mill", a.id, "2026-07-01")
-    expect [a, b].map(road => kept_from(road.home)) == ["{village} 2026-Q2", "{b.id} 2026-Q2"]
+    expect [a, b].map(road => kept_from(road.home())) == ["{village} 2026-Q2", "{b.id} 2026-Q2"]
   })
 }
 
 // Returns a village, its roads A and B of seven homes each, and a track with one farm. An eighth
 // home arrives on A in 2026-Q2, so the farm is grouped with A before that, and with B after.
-fn set_up_shifting_village() -> (Int, Road, Road, Road) {
+fn set_up_shifting_village() -> (Int, Area, Area, Area) {
   village = add_area(admin(), "Village")
-  (a, b, track) = (add_road(village, 7), add_road(village, 7), add_road(village, 1))
+  (a, b, track) = (set_up_area(village, 7), set_up_area(village, 7), set_up_area(village, 1))
   _ = add_household(admin(), "Mill", a.id, "2026-04-15")
   (village, a, b, track)
 }
@@ -110,7 +112,7 @@ test "complaints from two quarters don't point to a farm whose group has changed
   with_server(() => {
     (village, a, b, track) = set_up_shifting_village()
     for (road, named) in [(track, village), (a, village), (b, b.id)] {
-      expect all_kept_from(road.home, ["2026-05-02", "2026-02-03"])
+      expect all_kept_from(road.home(), ["2026-05-02", "2026-02-03"])
         == ["{named} 2026-Q1", "{named} 2026-Q2"]
     }
   })
@@ -120,8 +122,8 @@ test "the groups aren't made for the quarter of a withdrawn complaint" {
   with_server(() => {
     (village, a, b, track) = set_up_shifting_village()
     (road, named) = each((a, a.id), (b, village), (track, village))
-    _ = add_resident(admin(), "Boris", road.home)
-    ann = add_resident(admin(), "Annabel", road.home)
+    _ = add_resident(admin(), "Boris", road.home())
+    ann = add_resident(admin(), "Annabel", road.home())
     logged = ["2026-02-03", "2026-05-02"].map(day => complain(admin(), ann, day))
     expect withdraw(admin(), logged[0]).status() == 204 and erase(admin(), ann) == 204
     expect retained_lines() == ["{named} 2026-Q2 blasting"]
@@ -130,8 +132,7 @@ test "the groups aren't made for the quarter of a withdrawn complaint" {
 
 test "a road that had too few homes at a resident's first complaint is named by none of theirs" {
   with_server(() => {
-    road = add_road(none, 6, since: "2026-04-01").id
-    homes = homes_in(road)
+    Area { id: road, homes, .. } = set_up_area(none, 6, since: "2026-04-01")
     for home in homes { _ = complain_from(home, "2026-05-02") }
     expect kept_from(homes[0], "2026-05-02") == "{road} 2026-05-02"
     expect all_kept_from(homes[0], ["2026-03-31", "2026-05-02"]) == ["null 2026-Q1", "null 2026-Q2"]
@@ -143,13 +144,12 @@ test "a road that had too few homes at a resident's first complaint is named by 
 test "a day is shared with the whole of the named area, and not just with its group" {
   with_server(() => {
     expect set_required(2) == 204
-    village = add_road(none, 3)
-    road = add_road(village.id, 1)
-    for address in ["Inn", "Mill"] { _ = add_household(admin(), address, road.id) }
-    for home in homes_in(road.id) { _ = complain_from(home, "2026-05-10") }
+    village = set_up_area(none, 3)
+    road = set_up_area(village.id, 3)
+    for home in road.homes { _ = complain_from(home, "2026-05-10") }
 
-    expect kept_from(village.home) == "{village.id} 2026-05-10"
-    expect kept_from(road.home) == "{road.id} 2026-05-10"
+    expect kept_from(village.home()) == "{village.id} 2026-05-10"
+    expect kept_from(road.home()) == "{road.id} 2026-05-10"
   })
 }
 
@@ -158,12 +158,8 @@ test "a day or a month is kept only if the rest of the group had arrived by its 
     each(("2026-06-30", "2026-Q2"), ("2026-04-30", "2026-04"), ("2026-04-02", "2026-04-02"))
 
   with_server(() => {
-    village = add_road(none, 5, since).id
-    road = add_area(admin(), "Road", village)
-    for number in 0..7 {
-      neighbor = add_resident(admin(), "Cyrus", add_household(admin(), "House {number}", road))
-      _ = complain(admin(), neighbor, "2026-04-02")
-    }
+    village = set_up_area(none, 5, since: since).id
+    for home in set_up_area(village, 7).homes { _ = complain_from(home, "2026-04-02") }
 
     expect kept_from(add_household(admin(), "Farm", village), "2026-04-02") == "{village} {period}"
   })
@@ -173,8 +169,7 @@ test "a day or a month that five of six homes share doesn't point to the sixth" 
   (sixth, period) =
     each(("2026-07-01", "2026-Q2"), ("2026-05-20", "2026-05"), ("2026-05-02", "2026-05-02"))
   with_server(() => {
-    road = add_road(none, 6).id
-    homes = homes_in(road)
+    Area { id: road, homes, .. } = set_up_area(none, 6)
     for home in homes[..5] { _ = complain_from(home, "2026-05-02") }
     expect homes.map(home => kept_from(home, "2026-05-02")) == List.filled(6, "{road} 2026-Q2")
 
@@ -186,8 +181,7 @@ test "a day or a month that five of six homes share doesn't point to the sixth" 
 test "a day needs six homes of a lane's eight, and widens if any of them withdraws" {
   withdrawn = each(0..6)
   with_server(() => {
-    lane = add_road(none, 8).id
-    homes = homes_in(lane)
+    Area { id: lane, homes, .. } = set_up_area(none, 8)
     var logged = homes[..5].map(home => complain_from(home, "2026-02-03"))
     expect kept_from(homes[7], "2026-02-03") == "{lane} 2026-Q1"
 

@@ -6,7 +6,7 @@ import ../causes { Cause }
 import ../main { with_server }
 import ./helpers/districts { Village, set_up_village }
 import ./helpers/requests {
-  Details, add_household, add_machine, add_resident, call_back, complain, complain_from,
+  Details, add_household, add_machine, add_resident, address_of, call_back, complain, complain_from,
   complain_in_full, correct, erase, measure, report, resident_json, retained_lines, send_complaint,
   set_required,
 }
@@ -48,9 +48,9 @@ test "a complaint keeps no location if no area around it has enough other househ
 
 test "neither of the households of a resident who moved counts as another" {
   with_server(() => {
-    Village { lia, ann, others, farm, .. } = set_up_village()
+    Village { lia, ann, farm, cottages, .. } = set_up_village()
     _ = complain(lia, ann, "2027-02-03")
-    cottage = lia.get("/residents/{others[0]}").text_at("household_id")
+    cottage = cottages[0]
     expect lia.put("/residents/{ann}", resident_json("Annabel", cottage)).status() == 204
     expect erase(lia, ann) == 204
     expect retained_lines() == ["null 2027-Q1 blasting"]
@@ -79,8 +79,9 @@ test "nothing of an erased resident remains, and their housemate keeps everythin
     }
 
     // The address goes with the last person there.
+    address = address_of(farm)
     expect erase(lia, bo) == 204
-    expect not whole_database().contains("Boris") and not whole_database().contains("Hilltop")
+    expect not whole_database().contains("Boris") and not whole_database().contains(address)
   })
 }
 
@@ -206,13 +207,14 @@ test "once a resident is erased, all that they've added to the database is a blu
 
 test "nothing of an erased resident remains in the database's statistics" {
   with_server(() => {
-    Village { lia, ann, bo, .. } = set_up_village()
+    Village { lia, farm, ann, bo, .. } = set_up_village()
+    address = address_of(farm)
     _ = (complain_in_full(lia, ann, "Annabel"), complain_in_full(lia, bo, "Boris"))
     commit(["analyze"])
-    expect not sampled_with("Track").is_empty()
+    expect not sampled_with("Area").is_empty()
 
     for resident in [ann, bo] { expect erase(lia, resident) == 204 }
-    expect sampled_with("Annabel|Hilltop|2027-02-03|23:59|47[.]5|{ann}") == []
+    expect sampled_with("Annabel|{address}|2027-02-03|23:59|47[.]5|{ann}") == []
   })
 }
 

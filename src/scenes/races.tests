@@ -68,19 +68,18 @@ type Mend = withdraws | moves | gives_away
 test "an erasure that races a neighbor's correction or withdrawal doesn't rest on it" {
   mend = each(Mend.all)
   with_server(() => {
-    Lane { id, ann, his, other, .. } = set_up_lane()
-    cy = admin().get("/complaints/{other}").text_at("resident_id")
+    Lane { lane, ann, cy, bo_complaint, .. } = set_up_lane()
     statuses = simulate(only: [], () => tasks.map_index(2, i => {
       if i == 0 { return erase(admin(), ann) }
       match mend {
-        :withdraws => withdraw(admin(), his).status()
-        :moves => correct(admin(), his, "2026-03-01").status()
-        :gives_away => give(admin(), his, cy, Details { day: "2026-02-03" }).status()
+        :withdraws => withdraw(admin(), bo_complaint).status()
+        :moves => correct(admin(), bo_complaint, "2026-03-01").status()
+        :gives_away => give(admin(), bo_complaint, cy, Details { day: "2026-02-03" }).status()
       }
     }))
 
     expect statuses == [204, 204]
-    expect retained_lines() == ["{id} 2026-Q1 blasting"]
+    expect retained_lines() == ["{lane} 2026-Q1 blasting"]
   })
 }
 
@@ -194,8 +193,8 @@ test "corrections and withdrawals of one complaint at once take turns" {
 
 test "a complaint that's given to several residents at once passes through each, and counts once" {
   with_server(() => {
-    Lees { town, his, ann, bo, id, .. } = set_up_lees()
-    takers = [bo] + ["Cyrus", "Delia"].map(name => add_resident(admin(), name, his))
+    Lees { town, bo_home, ann, bo, id, .. } = set_up_lees()
+    takers = [bo] + ["Cyrus", "Delia"].map(name => add_resident(admin(), name, bo_home))
     statuses = simulate(only: [], () => tasks.map_index(4, i => {
       if i == 3 {
         close("2026-Q2").status()
@@ -209,7 +208,7 @@ test "a complaint that's given to several residents at once passes through each,
       each_listed("/complaints?resident_id={resident}", "id") == [id]
     })
 
-    expect holders.size == 1 and origin_of(id) == "{holders[0]} {his} {town}"
+    expect holders.size == 1 and origin_of(id) == "{holders[0]} {bo_home} {town}"
     authors = former_authors(id) + holders
     expect authors[0] == ann and authors[1..].sorted() == takers.sorted()
     expect report() == report_of([Quarter { ..one_rail, closed: true }])
@@ -264,7 +263,7 @@ test "whatever fails, a correction is whole or hasn't begun, and it's safe to re
 test "whatever fails, a change of resident is whole or hasn't begun, and it's safe to repeat" {
   set_time_limit(5m)
   with_server(() => {
-    Lees { town, his, ann, bo, id, .. } = set_up_lees()
+    Lees { town, bo_home, ann, bo, id, .. } = set_up_lees()
     before = (origin_of(id), former_authors(id))
 
     reply = simulate(() => give(admin(), id, bo, night_train))
@@ -272,7 +271,7 @@ test "whatever fails, a change of resident is whole or hasn't begun, and it's sa
     first = (origin_of(id), former_authors(id))
     expect give(admin(), id, bo, night_train).status() == 204
     after = (origin_of(id), former_authors(id))
-    expect after == ("{bo} {his} {town}", [ann]) and report() == report_of([one_rail])
+    expect after == ("{bo} {bo_home} {town}", [ann]) and report() == report_of([one_rail])
     expect first == after or (first == before and reply.end is not :status(204))
   })
 }

@@ -4,9 +4,9 @@ import server/db { Schema }
 import server/test_db
 import ../database
 import ../main { with_upgraded_server }
-import ./helpers/districts { Road, night_train }
+import ./helpers/districts { night_train }
 import ./helpers/requests {
-  Quarter, admin, close, correct, each_listed, erase, former_authors, give, history_lines, homes_in,
+  Quarter, admin, close, correct, each_listed, erase, former_authors, give, history_lines,
   household_json, report, report_of, retained_lines,
 }
 import ./helpers/stored { expect_refused_by, sampled_with, whole_database }
@@ -154,10 +154,10 @@ test "an upgrade merges homes whose apostrophes or dashes differ, with all of th
     expect retained_lines() == ["1 2026-Q4 rail"]
     expect each_listed("/households?area_id=2", "address") == ["1-3 O\u{b4}Brien Rd"]
     expect admin().get("/households").int_at("items.size") == 4
+    merged = each_listed("/households?area_id=2", "id")[0]
     for (list, each_has) in [("/residents", 1), ("/complaints", 2)] {
       expect admin().get(list).int_at("items.size") == 5 * each_has
-      expect admin().get("{list}?household_id={homes_in(2)[0]}").int_at("items.size")
-        == 3 * each_has
+      expect admin().get("{list}?household_id={merged}").int_at("items.size") == 3 * each_has
     }
 
     expect report() == report_of([

@@ -1,6 +1,6 @@
 // How a retained complaint widens after its erasure.
 import ../main { with_server }
-import ./helpers/districts { Lane, Village, add_road, kept_from, set_up_lane, set_up_village }
+import ./helpers/districts { Lane, Village, kept_from, set_up_area, set_up_lane, set_up_village }
 import ./helpers/requests {
   Details, add_account, add_area, add_household, add_resident, admin, complain, complain_from,
   correct, erase, give, household_json, report, retained_lines, set_required, withdraw,
@@ -64,12 +64,12 @@ test "a retained day widens to its quarter when more households are required" {
 test "a complaint that's already retained isn't widened when its area's group is taken over" {
   with_server(() => {
     village = add_area(admin(), "Village")
-    road = add_road(village, 7)
-    expect kept_from(road.home) == "{road.id} 2026-Q2"
+    road = set_up_area(village, 7)
+    expect kept_from(road.home()) == "{road.id} 2026-Q2"
 
-    _ = add_road(village, 1)
+    _ = set_up_area(village, 1)
     expect set_required(6) == 204  // This has every retained complaint looked at again.
-    expect kept_from(road.home) == "{village} 2026-Q2"
+    expect kept_from(road.home()) == "{village} 2026-Q2"
     expect retained_lines() == ["{village} 2026-Q2 blasting", "{road.id} 2026-Q2 blasting"]
   })
 }
@@ -78,63 +78,64 @@ test "a complaint that's already retained isn't widened when its area's group is
 
 test "a retained day widens once a neighbor's last complaint is moved out of it, and for good" {
   with_server(() => {
-    Lane { id, ann, bo, his, other } = set_up_lane()
+    Lane { lane, ann, bo, bo_complaint, cy_complaint, .. } = set_up_lane()
     second = complain(admin(), bo, "2026-02-03")
     expect erase(admin(), ann) == 204
-    expect correct(admin(), other, "2026-02-03", :rail).status() == 204
+    expect correct(admin(), cy_complaint, "2026-02-03", :rail).status() == 204
     expect withdraw(admin(), second).status() == 204
-    expect retained_lines() == ["{id} 2026-02-03 blasting"]
+    expect retained_lines() == ["{lane} 2026-02-03 blasting"]
 
     for day in ["2026-02-04", "2026-02-03"] {
-      expect correct(admin(), his, day).status() == 204
-      expect retained_lines() == ["{id} 2026-Q1 blasting"]
+      expect correct(admin(), bo_complaint, day).status() == 204
+      expect retained_lines() == ["{lane} 2026-Q1 blasting"]
     }
   })
 }
 
 test "a corrected complaint shares only its new day, and covers a month while it's in it" {
   with_server(() => {
-    Lane { id, ann, his, .. } = set_up_lane()
-    expect correct(admin(), his, "2026-02-10").status() == 204
+    Lane { lane, ann, bo_complaint, .. } = set_up_lane()
+    expect correct(admin(), bo_complaint, "2026-02-10").status() == 204
     expect erase(admin(), ann) == 204
-    expect retained_lines() == ["{id} 2026-02 blasting"]
+    expect retained_lines() == ["{lane} 2026-02 blasting"]
 
     for day in ["2026-02-11", "2026-02-01", "2026-02-28"] {
-      expect correct(admin(), his, day).status() == 204
-      expect retained_lines() == ["{id} 2026-02 blasting"]
+      expect correct(admin(), bo_complaint, day).status() == 204
+      expect retained_lines() == ["{lane} 2026-02 blasting"]
     }
 
-    expect correct(admin(), his, each("2026-03-01", "2026-01-31", "2025-02-10")).status() == 204
-    expect retained_lines() == ["{id} 2026-Q1 blasting"]
+    expect correct(admin(), bo_complaint, each("2026-03-01", "2026-01-31", "2025-02-10")).status()
+      == 204
+    expect retained_lines() == ["{lane} 2026-Q1 blasting"]
   })
 }
 
 test "a withdrawn complaint shares no day or month, even if it's withdrawn after the erasure" {
   with_server(() => {
-    Lane { id, ann, his, .. } = set_up_lane()
+    Lane { lane, ann, bo_complaint, .. } = set_up_lane()
     if each(true, false) {
-      expect withdraw(admin(), his).status() == 204 and erase(admin(), ann) == 204
+      expect withdraw(admin(), bo_complaint).status() == 204 and erase(admin(), ann) == 204
     } else {
-      expect erase(admin(), ann) == 204 and withdraw(admin(), his).status() == 204
+      expect erase(admin(), ann) == 204 and withdraw(admin(), bo_complaint).status() == 204
     }
 
-    expect retained_lines() == ["{id} 2026-Q1 blasting"]
+    expect retained_lines() == ["{lane} 2026-Q1 blasting"]
   })
 }
 
 test "a retained day widens when any household's last complaint leaves it, however many remain" {
   with_server(() => {
-    Lane { id, ann, .. } = set_up_lane()
+    Lane { lane, ann, .. } = set_up_lane()
     expect erase(admin(), ann) == 204
-    mill = add_household(admin(), "Mill", id)
+    mill = add_household(admin(), "Mill", lane)
     late = ["Gus", "Hal"].map(name => {
       complain(admin(), add_resident(admin(), name, mill), "2026-02-03")
     })
 
     expect withdraw(admin(), late[0]).status() == 204
-    expect retained_lines() == ["{id} 2026-02-03 blasting"]
+    expect retained_lines() == ["{lane} 2026-02-03 blasting"]
     expect withdraw(admin(), late[1]).status() == 204
-    expect retained_lines() == ["{id} 2026-Q1 blasting"]
+    expect retained_lines() == ["{lane} 2026-Q1 blasting"]
   })
 }
 
@@ -142,79 +143,78 @@ test "a retained day widens when any household's last complaint leaves it, howev
 test "only a complaint from a retained one's area covers it, or any if it has no location" {
   with_server(() => {
     village = add_area(admin(), "Village")
-    Lane { id, ann, bo, his, .. } = set_up_lane(village)
-    (inn, far) = (add_road(village, 6).id, add_road(none, 6).home)
+    Lane { lane, ann, bo, bo_home, bo_complaint, .. } = set_up_lane(village)
+    (inn, far) = (set_up_area(village, 6).id, set_up_area(none, 6).home())
     expect kept_from(add_household(admin(), "Far", none), "2026-02-03") == "null 2026-02-03"
     expect erase(admin(), ann) == 204
 
     outsider = complain(admin(), add_resident(admin(), "Gus", far), "2026-02-04")
     expect withdraw(admin(), outsider).status() == 204
 
-    home = admin().get("/residents/{bo}").text_at("household_id")
-    expect admin().put("/households/{home}", household_json("Inn", inn)).status() == 204
+    expect admin().put("/households/{bo_home}", household_json("Inn", inn)).status() == 204
     elsewhere = [0, 1].map(_ => complain(admin(), bo, "2026-02-03"))
     expect withdraw(admin(), elsewhere[0]).status() == 204
-    expect retained_lines() == ["{id} 2026-02-03 blasting", "null 2026-02-03 blasting"]
+    expect retained_lines() == ["{lane} 2026-02-03 blasting", "null 2026-02-03 blasting"]
 
-    (first, last) = if each(true, false) { (his, elsewhere[1]) } else { (elsewhere[1], his) }
+    (first, last) = if each(true, false) {
+      (bo_complaint, elsewhere[1])
+    } else {
+      (elsewhere[1], bo_complaint)
+    }
+
     expect withdraw(admin(), first).status() == 204
-    in_lane = if first == his { "2026-Q1" } else { "2026-02-03" }
-    expect retained_lines() == ["{id} {in_lane} blasting", "null 2026-02-03 blasting"]
+    in_lane = if first == bo_complaint { "2026-Q1" } else { "2026-02-03" }
+    expect retained_lines() == ["{lane} {in_lane} blasting", "null 2026-02-03 blasting"]
     expect withdraw(admin(), last).status() == 204
-    expect retained_lines() == ["{id} 2026-Q1 blasting", "null 2026-Q1 blasting"]
+    expect retained_lines() == ["{lane} 2026-Q1 blasting", "null 2026-Q1 blasting"]
   })
 }
 
 test "a retained day widens when a household's last complaint is given to another household" {
   with_server(() => {
-    Lane { id, ann, bo, his, other } = set_up_lane()
+    Lane { lane, ann, bo, cy, bo_home, bo_complaint, .. } = set_up_lane()
     second = complain(admin(), bo, "2026-02-03")
-    (home, cy) = (
-      admin().get("/residents/{bo}").text_at("household_id"),
-      admin().get("/complaints/{other}").text_at("resident_id"),
-    )
-
     expect erase(admin(), ann) == 204
     same = Details { day: "2026-02-03" }
     expect give(admin(), second, cy, same).status() == 204
-    expect give(admin(), his, add_resident(admin(), "Gus", home), same).status() == 204
-    expect retained_lines() == ["{id} 2026-02-03 blasting"]
+    expect give(admin(), bo_complaint, add_resident(admin(), "Gus", bo_home), same).status() == 204
+    expect retained_lines() == ["{lane} 2026-02-03 blasting"]
 
     // Even a housemate takes it out of the lane, once their household has moved.
-    taker = each(cy, add_resident(admin(), "Hal", add_household(admin(), "Mill", id)), bo)
+    taker = each(cy, add_resident(admin(), "Hal", add_household(admin(), "Mill", lane)), bo)
     if taker == bo {
-      expect admin().put("/households/{home}", household_json("Far", none)).status() == 204
+      expect admin().put("/households/{bo_home}", household_json("Far", none)).status() == 204
     }
 
-    expect give(admin(), his, taker, same).status() == 204
-    expect retained_lines() == ["{id} 2026-Q1 blasting"]
+    expect give(admin(), bo_complaint, taker, same).status() == 204
+    expect retained_lines() == ["{lane} 2026-Q1 blasting"]
   })
 }
 
 test "a complaint that has changed hands shares a day only for its new household" {
   with_server(() => {
-    Lane { id, ann, his, other, .. } = set_up_lane()
+    Lane { lane, ann, ann_home, cy_home, bo_complaint, .. } = set_up_lane()
     (home, period) = each(
-      (add_household(admin(), "Mill", id), "2026-02-03"),
-      (admin().get("/residents/{ann}").text_at("household_id"), "2026-02-03"),
-      (admin().get("/complaints/{other}").text_at("household_id"), "2026-Q1"),
+      (add_household(admin(), "Mill", lane), "2026-02-03"),
+      (ann_home, "2026-02-03"),
+      (cy_home, "2026-Q1"),
     )
 
     gus = add_resident(admin(), "Gus", home)
-    expect give(admin(), his, gus, Details { day: "2026-02-03" }).status() == 204
+    expect give(admin(), bo_complaint, gus, Details { day: "2026-02-03" }).status() == 204
     expect erase(admin(), ann) == 204
-    expect retained_lines() == ["{id} {period} blasting"]
+    expect retained_lines() == ["{lane} {period} blasting"]
   })
 }
 
 test "a withdrawn complaint that changes hands takes away no cover" {
   with_server(() => {
-    Lane { id, ann, bo, .. } = set_up_lane()
-    withdrawn = complain_from(add_household(admin(), "Mill", id), "2026-02-03")
+    Lane { lane, ann, bo, .. } = set_up_lane()
+    withdrawn = complain_from(add_household(admin(), "Mill", lane), "2026-02-03")
     expect withdraw(admin(), withdrawn).status() == 204 and erase(admin(), ann) == 204
-    expect retained_lines() == ["{id} 2026-02-03 blasting"]
+    expect retained_lines() == ["{lane} 2026-02-03 blasting"]
 
     expect give(admin(), withdrawn, bo, Details { day: "2026-02-03" }).status() == 204
-    expect retained_lines() == ["{id} 2026-02-03 blasting"]
+    expect retained_lines() == ["{lane} 2026-02-03 blasting"]
   })
 }

@@ -1,33 +1,46 @@
-// The districts that scenes start from, and what an erasure keeps in one.
+// The districts that scenes start from, and what an erasure keeps in one. `set_up_area` builds
+// every area of them.
 import server/scenarios { TestClient }
 import ./requests {
   Details, Quarter, add_account, add_area, add_household, add_resident, admin, complain, erase,
-  household_json, report, retained_lines, send_complaint, set_required,
+  report, retained_lines, send_complaint, set_required,
 }
 
+// `homes` are the households that are entered directly in it.
+pub data Area { id: Int, homes: List<Text>, residents: List<Text> }
+
+// Returns any one of them, for a test that doesn't mind which.
+pub fn Area.home(self) -> Text { @homes[0] }
+
+// The first name is a resident of the first home, and so on. The other homes have none.
+pub fn set_up_area(
+  parent_id: Int?,
+  homes: Int,
+  names: [Str] = [],
+  since: Str = "2020-01-01",
+) -> Area {
+  id = add_area(admin(), "Area", parent_id)
+  added = List.filled_by(homes, i => add_household(admin(), "House {i} of {id}", id, since))
+  residents = List.filled_by(names.size, i => add_resident(admin(), names[i], added[i]))
+  Area { id, homes: added, residents }
+}
+
+// She lives alone, outside the district.
 pub fn add_annabel() -> Text {
   add_resident(admin(), "Annabel", add_household(admin(), "Farm", none))
 }
 
-// An area, and one of the households that are entered directly in it.
-pub data Road { id: Int, home: Text }
+// ## A village, for erasing someone
 
-pub fn add_road(parent_id: Int?, homes: Int, since: Str = "2020-01-01") -> Road {
-  id = add_area(admin(), "Road", parent_id)
-  added = List.filled_by(homes, number => {
-    admin().post("/households", household_json("{number} Road {id}", id, since)).text_at("id")
-  })
-
-  Road { id, home: added[0] }
-}
-
-// Two households are required. Annabel and Boris share the only house on a track, which is in a
-// village with two more households.
+// Two households are required. Annabel and Boris share a farm, which is the only home on a track.
+// That's in a village, where the two `others` have a cottage each, and that's in a valley.
 pub data Village {
   lia: TestClient,
-  track: Int,
+  valley: Int,
   village: Int,
+  track: Int,
   farm: Text,
+  cottages: List<Text>,
   ann: Text,
   bo: Text,
   others: List<Text>,
@@ -35,47 +48,86 @@ pub data Village {
 
 pub fn set_up_village() -> Village {
   expect set_required(2) == 204
-  lia = add_account("Lia", :liaison)
-  village = add_area(lia, "Village", add_area(lia, "Valley"))
-  track = add_area(lia, "Track", village)
-  farm = add_household(lia, "Hilltop Farm", track)
-  (ann, bo) = (add_resident(lia, "Annabel", farm), add_resident(lia, "Boris", farm))
-  others = ["Cyrus", "Delia"].map(name => {
-    add_resident(lia, name, add_household(lia, "{name}'s cottage", village))
-  })
-
-  Village { lia, track, village, farm, ann, bo, others }
+  valley = set_up_area(none, 0)
+  village = set_up_area(valley.id, 2, ["Cyrus", "Delia"])
+  track = set_up_area(village.id, 1, ["Annabel"])
+  Village {
+    lia: add_account("Lia", :liaison),
+    valley: valley.id,
+    village: village.id,
+    track: track.id,
+    farm: track.home(),
+    cottages: village.homes,
+    ann: track.residents[0],
+    bo: add_resident(admin(), "Boris", track.home()),
+    others: village.residents,
+  }
 }
+
+// ## Two Lees, for giving a complaint away
 
 pub const night_train = Details { day: "2026-05-02", cause: :rail, time: "23:10" }
 
 // What the report says while that's the only complaint.
 pub const one_rail = Quarter { label: "2026-Q2", by_cause: [(:rail, 1)] }
 
-// Annabel lives at 1 Ridge Track, and Boris at 2 Main St. She has one complaint, which is `id`, of
+// Annabel has the only home on a ridge, and Boris the only one in a town. `id` is her complaint of
 // the `night_train`.
-pub data Lees { ridge: Int, town: Int, hers: Text, his: Text, ann: Text, bo: Text, id: Text }
-
-pub fn set_up_lees() -> Lees {
-  (ridge, town) = (add_area(admin(), "Ridge"), add_area(admin(), "Town"))
-  hers = add_household(admin(), "1 Ridge Track", ridge)
-  his = add_household(admin(), "2 Main St", town)
-  (ann, bo) = (add_resident(admin(), "Annabel", hers), add_resident(admin(), "Boris", his))
-  id = send_complaint(admin(), ann, night_train).text_at("id")
-  Lees { ridge, town, hers, his, ann, bo, id }
+pub data Lees {
+  ridge: Int,
+  town: Int,
+  ann_home: Text,
+  bo_home: Text,
+  ann: Text,
+  bo: Text,
+  id: Text,
 }
 
-// A lane has 8 homes. Annabel and residents of six others have complained on 2026-02-03. Boris is
-// one of those, and `his` and `other` are complaints.
-pub data Lane { id: Int, ann: Text, bo: Text, his: Text, other: Text }
+pub fn set_up_lees() -> Lees {
+  (ridge, town) = (set_up_area(none, 1, ["Annabel"]), set_up_area(none, 1, ["Boris"]))
+  Lees {
+    ridge: ridge.id,
+    town: town.id,
+    ann_home: ridge.home(),
+    bo_home: town.home(),
+    ann: ridge.residents[0],
+    bo: town.residents[0],
+    id: send_complaint(admin(), ridge.residents[0], night_train).text_at("id"),
+  }
+}
+
+// ## A lane, for a day that's only just shared
+
+// A lane has 8 homes. Annabel has complained on 2026-02-03, and so have residents of six others,
+// which is the fewest that will keep her day. Boris and Cyrus are two of those.
+pub data Lane {
+  lane: Int,
+  ann_home: Text,
+  bo_home: Text,
+  cy_home: Text,
+  ann: Text,
+  bo: Text,
+  cy: Text,
+  bo_complaint: Text,
+  cy_complaint: Text,
+}
 
 pub fn set_up_lane(parent_id: Int? = none) -> Lane {
-  id = add_area(admin(), "Lane", parent_id)
-  homes = List.filled_by(8, number => add_household(admin(), "{number} Lane", id))
-  names: List<Text> = ["Annabel", "Boris", "Cyrus", "Delia", "Evelyn", "Fay", "Flo"]
-  people = List.filled_by(7, i => add_resident(admin(), names[i], homes[i]))
-  logged = people.map(person => complain(admin(), person, "2026-02-03"))
-  Lane { id, ann: people[0], bo: people[1], his: logged[1], other: logged[2] }
+  Area { id, homes, residents } =
+    set_up_area(parent_id, 8, ["Annabel", "Boris", "Cyrus", "Delia", "Evelyn", "Fay", "Flo"])
+
+  logged = residents.map(resident => complain(admin(), resident, "2026-02-03"))
+  Lane {
+    lane: id,
+    ann_home: homes[0],
+    bo_home: homes[1],
+    cy_home: homes[2],
+    ann: residents[0],
+    bo: residents[1],
+    cy: residents[2],
+    bo_complaint: logged[1],
+    cy_complaint: logged[2],
+  }
 }
 
 // ## What an erasure keeps

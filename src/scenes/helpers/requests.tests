@@ -181,7 +181,7 @@ pub fn each_listed(path: Str, field: Str) -> List<Text> {
   List.filled_by(page.int_at("items.size"), i => page.text_at("items.{i}.{field}"))
 }
 
-pub fn homes_in(area_id: Int) -> List<Text> { each_listed("/households?area_id={area_id}", "id") }
+pub fn address_of(id: Str) -> Text { admin().get("/households/{id}").text_at("address") }
 
 // Returns a complaint's resident, household and area.
 pub fn origin_of(id: Str) -> Text {
