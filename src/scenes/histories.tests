@@ -136,30 +136,33 @@ fn Twins.change_hands(edit self, edit rng: random.Rng) {
   @compare()
 }
 
-test "the server agrees with a plain model of the district" {
-  set_time_limit(5m)
-  seed = each(0..42)
+// Most complaints in a thin district have no location, and more of a dense one's name an area.
+table Density | homes: Int {
+  thin        | 9
+  dense       | 22
+}
+
+// Plays a history in which people complain, move and are erased, and households come and go. After
+// each of those steps, `between` may take one of its own.
+fn expect_agreement(between: fn(edit Twins, edit random.Rng)) {
+  (density, seed) = (each(Density.all), each(0..12))
   var rng = random.new(seed)
   with_server(() => {
     expect set_required(2) == 204
     var twins = Twins { lia: add_account("Lia", :liaison) }
     for parent in twins.model.parents { _ = add_area(twins.lia, "Area", parent) }
+    for _ in 0..density.homes { twins.add_house(edit rng) }
 
-    // Most of a thin district's complaints have no location, so some histories have more homes.
-    homes = if seed is 12..=23 | 36..=41 { 22 } else { 9 }
-    for _ in 0..homes { twins.add_house(edit rng) }
+    // Everyone starts in the first few homes, so that many have housemates.
     for _ in 0..12 {
-      house = rng.below(9)
+      house = rng.below(Density.thin.homes)
       twins.people.push(add_resident(twins.lia, "Someone", twins.houses[house]))
       twins.model.house_of.push(house)
     }
 
     for _ in 0..120 {
       twins.take_step(edit rng)
-
-      // The first histories have no corrections, so more of their days and months are kept.
-      if seed >= 18 and rng.below(3) == 0 { twins.put_right(edit rng) }
-      if seed >= 30 and rng.below(3) == 0 { twins.change_hands(edit rng) }
+      between(edit twins, edit rng)
     }
 
     expect not twins.model.kept.is_empty()
@@ -170,5 +173,26 @@ test "the server agrees with a plain model of the district" {
       twins.remove_house(house)
       twins.compare()
     }
+  })
+}
+
+// Corrections widen most days and months, so these histories are the ones that keep the most.
+test "the server agrees with a plain model while no complaint is put right" {
+  set_time_limit(5m)
+  expect_agreement((_, _) => {})
+}
+
+test "the server agrees with a plain model through corrections, withdrawals and closings" {
+  set_time_limit(5m)
+  expect_agreement((twins, rng) => {
+    if rng.below(3) == 0 { twins.put_right(edit rng) }
+  })
+}
+
+test "the server agrees with a plain model when complaints also change hands" {
+  set_time_limit(5m)
+  expect_agreement((twins, rng) => {
+    if rng.below(3) == 0 { twins.put_right(edit rng) }
+    if rng.below(3) == 0 { twins.change_hands(edit rng) }
   })
 }
