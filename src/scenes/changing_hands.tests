@@ -1,11 +1,11 @@
 // Corrections that give a complaint to another resident.
 import ../main { with_server }
-import ./helpers/districts { Lees, night_train, one_rail, set_up_area, set_up_lees }
+import ./helpers/districts { Lees, add_annabel, night_train, one_rail, set_up_area, set_up_lees }
 import ./helpers/requests {
   Details, Quarter, add_account, add_household, add_machine, add_resident, address_of, admin,
-  call_back, close, each_listed, erase, former_authors, give, history_lines, measure, no_such_id,
-  origin_of, report, report_of, resident_json, retained_lines, send_complaint, send_correction,
-  set_required, withdraw,
+  call_back, close, complain, correct, each_listed, erase, former_authors, give, history_lines,
+  measure, no_such_id, origin_of, report, report_of, resident_json, retained_lines, send_complaint,
+  send_correction, set_required, withdraw,
 }
 import ./helpers/stored { commit, every_row, sampled_with, whole_database }
 
@@ -249,6 +249,25 @@ test "a withdrawn complaint can be given to its real author, and goes when she's
 
     expect retained_lines() == [] and report() == expected
     expect admin().get("/residents/{bo}").status() == 200
+  })
+}
+
+test "a withdrawn complaint that was given away outlasts its former author" {
+  with_server(() => {
+    (ann, bo_home) = (add_annabel(), add_household(admin(), "Flat", none))
+    bo = add_resident(admin(), "Boris", bo_home)
+    id = complain(admin(), bo, "2026-03-31")
+    expect correct(admin(), id, "2026-04-01").status() == 204
+    expect withdraw(admin(), id, "Wrong Lee").status() == 204
+    expected = report_of([Quarter { label: "2026-Q2", withdrawn: 1 }])
+    expect report() == expected
+
+    expect give(admin(), id, ann, Details { day: "2026-04-01" }, "It was hers").status() == 204
+    expect erase(admin(), bo) == 204
+    shown = admin().get("/complaints/{id}")
+    expect shown.text_at("resident_id") == ann and shown.text_at("withdrawn_reason") == "Wrong Lee"
+    expect history_lines(id) == [] and admin().get("/households/{bo_home}").status() == 404
+    expect retained_lines() == [] and report() == expected
   })
 }
 

@@ -1,8 +1,10 @@
 // Logging complaints, and following them up.
+import json
 import ../main { with_server }
+import ./helpers/districts { add_annabel }
 import ./helpers/requests {
   Details, add_account, add_area, add_household, add_machine, add_resident, admin, call_back,
-  complain, household_json, measure, no_such_id, send_complaint,
+  complain, each_listed, household_json, measure, no_such_id, send_complaint,
 }
 
 with main
@@ -93,5 +95,39 @@ test "a callback is with its complaint's author, unless it names another residen
     rest = admin().get("{path}?after={first.text_at("next")}")
     expect rest.int_at("items.size") == 1
     expect [first, rest].all(page => page.text_at("items.0.resident_id") == bo)
+  })
+}
+
+test "a reading is 0 to 200 decibels in tenths, and no follow-up is dated in the future" {
+  with_server(() => {
+    id = complain(admin(), add_annabel(), "2026-05-02")
+    for (decibels, status) in [(0.0, 201), (200.0, 201), (200.1, 400), (-1.0, 400), (55.55, 400)] {
+      expect measure(admin(), id, "Loud", decibels).status() == status
+    }
+
+    future = json.object().put("day", "2099-01-01").put("time", "10:00")
+    for refusal in [
+      admin().post("/complaints/{id}/readings", future.put("decibels", 50).finish()),
+      admin().post("/complaints/{id}/callbacks", future.put("outcome", "spoke").finish()),
+    ] {
+      expect refusal.status() == 400 and refusal.contains("bad_date")
+    }
+  })
+}
+
+test "callbacks are listed oldest first, and have one of three outcomes" {
+  with_server(() => {
+    path = "/complaints/{complain(admin(), add_annabel(), "2026-05-02")}/callbacks"
+    for (outcome, day, time, status) in [
+      ("spoke", "2026-05-04", "09:00", 201),
+      ("left_message", "2026-05-03", "16:00", 201),
+      ("no_answer", "2026-05-03", "10:00", 201),
+      ("busy", "2026-05-03", "11:00", 400),
+    ] {
+      body = json.object().put("day", day).put("time", time).put("outcome", outcome)
+      expect admin().post(path, body.finish()).status() == status
+    }
+
+    expect each_listed(path, "outcome") == ["no_answer", "left_message", "spoke"]
   })
 }

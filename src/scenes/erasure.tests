@@ -4,11 +4,11 @@ import server/scenarios { checkpoint, wait }
 import server/test_db
 import ../causes { Cause }
 import ../main { with_server }
-import ./helpers/districts { Village, set_up_village }
+import ./helpers/districts { Village, add_annabel, set_up_area, set_up_village }
 import ./helpers/requests {
-  Details, add_household, add_machine, add_resident, address_of, call_back, complain, complain_from,
-  complain_in_full, correct, erase, measure, report, resident_json, retained_lines, send_complaint,
-  set_required,
+  Details, add_household, add_machine, add_resident, address_of, admin, call_back, complain,
+  complain_from, complain_in_full, correct, each_listed, erase, measure, report, resident_json,
+  retained_lines, send_complaint, set_required, withdraw,
 }
 import ./helpers/stored { commit, every_row, sampled_with, whole_database }
 
@@ -55,6 +55,36 @@ test "neither of the households of a resident who moved counts as another" {
     expect erase(lia, ann) == 204
     expect retained_lines() == ["null 2027-Q1 blasting"]
     expect [farm, cottage].all(id => lia.get("/households/{id}").status() == 200)
+  })
+}
+
+test "the home that a withdrawn complaint came from is still one of its author's own" {
+  (size, is_named) = each((6, false), (7, true))
+  with_server(() => {
+    road = set_up_area(none, size, ["Boris", "Cyrus"])
+    ann = add_resident(admin(), "Annabel", road.homes[0])
+    expect withdraw(admin(), complain(admin(), ann, "2026-05-02")).status() == 204
+    expect admin().put("/residents/{ann}", resident_json("Annabel", road.homes[1])).status() == 204
+    _ = complain(admin(), ann, "2026-05-03")
+
+    expect erase(admin(), ann) == 204
+    expect retained_lines() == ["{if is_named { "{road.id}" } else { "null" }} 2026-Q2 blasting"]
+  })
+}
+
+test "retained complaints are listed newest first, in pages" {
+  with_server(() => {
+    ann = add_annabel()
+    for day in ["2026-05-02", "2026-02-03", "2026-08-09"] { _ = complain(admin(), ann, day) }
+    expect erase(admin(), ann) == 204
+
+    first = "/retained-complaints?limit=2"
+    expect each_listed(first, "period") == ["2026-Q3", "2026-Q2"]
+    expect each_listed("{first}&after={admin().get(first).text_at("next")}", "period")
+      == ["2026-Q1"]
+    for query in ["limit=0", "limit=101", "after=zz"] {
+      expect admin().get("/retained-complaints?{query}").status() == 400
+    }
   })
 }
 

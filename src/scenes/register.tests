@@ -1,8 +1,9 @@
 // The register of areas, households and residents, and the required number.
+import json
 import ../main { with_server }
 import ./helpers/requests {
-  add_account, add_area, add_household, add_resident, household_json, no_such_id, resident_json,
-  set_required,
+  Details, add_account, add_area, add_household, add_machine, add_resident, admin, complain, erase,
+  household_json, no_such_id, resident_json, send_complaint, set_required,
 }
 
 with main
@@ -49,6 +50,55 @@ test "a resident is found by name or by household, and can move" {
     expect lia.put("/residents/{ann}", resident_json("Annabel", second)).status() == 204
     expect lia.get("/residents/{ann}").text_at("household_id") == second
     expect lia.delete("/households/{second}").status() == 409
+  })
+}
+
+test "a PUT clears what it leaves out, and erasure spares a home that was left with no complaint" {
+  with_server(() => {
+    (first, second) = (add_household(admin(), "Farm", none), add_household(admin(), "Flat", none))
+    ann = add_resident(admin(), "Annabel", first)
+    body = json.object().put("name", "Annabel").put("household_id", second).finish()
+    expect admin().put("/residents/{ann}", body).status() == 204
+    shown = admin().get("/residents/{ann}")
+    expect shown.json_at("contact") == "null" and shown.json_at("notes") == "null"
+
+    _ = complain(admin(), ann, "2026-05-02")
+    expect erase(admin(), ann) == 204
+    expect [second, first].map(home => admin().get("/households/{home}").status()) == [404, 200]
+  })
+}
+
+table Field    | limit: Int {
+  area_name    | 100
+  machine_name | 100
+  person_name  | 200
+  contact      | 300
+  address      | 300
+  notes        | 10_000
+}
+
+test "each text's limit counts characters, and not bytes" {
+  with_server(() => {
+    home = add_household(admin(), "Farm", none)
+    ann = add_resident(admin(), "Annabel", home)
+    resident = json.object().put("household_id", home)
+    for field in Field.all {
+      for (size, status) in [(field.limit, 201), (field.limit + 1, 400)] {
+        text = "\u{e9}".repeat(size)
+        reply = match field {
+          :area_name => admin().post("/areas", json.object().put("name", text).finish())
+          :machine_name => add_machine(admin(), text)
+          :person_name => admin().post("/residents", resident.put("name", text).finish())
+          :contact => {
+            admin().post("/residents", resident.put("name", "Boris").put("contact", text).finish())
+          }
+          :address => admin().post("/households", household_json(text, none))
+          :notes => send_complaint(admin(), ann, Details { day: "2026-05-02", notes: text })
+        }
+
+        expect reply.status() == status
+      }
+    }
   })
 }
 
