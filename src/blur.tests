@@ -1,26 +1,23 @@
 import ./census { Home }
+import ./samples { date, household }
 
 const road = 1
 const valley = 2
 const elsewhere = 3
 
-fn date(text: Str) -> Date { Date.parse(text) else panic("that's a date") }
-
-fn household(number: u64) -> Uuid { Uuid { high: 0, low: number } }
-
-fn complained(number: u64, take place: Place, day: Str) -> Complainant {
+fn complained(number: Int, take place: Place, day: Str) -> Complainant {
   Complainant { household_id: household(number), place, days: [date(day)] }
 }
 
 // Two households are required, and three live on the road. The author is in household 1. There's
 // one more outside the district for each day in `arrivals`.
 fn crowd_of(take complainants: List<Complainant>, arrivals: [Str] = []) -> Crowd {
-  var homes = [u64(1), 2, 3].map(number => {
+  var homes = [1, 2, 3].map(number => {
     Home { household_id: household(number), place: [road, valley], since: date("2020-01-01") }
   })
 
   for i, since in arrivals {
-    homes.push(Home { household_id: household(u64(10 + i)), place: [], since: date(since) })
+    homes.push(Home { household_id: household(10 + i), place: [], since: date(since) })
   }
 
   census = Census { required: 2, homes }

@@ -1,12 +1,10 @@
+import ./samples { date, household }
+
 const road = 1
 const village = 2
 const valley = 3
 
-fn date(text: Str) -> Date { Date.parse(text) else panic("that's a date") }
-
-fn household(number: u64) -> Uuid { Uuid { high: 0, low: number } }
-
-fn home(number: u64, take place: Place, since: Str = "2020-01-01") -> Home {
+fn home(number: Int, take place: Place, since: Str = "2020-01-01") -> Home {
   Home { household_id: household(number), place, since: date(since) }
 }
 

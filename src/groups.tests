@@ -1,9 +1,6 @@
 import random
 import ./model { House, Model }
-
-fn date(text: Str) -> Date { Date.parse(text) else panic("that's a date") }
-
-fn household(number: Int) -> Uuid { Uuid { high: 0, low: u64(number) } }
+import ./samples { date, household }
 
 fn place_in(district: Model, area_id: Int?) -> Place {
   var place = Place(), next = area_id

@@ -1,4 +1,4 @@
-fn date(text: Str) -> Date { Date.parse(text) else panic("that's a date") }
+import ./samples { date }
 
 fn labels(day: Str) -> List<Text> {
   Grain.all.map(grain => Period.around(date(day), grain).label())
