@@ -1,4 +1,6 @@
 // Decides what's kept of an erased resident's complaints. Nothing here reads the database.
+part elimination
+
 import sql { Row }
 import time { Date }
 import uuid { Uuid }
@@ -72,7 +74,7 @@ pub fn retain(heard: Heard, crowd: Crowd) -> List<Retained> {
     }
   }
 
-  // This ties the result to the proofs below, which compare one home with another.
+  // This ties the result to the proofs in elimination.stet, which compare one home with another.
   claim every kept in result {
     kept.area_id == crowd.groups.area_to_name(crowd.census, heard.place, crowd.own)
       and kept.period == crowd.shortest_hidden(kept.area_id, heard.day)
@@ -140,150 +142,4 @@ pub spec fn Crowd.shortest_hidden(self, area_id: Int?, day: Date) -> Period {
   if @is_hidden_during(area_id, Period.around(day, :day)) { return Period.around(day, :day) }
   if @is_hidden_during(area_id, Period.around(day, :month)) { return Period.around(day, :month) }
   Period.around(day, :quarter)
-}
-
-// The harm: a day or a month that's kept from some homes and not from others. Someone who sees who
-// else complained, and when each home arrived, could tell which kind the author's was.
-pub proof fn time_is_alike_from_any_home(crowd: Crowd, area_id: Int?, day: Date, a: Uuid, b: Uuid) {
-  require every id in [a, b] {
-    crowd.census.homes.count(home => home.household_id == id) <= 1
-  }
-
-  claim Crowd { ..crowd, own: [a] }.shortest_hidden(area_id, day)
-    == Crowd { ..crowd, own: [b] }.shortest_hidden(area_id, day)
-
-  // From either home, each period is hidden just as it would be from none.
-  sharing_is_alike(crowd, area_id, Period.around(day, :day), a)
-  sharing_is_alike(crowd, area_id, Period.around(day, :day), b)
-  sharing_is_alike(crowd, area_id, Period.around(day, :month), a)  // The same goes for the month,
-  sharing_is_alike(crowd, area_id, Period.around(day, :month), b)  // from either home.
-}
-
-// The harm: descriptions that are each well shared, but that few homes could have led to together.
-// The resident has one home, `id`. Each of `days` has the complainants of its quarter. Another home
-// has to lead to the same area and periods, and to have arrived by the end of each.
-pub proof fn all_survive_elimination(
-  crowd: Crowd,
-  place: Place,
-  id: Uuid,
-  days: [(Date, List<Complainant>)],
-) {
-  spec homes = crowd.census.homes
-  spec area_id = crowd.groups.area_to_name(crowd.census, place, [id])
-
-  require every home in homes {
-    homes.count(other => other.household_id == home.household_id) == 1
-  }
-
-  require every (day, _) in days { quarter_number(crowd.groups.day) <= quarter_number(day) }
-
-  // With no location, it takes the district to have a group.
-  require area_id is not none
-    or homes.count(home => crowd.groups.is_in_group(home, none)) > crowd.census.required
-
-  claim crowd.census.required <= homes.count(home => {
-    home.household_id != id
-      and crowd.groups.area_to_name(crowd.census, home.place, [home.household_id]) == area_id
-      and every day in days {
-        crowd.period_from(home.household_id, area_id, day) == crowd.period_from(id, area_id, day)
-          and not crowd.period_from(id, area_id, day).ends_before(home.since)
-      }
-  })
-
-  prove homes.count(home => home.household_id == id) <= 1
-  group_had_arrived(crowd, area_id, id, days)
-  groups.count_of_rest(homes, home => crowd.had_arrived_for_all(home, id, area_id, days), id)
-  prove every home in homes {
-    if crowd.groups.is_in_group(home, area_id) {
-      crowd.groups.area_to_name(crowd.census, home.place, [home.household_id]) == area_id
-    }
-  } by {
-    if area_id is some(named) {
-      groups.member_names_its_group(crowd.groups, crowd.census, home, named)
-    }
-  }
-
-  prove every home in homes {
-    every day in days {
-      crowd.period_from(home.household_id, area_id, day) == crowd.period_from(id, area_id, day)
-    }
-  } by {
-    time_is_alike_from_any_home(
-      Crowd { ..crowd, complainants: day.1 },
-      area_id,
-      day.0,
-      home.household_id,
-      id,
-    )
-  }
-}
-
-pub spec fn Crowd.period_from(
-  self,
-  id: Uuid,
-  area_id: Int?,
-  day: (Date, List<Complainant>),
-) -> Period {
-  Crowd { ..self, complainants: day.1, own: [id] }.shortest_hidden(area_id, day.0)
-}
-
-spec fn Crowd.had_arrived_for_all(
-  self,
-  home: Home,
-  id: Uuid,
-  area_id: Int?,
-  days: [(Date, List<Complainant>)],
-) -> Bool {
-  @groups.is_in_group(home, area_id)
-    and every day in days { not @period_from(id, area_id, day).ends_before(home.since) }
-}
-
-// The homes that had arrived by the end of the period that ends first had arrived for them all.
-proof fn group_had_arrived(
-  crowd: Crowd,
-  area_id: Int?,
-  id: Uuid,
-  days: [(Date, List<Complainant>)],
-) {
-  spec homes = crowd.census.homes
-
-  require homes.count(home => crowd.groups.is_in_group(home, area_id)) > crowd.census.required
-  require every (day, _) in days { quarter_number(crowd.groups.day) <= quarter_number(day) }
-
-  claim homes.count(home => crowd.had_arrived_for_all(home, id, area_id, days))
-    > crowd.census.required
-
-  if days.size > 0 {
-    group_had_arrived(crowd, area_id, id, days[1..])
-    spec first = crowd.period_from(id, area_id, days[0])
-    prove homes.count(
-      home => crowd.groups.is_in_group(home, area_id) and not first.ends_before(home.since)
-    ) > crowd.census.required
-
-    // Either one of the rest ends first, or this one does.
-    prove (every home in homes {
-      if crowd.had_arrived_for_all(home, id, area_id, days[1..]) {
-        crowd.had_arrived_for_all(home, id, area_id, days)
-      }
-    })
-      or (every home in homes {
-        if crowd.groups.is_in_group(home, area_id) and not first.ends_before(home.since) {
-          crowd.had_arrived_for_all(home, id, area_id, days)
-        }
-      })
-  }
-}
-
-proof fn sharing_is_alike(crowd: Crowd, area_id: Int?, period: Period, id: Uuid) {
-  require crowd.census.homes.count(home => home.household_id == id) <= 1
-  claim Crowd { ..crowd, own: [id] }.is_hidden_during(area_id, period)
-    == Crowd { ..crowd, own: [] }.is_hidden_during(area_id, period)
-
-  groups.arrival_is_alike(crowd.groups, crowd.census, area_id, period, id)
-  all_but_one(who_complained(crowd.complainants, area_id, period).keys(), id)
-}
-
-proof fn all_but_one(ids: [Uuid], id: Uuid) {
-  require ids.count(other => other == id) <= 1
-  claim ids.count(other => not [id].has(other)) >= ids.size - 1
 }

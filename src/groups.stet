@@ -87,14 +87,14 @@ pub fn Groups.area_to_name(self, census: Census, place: Place, own: [Uuid]) -> I
     members = census.homes.count(home => @is_member(home, area))
     others = census.homes.count(home => @is_member(home, area) and not own.has(home.household_id))
 
-    // Every group has that many members. Asking here keeps `form` out of the proof below.
+    // Every group has that many members. Asking here keeps `form` out of the proofs.
     if members > census.required and others >= census.required { return area }
   }
 
   none
 }
 
-fn Groups.is_member(self, home: Home, area: Int) -> Bool {
+pub fn Groups.is_member(self, home: Home, area: Int) -> Bool {
   claim result
     == (home.had_arrived(@day) and @areas.has(area) and any i in 0..home.place.size {
       home.place[i] == area and every smaller in home.place[..i] { not @areas.has(smaller) }
@@ -159,96 +159,4 @@ pub spec fn Groups.hides(self, census: Census, area: Int, own: [Uuid]) -> Bool {
   census.homes.count(home => @is_member(home, area)) > census.required
     and census.homes.count(home => @is_member(home, area) and not own.has(home.household_id))
       >= census.required
-}
-
-// The harm: a name that few homes could have led to. Someone who knows the register and the rule
-// can work out what each household's complaint would name, and rule out all that name another area.
-pub proof fn survives_elimination(groups: Groups, census: Census, place: Place, own: [Uuid]) {
-  require every home in census.homes {
-    census.homes.count(other => other.household_id == home.household_id) == 1
-  }
-
-  claim if groups.area_to_name(census, place, own) is some(named) {
-    census.required <= census.homes.count(home => {
-      (home.since <= groups.day or periods.is_same_quarter(home.since, groups.day))
-        and not own.has(home.household_id)
-        and groups.area_to_name(census, home.place, [home.household_id]) == named
-    })
-  }
-
-  if groups.area_to_name(census, place, own) is some(named) {
-    prove every home in census.homes {
-      if groups.is_member(home, named) {
-        groups.area_to_name(census, home.place, [home.household_id]) == named
-      }
-    } by {
-      member_names_its_group(groups, census, home, named)
-    }
-  }
-}
-
-// The same harm, by way of a day or a month, which rules out the homes that arrived after it.
-pub proof fn time_survives_elimination(
-  groups: Groups,
-  census: Census,
-  area_id: Int?,
-  period: Period,
-  own: [Uuid],
-) {
-  require every home in census.homes {
-    census.homes.count(other => other.household_id == home.household_id) == 1
-  }
-
-  require groups.hides_during(census, area_id, period, own)
-  claim census.required <= census.homes.count(home => {
-    (home.since <= period.first_day or period.covers(home.since))
-      and not own.has(home.household_id)
-      and groups.area_to_name(census, home.place, [home.household_id]) == area_id
-  })
-
-  prove every home in census.homes {
-    if groups.is_in_group(home, area_id) {
-      groups.area_to_name(census, home.place, [home.household_id]) == area_id
-    }
-  } by {
-    if area_id is some(named) { member_names_its_group(groups, census, home, named) }
-  }
-}
-
-// With one own home, whether a group had arrived doesn't depend on which it is.
-pub proof fn arrival_is_alike(
-  groups: Groups,
-  census: Census,
-  area_id: Int?,
-  period: Period,
-  id: Uuid,
-) {
-  require census.homes.count(home => home.household_id == id) <= 1
-  claim groups.hides_during(census, area_id, period, [id])
-    == groups.hides_during(census, area_id, period, [])
-
-  count_of_rest(census.homes, home => {
-    groups.is_in_group(home, area_id)
-      and (home.since <= period.first_day or period.covers(home.since))
-  }, id)
-}
-
-pub proof fn member_names_its_group(groups: Groups, census: Census, home: Home, area: Int) {
-  require census.homes.count(other => other.household_id == home.household_id) == 1
-  require census.homes.count(other => groups.is_member(other, area)) > census.required
-  require groups.is_member(home, area)
-  claim groups.area_to_name(census, home.place, [home.household_id]) == area
-
-  count_of_rest(census.homes, other => groups.is_member(other, area), home.household_id)
-
-  // Its group is large enough without it, and no smaller area around it has a group.
-  prove groups.hides(census, area, [home.household_id])
-  prove every other in home.place {
-    if groups.hides(census, other, [home.household_id]) { groups.areas.has(other) }
-  }
-}
-
-pub proof fn count_of_rest(homes: [Home], counts: fn(Home) -> Bool, id: Uuid) {
-  claim homes.count(home => counts(home) and not [id].has(home.household_id))
-    >= homes.count(counts) - homes.count(home => home.household_id == id)
 }
