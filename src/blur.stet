@@ -15,14 +15,15 @@ pub data Heard is Row { place: Place, day: Date, causes: List<Cause> }
 // The days on which a household complained from one place.
 pub data Complainant is Row { household_id: Uuid, place: Place, days: List<Date> }
 
-// What the resident can be hidden among in one quarter. `complainants` leaves out their own
-// complaints. `own` has their household, and any other that they've complained from.
-pub data Crowd { census: Census, groups: Groups, complainants: List<Complainant>, own: List<Uuid> }
+// The homes that the resident can be hidden among. `own` has their household, and any other that
+// they've complained from.
+pub data Crowd { census: Census, groups: Groups, own: List<Uuid> }
 
 // All that's left of a complaint. It has no text, and nothing that leads to a person.
 pub data Retained is Row { area_id: Int?, period: Period, cause: Cause }
 
-pub fn retain(heard: Heard, crowd: Crowd) -> List<Retained> {
+// `others` is who else complained in the same quarter.
+pub fn retain(heard: Heard, others: [Complainant], crowd: Crowd) -> List<Retained> {
   // Groups for a later quarter would count homes that hadn't arrived.
   require quarter_number(crowd.groups.day) <= quarter_number(heard.day)
 
@@ -33,7 +34,8 @@ pub fn retain(heard: Heard, crowd: Crowd) -> List<Retained> {
   // What's kept is true, and enough other households share it.
   claim every kept in result {
     kept.period.covers(heard.day)
-      and (kept.period.grain == :quarter or crowd.is_hidden_during(kept.area_id, kept.period))
+      and (kept.period.grain == :quarter
+        or crowd.is_hidden_during(others, kept.area_id, kept.period))
   }
 
   claim every kept in result {
@@ -60,9 +62,9 @@ pub fn retain(heard: Heard, crowd: Crowd) -> List<Retained> {
   }
 
   claim every kept in result {
-    if crowd.is_hidden_during(kept.area_id, Period.around(heard.day, :day)) {
+    if crowd.is_hidden_during(others, kept.area_id, Period.around(heard.day, :day)) {
       kept.period.grain == :day
-    } else if crowd.is_hidden_during(kept.area_id, Period.around(heard.day, :month)) {
+    } else if crowd.is_hidden_during(others, kept.area_id, Period.around(heard.day, :month)) {
       kept.period.grain == :month
     }
   }
@@ -77,20 +79,20 @@ pub fn retain(heard: Heard, crowd: Crowd) -> List<Retained> {
   // This ties the result to the proofs in elimination.stet, which compare one home with another.
   claim every kept in result {
     kept.area_id == crowd.groups.area_to_name(crowd.census, heard.place, crowd.own)
-      and kept.period == crowd.shortest_hidden(kept.area_id, heard.day)
+      and kept.period == crowd.shortest_hidden(others, kept.area_id, heard.day)
   }
 
   area_id = crowd.groups.area_to_name(crowd.census, heard.place, crowd.own)
-  period = crowd.period_to_name(area_id, heard.day)
+  period = crowd.period_to_name(others, area_id, heard.day)
   heard.causes.map(cause => Retained { area_id, period, cause })
 }
 
-fn Crowd.period_to_name(self, area_id: Int?, day: Date) -> Period {
-  claim result == @shortest_hidden(area_id, day)
+fn Crowd.period_to_name(self, others: [Complainant], area_id: Int?, day: Date) -> Period {
+  claim result == @shortest_hidden(others, area_id, day)
 
   for grain in [periods.Grain.day, :month] {
     period = Period.around(day, grain)
-    if @shares(area_id, period) and @groups.had_arrived(@census, area_id, period, @own) {
+    if @shares(others, area_id, period) and @groups.had_arrived(@census, area_id, period, @own) {
       return period
     }
   }
@@ -101,11 +103,11 @@ fn Crowd.period_to_name(self, area_id: Int?, day: Date) -> Period {
 // Whether enough households complained from the area in the period. With no area, they may be
 // anywhere in the district. It takes more than the required number, so that the answer is the same
 // whichever home is the resident's.
-pub fn Crowd.shares(self, area_id: Int?, period: Period) -> Bool {
-  claim result == @is_shared(area_id, period)
+pub fn Crowd.shares(self, others: [Complainant], area_id: Int?, period: Period) -> Bool {
+  claim result == @is_shared(others, area_id, period)
 
   // A household that has moved is listed once for each place, so this counts the distinct ones.
-  sharing = @complainants.filter(complainant => {
+  sharing = others.filter(complainant => {
     (area_id is not some(area) or complainant.place.has(area))
       and complainant.days.any(day => period.covers(day))
   })
@@ -117,12 +119,17 @@ pub fn Crowd.shares(self, area_id: Int?, period: Period) -> Bool {
 
 pub spec fn Crowd.is_hidden_in(self, area: Int) -> Bool { @groups.hides(@census, area, @own) }
 
-pub spec fn Crowd.is_hidden_during(self, area_id: Int?, period: Period) -> Bool {
-  @is_shared(area_id, period) and @groups.hides_during(@census, area_id, period, @own)
+pub spec fn Crowd.is_hidden_during(
+  self,
+  others: [Complainant],
+  area_id: Int?,
+  period: Period,
+) -> Bool {
+  @is_shared(others, area_id, period) and @groups.hides_during(@census, area_id, period, @own)
 }
 
-pub spec fn Crowd.is_shared(self, area_id: Int?, period: Period) -> Bool {
-  households = who_complained(@complainants, area_id, period)
+pub spec fn Crowd.is_shared(self, others: [Complainant], area_id: Int?, period: Period) -> Bool {
+  households = who_complained(others, area_id, period)
   households.size > @census.required
     and households.keys().count(id => not @own.has(id)) >= @census.required
 }
@@ -138,8 +145,14 @@ spec fn who_complained(complainants: [Complainant], area_id: Int?, period: Perio
   )
 }
 
-pub spec fn Crowd.shortest_hidden(self, area_id: Int?, day: Date) -> Period {
-  if @is_hidden_during(area_id, Period.around(day, :day)) { return Period.around(day, :day) }
-  if @is_hidden_during(area_id, Period.around(day, :month)) { return Period.around(day, :month) }
+pub spec fn Crowd.shortest_hidden(self, others: [Complainant], area_id: Int?, day: Date) -> Period {
+  if @is_hidden_during(others, area_id, Period.around(day, :day)) {
+    return Period.around(day, :day)
+  }
+
+  if @is_hidden_during(others, area_id, Period.around(day, :month)) {
+    return Period.around(day, :month)
+  }
+
   Period.around(day, :quarter)
 }

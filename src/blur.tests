@@ -11,7 +11,7 @@ fn complained(number: Int, take place: Place, day: Str) -> Complainant {
 
 // Two households are required, and three live on the road. The author is in household 1. There's
 // one more outside the district for each day in `arrivals`.
-fn crowd_of(take complainants: List<Complainant>, arrivals: [Str] = []) -> Crowd {
+fn crowd_of(arrivals: [Str] = []) -> Crowd {
   var homes = [1, 2, 3].map(number => {
     Home { household_id: household(number), place: [road, valley], since: date("2020-01-01") }
   })
@@ -21,16 +21,16 @@ fn crowd_of(take complainants: List<Complainant>, arrivals: [Str] = []) -> Crowd
   }
 
   census = Census { required: 2, homes }
-  Crowd { groups: Groups(census, date("2026-05-10")), census, complainants, own: [household(1)] }
+  Crowd { groups: Groups(census, date("2026-05-10")), census, own: [household(1)] }
 }
 
 fn kept_period(
-  take complainants: List<Complainant>,
+  others: [Complainant],
   take place: Place = [road, valley],
   arrivals: [Str] = [],
 ) -> Text {
   heard = Heard { place, day: date("2026-05-10"), causes: [:blasting] }
-  retain(heard, crowd_of(complainants, arrivals))[0].period.label()
+  retain(heard, others, crowd_of(arrivals))[0].period.label()
 }
 
 // The author's housemate and one neighbor complained on the same day. One more household is needed.
@@ -56,11 +56,12 @@ test "repeats and households outside the area hide nobody" {
 }
 
 test "a resident's own households are never the required others" {
-  var crowd = crowd_of(two_and(complained(4, [road], "2026-05-10")))
+  others = two_and(complained(4, [road], "2026-05-10"))
+  var crowd = crowd_of()
   heard = Heard { place: [road, valley], day: date("2026-05-10"), causes: [:rail] }
-  expect retain(heard, crowd)[0].period.label() == "2026-05-10"
+  expect retain(heard, others, crowd)[0].period.label() == "2026-05-10"
   crowd.own.push(household(4))
-  expect retain(heard, crowd)[0].period.label() == "2026-Q2"
+  expect retain(heard, others, crowd)[0].period.label() == "2026-Q2"
 }
 
 test "a complaint with no location shares its time with the whole district" {
@@ -86,16 +87,16 @@ test "with no location, the quarter is kept if the district has no group" {
   expect kept_period(others, place: [elsewhere]) == "2026-Q2"
 
   // Two households are a pool, and too few for a group.
-  var crowd = crowd_of(others)
+  var crowd = crowd_of()
   _ = crowd.census.homes.remove(0)
   crowd.groups = Groups(crowd.census, date("2026-05-10"))
   heard = Heard { place: [road, valley], day: date("2026-05-10"), causes: [:rail] }
-  expect retain(heard, crowd)[0].period.label() == "2026-Q2"
+  expect retain(heard, others, crowd)[0].period.label() == "2026-Q2"
 }
 
 test "each of a day's complaints is kept, with its cause" {
   heard = Heard { place: [elsewhere], day: date("2026-12-31"), causes: [:rail, :rail, :alarms] }
-  kept = retain(heard, crowd_of([]))
+  kept = retain(heard, [], crowd_of())
   expect kept.map(each => each.cause) == [:rail, :rail, :alarms]
   expect kept.all(each => each.area_id is none and each.period.label() == "2026-Q4")
 }

@@ -57,30 +57,37 @@ pub proof fn time_survives_elimination(
 
 // The harm: a day or a month that's kept from some homes and not from others. Someone who sees who
 // else complained, and when each home arrived, could tell which kind the author's was.
-pub proof fn time_is_alike_from_any_home(crowd: Crowd, area_id: Int?, day: Date, a: Uuid, b: Uuid) {
+pub proof fn time_is_alike_from_any_home(
+  crowd: Crowd,
+  others: [Complainant],
+  area_id: Int?,
+  day: Date,
+  a: Uuid,
+  b: Uuid,
+) {
   require every id in [a, b] {
     crowd.census.homes.count(home => home.household_id == id) <= 1
   }
 
-  claim Crowd { ..crowd, own: [a] }.shortest_hidden(area_id, day)
-    == Crowd { ..crowd, own: [b] }.shortest_hidden(area_id, day)
+  claim Crowd { ..crowd, own: [a] }.shortest_hidden(others, area_id, day)
+    == Crowd { ..crowd, own: [b] }.shortest_hidden(others, area_id, day)
 
   // From either home, each period is hidden just as it would be from none.
-  sharing_is_alike(crowd, area_id, Period.around(day, :day), a)
-  sharing_is_alike(crowd, area_id, Period.around(day, :day), b)
-  sharing_is_alike(crowd, area_id, Period.around(day, :month), a)  // The same goes for the month,
-  sharing_is_alike(crowd, area_id, Period.around(day, :month), b)  // from either home.
+  sharing_is_alike(crowd, others, area_id, Period.around(day, :day), a)
+  sharing_is_alike(crowd, others, area_id, Period.around(day, :day), b)
+
+  // The same goes for the month,
+  sharing_is_alike(crowd, others, area_id, Period.around(day, :month), a)
+  sharing_is_alike(crowd, others, area_id, Period.around(day, :month), b)  // from either home.
 }
 
+// A day on which the resident complained, and who else did in its quarter.
+pub data Occasion { day: Date, others: List<Complainant> }
+
 // The harm: descriptions that are each well shared, but that few homes could have led to together.
-// The resident has one home, `id`. Each of `days` has the complainants of its quarter. Another home
-// has to lead to the same area and periods, and to have arrived by the end of each.
-pub proof fn all_survive_elimination(
-  crowd: Crowd,
-  place: Place,
-  id: Uuid,
-  days: [(Date, List<Complainant>)],
-) {
+// The resident has one home, `id`. Another home has to lead to the same area and periods, and to
+// have arrived by the end of each.
+pub proof fn all_survive_elimination(crowd: Crowd, place: Place, id: Uuid, occasions: [Occasion]) {
   spec homes = crowd.census.homes
   spec area_id = crowd.groups.area_to_name(crowd.census, place, [id])
 
@@ -88,7 +95,9 @@ pub proof fn all_survive_elimination(
     homes.count(other => other.household_id == home.household_id) == 1
   }
 
-  require every (day, _) in days { quarter_number(crowd.groups.day) <= quarter_number(day) }
+  require every occasion in occasions {
+    quarter_number(crowd.groups.day) <= quarter_number(occasion.day)
+  }
 
   // With no location, it takes the district to have a group.
   require area_id is not none
@@ -97,15 +106,16 @@ pub proof fn all_survive_elimination(
   claim crowd.census.required <= homes.count(home => {
     home.household_id != id
       and crowd.groups.area_to_name(crowd.census, home.place, [home.household_id]) == area_id
-      and every day in days {
-        period_from(crowd, home.household_id, area_id, day) == period_from(crowd, id, area_id, day)
-          and not period_from(crowd, id, area_id, day).ends_before(home.since)
+      and every occasion in occasions {
+        period_from(crowd, home.household_id, area_id, occasion)
+            == period_from(crowd, id, area_id, occasion)
+          and not period_from(crowd, id, area_id, occasion).ends_before(home.since)
       }
   })
 
   prove homes.count(home => home.household_id == id) <= 1
-  group_had_arrived(crowd, area_id, id, days)
-  count_of_rest(homes, home => had_arrived_for_all(crowd, home, id, area_id, days), id)
+  group_had_arrived(crowd, area_id, id, occasions)
+  count_of_rest(homes, home => had_arrived_for_all(crowd, home, id, area_id, occasions), id)
   prove every home in homes {
     if crowd.groups.is_in_group(home, area_id) {
       crowd.groups.area_to_name(crowd.census, home.place, [home.household_id]) == area_id
@@ -117,29 +127,21 @@ pub proof fn all_survive_elimination(
   }
 
   prove every home in homes {
-    every day in days {
-      period_from(crowd, home.household_id, area_id, day) == period_from(crowd, id, area_id, day)
+    every occasion in occasions {
+      period_from(crowd, home.household_id, area_id, occasion)
+        == period_from(crowd, id, area_id, occasion)
     }
   } by {
     time_is_alike_from_any_home(
-      Crowd { ..crowd, complainants: day.1 },
-      area_id,
-      day.0,
-      home.household_id,
-      id,
+      crowd, occasion.others, area_id, occasion.day, home.household_id, id,
     )
   }
 }
 
 // ## Steps toward those
 
-pub spec fn period_from(
-  crowd: Crowd,
-  id: Uuid,
-  area_id: Int?,
-  day: (Date, List<Complainant>),
-) -> Period {
-  Crowd { ..crowd, complainants: day.1, own: [id] }.shortest_hidden(area_id, day.0)
+pub spec fn period_from(crowd: Crowd, id: Uuid, area_id: Int?, occasion: Occasion) -> Period {
+  Crowd { ..crowd, own: [id] }.shortest_hidden(occasion.others, area_id, occasion.day)
 }
 
 spec fn had_arrived_for_all(
@@ -147,56 +149,59 @@ spec fn had_arrived_for_all(
   home: Home,
   id: Uuid,
   area_id: Int?,
-  days: [(Date, List<Complainant>)],
+  occasions: [Occasion],
 ) -> Bool {
-  crowd.groups.is_in_group(home, area_id) and every day in days {
-    not period_from(crowd, id, area_id, day).ends_before(home.since)
+  crowd.groups.is_in_group(home, area_id) and every occasion in occasions {
+    not period_from(crowd, id, area_id, occasion).ends_before(home.since)
   }
 }
 
 // The homes that had arrived by the end of the period that ends first had arrived for them all.
-proof fn group_had_arrived(
-  crowd: Crowd,
-  area_id: Int?,
-  id: Uuid,
-  days: [(Date, List<Complainant>)],
-) {
+proof fn group_had_arrived(crowd: Crowd, area_id: Int?, id: Uuid, occasions: [Occasion]) {
   spec homes = crowd.census.homes
 
   require homes.count(home => crowd.groups.is_in_group(home, area_id)) > crowd.census.required
-  require every (day, _) in days { quarter_number(crowd.groups.day) <= quarter_number(day) }
+  require every occasion in occasions {
+    quarter_number(crowd.groups.day) <= quarter_number(occasion.day)
+  }
 
-  claim homes.count(home => had_arrived_for_all(crowd, home, id, area_id, days))
+  claim homes.count(home => had_arrived_for_all(crowd, home, id, area_id, occasions))
     > crowd.census.required
 
-  if days.size > 0 {
-    group_had_arrived(crowd, area_id, id, days[1..])
-    spec first = period_from(crowd, id, area_id, days[0])
+  if occasions.size > 0 {
+    group_had_arrived(crowd, area_id, id, occasions[1..])
+    spec first = period_from(crowd, id, area_id, occasions[0])
     prove homes.count(
       home => crowd.groups.is_in_group(home, area_id) and not first.ends_before(home.since)
     ) > crowd.census.required
 
     // Either one of the rest ends first, or this one does.
     prove (every home in homes {
-      if had_arrived_for_all(crowd, home, id, area_id, days[1..]) {
-        had_arrived_for_all(crowd, home, id, area_id, days)
+      if had_arrived_for_all(crowd, home, id, area_id, occasions[1..]) {
+        had_arrived_for_all(crowd, home, id, area_id, occasions)
       }
     })
       or (every home in homes {
         if crowd.groups.is_in_group(home, area_id) and not first.ends_before(home.since) {
-          had_arrived_for_all(crowd, home, id, area_id, days)
+          had_arrived_for_all(crowd, home, id, area_id, occasions)
         }
       })
   }
 }
 
-proof fn sharing_is_alike(crowd: Crowd, area_id: Int?, period: Period, id: Uuid) {
+proof fn sharing_is_alike(
+  crowd: Crowd,
+  others: [Complainant],
+  area_id: Int?,
+  period: Period,
+  id: Uuid,
+) {
   require crowd.census.homes.count(home => home.household_id == id) <= 1
-  claim Crowd { ..crowd, own: [id] }.is_hidden_during(area_id, period)
-    == Crowd { ..crowd, own: [] }.is_hidden_during(area_id, period)
+  claim Crowd { ..crowd, own: [id] }.is_hidden_during(others, area_id, period)
+    == Crowd { ..crowd, own: [] }.is_hidden_during(others, area_id, period)
 
   arrival_is_alike(crowd.groups, crowd.census, area_id, period, id)
-  all_but_one(who_complained(crowd.complainants, area_id, period).keys(), id)
+  all_but_one(who_complained(others, area_id, period).keys(), id)
 }
 
 proof fn all_but_one(ids: [Uuid], id: Uuid) {

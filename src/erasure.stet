@@ -60,10 +60,10 @@ fn retain_complaints(liaison: Liaison, edit tx: Tx, resident_id: Uuid, own: [Uui
   // The groups are made once. If they differed by quarter, few homes might be in all of the same.
   earliest = days.first() else return
   census = retained.take_census(liaison, edit tx)
-  var crowd = Crowd { groups: Groups(census, earliest.day), census, complainants: [], own }
+  crowd = Crowd { groups: Groups(census, earliest.day), census, own }
   for quarter in days.chunks_by(heard => periods.quarter_number(heard.day)) {
-    crowd.complainants = other_complainants(liaison, edit tx, resident_id, quarter[0].day)
-    var blurred = quarter.flat_map(heard => blur.retain(heard, crowd))
+    others = other_complainants(liaison, edit tx, resident_id, quarter[0].day)
+    var blurred = quarter.flat_map(heard => blur.retain(heard, others, crowd))
 
     // A dump shows rows in the order that they were saved, so that mustn't follow their real days.
     blurred.sort_by(kept => (kept.period.label(), kept.area_id else 0, kept.cause.name))
