@@ -8,6 +8,7 @@ import ./causes { Cause }
 import ./census { Census, Home, Place }
 import ./groups { Groups }
 import ./periods { Period, quarter_number }
+import ./specs
 
 // The resident's complaints from one place on one day, with a cause for each.
 pub data Heard is Row { place: Place, day: Date, causes: List<Cause> }
@@ -35,13 +36,13 @@ pub fn retain(heard: Heard, others: [Complainant], crowd: Crowd) -> List<Retaine
   claim every kept in result {
     kept.period.covers(heard.day)
       and (kept.period.grain == :quarter
-        or crowd.is_hidden_during(others, kept.area_id, kept.period))
+        or specs.may_keep(crowd, others, kept.area_id, kept.period))
   }
 
   claim every kept in result {
     match kept.area_id {
-      some(area) => heard.place.has(area) and crowd.is_hidden_in(area)
-      none => not heard.place.any(area => crowd.is_hidden_in(area))
+      some(area) => heard.place.has(area) and specs.enough_in_group(crowd, area)
+      none => not heard.place.any(area => specs.enough_in_group(crowd, area))
     }
   }
 
@@ -55,16 +56,16 @@ pub fn retain(heard: Heard, others: [Complainant], crowd: Crowd) -> List<Retaine
   // It's widened no further than that: no smaller area would do, and no shorter period.
   claim every kept in result {
     every i in 0..heard.place.size {
-      if crowd.is_hidden_in(heard.place[i]) {
+      if specs.enough_in_group(crowd, heard.place[i]) {
         kept.area_id is some(area) and heard.place[..i + 1].has(area)
       }
     }
   }
 
   claim every kept in result {
-    if crowd.is_hidden_during(others, kept.area_id, Period.around(heard.day, :day)) {
+    if specs.may_keep(crowd, others, kept.area_id, Period.around(heard.day, :day)) {
       kept.period.grain == :day
-    } else if crowd.is_hidden_during(others, kept.area_id, Period.around(heard.day, :month)) {
+    } else if specs.may_keep(crowd, others, kept.area_id, Period.around(heard.day, :month)) {
       kept.period.grain == :month
     }
   }
@@ -78,21 +79,46 @@ pub fn retain(heard: Heard, others: [Complainant], crowd: Crowd) -> List<Retaine
 
   // This ties the result to the proofs in elimination.stet, which compare one home with another.
   claim every kept in result {
-    kept.area_id == crowd.groups.area_to_name(crowd.census, heard.place, crowd.own)
-      and kept.period == crowd.shortest_hidden(others, kept.area_id, heard.day)
+    kept.area_id == specs.area_to_name(crowd, heard.place)
+      and kept.period == specs.period_to_name(crowd, others, kept.area_id, heard.day)
   }
 
-  area_id = crowd.groups.area_to_name(crowd.census, heard.place, crowd.own)
+  area_id = crowd.area_to_name(heard.place)
   period = crowd.period_to_name(others, area_id, heard.day)
   heard.causes.map(cause => Retained { area_id, period, cause })
 }
 
+// Returns the smallest area of `place` whose group has enough households that aren't in `own`.
+pub fn Crowd.area_to_name(self, place: Place) -> Int? {
+  claim result == specs.area_to_name(self, place)
+
+  // The harm: an area that points to a few homes.
+  claim if result is some(named) {
+    @census.others_in(named, @groups.day, @own) >= @census.required
+  }
+
+  for area in place {
+    if not @groups.areas.has(area) { continue }
+    members = @census.homes.count(home => @groups.counts_toward(home, area))
+    not_own = @census.homes.count(home => {
+      @groups.counts_toward(home, area) and not @own.has(home.household_id)
+    })
+
+    // Every group has that many members. Asking here keeps `Groups.form` out of the proofs.
+    if members > @census.required and not_own >= @census.required { return area }
+  }
+
+  none
+}
+
+// Returns the day, or else the month, if enough households could be behind it. Each count has to be
+// more than the required number, so that the answer is the same whichever home is the resident's.
 fn Crowd.period_to_name(self, others: [Complainant], area_id: Int?, day: Date) -> Period {
-  claim result == @shortest_hidden(others, area_id, day)
+  claim result == specs.period_to_name(self, others, area_id, day)
 
   for grain in [periods.Grain.day, :month] {
     period = Period.around(day, grain)
-    if @shares(others, area_id, period) and @groups.had_arrived(@census, area_id, period, @own) {
+    if @enough_complained(others, area_id, period) and @enough_arrived(area_id, period) {
       return period
     }
   }
@@ -101,10 +127,9 @@ fn Crowd.period_to_name(self, others: [Complainant], area_id: Int?, day: Date) -
 }
 
 // Whether enough households complained from the area in the period. With no area, they may be
-// anywhere in the district. It takes more than the required number, so that the answer is the same
-// whichever home is the resident's.
-pub fn Crowd.shares(self, others: [Complainant], area_id: Int?, period: Period) -> Bool {
-  claim result == @is_shared(others, area_id, period)
+// anywhere in the district.
+fn Crowd.enough_complained(self, others: [Complainant], area_id: Int?, period: Period) -> Bool {
+  claim result == specs.enough_complained(self, others, area_id, period)
 
   // A household that has moved is listed once for each place, so this counts the distinct ones.
   sharing = others.filter(complainant => {
@@ -117,42 +142,19 @@ pub fn Crowd.shares(self, others: [Complainant], area_id: Int?, period: Period) 
     and households.keys().count(id => not @own.has(id)) >= @census.required
 }
 
-pub spec fn Crowd.is_hidden_in(self, area: Int) -> Bool { @groups.hides(@census, area, @own) }
+// Whether enough households in the area's group had arrived by the end of the period. With no area,
+// it's the district's group.
+fn Crowd.enough_arrived(self, area_id: Int?, period: Period) -> Bool {
+  claim result == specs.enough_arrived(self, area_id, period)
 
-pub spec fn Crowd.is_hidden_during(
-  self,
-  others: [Complainant],
-  area_id: Int?,
-  period: Period,
-) -> Bool {
-  @is_shared(others, area_id, period) and @groups.hides_during(@census, area_id, period, @own)
-}
+  var arrived = 0, not_own = 0
+  for home in @census.homes {
+    if not @groups.counts_toward(home, area_id) or period.ends_before(home.since) { continue }
 
-pub spec fn Crowd.is_shared(self, others: [Complainant], area_id: Int?, period: Period) -> Bool {
-  households = who_complained(others, area_id, period)
-  households.size > @census.required
-    and households.keys().count(id => not @own.has(id)) >= @census.required
-}
-
-spec fn who_complained(complainants: [Complainant], area_id: Int?, period: Period) -> Set<Uuid> {
-  Set.of(
-    complainants
-      .filter(other => {
-        (if area_id is some(area) { other.place.has(area) } else { true })
-          and other.days.any(day => period.covers(day))
-      })
-      .map(other => other.household_id)
-  )
-}
-
-pub spec fn Crowd.shortest_hidden(self, others: [Complainant], area_id: Int?, day: Date) -> Period {
-  if @is_hidden_during(others, area_id, Period.around(day, :day)) {
-    return Period.around(day, :day)
+    arrived += 1
+    if not @own.has(home.household_id) { not_own += 1 }
+    if arrived > @census.required and not_own >= @census.required { return true }
   }
 
-  if @is_hidden_during(others, area_id, Period.around(day, :month)) {
-    return Period.around(day, :month)
-  }
-
-  Period.around(day, :quarter)
+  false
 }

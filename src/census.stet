@@ -14,7 +14,7 @@ pub type Place = List<Int>
 pub data Home is Row { household_id: Uuid, place: Place, since: Date }
 
 // One that arrived after the quarter of `day` couldn't have complained then, so it hides nobody.
-pub fn Home.had_arrived(self, day: Date) -> Bool {
+pub fn Home.arrived_by_quarter_of(self, day: Date) -> Bool {
   claim result == (@since <= day or periods.is_same_quarter(@since, day))
 
   quarter_number(@since) <= quarter_number(day)
@@ -23,7 +23,7 @@ pub fn Home.had_arrived(self, day: Date) -> Bool {
 pub data Census { required: Required, homes: List<Home> }
 
 // Returns the smallest area of `place` where enough households live. This is how a complaint widens
-// after it's been retained. Its first area is chosen in groups.stet.
+// after it's been retained. Its first area is chosen in blur.stet.
 pub fn Census.populous_area(self, place: Place, day: Date) -> Int? {
   claim (result is none) == every area in place { @others_in(area, day, []) < @required }
   claim if result is some(named) {
@@ -38,7 +38,7 @@ pub fn Census.populous_area(self, place: Place, day: Date) -> Int? {
   claim if result is some(named) { @homes.count(home => home.place.has(named)) >= @required }
 
   for area in place {
-    living = @homes.count(home => home.place.has(area) and home.had_arrived(day))
+    living = @homes.count(home => home.place.has(area) and home.arrived_by_quarter_of(day))
     if living >= @required { return area }
   }
 

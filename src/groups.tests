@@ -1,4 +1,7 @@
 import random
+import uuid { Uuid }
+import ./blur { Crowd }
+import ./census { Place }
 import ./model { House, Model }
 import ./samples { date, household }
 
@@ -42,6 +45,10 @@ fn census_of(district: Model) -> Census {
   Census { required: district.required, homes }
 }
 
+fn area_named(groups: Groups, census: Census, home: Home, own: [Uuid]) -> Int? {
+  Crowd { census, groups, own }.area_to_name(home.place)
+}
+
 test "each home's complaint names the area that a plain model gives it" {
   day = date("2026-05-10")
   for seed in 0..2000 {
@@ -53,7 +60,7 @@ test "each home's complaint names the area that a plain model gives it" {
     for number, house in district.houses {
       // The second is a resident who has moved.
       for own in [List.filled(1, number), [number, rng.below(homes.size)]] {
-        expect groups.area_to_name(census, homes[number].place, own.map(household))
+        expect area_named(groups, census, homes[number], own.map(household))
           == district.area_at_erasure(house.area, "2026-Q2", own)
       }
     }
@@ -70,9 +77,9 @@ test "no home is left out of the groups, once enough have arrived to make one" {
     arrived = census.homes.filter(home => home.since < date("2026-07-01"))
     if arrived.size <= census.required { continue }
 
-    named = arrived.map(home => groups.area_to_name(census, home.place, [home.household_id]))
+    named = arrived.map(home => area_named(groups, census, home, [home.household_id]))
     for home in census.homes {
-      area_id = groups.area_to_name(census, home.place, [home.household_id])
+      area_id = area_named(groups, census, home, [home.household_id])
       expect named.count(other => other == area_id) > census.required
     }
   }
