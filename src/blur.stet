@@ -1,4 +1,5 @@
 // Decides what's kept of an erased resident's complaints. Nothing here reads the database.
+// specs.stet says exactly what the answer has to be, and elimination.stet proves why that's safe.
 part elimination
 
 import sql { Row }
@@ -28,22 +29,16 @@ pub fn retain(heard: Heard, others: [Complainant], crowd: Crowd) -> List<Retaine
   // Groups for a later quarter would count homes that hadn't arrived.
   require quarter_number(crowd.groups.day) <= quarter_number(heard.day)
 
-  // Each complaint is still counted, under its cause and in its quarter.
+  // Each complaint is still counted, under its cause and in its quarter, and its period is true.
   claim result.map(kept => kept.cause) == heard.causes
-  claim every kept in result { periods.is_same_quarter(kept.period.first_day, heard.day) }
-
-  // What's kept is true, and enough other households share it.
   claim every kept in result {
-    kept.period.covers(heard.day)
-      and (kept.period.grain == :quarter
-        or specs.may_keep(crowd, others, kept.area_id, kept.period))
+    periods.is_same_quarter(kept.period.first_day, heard.day) and kept.period.covers(heard.day)
   }
 
+  // The rule: it keeps the smallest area and the shortest period that enough households share.
   claim every kept in result {
-    match kept.area_id {
-      some(area) => heard.place.has(area) and specs.enough_in_group(crowd, area)
-      none => not heard.place.any(area => specs.enough_in_group(crowd, area))
-    }
+    kept.area_id == specs.area_to_name(crowd, heard.place)
+      and kept.period == specs.period_to_name(crowd, others, kept.area_id, heard.day)
   }
 
   // The harm: an area where few others live.
@@ -53,21 +48,9 @@ pub fn retain(heard: Heard, others: [Complainant], crowd: Crowd) -> List<Retaine
     }
   }
 
-  // It's widened no further than that: no smaller area would do, and no shorter period.
+  // The harm: a day or a month that few others share.
   claim every kept in result {
-    every i in 0..heard.place.size {
-      if specs.enough_in_group(crowd, heard.place[i]) {
-        kept.area_id is some(area) and heard.place[..i + 1].has(area)
-      }
-    }
-  }
-
-  claim every kept in result {
-    if specs.may_keep(crowd, others, kept.area_id, Period.around(heard.day, :day)) {
-      kept.period.grain == :day
-    } else if specs.may_keep(crowd, others, kept.area_id, Period.around(heard.day, :month)) {
-      kept.period.grain == :month
-    }
+    kept.period.grain == :quarter or specs.may_keep(crowd, others, kept.area_id, kept.period)
   }
 
   // The harm: a month or a quarter that still tells which of its days the complaint was on.
@@ -75,12 +58,6 @@ pub fn retain(heard: Heard, others: [Complainant], crowd: Crowd) -> List<Retaine
     every day: Date {
       if kept.period.covers(day) { kept.period == Period.around(day, kept.period.grain) }
     }
-  }
-
-  // This ties the result to the proofs in elimination.stet, which compare one home with another.
-  claim every kept in result {
-    kept.area_id == specs.area_to_name(crowd, heard.place)
-      and kept.period == specs.period_to_name(crowd, others, kept.area_id, heard.day)
   }
 
   area_id = crowd.area_to_name(heard.place)

@@ -1,5 +1,24 @@
-// Proves that an erased resident's home can't be found by ruling out the others. Nothing here runs.
+// Someone who knows the register and the rule can work out what each home's complaint would have
+// kept, and rule out every home that gives another answer. These proofs show that enough are left.
+// They're about specs.stet, which `retain` is proved to follow. Nothing here runs.
+//
+// For any resident, one description at a time:
+// - `period_fits_enough_homes` carries the promise that move-in dates can't narrow down a kept day
+//   or month.
+// - `area_fits_enough_homes` carries the same promise for a named area. It's that proof's case for
+//   the groups' quarter.
+//
+// For a resident with one home:
+// - `period_is_alike_from_any_home` carries the promise that which period is kept says nothing of
+//   which home it was.
+// - `all_together_fit_enough_homes` carries the promise for all of their complaints together. It
+//   uses the proof above, which says more, being about any two homes.
+//
+// Neither pair covers the other. The first doesn't compare periods or join complaints, and the
+// second doesn't hold for someone who has had several homes.
 part of blur
+
+// ## Terms
 
 // What a resident would be hidden among, if this were their only home.
 pub spec fn from_home(crowd: Crowd, id: Uuid) -> Crowd { Crowd { ..crowd, own: [id] } }
@@ -23,26 +42,11 @@ pub spec fn lists_each_home_once(census: Census) -> Bool {
   }
 }
 
-// The harm: a name that few homes could have led to. Someone who knows the register and the rule
-// can work out what each household's complaint would name, and rule out all that name another area.
-pub proof fn survives_elimination(crowd: Crowd, place: Place) {
-  require lists_each_home_once(crowd.census)
+// ## Any resident
 
-  claim if specs.area_to_name(crowd, place) is some(named) {
-    crowd.census.required <= crowd.census.homes.count(home => {
-      specs.arrived_by_end_of(home, Period.around(crowd.groups.day, :quarter))
-        and not crowd.own.has(home.household_id)
-        and area_from(crowd, home) == named
-    })
-  }
-
-  if specs.area_to_name(crowd, place) is some(named) {
-    time_survives_elimination(crowd, named, Period.around(crowd.groups.day, :quarter))
-  }
-}
-
-// The same harm, by way of a day or a month, which rules out the homes that arrived after it.
-pub proof fn time_survives_elimination(crowd: Crowd, area_id: Int?, period: Period) {
+// The harm: a day or a month that rules out most of a group, since they arrived after it. Each one
+// that's kept meets the second `require`, by `specs.may_keep`.
+pub proof fn period_fits_enough_homes(crowd: Crowd, area_id: Int?, period: Period) {
   require lists_each_home_once(crowd.census)
   require specs.enough_arrived(crowd, area_id, period)
 
@@ -55,9 +59,28 @@ pub proof fn time_survives_elimination(crowd: Crowd, area_id: Int?, period: Peri
   group_names_one_area(crowd, area_id)
 }
 
+// The harm: an area that few homes' complaints would name.
+pub proof fn area_fits_enough_homes(crowd: Crowd, place: Place) {
+  require lists_each_home_once(crowd.census)
+
+  claim if specs.area_to_name(crowd, place) is some(named) {
+    crowd.census.required <= crowd.census.homes.count(home => {
+      specs.arrived_by_end_of(home, Period.around(crowd.groups.day, :quarter))
+        and not crowd.own.has(home.household_id)
+        and area_from(crowd, home) == named
+    })
+  }
+
+  if specs.area_to_name(crowd, place) is some(named) {
+    period_fits_enough_homes(crowd, named, Period.around(crowd.groups.day, :quarter))
+  }
+}
+
+// ## A resident with one home
+
 // The harm: a day or a month that's kept from some homes and not from others. Someone who sees who
 // else complained, and when each home arrived, could tell which kind the author's was.
-pub proof fn time_is_alike_from_any_home(
+pub proof fn period_is_alike_from_any_home(
   crowd: Crowd,
   area_id: Int?,
   occasion: Occasion,
@@ -82,7 +105,12 @@ pub proof fn time_is_alike_from_any_home(
 // The harm: descriptions that are each well shared, but that few homes could have led to together.
 // The resident has one home, `id`. Another home has to lead to the same area and periods, and to
 // have arrived by the end of each.
-pub proof fn all_survive_elimination(crowd: Crowd, place: Place, id: Uuid, occasions: [Occasion]) {
+pub proof fn all_together_fit_enough_homes(
+  crowd: Crowd,
+  place: Place,
+  id: Uuid,
+  occasions: [Occasion],
+) {
   spec homes = crowd.census.homes
   spec area_id = specs.area_to_name(from_home(crowd, id), place)
 
@@ -113,7 +141,7 @@ pub proof fn all_survive_elimination(crowd: Crowd, place: Place, id: Uuid, occas
         == period_from(crowd, id, area_id, occasion)
     }
   } by {
-    time_is_alike_from_any_home(crowd, area_id, occasion, home.household_id, id)
+    period_is_alike_from_any_home(crowd, area_id, occasion, home.household_id, id)
   }
 }
 
