@@ -91,9 +91,17 @@ fn list(liaison: Liaison, filter: Filter, paging: Paging) -> Page<Complaint> {
   db.page<Complaint>(rows, "day desc, time desc, id desc", paging.page())
 }
 
+// This is `find` without a transaction, which one statement doesn't need.
 fn show(liaison: Liaison, id: Uuid) -> Complaint {
   error.found(db.find<Complaint>(access.complaints(liaison), id))
 }
+
+// It's a 404 if there's none.
+pub fn find(liaison: Liaison, edit tx: Tx, id: Uuid) -> ignorable Complaint {
+  error.found(tx.find<Complaint>(access.complaints(liaison), id))
+}
+
+pub fn Complaint.is_withdrawn(self) -> Bool { @withdrawn_reason is not none }
 
 pub fn withdrawn() -> error.Error {
   error.conflict("That complaint has been withdrawn.", code: "withdrawn")
@@ -101,7 +109,7 @@ pub fn withdrawn() -> error.Error {
 
 // Returns a complaint that may still be withdrawn or added to.
 pub fn find_counted(liaison: Liaison, edit tx: Tx, id: Uuid) -> ignorable Complaint {
-  complaint = error.found(tx.find<Complaint>(access.complaints(liaison), id))
-  if complaint.withdrawn_reason is not none { fail withdrawn() }
+  complaint = find(liaison, edit tx, id)
+  if complaint.is_withdrawn() { fail withdrawn() }
   complaint
 }

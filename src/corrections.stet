@@ -1,5 +1,4 @@
 // Puts a complaint right after it's been logged.
-import error
 import json { Json }
 import sql { Row }
 import time { Date, TimeOfDay }
@@ -51,8 +50,8 @@ fn only_changes_hands(liaison: Liaison, edit tx: Tx, former: Complaint, new: Cor
 
 fn correct(liaison: Liaison, edit tx: Tx, id: Uuid, new: Correction) {
   // A withdrawn complaint can still go to its real author, so that it's erased with them.
-  former = error.found(tx.find<Complaint>(access.complaints(liaison), id))
-  is_withdrawn = former.withdrawn_reason is not none
+  former = complaints.find(liaison, edit tx, id)
+  is_withdrawn = former.is_withdrawn()
   if is_withdrawn and not only_changes_hands(liaison, edit tx, former, new) {
     fail complaints.withdrawn()
   }
@@ -111,7 +110,7 @@ Version is Json {
 }
 
 fn list_versions(liaison: Liaison, edit tx: Tx, id: Uuid, paging: Paging) -> Page<Version> {
-  _ = error.found(tx.find<Complaint>(access.complaints(liaison), id))
+  complaints.find(liaison, edit tx, id)
   tx.page<Version>(access.versions(liaison).where("complaint_id = {id}"), "number", paging.page())
 }
 

@@ -1,6 +1,5 @@
 // What the liaison did about a complaint: callbacks and sound readings. Both belong to the
 // complaint, and go when its author is erased. A callback also goes with whoever it was with.
-import error
 import json { Json }
 import sql { Row }
 import time { Date, TimeOfDay }
@@ -21,10 +20,6 @@ pub fn add_routes(edit router: http.Router<Text>) {
   router.query("GET /complaints/:id/callbacks", list_callbacks)
   router.change("POST /complaints/:id/readings", add_reading)
   router.query("GET /complaints/:id/readings", list_readings)
-}
-
-fn check_complaint(liaison: Liaison, edit tx: Tx, id: Uuid) {
-  _ = error.found(tx.one<Uuid>("select id from {access.complaints(liaison)} where id = {id}"))
 }
 
 // ## Callbacks
@@ -68,7 +63,7 @@ data Callback is Row {
 Callback is Json { writes_null = true }
 
 fn list_callbacks(liaison: Liaison, edit tx: Tx, id: Uuid, paging: Paging) -> Page<Callback> {
-  check_complaint(liaison, edit tx, id)
+  complaints.find(liaison, edit tx, id)
   rows = access.callbacks(liaison).where("complaint_id = {id}")
   tx.page<Callback>(rows, "day, time, id", paging.page())
 }
@@ -95,7 +90,7 @@ data Reading is Row { id: Uuid, day: Date, time: TimeOfDay, decibels: Decibels, 
 Reading is Json { writes_null = true }
 
 fn list_readings(liaison: Liaison, edit tx: Tx, id: Uuid, paging: Paging) -> Page<Reading> {
-  check_complaint(liaison, edit tx, id)
+  complaints.find(liaison, edit tx, id)
   rows = access.readings(liaison).where("complaint_id = {id}")
   tx.page<Reading>(rows, "day, time, id", paging.page())
 }
