@@ -37,23 +37,24 @@ pub fn check_details(liaison: Liaison, edit tx: Tx, day: Date, equipment_id: Int
   if equipment_id is some(id) { equipment.check_exists(liaison, edit tx, id) }
 }
 
-pub data Origin is Row { household_id: Uuid, area_id: Int? }
+// Whom a complaint is under, and where it came from.
+pub data Origin is Row { resident_id: Uuid, household_id: Uuid, area_id: Int? }
 
-// Returns where a complaint is placed if it's put under the resident now.
-pub fn present_origin(liaison: Liaison, edit tx: Tx, resident_id: Uuid) -> Origin {
+// Returns where a complaint is placed if it's put under the resident now, or none if there's no
+// such resident.
+pub fn present_origin(liaison: Liaison, edit tx: Tx, resident_id: Uuid) -> Origin? {
   tx.one<Origin>("""
-    select resident.household_id, household.area_id
+    select resident.id as resident_id, resident.household_id, household.area_id
     from {access.residents(liaison)}
     join {access.households(liaison)} on household.id = resident.household_id
     where resident.id = {resident_id}
     """)
-    else fail residents.unknown()
 }
 
 // A complaint keeps the household and the area that it came from, wherever its author goes later.
 fn add(liaison: Liaison, edit tx: Tx, new: NewComplaint) -> Created<Added<Uuid>> {
   check_details(liaison, edit tx, new.day, new.equipment_id)
-  origin = present_origin(liaison, edit tx, new.resident_id)
+  origin = present_origin(liaison, edit tx, new.resident_id) else fail residents.unknown()
 
   id = row.required(tx.execute_one<Uuid>("""
     insert into {access.complaints(liaison)}
@@ -99,6 +100,10 @@ fn show(liaison: Liaison, id: Uuid) -> Complaint {
 // It's a 404 if there's none.
 pub fn find(liaison: Liaison, edit tx: Tx, id: Uuid) -> ignorable Complaint {
   error.found(tx.find<Complaint>(access.complaints(liaison), id))
+}
+
+pub fn Complaint.origin(self) -> Origin {
+  Origin { resident_id: @resident_id, household_id: @household_id, area_id: @area_id }
 }
 
 pub fn Complaint.is_withdrawn(self) -> Bool { @withdrawn_reason is not none }

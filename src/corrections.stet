@@ -38,46 +38,67 @@ data Correction is Json {
   reason: Reason,
 }
 
-// Whether it names another resident, and changes nothing else.
-fn only_changes_hands(liaison: Liaison, edit tx: Tx, former: Complaint, new: Correction) -> Bool {
-  resident_id = new.resident_id else return false
-  resident_id != former.resident_id
-    and (new.day, new.time, new.cause, new.equipment_id)
-      == (former.day, former.time, former.cause, former.equipment_id)
-    and new.notes == former.notes
-    and residents.exists(liaison, edit tx, resident_id)
+// Returns the resident that it names, unless the complaint is already theirs.
+fn Correction.new_author(self, former: Complaint) -> Uuid? {
+  if @resident_id == former.resident_id { none } else { @resident_id }
+}
+
+fn Correction.changes_details(self, former: Complaint) -> Bool {
+  (@day, @time, @cause, @equipment_id)
+      != (former.day, former.time, former.cause, former.equipment_id)
+    or @notes != former.notes
 }
 
 fn correct(liaison: Liaison, edit tx: Tx, id: Uuid, new: Correction) {
-  // A withdrawn complaint can still go to its real author, so that it's erased with them.
   former = complaints.find(liaison, edit tx, id)
-  is_withdrawn = former.is_withdrawn()
-  if is_withdrawn and not only_changes_hands(liaison, edit tx, former, new) {
-    fail complaints.withdrawn()
-  }
-
-  complaints.check_details(liaison, edit tx, new.day, new.equipment_id)
-
-  resident_id = new.resident_id else former.resident_id
-  origin = if resident_id == former.resident_id {
-    Origin { household_id: former.household_id, area_id: former.area_id }
+  if former.is_withdrawn() {
+    give_away_withdrawn(liaison, edit tx, former, new)
   } else {
-    complaints.present_origin(liaison, edit tx, resident_id)
+    correct_counted(liaison, edit tx, former, new)
+  }
+}
+
+fn correct_counted(liaison: Liaison, edit tx: Tx, former: Complaint, new: Correction) {
+  complaints.check_details(liaison, edit tx, new.day, new.equipment_id)
+  origin = match new.new_author(former) {
+    some(id) => complaints.present_origin(liaison, edit tx, id) else fail residents.unknown()
+    none if new.changes_details(former) => former.origin()
+    none => return
   }
 
-  changed = tx.execute_one<Uuid>("""
+  replace_version(liaison, edit tx, former, new, origin)
+  reports.count_correction(liaison, edit tx, (former.day, former.cause), (new.day, new.cause))
+  retained.widen_uncovered_times(liaison, edit tx, former)
+}
+
+// A withdrawn complaint can still go to its real author, so that it's erased with them. Anything
+// else gets 409, even an unknown resident. It isn't counted and shares no retained day, so the
+// report and the retained complaints stay as they are.
+fn give_away_withdrawn(liaison: Liaison, edit tx: Tx, former: Complaint, new: Correction) {
+  if new.changes_details(former) { fail complaints.withdrawn() }
+  author = new.new_author(former) else fail complaints.withdrawn()
+  origin = complaints.present_origin(liaison, edit tx, author) else fail complaints.withdrawn()
+  complaints.check_details(liaison, edit tx, new.day, new.equipment_id)
+  replace_version(liaison, edit tx, former, new, origin)
+}
+
+// Saves the correction, and adds what the complaint was to its history.
+fn replace_version(
+  liaison: Liaison,
+  edit tx: Tx,
+  former: Complaint,
+  new: Correction,
+  origin: Origin,
+) {
+  (id, versions) = (former.id, access.versions(liaison))
+  tx.must_change("""
     update {access.complaints(liaison)}
-    set resident_id = {resident_id}, household_id = {origin.household_id},
+    set resident_id = {origin.resident_id}, household_id = {origin.household_id},
       area_id = {origin.area_id}, day = {new.day}, time = {new.time}, cause = {new.cause},
       equipment_id = {new.equipment_id}, notes = {new.notes}
-    where id = {id} and (resident_id, day, time, cause, equipment_id, notes) is distinct from
-      ({resident_id}, {new.day}, {new.time}, {new.cause}, {new.equipment_id}, {new.notes})
-    returning id
+    where id = {id}
     """)
 
-  if changed is none { return }
-
-  versions = access.versions(liaison)
   tx.execute("""
     insert into {versions} (complaint_id, number, resident_id, day, time, cause, equipment_id,
       notes, reason, replaced_at)
@@ -85,11 +106,6 @@ fn correct(liaison: Liaison, edit tx: Tx, id: Uuid, new: Correction) {
       {former.resident_id}, {former.day}, {former.time}, {former.cause}, {former.equipment_id},
       {former.notes}, {new.reason}, {Clock.now()})
     """)
-
-  // A withdrawn one isn't counted, and shares no retained day.
-  if is_withdrawn { return }
-  reports.count_correction(liaison, edit tx, (former.day, former.cause), (new.day, new.cause))
-  retained.widen_uncovered_times(liaison, edit tx, former)
 }
 
 data Version is Row {

@@ -30,12 +30,10 @@ pub fn unknown() -> error.Error {
   error.bad_request("There's no such resident.", code: "unknown_resident")
 }
 
-pub fn exists(liaison: Liaison, edit tx: Tx, id: Uuid) -> Bool {
-  tx.one<Uuid>("select id from {access.residents(liaison)} where id = {id}") is not none
-}
-
 pub fn check_exists(liaison: Liaison, edit tx: Tx, id: Uuid) {
-  if not exists(liaison, edit tx, id) { fail unknown() }
+  if tx.one<Uuid>("select id from {access.residents(liaison)} where id = {id}") is none {
+    fail unknown()
+  }
 }
 
 fn add(liaison: Liaison, edit tx: Tx, new: Details) -> Created<Added<Uuid>> {

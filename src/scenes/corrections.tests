@@ -5,7 +5,8 @@ import ../main { with_server }
 import ./helpers/districts { add_annabel }
 import ./helpers/requests {
   Details, Quarter, add_account, add_machine, admin, call_back, complain, correct, erase,
-  history_lines, measure, no_such_id, report, report_of, retained_lines, send_correction, withdraw,
+  history_lines, measure, no_such_id, report, report_of, retained_lines, send_complaint,
+  send_correction, withdraw,
 }
 import ./helpers/stored { whole_database }
 
@@ -85,6 +86,18 @@ test "a change to any one field makes a version, and the history comes in pages"
         + `,"day":"2026-05-02","time":"06:00:00","cause":"blasting","equipment_id":1,"notes":null,`
         + `"reason":"A slip","replaced_at":"then"}`
     expect admin().get(path).json_at("equipment_id") == "null"
+  })
+}
+
+// The server compares what was sent with what the database gives back, so the two have to agree.
+test "a correction that repeats a complaint as it was typed makes no version" {
+  (time, notes) =
+    each(("23:59:59.123456789", some("")), ("00:00:00.9999", "E\u{301}cole \r\n"), ("06:00", none))
+
+  with_server(() => {
+    details = Details { day: "2026-05-02", time, notes }
+    id = send_complaint(admin(), add_annabel(), details).text_at("id")
+    expect send_correction(admin(), id, details).status() == 204 and history_lines(id) == []
   })
 }
 
