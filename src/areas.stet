@@ -9,7 +9,7 @@ import server/row
 import server/verbs { Verbs }
 import ./access { Liaison }
 import ./api { Added, Label, Paging }
-import ./census { Place }
+import ./register
 
 pub fn add_routes(edit router: http.Router<Text>) {
   router.change("POST /areas", add)
@@ -21,7 +21,8 @@ const max_depth = 10
 data NewArea is Json { name: Label, parent_id: Int? }
 
 fn add(liaison: Liaison, edit tx: Tx, new: NewArea) -> Created<Added<Int>> {
-  around = place_of(liaison, edit tx, new.parent_id)
+  around = register.place_of(liaison, edit tx, new.parent_id)
+  if new.parent_id is not none and around.is_empty() { fail unknown() }
   if around.size >= max_depth {
     fail error.bad_request("Areas nest at most {max_depth} deep.")
   }
@@ -48,16 +49,10 @@ fn list(liaison: Liaison, paging: Paging) -> Page<Area> {
   db.page<Area>(access.areas(liaison), "id", paging.page())
 }
 
-// The place is empty for no area, and it's a 400 for an id that isn't an area's.
-pub fn place_of(liaison: Liaison, edit tx: Tx, area_id: Int?) -> Place {
-  id = area_id else return []
-  place = tx.all<Int>(
-    "select outer_id from {access.nesting(liaison)} where area_id = {id} order by steps"
-  )
+fn unknown() -> error.Error {
+  error.bad_request("There's no such area.", code: "unknown_area")
+}
 
-  if place.is_empty() {
-    fail error.bad_request("There's no such area.", code: "unknown_area")
-  }
-
-  place
+pub fn check_exists(liaison: Liaison, edit tx: Tx, id: Int) {
+  if tx.find<Area>(access.areas(liaison), id) is none { fail unknown() }
 }

@@ -7,10 +7,10 @@ import server/http
 import server/verbs { Verbs }
 import ./access { Liaison }
 import ./api
-import ./areas
 import ./blur { Complainant, Crowd, Heard }
 import ./groups { Groups }
 import ./periods { Period }
+import ./register
 import ./retained
 
 pub fn add_routes(edit router: http.Router<Text>) {
@@ -42,24 +42,23 @@ fn erase(liaison: Liaison, edit tx: Tx, id: Uuid) {
     returning area_id
     """)
 
-  for area_id in emptied {
-    retained.widen_thin_areas(liaison, edit tx, areas.place_of(liaison, edit tx, area_id))
-  }
+  for area_id in emptied { retained.widen_around(liaison, edit tx, area_id) }
 }
 
 // Saves the blurred complaints as new rows, so no id that was ever given out leads to one.
 fn retain_complaints(liaison: Liaison, edit tx: Tx, resident_id: Uuid, own: [Uuid]) {
   days = tx.all<Heard>("""
-    select day, array_agg(cause) as causes,
-      array(select outer_id from {access.nesting(liaison)}
-        where nesting.area_id = complaint.area_id order by steps) as place
-    from {access.counted_complaints(liaison)} where resident_id = {resident_id}
-    group by day, area_id order by day
+    select day, causes, coalesce(place, '\{}') as place
+    from (select day, area_id, array_agg(cause) as causes
+      from {access.counted_complaints(liaison)} where resident_id = {resident_id}
+      group by day, area_id) heard
+    left join {register.places(liaison)} using (area_id)
+    order by day
     """)
 
   // The groups are made once. If they differed by quarter, few homes might be in all of the same.
   earliest = days.first() else return
-  census = retained.take_census(liaison, edit tx)
+  census = register.take_census(liaison, edit tx)
   crowd = Crowd { groups: Groups(census, earliest.day), census, own }
   for quarter in days.chunks_by(heard => periods.quarter_number(heard.day)) {
     others = other_complainants(liaison, edit tx, resident_id, quarter[0].day)
@@ -79,11 +78,11 @@ fn other_complainants(
   day: Date,
 ) -> List<Complainant> {
   tx.all<Complainant>("""
-    select household_id, array_agg(distinct day) as days,
-      array(select outer_id from {access.nesting(liaison)}
-        where nesting.area_id = complaint.area_id order by steps) as place
-    from {access.counted_complaints(liaison)}
-    where quarter = {Period.around(day, :quarter).first_day} and resident_id <> {resident_id}
-    group by household_id, area_id
+    select household_id, days, coalesce(place, '\{}') as place
+    from (select household_id, area_id, array_agg(distinct day) as days
+      from {access.counted_complaints(liaison)}
+      where quarter = {Period.around(day, :quarter).first_day} and resident_id <> {resident_id}
+      group by household_id, area_id) complainant
+    left join {register.places(liaison)} using (area_id)
     """)
 }

@@ -32,7 +32,7 @@ data Details is Json { address: Address, area_id: Int??, since: Date }
 // Returns the area, once the details are known to be good.
 fn checked_area(liaison: Liaison, edit tx: Tx, details: Details) -> Int? {
   area_id = error.check_field("area_id", details.area_id, "is needed, and may be null")
-  _ = areas.place_of(liaison, edit tx, area_id)
+  if area_id is some(id) { areas.check_exists(liaison, edit tx, id) }
   local_time.check_has_begun("since", details.since)
   if details.address.is_blank() {
     fail error.bad_request("An address needs a letter or a digit.", code: "blank_address")
@@ -100,7 +100,7 @@ fn update(liaison: Liaison, edit tx: Tx, id: Uuid, new: Details) {
     where id = {id}
     """)
 
-  retained.widen_thin_areas(liaison, edit tx, areas.place_of(liaison, edit tx, former.area_id))
+  retained.widen_around(liaison, edit tx, former.area_id)
 }
 
 // Foreign keys make this a 409 while any record refers to the household.
@@ -108,5 +108,5 @@ fn remove(liaison: Liaison, edit tx: Tx, id: Uuid) {
   households = access.households(liaison)
   former = error.found(tx.find<Household>(households, id))
   tx.must_change("delete from {households} where id = {id}")
-  retained.widen_thin_areas(liaison, edit tx, areas.place_of(liaison, edit tx, former.area_id))
+  retained.widen_around(liaison, edit tx, former.area_id)
 }

@@ -5,16 +5,14 @@ import time { Date }
 import uuid { Uuid }
 import server/db { Page, Tx }
 import server/http
-import server/row
 import server/verbs { Verbs }
 import ./access { Liaison }
 import ./api { Paging }
-import ./areas
 import ./blur { Retained }
 import ./causes { Cause }
-import ./census { Census, Home, Required }
 import ./complaints { Complaint }
 import ./periods { Period }
+import ./register
 
 pub fn add_routes(edit router: http.Router<Text>) { router.read("GET /retained-complaints", list) }
 
@@ -34,19 +32,10 @@ fn list(liaison: Liaison, paging: Paging) -> Page<Listed> {
   Page { items, next: page.next }
 }
 
-pub fn take_census(liaison: Liaison, edit tx: Tx) -> Census {
-  required =
-    row.required(tx.one<Required>("select required_households from {access.policy(liaison)}"))
-
-  homes = tx.all<Home>("""
-    select household.id as household_id, household.since,
-      array_remove(array_agg(nesting.outer_id order by nesting.steps), null) as place
-    from {access.households(liaison)}
-    left join {access.nesting(liaison)} on nesting.area_id = household.area_id
-    group by household.id, household.since
-    """)
-
-  Census { required, homes }
+// Call this after a household in the area is changed or deleted, since it counted toward that one
+// and each around it.
+pub fn widen_around(liaison: Liaison, edit tx: Tx, area_id: Int?) {
+  widen_thin_areas(liaison, edit tx, register.place_of(liaison, edit tx, area_id))
 }
 
 // Call this after a change that may have left these areas with too few households. It widens the
@@ -56,9 +45,9 @@ pub fn widen_thin_areas(liaison: Liaison, edit tx: Tx, area_ids: [Int]) {
   named = tx.all<Int>("select distinct area_id from {retained} where area_id = any({area_ids})")
   if named.is_empty() { return }
 
-  census = take_census(liaison, edit tx)
+  census = register.take_census(liaison, edit tx)
   for area_id in named {
-    place = areas.place_of(liaison, edit tx, area_id)
+    place = register.place_of(liaison, edit tx, area_id)
     for quarter in tx.all<Date>(
       "select distinct quarter from {retained} where area_id = {area_id}"
     ) {
