@@ -1,9 +1,8 @@
 // Each of these starts the server on the rows that an earlier release saved.
 import sql
-import server/db { Schema }
 import server/test_db
-import ../database
 import ../main { with_upgraded_server }
+import ../migrations
 import ./helpers/districts { night_train }
 import ./helpers/requests {
   Quarter, admin, close, correct, each_listed, erase, former_authors, give, history_lines,
@@ -13,14 +12,8 @@ import ./helpers/stored { expect_refused_by, sampled_with, whole_database }
 
 with main
 
-// Starts the server on rows that the first release saved, which had 14 migrations.
-fn with_older_rows(inserts: [Sql], scene: fn()) {
-  with_upgraded_server(database.Migrations.steps[..14], inserts, scene)
-}
-
 // Two households are required. Since 2026-Q4 the village (1) has had them, with one in its lane
-// (2).
-// A `do` block is one transaction, which lets the totals add up.
+// (2). A `do` block is one transaction, which lets the totals add up.
 const older_district: Sql = """
   do $$ begin
   update policy set required_households = 2;
@@ -33,8 +26,8 @@ const older_district: Sql = """
   end $$
   """
 
-// Starts the server on rows that a release with 62 migrations saved. Annabel and Boris each have a
-// complaint, with a version and a callback that names nobody. Hers also has a callback with him.
+// Starts the server on rows from before complaints could change hands. Annabel and Boris each have
+// a complaint, with a version and a callback that names nobody. Hers also has a callback with him.
 fn with_unmoved_complaints(scene: fn()) {
   rows: Sql = """
     do $$ begin
@@ -54,7 +47,7 @@ fn with_unmoved_complaints(scene: fn()) {
     end $$
     """
 
-  with_upgraded_server(database.Migrations.steps[..62], [rows], scene)
+  with_upgraded_server(migrations.corrections_release, [rows], scene)
 }
 
 // Returns the id of the resident with this name, and of their latest complaint.
@@ -66,7 +59,7 @@ fn find_complainant(name: Str) -> (Text, Text) {
 // ## Homes that were entered twice
 
 test "an upgrade widens nothing if each home was entered once" {
-  with_older_rows([older_district], () => {
+  with_upgraded_server(migrations.first_release, [older_district], () => {
     expect admin().get("/households").int_at("items.size") == 2
     expect retained_lines() == ["1 2026-11-03 rail"]
   })
@@ -87,7 +80,7 @@ test "an upgrade merges a home's entries, and widens the complaints that hid amo
     end $$
     """
 
-  with_older_rows([older_district, miscounted], () => {
+  with_upgraded_server(migrations.first_release, [older_district, miscounted], () => {
     lane = admin().get("/households?area_id=2")
     expect lane.int_at("items.size") == 1 and lane.text_at("items.0.since") == "2026-12-31"
     expect admin().get("/households").int_at("items.size") == 4
@@ -115,7 +108,7 @@ test "an upgrade stops counting respelled homes, and addresses that are only pun
     end $$
     """
 
-  with_older_rows([older_district, miscounted], () => {
+  with_upgraded_server(migrations.first_release, [older_district, miscounted], () => {
     expect retained_lines() == ["1 2026-Q4 alarms", "1 2026-Q4 rail"]
     lane = admin().get("/households?area_id=2")
     expect lane.int_at("items.size") == 1 and lane.text_at("items.0.address") == "1 Main St"
@@ -150,7 +143,7 @@ test "an upgrade merges homes whose apostrophes or dashes differ, with all of th
     end $$
     """
 
-  with_upgraded_server(database.Migrations.steps[..66], [rows], () => {
+  with_upgraded_server(migrations.changing_hands_release, [rows], () => {
     expect retained_lines() == ["1 2026-Q4 rail"]
     expect each_listed("/households?area_id=2", "address") == ["1-3 O\u{b4}Brien Rd"]
     expect admin().get("/households").int_at("items.size") == 4
@@ -174,7 +167,7 @@ test "an upgrade leaves a home that's in two areas for the liaison to mend" {
       ('O''Brien Farm', null, '2020-01-01'), ('O`Brien Farm', null, '2020-01-01')
     """
 
-  with_older_rows([older_district, twice], () => {
+  with_upgraded_server(migrations.first_release, [older_district, twice], () => {
     expect admin().get("/households").int_at("items.size") == 7
     expect retained_lines() == ["1 2026-11-03 rail"]
 
@@ -208,7 +201,7 @@ test "an upgrade drops the samples that were taken of people's words, times and 
     end $$
     """
 
-  with_older_rows([older_district, annabel, "analyze"], () => {
+  with_upgraded_server(migrations.first_release, [older_district, annabel, "analyze"], () => {
     expect not sampled_with("Village").is_empty()
     expect sampled_with("Annabel|23:59|2026-02-03|spoke|47[.]5|other") == []
   })
@@ -223,7 +216,7 @@ test "an upgrade forgets the order in which complaints were retained" {
     end $$
     """
 
-  with_older_rows([in_order], () => {
+  with_upgraded_server(migrations.first_release, [in_order], () => {
     expect retained_lines() == List.filled_by(20, i => "null 2026-01-{(i + 2).zero_pad(2)} rail")
     expect test_db.rows("select id::text from retained order by ctid")
       == test_db.rows("select id::text from retained order by id::text")
@@ -242,7 +235,7 @@ test "an earlier release's quarters start open, and its complaints can be put ri
     end $$
     """
 
-  with_older_rows([older_district, boris], () => {
+  with_upgraded_server(migrations.first_release, [older_district, boris], () => {
     opened = Quarter { label: "2026-Q4", by_cause: [(:other, 1), (:rail, 1)] }
     expect report() == report_of([opened])
     expect close("2026-Q4").status() == 204
@@ -271,7 +264,7 @@ test "a callback that an earlier release stored is with its complaint's author" 
     end $$
     """
 
-  with_older_rows([boris], () => {
+  with_upgraded_server(migrations.first_release, [boris], () => {
     complaints = admin().get("/complaints")
     (his, bo) = (complaints.text_at("items.0.id"), complaints.text_at("items.0.resident_id"))
     expect admin().get("/complaints/{his}/callbacks").text_at("items.0.resident_id") == bo
