@@ -1,6 +1,9 @@
 // The steps that have made the database, oldest first. Each list has all the steps of one release.
-// Never edit a step that has shipped. To change a table, add a list at the end, and name it in
-// database.stet.
+// For the rules that are in force today, read database.stet. Here, a step that's marked "History"
+// has left nothing that still acts, and one that's marked "Partly history" says what has gone.
+//
+// Never edit a step that has shipped. To change a table, add a list at the end, name it in
+// database.stet, and mark the steps that it replaces.
 import server/db
 import server/db_rules
 import server/idempotency_sql
@@ -98,6 +101,7 @@ pub const first_release: List<db.Step> = [
       create index reading_by_complaint on reading (complaint_id, day, time, id)
       """,
   ),
+  // Partly history: total_adds_up_without_trace drops complaint's foreign key to the totals.
   db.step(
     "create_total",
     """
@@ -114,11 +118,13 @@ pub const first_release: List<db.Step> = [
       create index complaint_by_quarter on complaint (quarter, cause)
       """,
   ),
+  // History: this is dropped, since a correction can lower a total.
   db_rules.on_update(
     "total_never_falls",
     "total",
     "new.complaints >= old.complaints and new.quarter = old.quarter and new.cause = old.cause",
   ),
+  // History: this is dropped, since a total that counts nothing is deleted.
   db_rules.on_delete("total_stays", "total", "false"),
   db.step(
     "create_policy",
@@ -146,6 +152,7 @@ pub const first_release: List<db.Step> = [
       create index retained_by_area on retained (area_id, quarter)
       """,
   ),
+  // History: total_adds_up_without_trace replaces this.
   db_rules.always(
     "total_adds_up",
     "total",
@@ -173,8 +180,9 @@ pub const first_release: List<db.Step> = [
 
 // The database starts to keep the rules of erasure for itself.
 pub const rules_release = first_release + [
-  // Two addresses with the same key are one home. It drops the characters that can't be seen,
-  // evens out capitals and Unicode's forms, and puts one space between words.
+  // This function is now called address_words, and today's address_key starts from it. It drops the
+  // characters that can't be seen, evens out capitals and Unicode's forms, and puts one space
+  // between words.
   db.step(
     "create_address_key",
     """
@@ -189,8 +197,9 @@ pub const rules_release = first_release + [
         '[ .,\\u0009-\\u000d\\u0085\\u1680\\u2028\\u2029]+', ' ', 'g'))
       """,
   ).ignorable(),
-  // The repair and the constraints are one step, so that an older build can't add a household
-  // between them. Of a home's entries, the one that arrived last stays, since it hides the least.
+  // History: this repairs the register once, and later steps replace its index and its check. They
+  // were one step, so that an older build couldn't add a household between them. Of a home's
+  // entries, the one that arrived last stays, since it hides the least.
   db.step(
     "count_each_home_once",
     """
@@ -252,6 +261,7 @@ pub const rules_release = first_release + [
   ).ignorable(),
   // This is a plain trigger, since db_rules can't read a setting. It fails with their code, so a
   // slip is a 500 and not a 400. Rows in a run with the same description are counted only once.
+  // Partly history: the trigger stays, and kept_time_points_to_no_home has today's function.
   db.step(
     "kept_time_is_shared",
     """
@@ -315,8 +325,9 @@ pub const rules_release = first_release + [
         'conveyors', 'crushing', 'digging', 'drilling', 'haulage', 'other', 'rail', 'unknown'))
       """,
   ).ignorable(),
-  // Foreign keys take a resident's records with them, as long as none is handed to someone else.
+  // History: this is dropped, since a complaint can be corrected.
   db_rules.on_update("complaint_is_final", "complaint", "false").ignorable(),
+  // Foreign keys take these with their complaint, so they can't be moved to another.
   db_rules.on_update("callback_is_final", "callback", "false").ignorable(),
   db_rules.on_update("reading_is_final", "reading", "false").ignorable(),
   // The rules on deleting personal records are plain triggers. For a rule that looks up a row by
@@ -337,6 +348,7 @@ pub const rules_release = first_release + [
         deferrable initially deferred for each row execute function refuse_lone_address()
       """,
   ).ignorable(),
+  // Partly history: the triggers stay, and version_names_its_resident has today's function.
   db.step(
     "records_go_only_by_erasure",
     """
@@ -425,9 +437,8 @@ pub const statistics_release = rules_release + [
         alter grain set statistics 0, alter first_day set statistics 0
       """,
   ).ignorable(),
-  // The key starts from the old one, which becomes address_words. It also evens out the capitals
-  // that a locale may not, such as SS for ß, and the shapes of an apostrophe and a dash. It keeps
-  // a space only between two digits. The repair is as in count_each_home_once.
+  // History, but for renaming the first key to address_words: count_repunctuated_homes_once
+  // replaces this key, its index and its check. The repair is as in count_each_home_once.
   db.step(
     "count_respelled_homes_once",
     """
@@ -483,8 +494,8 @@ pub const statistics_release = rules_release + [
         check (area_id is null or address_key(address) ~ '[^[:punct:]]')
       """,
   ).ignorable(),
-  // Earlier erasures saved complaints in the order of their real days. An update stores a row
-  // anew, and the ids are random.
+  // History: this runs once. Earlier erasures saved complaints in the order of their real days. An
+  // update stores a row anew, and the ids are random.
   db.step(
     "shuffle_retained",
     """
@@ -499,7 +510,8 @@ pub const statistics_release = rules_release + [
 
 // A callback says whom it was with, and an address is taken in nested areas too.
 pub const callbacks_release = statistics_release + [
-  // A null is the complaint's author, so stored callbacks and an older build's need no change.
+  // Partly history: the column stays, but callback_names_its_resident fills in its nulls, which
+  // stood for the complaint's author. version_names_its_resident has today's function.
   db.step(
     "callback_goes_with_either_resident",
     """
@@ -522,6 +534,7 @@ pub const callbacks_release = statistics_release + [
   ).ignorable(),
   // No unique index can span nested areas, and db_rules can't call address_key.
   // This checks only the rows that are written, so pairs that are already stored stay.
+  // Partly history: count_repunctuated_homes_once makes the index again.
   db.step(
     "address_is_free",
     """
@@ -619,6 +632,7 @@ pub const corrections_release = callbacks_release + [
       alter table complaint drop constraint complaint_quarter_cause_fkey
       """,
   ).ignorable(),
+  // History: these end three rules of the first release.
   db_rules.drop("total_adds_up").ignorable(),
   db_rules.drop("total_never_falls").ignorable(),
   db_rules.drop("total_stays").ignorable(),
@@ -643,6 +657,7 @@ pub const corrections_release = callbacks_release + [
     "new.complaints >= old.complaints and new.quarter = old.quarter",
   ).ignorable(),
   db_rules.on_delete("withdrawn_total_stays", "withdrawn_total", "false").ignorable(),
+  // History: complaint_changes_hands replaces this with a trigger of the same name.
   db_rules.on_update(
     "complaint_keeps_its_origin",
     "complaint",
@@ -651,8 +666,10 @@ pub const corrections_release = callbacks_release + [
       and new.household_id = old.household_id and new.area_id is not distinct from old.area_id
       """,
   ).ignorable(),
+  // History: withdrawn_only_changes_hands replaces this.
   db_rules.on_update("withdrawal_is_final", "complaint", "old.withdrawn_reason is null")
     .ignorable(),
+  // History: this ends a rule that allowed no corrections.
   db_rules.drop("complaint_is_final").ignorable(),
   db.step(
     "withdrawn_takes_no_follow_up",
@@ -670,6 +687,7 @@ pub const corrections_release = callbacks_release + [
         for each row execute function refuse_if_withdrawn()
       """,
   ).ignorable(),
+  // History: kept_time_points_to_no_home replaces this.
   db.step(
     "withdrawn_shares_no_time",
     """
@@ -695,6 +713,7 @@ pub const corrections_release = callbacks_release + [
       """,
   ).ignorable(),
   // Each retained day or month that a complaint was in still has one from that household.
+  // Partly history: the function stays, and withdrawn_is_no_cover has today's trigger.
   db.step(
     "kept_time_keeps_its_cover",
     """
@@ -750,6 +769,7 @@ pub const corrections_release = callbacks_release + [
       """,
   ).ignorable(),
   db_rules.on_update("version_is_final", "complaint_version", "false").ignorable(),
+  // History: complaint_changes_hands replaces both the function and the trigger.
   db.step(
     "correction_keeps_version",
     """
@@ -845,6 +865,7 @@ pub const changing_hands_release = corrections_release + [
   ).block_rollback(),
   // These rules now allow for a change of resident. The first becomes a plain trigger, since it
   // looks the resident up.
+  // Partly history: withdrawn_is_no_cover replaces the last trigger.
   db.step(
     "complaint_changes_hands",
     """
@@ -891,6 +912,7 @@ pub const changing_hands_release = corrections_release + [
         execute function refuse_lost_cover()
       """,
   ).ignorable(),
+  // History: this ends the rule from db_rules, and leaves the trigger above.
   db_rules.drop("complaint_keeps_its_origin").ignorable(),
 ]
 
@@ -938,6 +960,7 @@ pub const elimination_release = changing_hands_release + [
             (old.day, old.time, old.cause, old.equipment_id, old.notes, old.withdrawn_reason)
       """,
   ).ignorable(),
+  // History: this ends the rule that the one above replaces.
   db_rules.drop("withdrawal_is_final").ignorable(),
   db.step(
     "withdrawn_is_no_cover",
@@ -950,8 +973,10 @@ pub const elimination_release = changing_hands_release + [
         execute function refuse_lost_cover()
       """,
   ).ignorable(),
-  // The key knows more apostrophes and dashes. Normalizing turns U+00B4 into a space and an
-  // accent, so that's replaced before spaces are. The repair is as in count_each_home_once.
+  // This has today's address_key. It evens out the capitals that a locale may not, such as SS for
+  // ß, and the shapes of an apostrophe and a dash. It keeps a space only between two digits.
+  // Normalizing turns U+00B4 into a space and an accent, so that's replaced before spaces are. The
+  // repair is as in count_each_home_once.
   db.step(
     "count_repunctuated_homes_once",
     """

@@ -5,6 +5,7 @@ import sql
 import server/db { Db }
 import server/test_db
 import ../causes { Cause }
+import ../database { Rule }
 import ../main { with_server }
 import ./helpers/districts {
   Lane, Lees, Village, add_annabel, set_up_lane, set_up_lees, set_up_village,
@@ -13,7 +14,7 @@ import ./helpers/requests {
   add_account, add_household, add_machine, add_resident, address_of, admin, call_back, close,
   complain, complain_in_full, correct, erase, resident_json, retained_lines, withdraw,
 }
-import ./helpers/stored { commit, expect_refused_by, whole_database }
+import ./helpers/stored { column, commit, expect_refused_by, whole_database }
 
 with main
 
@@ -48,9 +49,26 @@ fn hand_over(complaint_id: Str, resident_id: Str) -> Sql {
     """
 }
 
+// db_rules makes several triggers for a rule, with names such as st_rule_retained_stays_1.
+test "database.stet lists just the rules that are in force, each with a step that has run" {
+  with_server(() => {
+    in_force = column("""
+      select regexp_replace(tgname, '^st_rule_(.*)_[0-9]+$', '\\1') from pg_trigger
+        where not tgisinternal
+      union select conname from pg_constraint
+        where connamespace = 'public'::regnamespace and contype = 'c'
+      union select indexrelid::regclass::text from pg_index
+        where indrelid = 'household'::regclass and indisunique and not indisprimary
+      """)
+
+    expect in_force.sorted() == Rule.all.map(rule => copy rule.name).sorted()
+    steps = column("select name from st_step")
+    for rule in Rule.all { expect steps.has(rule.step) }
+  })
+}
+
 // ## Retained complaints
 
-// No route sends these. They stand for a slip in a later one.
 test "the database refuses to lose a count or to name a thin area" {
   with_server(() => {
     Village { lia, farm, ann, bo, track, village, .. } = set_up_village()

@@ -10,7 +10,7 @@ import ./helpers/requests {
   complain_from, complain_in_full, correct, each_listed, erase, measure, report, resident_json,
   retained_lines, send_complaint, set_required, withdraw,
 }
-import ./helpers/stored { commit, every_row, sampled_with, whole_database }
+import ./helpers/stored { column, commit, every_row, sampled_with, whole_database }
 
 with main
 
@@ -173,8 +173,7 @@ test "a callback stays for just as long as its complaint's author and whoever it
     while staying.pop() is some(leaver) {
       expect erase(lia, leaver) == 204
       expected.retain(notes => not notes.contains(leaver))
-      stored =
-        test_db.rows("select notes from callback").map(row => row[0] else panic("it has notes"))
+      stored = column("select notes from callback")
       expect stored.sorted() == expected.sorted()
       expect not whole_database().contains(leaver)
       expect report() == totals
@@ -255,7 +254,7 @@ test "Postgres may sample only what erasure and widening leave as it is" {
     + ["closing", "withdrawn_total", "acted_once", "st_rule_turns", "st_step"]
 
   with_server(() => {
-    sampled = test_db.rows("""
+    sampled = column("""
       select relname || '.' || attname
       from pg_class join pg_attribute on attrelid = pg_class.oid
         left join pg_index on indexrelid = pg_class.oid
@@ -265,8 +264,7 @@ test "Postgres may sample only what erasure and widening leave as it is" {
       union all select stxname::text from pg_statistic_ext
       """)
 
-    expect sampled.map(columns => columns[0] else panic("each has a name")).sorted()
-      == ["retained.cause", "retained.quarter"]
+    expect sampled.sorted() == ["retained.cause", "retained.quarter"]
   })
 }
 
@@ -274,9 +272,7 @@ test "Postgres may sample only what erasure and widening leave as it is" {
 
 // Returns the retained complaints in the order that a dump or a plain `select` shows them.
 fn retained_as_stored() -> List<Text> {
-  test_db.rows(
-    "select concat_ws(' ', area_id, grain, first_day, cause) from retained order by ctid"
-  ).map(columns => columns[0] else panic("every row has a line"))
+  column("select concat_ws(' ', area_id, grain, first_day, cause) from retained order by ctid")
 }
 
 test "a month isn't stored between the two days that would give its own away" {

@@ -6,21 +6,26 @@ import server/test_db
 
 // ## Reading
 
+// Returns the values of a query that has one column, and no nulls.
+pub fn column(query: Sql) -> List<Text> {
+  test_db.rows(query).map(values => values[0] else panic("the query gives no null"))
+}
+
 // Returns every row of every table as text, including the library's, and those that are added
 // later.
 pub fn whole_database() -> Text {
-  tables = test_db.rows("""
+  tables = column("""
     select query_to_xml('select * from ' || quote_ident(tablename), false, false, '')::text
     from pg_tables where schemaname = 'public' order by tablename
     """)
 
-  tables.map(columns => columns[0] else panic("every table has its XML")).join("\n")
+  tables.join("\n")
 }
 
 // Returns a line for each row of each table. It leaves out a retained complaint's random id, and
 // how often db_rules has checked an area.
 pub fn every_row() -> List<Text> {
-  rows = test_db.rows("""
+  rows = column("""
     select tablename || ' ' || unnest(xpath('//line/text()', query_to_xml(
       format('select to_jsonb(t) - %L as line from %I t',
         case tablename when 'retained' then 'id' when 'st_rule_turns' then 'turns' else '' end,
@@ -29,7 +34,7 @@ pub fn every_row() -> List<Text> {
     from pg_tables where schemaname = 'public'
     """)
 
-  rows.map(columns => columns[0] else panic("every row has a line")).sorted()
+  rows.sorted()
 }
 
 // Postgres keeps samples of each column's values for its planner. It takes them by itself once some
