@@ -22,21 +22,19 @@ A household here is an entry in the register. README.md explains the other terms
 - A withdrawn complaint is counted as withdrawn in the quarter that it was last corrected to. Its history, callbacks and readings can still be read.
 - A callback can be with a resident who lives anywhere.
 - A write of personal data that's repeated under the same `Idempotency-Key` gets 409 `already_done`, since no reply is stored. A repeated erasure gets 404.
-- Areas nest at most 10 deep, a reading is 0 to 200 dB, and a page has at most 100 items. Notes have at most 10,000 characters, a reason 1,000, an address or a contact 300, a resident's name 200, and any other name 100.
 
 **The register**
-- A household counts toward its area with or without named residents. If its area is changed without a new `since`, it counts as having lived there all along.
+- If a household's area is changed without a new `since`, it counts as having lived there all along.
 - A household that a resident or a complaint refers to can't be deleted.
 - Areas side by side may share an address.
 - An address is the same whatever its capitals, Unicode form or invisible characters. Spaces, commas and full stops matter only between two of the digits 0 to 9, so "12 a" is "12a", but "1, 2" isn't "12". An address needs a letter or a digit, and is kept as it was typed.
 - In an address, U+0060, U+00B4, U+02BB, U+02BC, U+2018, U+2019, U+201B and U+2032 are the same as an apostrophe, and none is a letter. U+2010 to U+2015, U+2043 and U+2212 are the same as a hyphen.
 
 **Erasure**
-- A resident's own households are their present one, and any that they've complained from, even if that complaint was withdrawn, but not if it was given away. Any other home that they've left stays in the register when they're erased.
+- A home that a resident complained from is still their own if that complaint was withdrawn, but not if it was given away. A home that they've left and that isn't their own stays in the register when they're erased.
 - A retained complaint doesn't count toward sharing another's day or month.
 - Whether a group had arrived by a day or a month is asked only at erasure. A household that arrived after the groups' quarter doesn't count toward that, even for a later complaint. With no location, the quarter is kept if the district has no group.
 - When a household loses its last complaint in a retained day or month, that widens however many others shared it. It goes for any household, including the author's and one that complained after the erasure, and for a complaint that's given to someone next door. With no location, the household's complaints from anywhere are looked at.
-- Raising the required number widens every retained day and month to its quarter.
 
 **The report**
 - It leaves out causes at zero, and quarters that are open and have no counted or withdrawn complaint. It includes the present quarter, so an auditor who asks every day learns when each complaint was logged, recounted or withdrawn.
