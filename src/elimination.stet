@@ -12,7 +12,7 @@
 // - `period_is_alike_from_any_home` carries the promise that which period is kept says nothing of
 //   which home it was.
 // - `all_together_fit_enough_homes` carries the promise for all of their complaints together. It
-//   uses the proof above, which says more, being about any two homes.
+//   uses the proof above, but doesn't cover it, since that one is about any two homes.
 //
 // Neither pair covers the other. The first doesn't compare periods or join complaints, and the
 // second doesn't hold for someone who has had several homes.
